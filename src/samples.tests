@@ -1,4 +1,5 @@
 // Values that the tests share.
+import ./desk { Desk }
 import ./precaution { Mph, Precaution }
 import ./track { Span, Yards }
 
@@ -9,3 +10,26 @@ pub fn speed(mph: Mph, from: Yards, to: Yards) -> Precaution {
 pub fn patrol(from: Yards, to: Yards) -> Precaution {
   Precaution { span: Span { from, to }, measure: :patrol }
 }
+
+// Cutting and Bank are close enough to be joined, and Moor is far from both. Each has one sensor.
+pub fn files() -> desk.Files {
+  desk.Files {
+    policy: """
+      \{
+        "line": "Test line", "fallback_c": 50, "fresh_minutes": 15, "trend_minutes": 30,
+        "forecast_minutes": 180, "patrol_minutes": 60, "restricted_patrol_minutes": 30,
+        "join_gap_yards": 440, "sensor_reach_yards": 100
+      }
+      """,
+    stretches: """
+      name,from,to,patrol_c,slow_c,slow_mph,crawl_c,crawl_mph
+      Cutting,0m,1m,45,50,60,55,20
+      Moor,5m,6m,52,55,60,58,20
+      Bank,1m200y,2m,45,50,60,55,20
+      """,
+    works: "name,from,to,first_day,last_day,lower_by_c\n",
+    sensors: "name,at\nC,0m880y\nB,1m880y\nM,5m880y\n",
+  }
+}
+
+pub fn test_desk() -> Desk { desk.parse(files()) }

@@ -1,0 +1,52 @@
+import ./samples { files }
+
+fn problem(changed: Files) -> Text {
+  _ = parse(changed) catch e { return "{e}" }
+  "none"
+}
+
+fn stretch_problem(row: Str) -> Text {
+  problem(Files { ..files(), stretches: "{files().stretches}\n{row}" })
+}
+
+fn work_problem(row: Str) -> Text { problem(Files { ..files(), works: files().works + row }) }
+
+test "stretches are put in order along the line" {
+  expect parse(files()).stretches.map(stretch => "{stretch.name}") == ["Cutting", "Bank", "Moor"]
+}
+
+test "a stretch that makes no sense is refused, with its line" {
+  expect stretch_problem("X,8m,7m,45,50,60,55,20")
+    == "stretches.csv: from must be before to, on line 5"
+  expect stretch_problem("X,7m,8m,45,56,60,55,20").contains("the limits must rise")
+  expect stretch_problem("X,7m,8m,45,50,20,55,60").contains("crawl_mph can't be above")
+  expect stretch_problem("X,7m,8m,45,50,60,55,0").contains("crawl_mph")
+  expect stretch_problem("X,7m,8m,45,50,60,550,20").contains("crawl_c")
+  expect stretch_problem("X,7.5,8m,45,50,60,55,20").contains("must be a mileage")
+}
+
+test "a work may be open-ended, but has to be on the line and can't raise a limit" {
+  expect work_problem("Tamping, 0m, 0m10ch, 2027-06-01, , 8") == "none"
+  expect work_problem("Tamping,3m,4m,2027-06-01,,8") == "works.csv: Tamping isn't on any stretch"
+  expect work_problem("Tamping,0m,1m,2027-06-01,,-8").contains("lower_by_c")
+  expect work_problem("Tamping,0m,1m,2027-06-01,2027-05-31,8").contains("last_day can't be")
+}
+
+test "an emptied file isn't taken to mean that there are no works" {
+  expect problem(Files { ..files(), works: "" }) == "works.csv: it has no header row"
+}
+
+test "a work in a file with no header isn't lost by being taken for the header" {
+  expect problem(Files { ..files(), works: "Tamping,0m,1m,2027-06-01,,8\n" })
+    .starts_with("works.csv")
+}
+
+test "a sensor can't be in two places" {
+  twice = Files { ..files(), sensors: "name,at\nC,0m\nC,1m\n" }
+  expect problem(twice) == "sensors.csv: C is listed twice"
+}
+
+test "a misspelled setting is refused" {
+  misspelled = Files { ..files(), policy: files().policy.replace("fallback_c", "fallback") }
+  expect problem(misspelled).starts_with("policy.json")
+}
