@@ -5,7 +5,7 @@ import time
 import ./precaution { Mph }
 import ./track { Mileage, Span, Yards }
 
-type Degrees = Decimal(1)
+pub type Degrees = Decimal(1)
 
 // No rail is colder or hotter than this, so anything else is a slip or a sensor's error code.
 pub type Celsius = Degrees where -60 <= it <= 100

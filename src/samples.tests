@@ -1,6 +1,7 @@
 // Values that the tests share.
-import ./desk { Desk }
+import ./desk { Celsius, Desk }
 import ./precaution { Mph, Precaution }
+import ./readings { History, Reading }
 import ./track { Span, Yards }
 
 pub fn speed(mph: Mph, from: Yards, to: Yards) -> Precaution {
@@ -33,3 +34,15 @@ pub fn files() -> desk.Files {
 }
 
 pub fn test_desk() -> Desk { desk.parse(files()) }
+
+pub fn noon() -> Moment { Moment.from_seconds(1_814_443_200) }  // on 1 July 2027, in UTC
+
+// Readings that are ten minutes apart, of which the last is at noon.
+pub fn history(temperatures: [Celsius]) -> History {
+  var recent = List<Reading>()
+  for index, celsius in temperatures {
+    recent.push(Reading { at: noon() - 10m * (temperatures.size - 1 - index), celsius })
+  }
+
+  History { recent }
+}

@@ -1,0 +1,76 @@
+// Each sensor's recent readings.
+import ./desk { Celsius, Policy }
+
+// How far a sensor's clock may run ahead of the desk's.
+const max_clock_lead = 1m
+
+pub data Reading { at: Moment, celsius: Celsius }
+
+// `recent` is oldest first. `is_faulty` says that the last thing the sensor sent couldn't be used.
+pub data History { recent: List<Reading> = [], is_faulty: Bool = false }
+
+pub data DatedAhead {}
+
+// Keeps as many readings as the trend needs. Of two for the same moment it keeps the hotter, so
+// reading a file again does no harm.
+pub fn History.add(edit self, reading: Reading, policy: Policy, now: Moment) {
+  if reading.at > now + max_clock_lead { fail DatedAhead {} }
+
+  // If the desk's clock has been put back, what came before mustn't hide the new readings.
+  @recent.retain(kept => kept.at <= now + max_clock_lead)
+
+  place = @recent.partition_point(kept => kept.at < reading.at)
+  if place == @recent.size { @is_faulty = false }
+  if place < @recent.size and @recent[place].at == reading.at {
+    @recent[place].celsius = max(@recent[place].celsius, reading.celsius)
+  } else {
+    @recent.insert(place, reading)
+  }
+
+  newest = @recent[@recent.size - 1].at
+  @recent.retain(kept => newest - kept.at <= 1m * policy.trend_minutes)
+}
+
+pub fn History.is_fresh(self, policy: Policy, now: Moment) -> Bool {
+  claim result
+    == (not @is_faulty
+      and @recent.last() is some(last)
+      and -1m <= now - last.at <= 1m * policy.fresh_minutes)
+
+  latest = @recent.last() else return false
+  not @is_faulty and -max_clock_lead <= now - latest.at <= 1m * policy.fresh_minutes
+}
+
+// When the sensor will reach the limit if it goes on warming at the same rate. This is none if it
+// isn't warming, or won't get there within the desk's forecast.
+pub fn History.reaches(self, limit: Celsius, policy: Policy, now: Moment) -> Moment? {
+  if not @is_fresh(policy, now) { return none }
+
+  latest = try @recent.last()
+  rate = try @degrees_per_hour(policy)
+  if rate <= 0.0 { return none }
+
+  seconds = (degrees_above(limit, latest.celsius) / rate * 3600.0).round()
+  at = latest.at + try Duration.from_float_seconds(seconds)
+  if at - now <= 1m * policy.forecast_minutes { at } else { none }
+}
+
+// The least-squares slope. Readings that span under a sixth of the trend's window are mostly noise,
+// and give none.
+pub fn History.degrees_per_hour(self, policy: Policy) -> F64? {
+  (first, last) = (try @recent.first(), try @recent.last())
+  if last.at - first.at < 1m * policy.trend_minutes / 6 { return none }
+
+  points = @recent.map(reading => {
+    (
+      (reading.at - first.at).float_seconds() / 3600.0,
+      degrees_above(reading.celsius, first.celsius),
+    )
+  })
+
+  middle = points.sum(((hours, _)) => hours) / F64(points.size)
+  spread = points.sum(((hours, _)) => (hours - middle).powi(2))
+  points.sum(((hours, rise)) => (hours - middle) * rise) / spread
+}
+
+fn degrees_above(high: Celsius, low: Celsius) -> F64 { F64(high.units - low.units) / 10.0 }
