@@ -1,0 +1,158 @@
+// Compares the rail's temperature with each stretch's limits.
+import time
+import ./desk { Celsius, Desk, LostMargin, Policy, Sensor, Stretch, Work }
+import ./precaution { Measure, Precaution }
+import ./readings { History }
+import ./track { Span }
+
+// A `held` temperature is the last reading of a silent sensor, which was hotter than the fresh
+// ones.
+pub type Source = measured | held | fallback
+
+pub data Temperature { celsius: Celsius, source: Source }
+
+// The temperature that a stretch with these sensors is taken to be at.
+fn temperature_of(sensors: [History], policy: Policy, now: Moment) -> Temperature {
+  claim (result.source is :fallback) == every sensor in sensors { not sensor.is_fresh(policy, now) }
+  claim if result.source is :fallback { result.celsius >= policy.fallback_c }
+
+  // However long a sensor is silent, the rail is never taken to be cooler than it last said.
+  claim every sensor in sensors {
+    if sensor.recent.last() is some(last) { result.celsius >= last.celsius }
+  }
+
+  assumed = match hottest(sensors.filter(sensor => sensor.is_fresh(policy, now))) {
+    some(celsius) => Temperature { celsius, source: :measured }
+    none => Temperature { celsius: policy.fallback_c, source: :fallback }
+  }
+
+  if hottest(sensors) is some(celsius) and celsius > assumed.celsius {
+    Temperature { celsius, source: if assumed.source is :measured { :held } else { :fallback } }
+  } else {
+    assumed
+  }
+}
+
+fn hottest(sensors: [History]) -> Celsius? {
+  sensors.filter_map(sensor => sensor.recent.last()?.celsius).max()
+}
+
+// What the stretch needs where its limits are lowered by `lost`.
+fn needed(stretch: Stretch, lost: LostMargin, rail: Temperature) -> Measure? {
+  claim (result is none)
+    == (rail.celsius < stretch.patrol_c - lost and rail.source is not :fallback)
+  claim if rail.celsius >= stretch.slow_c - lost {
+    result is some(:speed(mph)) and mph <= stretch.slow_mph
+  }
+
+  claim if rail.celsius >= stretch.crawl_c - lost {
+    result is some(:speed(mph)) and mph == stretch.crawl_mph
+  }
+
+  effective = rail.celsius + lost
+  if effective >= stretch.crawl_c { return :speed(stretch.crawl_mph) }
+  if effective >= stretch.slow_c { return :speed(stretch.slow_mph) }
+  if effective >= stretch.patrol_c or rail.source is :fallback { return :patrol }
+  none
+}
+
+// Rail that's hotter, or more disturbed, never gets less protection.
+pub proof fn worse_track_needs_no_less(
+  stretch: Stretch,
+  lost: LostMargin,
+  more_lost: LostMargin,
+  rail: Temperature,
+  hotter: Celsius,
+) {
+  require more_lost >= lost, hotter >= rail.celsius
+  claim if needed(stretch, lost, rail) is some(measure) {
+    needed(stretch, more_lost, Temperature { ..rail, celsius: hotter }) is some(worse)
+      and worse.is_as_strict_as(measure)
+  }
+}
+
+// When a section is expected to cross its next limit, and what it will need then.
+pub data Crossing { at: Moment, measure: Measure }
+
+// A whole stretch, or the part of one that a work has disturbed.
+pub data Section {
+  name: Text,
+  span: Span,
+  is_disturbed: Bool,
+  limits: List<desk.Degrees>,
+  rail: Temperature,
+  needs: Measure?,
+  next: Crossing?,
+}
+
+// Lists each stretch, followed by its disturbed parts.
+pub fn assess(
+  line: Desk,
+  histories: Map<Text, History>,
+  now: Moment,
+  today: time.Date,
+) -> List<Section> {
+  works = line.works.filter(work => is_unsettled(work, today))
+  var sections = List<Section>()
+  for stretch in line.stretches {
+    sensors = line.sensors
+      .filter(sensor => is_in_reach(sensor, stretch, line.policy))
+      .filter_map(sensor => copy histories.get(sensor.name))
+    sections.push(assess_stretch(stretch, 0, sensors, line.policy, now))
+
+    for work in works {
+      span = work.span().intersection(stretch.span()) else continue
+      lowered = assess_stretch(stretch, work.lower_by_c, sensors, line.policy, now)
+      sections.push(Section { ..lowered, name: work.name, span, is_disturbed: true })
+    }
+  }
+
+  sections
+}
+
+fn is_unsettled(work: Work, today: time.Date) -> Bool {
+  work.first_day <= today <= (work.last_day else today)
+}
+
+fn is_in_reach(sensor: Sensor, stretch: Stretch, policy: Policy) -> Bool {
+  reach = policy.sensor_reach_yards
+  stretch.from.yards - reach <= sensor.at.yards <= stretch.to.yards + reach
+}
+
+fn assess_stretch(
+  stretch: Stretch,
+  lost: LostMargin,
+  sensors: [History],
+  policy: Policy,
+  now: Moment,
+) -> Section {
+  rail = temperature_of(sensors, policy, now)
+  limits: List<desk.Degrees> = [
+    stretch.patrol_c - lost,
+    stretch.slow_c - lost,
+    stretch.crawl_c - lost,
+  ]
+
+  var next: Crossing? = none
+  if limits.first_where(limit => limit > rail.celsius) is some(limit)
+      and sensors.filter_map(sensor => sensor.reaches(limit, policy, now)).min() is some(at)
+      and needed(stretch, lost, Temperature { celsius: limit, source: :measured })
+        is some(measure) {
+    next = Crossing { at, measure }
+  }
+
+  needs = needed(stretch, lost, rail)
+  Section {
+    name: stretch.name,
+    span: stretch.span(),
+    is_disturbed: false,
+    limits,
+    rail,
+    needs,
+    next,
+  }
+}
+
+pub fn needs_of(sections: [Section]) -> List<Precaution> {
+  sections.filter_map(section => Precaution { span: section.span, measure: try section.needs })
+}
