@@ -16,6 +16,15 @@ pub Measure is Shown {
   }
 }
 
+pub Measure is FromText {
+  misfit = "must be patrol, or a speed such as 20 mph"
+
+  fn read(text: Str) -> Measure? {
+    if text == "patrol" { return :patrol }
+    :speed(try Mph.of(try (try text.strip_suffix(" mph")).to_int()))
+  }
+}
+
 pub fn Measure.is_as_strict_as(self, other: Measure) -> Bool {
   :speed(limit) = other else return true
   self is :speed(mph) and mph <= limit

@@ -2,6 +2,7 @@
 import ./desk { Celsius, Desk }
 import ./precaution { Mph, Precaution }
 import ./readings { History, Reading }
+import ./register { Entry, Register }
 import ./track { Span, Yards }
 
 pub fn speed(mph: Mph, from: Yards, to: Yards) -> Precaution {
@@ -45,4 +46,14 @@ pub fn history(temperatures: [Celsius]) -> History {
   }
 
   History { recent }
+}
+
+// A register in which these were imposed at noon.
+pub fn imposed(precautions: [Precaution]) -> Register {
+  var book = Register.new()
+  for subject in precautions {
+    book.apply(Entry(noon(), :imposed, book.next_number, subject))
+  }
+
+  book
 }
