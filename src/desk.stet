@@ -101,7 +101,7 @@ pub fn parse(files: Files) -> Desk {
   Desk { policy, stretches: stretches.sorted_by(stretch => stretch.from.yards), works, sensors }
 }
 
-fn parse_rows<T: csv.Csv + Owned>(file: Str, text: Str) -> List<T> {
+pub fn parse_rows<T: csv.Csv + Owned>(file: Str, text: Str) -> List<T> {
   if text.is_blank() { fail Invalid { file, problem: "it has no header row" } }
 
   csv.decode<T>(text, ',', csv.RecordOptions { trim_cells: true }) catch e {
