@@ -1,4 +1,5 @@
 // Values that the tests share.
+import io
 import ./desk { Celsius, Desk }
 import ./precaution { Mph, Precaution }
 import ./readings { History, Reading }
@@ -56,4 +57,9 @@ pub fn imposed(precautions: [Precaution]) -> Register {
   }
 
   book
+}
+
+// Adds a reading to readings.csv, as the logger would.
+pub fn report(sensor: Str, celsius: Str) {
+  io.append_lines("readings.csv", "{Clock.now()},{sensor},{celsius}\n")
 }

@@ -1,0 +1,98 @@
+// Follows readings.csv, to which the sensors' logger adds lines of time, sensor and temperature.
+import csv
+import io
+import time
+import ./desk { Celsius, Degrees, Policy }
+import ./readings { History, Reading }
+
+// Enough of the file to tell whether it has been replaced, and not just added to.
+const tail_bytes = 1024
+
+table Fault   | message: Str {
+  malformed   | "expected time,sensor,celsius"
+  bad_time    | "the time must be like 2027-07-01T12:00:00Z"
+  bad_celsius | "the temperature must be from -60 to 100"
+  dated_ahead | "it's dated in the future"
+}
+
+data Skipped { line_number: Int, fault: Fault, noticed_at: Moment }
+
+// How far the file has been read. `tail` is what came just before `offset`.
+data Bookmark { offset: Int = 0, line_number: Int = 0, tail: List<u8> = [] }
+
+pub type Feed {
+  pub readonly histories: Map<Text, History> = Map(),
+  bookmark: Bookmark = Bookmark {},
+  last_skipped: Skipped? = none,
+  read_failure: Text? = none,
+}
+
+pub fn Feed.new() -> Feed { Feed {} }
+
+// Takes in the lines that have been finished since the last call. If the file can't be read, the
+// readings so far are kept, and go stale as usual.
+pub fn Feed.poll(edit self, folder: Path, policy: Policy) {
+  @read_failure = none
+  @read_on(io.open("{folder}/readings.csv"), policy) catch e { @read_failure = "{e.reason}" }
+}
+
+// A skipped line is shown for as long as its reading would have been fresh.
+pub fn Feed.warning(self, policy: Policy, now: Moment) -> Text? {
+  if @read_failure is some(reason) { return "Can't read readings.csv: {reason}" }
+
+  skipped = try @last_skipped
+  if now - skipped.noticed_at > 1m * policy.fresh_minutes { return none }
+  "Skipped readings.csv line {skipped.line_number}: {skipped.fault.message}"
+}
+
+fn Feed.read_on(edit self, file: io.File, policy: Policy) {
+  tail_size = @bookmark.tail.size
+  if file.read_exact(@bookmark.offset - tail_size, tail_size) != @bookmark.tail {
+    @bookmark = Bookmark {}
+  }
+
+  var pending = List<u8>()
+  while file.read_more(@bookmark.offset + pending.size, edit pending) {
+    end = pending.find_last('\n') else continue
+    now = Clock.now()
+    for line in pending[..end].split('\n') {
+      @bookmark.line_number += 1
+      @add_line(line, policy, now) catch fault {
+        @last_skipped = Skipped { line_number: @bookmark.line_number, fault, noticed_at: now }
+      }
+    }
+
+    @bookmark.offset += end + 1
+    seen = concat([@bookmark.tail, pending[..end + 1]])
+    @bookmark.tail = copy seen.last_items(tail_bytes)
+    pending.remove_range(0, end + 1)
+  }
+}
+
+fn Feed.add_line(edit self, line: [u8], policy: Policy, now: Moment) {
+  text = line.trim().utf8() else fail Fault.malformed
+  rows = csv.rows(text, ',') catch _ { fail Fault.malformed }
+  cells = rows.first() else return
+  [when, sensor, temperature] = cells else fail Fault.malformed
+  if when == "time" { return }
+
+  edit history = @histories.get_or_insert(sensor.trim(), History {})
+  history.add(parse_reading(when.trim(), temperature.trim()), policy, now) catch e {
+    history.is_faulty = true
+    match e {
+      Fault(fault) => fail fault
+      readings.DatedAhead(_) => fail Fault.dated_ahead
+    }
+  }
+}
+
+fn parse_reading(when: Str, temperature: Str) -> Reading {
+  at = time.parse(when) else fail Fault.bad_time
+  celsius = parse_celsius(temperature) else fail Fault.bad_celsius
+  Reading { at, celsius }
+}
+
+// Limits are in tenths too, so rounding never takes a reading from over a limit to under it.
+fn parse_celsius(text: Str) -> Celsius? {
+  Celsius.of(try Degrees.from_float(try text.to_float(), :half_up))
+}

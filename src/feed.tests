@@ -1,0 +1,73 @@
+import system { FakeDisk }
+import tasks
+import ./samples { report, test_desk }
+
+with Fs, Disk, FileInfo, FileControl = FakeDisk.new()
+
+// Polls a second later, and returns sensor C's readings.
+fn Feed.poll_c(edit self) -> List<Celsius> {
+  _ = tasks.sleep(1s)
+  @poll(".", test_desk().policy)
+  history = @histories.get("C") else return []
+  history.recent.map(reading => reading.celsius)
+}
+
+fn Feed.warning_now(self) -> Text? { @warning(test_desk().policy, Clock.now()) }
+
+test "a header, blank lines, quotes and a spreadsheet's line endings are accepted" {
+  io.save("readings.csv", "\u{feff}time,sensor,celsius\r\n\r\n{Clock.now()},\"C\", 41.26\r\n")
+  var feed = Feed.new()
+  expect feed.poll_c() == [41.3] and feed.warning_now() is none
+}
+
+test "half a line isn't read as a cooler temperature" {
+  start = "{Clock.now()},C,5"
+  io.save("readings.csv", start)
+  var feed = Feed.new()
+  expect feed.poll_c() == []
+
+  io.save("readings.csv", start + "6\n")
+  expect feed.poll_c() == [56]
+}
+
+test "the feed carries on when its file is removed and started again" {
+  var feed = Feed.new()
+  report("C", "40")
+  expect feed.poll_c() == [40]
+
+  io.remove("readings.csv")
+  expect feed.poll_c() == [40]
+  expect feed.warning_now() == "Can't read readings.csv: no such file or folder"
+
+  report("C", each("9", "09", "9.000"))  // The new file is shorter, as long, or longer.
+  expect feed.poll_c() == [40, 9] and feed.warning_now() is none
+}
+
+test "an error code makes a sensor silent until its next good reading" {
+  var feed = Feed.new()
+  report("C", "40")
+  report("C", each("-127", "NaN", "", "1e999"))
+  expect feed.poll_c() == [40] and feed.histories.get("C")?.is_faulty == true
+  expect feed.warning_now()
+    == "Skipped readings.csv line 2: the temperature must be from -60 to 100"
+
+  _ = tasks.sleep(15m)
+  report("C", "41")
+  expect feed.poll_c() == [40, 41] and feed.histories.get("C")?.is_faulty == false
+  expect feed.warning_now() is none
+}
+
+test "a bad line is reported, and doesn't hide the next" {
+  io.save("readings.csv", each("9999-01-01T00:00:00Z,C,20", "noon,C,20", "\"open", "a,b") + "\n")
+  report("C", "56")
+  var feed = Feed.new()
+  expect feed.poll_c() == [56] and feed.warning_now() is not none
+}
+
+test "no bytes at all hide the next line" (noise: List<u8>) {
+  io.save("readings.csv", noise)
+  var feed = Feed.new()
+  _ = feed.poll_c()
+  report("C", "56")
+  expect feed.poll_c().last() == 56
+}
