@@ -1,0 +1,40 @@
+// Sets the plan beside the register, to show the operator what to do next.
+import ./desk { Policy }
+import ./precaution { Precaution, covers }
+import ./register { Order, Register }
+
+pub type Status =
+  | to_impose  // Some of its yards have less protection than this.
+  | easier     // It's covered, but could take the place of something slower, longer or in pieces.
+  | in_force
+  | can_lift
+
+// `order` is none until the precaution has been imposed.
+pub data Item { precaution: Precaution, status: Status, order: Order? }
+
+// Lists what's in force and what's planned, in order along the line.
+pub fn items(planned: [Precaution], book: Register) -> List<Item> {
+  in_force = book.in_force()
+  imposed = book.orders.map(order => {
+    subject = order.precaution
+    is_spare = not planned.has(subject) and book.can_lift(subject, planned)
+    Item { precaution: subject, status: if is_spare { :can_lift } else { :in_force }, order }
+  })
+
+  proposed = planned.filter(subject => not in_force.has(subject)).map(subject => {
+    status: Status = if covers(in_force, subject) { :easier } else { :to_impose }
+    Item { precaution: subject, status, order: none }
+  })
+
+  (imposed + proposed).sorted_by(item => {
+    (item.precaution.span.from, -item.precaution.span.to, item.precaution.measure.sort_key())
+  })
+}
+
+pub fn Item.is_overdue(self, policy: Policy, now: Moment) -> Bool {
+  @order is some(order) and now >= order.patrol_due(policy)
+}
+
+pub fn Item.needs_attention(self, policy: Policy, now: Moment) -> Bool {
+  @status is not :in_force or @is_overdue(policy, now)
+}

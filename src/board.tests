@@ -1,0 +1,30 @@
+import ./samples { imposed, noon, patrol, speed, test_desk }
+
+fn listed(planned: [Precaution], in_force: [Precaution]) -> List<(Precaution, Status)> {
+  items(planned, imposed(in_force)).map(item => (item.precaution, item.status))
+}
+
+test "a restriction is proposed, is in force, and stays listed once the rail has cooled" {
+  slow = speed(20, 0, 50)
+  expect listed([slow], []) == [(slow, :to_impose)]
+  expect listed([slow], [slow]) == [(slow, :in_force)]
+  expect listed([], [slow]) == [(slow, :can_lift)]
+}
+
+test "as the heat spreads, a longer restriction takes over from a shorter one" {
+  (short, long) = (speed(60, 10, 50), speed(60, 10, 90))
+  expect listed([long], [short]) == [(long, :to_impose), (short, :in_force)]
+  expect listed([long], [short, long]) == [(long, :in_force), (short, :can_lift)]
+}
+
+test "as the rail cools, the easier measure goes on before the stricter comes off" {
+  (slow, watch) = (speed(20, 0, 50), patrol(0, 50))
+  expect listed([watch], [slow]) == [(slow, :in_force), (watch, :easier)]
+  expect listed([watch], [slow, watch]) == [(slow, :can_lift), (watch, :in_force)]
+}
+
+test "a patrol needs attention when its countdown ends" {
+  item = items([patrol(0, 50)], imposed([patrol(0, 50)]))[0]
+  expect not item.needs_attention(test_desk().policy, noon() + 3599s)
+  expect item.needs_attention(test_desk().policy, noon() + 1h)
+}
