@@ -1,5 +1,6 @@
 // Values that the tests share.
 import io
+import tasks
 import ./desk { Celsius, Desk }
 import ./precaution { Mph, Precaution }
 import ./readings { History, Reading }
@@ -62,4 +63,19 @@ pub fn imposed(precautions: [Precaution]) -> Register {
 // Adds a reading to readings.csv, as the logger would.
 pub fn report(sensor: Str, celsius: Str) {
   io.append_lines("readings.csv", "{Clock.now()},{sensor},{celsius}\n")
+}
+
+pub fn save_desk() {
+  io.save("policy.json", files().policy)
+  io.save("stretches.csv", files().stretches)
+  io.save("works.csv", files().works)
+  io.save("sensors.csv", files().sensors)
+}
+
+// A minute later, Cutting and Bank report these temperatures, and Moor reports that it's cool.
+pub fn weather(cutting: Int, bank: Int) {
+  _ = tasks.sleep(1m)
+  report("C", "{cutting}")
+  report("B", "{bank}")
+  report("M", "30")
 }

@@ -1,0 +1,44 @@
+import system { FakeDisk }
+import tasks
+import ./samples { patrol, save_desk, speed, weather }
+
+with Fs, Disk, FileInfo, FileControl = FakeDisk.new()
+
+fn watching(cutting: Int, bank: Int) -> Watch {
+  save_desk()
+  weather(cutting, bank)
+  open(".", Zone.new_utc())
+}
+
+test "the plan follows the readings" {
+  var line = watching(40, 40)
+  expect line.outlook.planned == [] and line.warnings() == []
+
+  weather(56, 51)
+  line.refresh()
+  expect line.outlook.planned == [speed(20, 0, 1760), speed(60, 0, 3520)]
+}
+
+test "when the readings stop, the plan falls back" {
+  var line = watching(20, 20)
+  _ = tasks.sleep(16m)
+  line.refresh()
+  expect line.outlook.planned == [speed(60, 0, 3520), patrol(8800, 10_560)]
+  expect line.warnings() == ["No fresh reading from C, B, M"]
+}
+
+test "a new work record is picked up, and a mistake after it leaves it standing" {
+  var line = watching(40, 40)
+  io.append_lines("works.csv", "Tamping,0m,0m100y,2000-01-01,,10\n")
+  line.refresh()
+  expect line.outlook.planned == [speed(60, 0, 100)]
+
+  io.remove("works.csv")
+  line.refresh()
+  expect line.outlook.planned == [speed(60, 0, 100)]
+  expect line.warnings() == ["Changes not loaded: works.csv: no such file or folder"]
+
+  save_desk()
+  line.refresh()
+  expect line.outlook.planned == [] and line.warnings() == []
+}
