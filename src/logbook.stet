@@ -30,6 +30,10 @@ pub fn open(folder: Path) -> Logbook {
 // can't leave half a row.
 pub fn Logbook.record(edit self, entry: Entry) {
   claim if succeeds { io.save returned _ } else { @register == old @register }
+  claim if succeeds and entry.action is :lifted {
+    @register.in_force() == (old @register).without(entry.precaution())
+  }
+
   claim every subject in (old @register).in_force() {
     @register.in_force().has(subject) or (entry.action is :lifted and entry.precaution() == subject)
   }

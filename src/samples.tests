@@ -1,11 +1,15 @@
 // Values that the tests share.
 import io
 import tasks
+import zone
 import ./desk { Celsius, Desk }
+import ./logbook
 import ./precaution { Mph, Precaution }
 import ./readings { History, Reading }
 import ./register { Entry, Register }
+import ./shift { Shift }
 import ./track { Span, Yards }
+import ./watch
 
 pub fn speed(mph: Mph, from: Yards, to: Yards) -> Precaution {
   Precaution { span: Span { from, to }, measure: :speed(mph) }
@@ -78,4 +82,10 @@ pub fn weather(cutting: Int, bank: Int) {
   report("C", "{cutting}")
   report("B", "{bank}")
   report("M", "30")
+}
+
+pub fn shift_with(cutting: Int, bank: Int) -> Shift {
+  save_desk()
+  weather(cutting, bank)
+  Shift(watch.open(".", zone.Zone.new_utc()), logbook.open("."))
 }

@@ -1,0 +1,156 @@
+// What the operator can do. This module knows nothing about the screen or its keys.
+import io
+import ./board { Item }
+import ./logbook { Logbook }
+import ./precaution { Precaution }
+import ./register { Action, Entry, Order }
+import ./watch { Watch, is_served }
+
+pub type Command =
+  | refresh
+  | move(Int)
+  | next_needing_attention
+  | impose
+  | inspect
+  | ask_to_lift
+  | confirm_lift
+  | cancel_lift
+
+pub type Notice = done(Text) | refused(Text)
+
+data Refused { reason: Text }
+
+// The selection is a precaution and not a row, since rows come and go with the weather. If it
+// disappears then nothing is selected, so that a key can't act on whatever took its place.
+pub type Shift {
+  pub readonly watch: Watch,
+  pub readonly log: Logbook,
+  pub readonly items: List<Item> = [],
+  pub readonly selected: Precaution? = none,
+  pub readonly lifting: Order? = none,  // what the operator is being asked to confirm
+  pub readonly notice: Notice? = none,
+}
+
+pub fn Shift.new(take line: Watch, take log: Logbook) -> Shift {
+  var shift = Shift { watch: line, log }
+  shift.list_items()
+  shift
+}
+
+// This is the only way that the screen changes a Shift.
+pub fn Shift.handle(edit self, command: Command) {
+  // Nothing is lifted unless the operator was asked about that very thing, and confirmed it.
+  claim every subject in (old @log.register).in_force() {
+    @log.register.in_force().has(subject)
+      or (command is :confirm_lift and (old @lifting)?.precaution == subject)
+  }
+
+  // On the yards of whatever was lifted, every section still has all that it needs.
+  claim every subject in (old @log.register).in_force() {
+    @log.register.in_force().has(subject) or every section in @watch.outlook.sections {
+      is_served(section, subject.span, @log.register.in_force())
+    }
+  }
+
+  if command is not :refresh { @notice = none }
+  @carry_out(command) catch refused { @notice = :refused(refused.reason) }
+  @list_items()
+}
+
+pub fn Shift.selected_row(self) -> Size? { @items.find_where(item => item.precaution == @selected) }
+
+fn Shift.carry_out(edit self, command: Command) {
+  match command {
+    :refresh => @watch.refresh()
+    :move(rows) => @move(rows)
+    :next_needing_attention => @select_next_needing_attention()
+    :impose => @impose()
+    :inspect => {
+      order = @selected_order()
+      @record(:inspected, order.number, order.precaution)
+    }
+    :ask_to_lift => {
+      order = @selected_order()
+      @check_lift(order)
+      @lifting = order
+    }
+    :confirm_lift => {
+      order = @lifting.take() else return
+      @watch.refresh()  // The rail may have warmed while the question was open.
+      @check_lift(order)
+      @record(:lifted, order.number, order.precaution)
+    }
+    :cancel_lift => @lifting = none
+  }
+}
+
+fn Shift.list_items(edit self) {
+  was_empty = @items.is_empty()
+  @items = board.items(@watch.outlook.planned, @log.register)
+  if was_empty { @selected = @items.first()?.precaution }
+  if @selected_row() is none { @selected = none }
+}
+
+fn Shift.move(edit self, rows: Int) {
+  if @items.is_empty() { return }
+
+  target = @selected_row().map(row => row + rows) else 0
+  @selected = @items[target.clamp(0, @items.size - 1)].precaution
+}
+
+fn Shift.select_next_needing_attention(edit self) {
+  start = @selected_row().map(row => row + 1) else 0
+  in_turn = @items[start..] + @items[..start]
+  next = in_turn.first_where(item => item.needs_attention(@watch.desk.policy, @watch.now))
+    else fail Refused { reason: "Nothing needs attention." }
+  @selected = next.precaution
+}
+
+fn Shift.selected_item(self) -> Item {
+  @items[@selected_row() else fail Refused { reason: "Select a patrol or a restriction first." }]
+}
+
+fn Shift.selected_order(self) -> Order {
+  @selected_item().order else fail Refused { reason: "That hasn't been imposed yet." }
+}
+
+fn Shift.impose(edit self) {
+  item = @selected_item()
+  if item.order is some(order) {
+    fail Refused { reason: "{order.name()} is already in force." }
+  }
+
+  @record(:imposed, @log.register.next_number, item.precaution)
+}
+
+fn Shift.check_lift(self, order: Order) {
+  claim if succeeds {
+    every section in @watch.outlook.sections {
+      is_served(section, order.precaution.span, @log.register.without(order.precaution))
+    }
+  }
+
+  if @watch.desk_problem is some(problem) {
+    fail Refused { reason: "Mend {problem.file} before lifting anything." }
+  }
+
+  if not @log.register.can_lift(order.precaution, @watch.outlook.planned) {
+    fail Refused {
+      reason: "{order.name()} is still needed, until the rail cools or another replaces it.",
+    }
+  }
+}
+
+fn Shift.record(edit self, action: Action, number: Int, subject: Precaution) {
+  @log.record(Entry(Clock.now(), action, number, subject)) catch e {
+    match e {
+      io.Error(failure) => fail Refused {
+        reason: "NOT RECORDED. Can't save log.csv: {failure.reason}",
+      }
+      register.Refusal(_) => panic("the items are listed from the register")
+    }
+  }
+
+  name = register.name_of(number, subject.measure)
+  @notice = :done("{name} {action.name}: {subject.measure}, {subject.span}")
+}

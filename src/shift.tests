@@ -1,0 +1,84 @@
+import system { FakeDisk }
+import tasks
+import ./samples { patrol, shift_with, speed, weather }
+
+with Fs, Disk, FileInfo, FileControl = FakeDisk.new()
+
+fn Shift.run(edit self, commands: [Command]) {
+  for command in commands { @handle(command) }
+}
+
+fn Shift.in_force(self) -> List<Precaution> { @log.register.in_force() }
+
+// R1 is a 20 over Cutting, which has since cooled.
+fn cooled_shift() -> Shift {
+  var shift = shift_with(56, 30)
+  shift.handle(:impose)
+  weather(30, 30)
+  shift.handle(:refresh)
+  shift
+}
+
+test "a cooled restriction stays until its lift is asked for and confirmed" {
+  var shift = cooled_shift()
+  shift.run([:confirm_lift, :ask_to_lift, :refresh, :cancel_lift, :confirm_lift])
+  expect shift.in_force() == [speed(20, 0, 1760)]
+
+  shift.run([:ask_to_lift, :confirm_lift])
+  expect shift.in_force() == [] and shift.notice == :done("R1 lifted: 20 mph, 0m0000y–1m0000y")
+}
+
+test "a lift is refused if things get worse while the question is open" {
+  var shift = cooled_shift()
+  shift.handle(:ask_to_lift)
+  match each(0..4) {
+    0 => weather(45, 30)
+    1 => _ = tasks.sleep(16m)
+    2 => io.append_lines("works.csv", "Tamping,0m,1m,today,,20\n")
+    else => Fs.free_bytes = 0
+  }
+
+  shift.handle(:confirm_lift)
+  expect shift.in_force() == [speed(20, 0, 1760)] and shift.notice is some(:refused(_))
+}
+
+test "a key doesn't act on a proposal that has just replaced the selected one" {
+  var shift = shift_with(46, 30)
+  weather(56, 30)
+  shift.run([:refresh, :impose])
+  expect shift.in_force() == [] and shift.selected is none
+}
+
+test "only what's in force can be inspected or lifted, and it can't be imposed twice" {
+  var shift = shift_with(46, 30)
+  shift.handle(each(:inspect, :ask_to_lift))
+  expect shift.notice == :refused("That hasn't been imposed yet.")
+
+  shift.run([:impose, :impose])
+  expect shift.in_force() == [patrol(0, 1760)]
+    and shift.notice == :refused("P1 is already in force.")
+}
+
+type Warmth = Int where 0 <= it <= 3
+
+test "an operator who follows the prompts ends up with just the plan" (day: [(Warmth, Warmth); 5]) {
+  var shift = shift_with(30, 30)
+  for (cutting, bank) in day {
+    weather(40 + 5 * cutting, 40 + 5 * bank)
+    before = shift.in_force()
+    shift.handle(:refresh)
+    expect shift.in_force() == before
+
+    for _ in 0..8 {
+      shift.handle(:next_needing_attention)
+      match shift.items[shift.selected_row() else break].status {
+        :to_impose | :easier => shift.handle(:impose)
+        :can_lift => shift.run([:ask_to_lift, :confirm_lift])
+        :in_force => break
+      }
+    }
+
+    expect Set.of(shift.in_force()) == Set.of(shift.watch.outlook.planned)
+    expect logbook.open(".").register == shift.log.register
+  }
+}
