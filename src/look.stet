@@ -1,6 +1,7 @@
 // The colours and wording that the parts of the screen share.
 import zone { Zone }
 import extra/tui { Style }
+import ./heat { Temperature }
 import ./precaution { Measure }
 
 pub const plain = Style {}
@@ -19,6 +20,11 @@ pub fn of_measure(measure: Measure?) -> Style {
     some(:patrol) => Style { color: :cyan }
     some(:speed(mph)) => Style { color: if mph <= crawl_mph { :red } else { :yellow } }
   }
+}
+
+// A temperature that's assumed, and not measured, has a question mark.
+pub fn temperature(rail: Temperature) -> Text {
+  if rail.source is :measured { "{rail.celsius}" } else { "{rail.celsius}?" }
 }
 
 // As in 29:59 or 1:00:00.

@@ -5,6 +5,7 @@ import ./listing { Column, Listing }
 import ./look
 import ./shift { Shift }
 import ./watch { Watch }
+import ./heat
 
 pub fn show_items(shift: Shift, has_focus: Bool, width: Int, height: Int) {
   columns = [
@@ -53,5 +54,45 @@ fn status_cell(status: Status) -> Run {
     :easier => Run { text: "can ease to", style: look.good }
     :in_force => Run { text: "in force" }
     :can_lift => Run { text: "can lift", style: look.good }
+  }
+}
+
+pub fn show_sections(line: Watch, selected: Size, has_focus: Bool, width: Int, height: Int) {
+  columns = [
+    Column { title: "Stretch", min_width: 7, can_shrink: true },
+    Column { title: "Where" },
+    Column { title: "°C", min_width: 5 },
+    Column { title: "Limits" },
+    Column { title: "Needs", min_width: 6 },
+    Column { title: "Outlook", min_width: 16 },
+  ]
+  sections = line.outlook.sections
+  stretches = Listing { title: "Stretches", columns, count: sections.size, selected, has_focus }
+  stretches.show(width, height, row => section_cells(sections[row], line.now))
+}
+
+fn section_cells(section: heat.Section, now: Moment) -> List<Run> {
+  style = look.of_measure(section.needs)
+  [
+    Run { text: if section.is_disturbed { "↳ {section.name}" } else { section.name } },
+    Run { text: "{section.span}" },
+    Run { text: look.temperature(section.rail), style },
+    Run { text: section.limits.map(limit => limit.text().without_trailing_zeros()).join("/") },
+    Run { text: section.needs.map(measure => "{measure}") else "–", style },
+    outlook_cell(section, now),
+  ]
+}
+
+fn outlook_cell(section: heat.Section, now: Moment) -> Run {
+  if section.next is some(next) {
+    minutes = (next.at - now) / 1m
+    when = if minutes < 1 { "imminent" } else { "in {minutes}min" }
+    return Run { text: "{next.measure} {when}", style: look.of_measure(next.measure) }
+  }
+
+  match section.rail.source {
+    :measured => Run { text: "–", style: look.muted }
+    :held => Run { text: "sensor silent", style: look.caution }
+    :fallback => Run { text: "FALLBACK", style: look.caution }
   }
 }

@@ -1,11 +1,14 @@
 // What the screen shows, and what each key does.
 import extra/term_ui as ui
+import ./listing
 import ./look
 import ./register { Order }
 import ./shift { Shift }
 import ./tables
 
-pub type Screen { shift: Shift }
+type Focus = items | sections
+
+pub type Screen { shift: Shift, focus: Focus = :items, section_row: Size = 0 }
 
 pub fn Screen.new(take shift: Shift) -> Screen { Screen { shift } }
 
@@ -18,7 +21,7 @@ pub fn Screen.show(edit self) {
 
   show_heading(@shift)
   for warning in @shift.watch.warnings() { ui.label("! {warning}", style: look.caution) }
-  ui.with_size((width, height) => tables.show_items(@shift, true, width, height))
+  ui.with_size((width, height) => @show_tables(width, height))
   show_notice(@shift)
   ui.key_help()
 
@@ -26,15 +29,49 @@ pub fn Screen.show(edit self) {
 }
 
 fn Screen.handle_keys(edit self) {
-  if ui.is_pressed(:up) { @shift.handle(:move(-1)) }
-  if ui.is_pressed(:down) { @shift.handle(:move(1)) }
-  if ui.is_pressed(:page_up) { @shift.handle(:move(-page_rows)) }
-  if ui.is_pressed(:page_down) { @shift.handle(:move(page_rows)) }
-  if ui.is_pressed(:char('n'), help: "next") { @shift.handle(:next_needing_attention) }
-  if ui.is_pressed(:char('i'), help: "impose") { @shift.handle(:impose) }
-  if ui.is_pressed(:char('p'), help: "patrolled") { @shift.handle(:inspect) }
-  if ui.is_pressed(:char('l'), help: "lift") { @shift.handle(:ask_to_lift) }
+  if ui.is_pressed(:up) { @move(-1) }
+  if ui.is_pressed(:down) { @move(1) }
+  if ui.is_pressed(:page_up) { @move(-page_rows) }
+  if ui.is_pressed(:page_down) { @move(page_rows) }
+  if ui.is_pressed(:char('n'), help: "next") {
+    @focus = :items
+    @shift.handle(:next_needing_attention)
+  }
+
+  if @focus is :items {
+    if ui.is_pressed(:char('i'), help: "impose") { @shift.handle(:impose) }
+    if ui.is_pressed(:char('p'), help: "patrolled") { @shift.handle(:inspect) }
+    if ui.is_pressed(:char('l'), help: "lift") { @shift.handle(:ask_to_lift) }
+  }
+
+  if ui.is_pressed(:tab, help: "list") {
+    @focus = if @focus is :items { :sections } else { :items }
+  }
+
   if ui.is_pressed(:char('q'), help: "quit") { ui.quit() }
+}
+
+fn Screen.move(edit self, rows: Int) {
+  match @focus {
+    :items => @shift.handle(:move(rows))
+    :sections => @section_row = @nearest_section(@nearest_section(@section_row) + rows)
+  }
+}
+
+// Sections come and go as the desk's files change.
+fn Screen.nearest_section(self, row: Int) -> Size {
+  row.clamp(0, @shift.watch.outlook.sections.size - 1)
+}
+
+// Each table gets half of the height, and whatever the other doesn't need.
+fn Screen.show_tables(self, width: Int, height: Int) {
+  items_need = @shift.items.size + listing.heading_rows
+  sections_need = @shift.watch.outlook.sections.size + listing.heading_rows
+  items_height = min(items_need, max(height.ceil_div(2), height - sections_need))
+  tables.show_items(@shift, @focus is :items, width, items_height)
+
+  row = @nearest_section(@section_row)
+  tables.show_sections(@shift.watch, row, @focus is :sections, width, height - items_height)
 }
 
 // The counts are here so that nothing urgent can be scrolled out of sight.

@@ -73,3 +73,22 @@ test "no keys but y take anything out of force, on a screen of any size" (
     expect operator.screen.shift.log.register.orders.size >= before
   }
 }
+
+test "each stretch shows its limits, and when it will cross the next" {
+  var operator = Operator(44, 30)
+  _ = operator.wait(9m)
+  weather(46, 30)
+  screen = operator.wait(30s)
+  expect screen.contains("Cutting 0m0000y–1m0000y 46.0 45/50/55 patrol 60 mph in 19min")
+  expect screen.contains("Moor 5m0000y–6m0000y 30.0 52/55/58 – –")
+  expect operator.wait(15m).contains("Bank 1m0200y–2m0000y 50.0? 45/50/55 60 mph FALLBACK")
+}
+
+test "Tab moves the arrows to the stretches, which scroll, and where nothing can be recorded" {
+  var operator = Operator(56, 30)
+  operator.session.resize((80, 10))
+  expect not operator.press("").contains("Moor")
+  expect operator.press("\t\x1b[6~i").contains("› Moor")
+  expect operator.press("").contains("0 in force")
+  expect operator.press("ni").contains("1 in force")
+}
