@@ -60,6 +60,9 @@ pub fn Shift.handle(edit self, command: Command) {
 pub fn Shift.selected_row(self) -> Size? { @items.find_where(item => item.precaution == @selected) }
 
 fn Shift.carry_out(edit self, command: Command) {
+  // An entry needs the present time, and the rail may have warmed while a question was open.
+  if command is :impose | :inspect | :confirm_lift { @watch.refresh() }
+
   match command {
     :refresh => @watch.refresh()
     :move(rows) => @move(rows)
@@ -76,7 +79,6 @@ fn Shift.carry_out(edit self, command: Command) {
     }
     :confirm_lift => {
       order = @lifting.take() else return
-      @watch.refresh()  // The rail may have warmed while the question was open.
       @check_lift(order)
       @record(:lifted, order.number, order.precaution)
     }
@@ -142,7 +144,7 @@ fn Shift.check_lift(self, order: Order) {
 }
 
 fn Shift.record(edit self, action: Action, number: Int, subject: Precaution) {
-  @log.record(Entry(Clock.now(), action, number, subject)) catch e {
+  @log.record(Entry(@watch.now, action, number, subject)) catch e {
     match e {
       io.Error(failure) => fail Refused {
         reason: "NOT RECORDED. Can't save log.csv: {failure.reason}",

@@ -5,7 +5,7 @@ import ./listing { Column, Listing }
 import ./look
 import ./shift { Shift }
 import ./watch { Watch }
-import ./heat
+import ./heat { Section }
 
 pub fn show_items(shift: Shift, has_focus: Bool, width: Int, height: Int) {
   columns = [
@@ -71,7 +71,7 @@ pub fn show_sections(line: Watch, selected: Size, has_focus: Bool, width: Int, h
   stretches.show(width, height, row => section_cells(sections[row], line.now))
 }
 
-fn section_cells(section: heat.Section, now: Moment) -> List<Run> {
+fn section_cells(section: Section, now: Moment) -> List<Run> {
   style = look.of_measure(section.needs)
   [
     Run { text: if section.is_disturbed { "↳ {section.name}" } else { section.name } },
@@ -83,7 +83,7 @@ fn section_cells(section: heat.Section, now: Moment) -> List<Run> {
   ]
 }
 
-fn outlook_cell(section: heat.Section, now: Moment) -> Run {
+fn outlook_cell(section: Section, now: Moment) -> Run {
   if section.next is some(next) {
     minutes = (next.at - now) / 1m
     when = if minutes < 1 { "imminent" } else { "in {minutes}min" }

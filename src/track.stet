@@ -51,6 +51,8 @@ pub fn Span.between(from: Mileage, to: Mileage) -> Span {
   Span { from: from.yards, to: to.yards }
 }
 
+pub fn Span.length(self) -> Int { @to - @from }
+
 pub fn Span.has(self, yard: Int) -> Bool { @from <= yard < @to }
 
 pub fn Span.contains(self, other: Span) -> Bool { @from <= other.from and other.to <= @to }

@@ -1,14 +1,16 @@
 // What the screen shows, and what each key does.
 import extra/term_ui as ui
+import ./diagram
 import ./listing
 import ./look
 import ./register { Order }
 import ./shift { Shift }
 import ./tables
+import ./track { Span }
 
 type Focus = items | sections
 
-pub type Screen { shift: Shift, focus: Focus = :items, section_row: Size = 0 }
+pub type Screen { shift: Shift, focus: Focus = :items, section_row: Size = 0, zoom: Int = 0 }
 
 pub fn Screen.new(take shift: Shift) -> Screen { Screen { shift } }
 
@@ -21,6 +23,7 @@ pub fn Screen.show(edit self) {
 
   show_heading(@shift)
   for warning in @shift.watch.warnings() { ui.label("! {warning}", style: look.caution) }
+  diagram.show(@shift, @selected_span(), @zoom)
   ui.with_size((width, height) => @show_tables(width, height))
   show_notice(@shift)
   ui.key_help()
@@ -48,6 +51,8 @@ fn Screen.handle_keys(edit self) {
     @focus = if @focus is :items { :sections } else { :items }
   }
 
+  if ui.is_pressed(:char('+'), help: "in") { @zoom = min(@zoom + 1, diagram.max_zoom(@shift)) }
+  if ui.is_pressed(:char('-'), help: "out") { @zoom = max(@zoom - 1, 0) }
   if ui.is_pressed(:char('q'), help: "quit") { ui.quit() }
 }
 
@@ -55,6 +60,13 @@ fn Screen.move(edit self, rows: Int) {
   match @focus {
     :items => @shift.handle(:move(rows))
     :sections => @section_row = @nearest_section(@nearest_section(@section_row) + rows)
+  }
+}
+
+fn Screen.selected_span(self) -> Span? {
+  match @focus {
+    :items => @shift.selected?.span
+    :sections => @shift.watch.outlook.sections[@nearest_section(@section_row)].span
   }
 }
 

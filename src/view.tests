@@ -86,9 +86,18 @@ test "each stretch shows its limits, and when it will cross the next" {
 
 test "Tab moves the arrows to the stretches, which scroll, and where nothing can be recorded" {
   var operator = Operator(56, 30)
-  operator.session.resize((80, 10))
+  operator.session.resize((80, 17))
   expect not operator.press("").contains("Moor")
   expect operator.press("\t\x1b[6~i").contains("› Moor")
   expect operator.press("").contains("0 in force")
   expect operator.press("ni").contains("1 in force")
+}
+
+test "the diagram shows sensors, restrictions and countdowns, and zooms in on the selection" {
+  var operator = Operator(56, 30)
+  screen = operator.press("i")
+  expect screen.contains("Sensors ▾56 ▾30 ▾30 Line")
+  expect screen.contains("Needed 20========== In force 20========== Patrol in R1 30:00")
+  expect operator.press("++").contains("Sensors ▾56 ▾30 Line")
+  expect operator.press("+++++++++-----").contains("Sensors ▾56 ▾30 ▾30 Line")
 }
