@@ -34,6 +34,13 @@ pub fn Measure.is_as_strict_as(self, other: Measure) -> Bool {
 pub data Precaution { span: Span, measure: Measure }
 
 pub fn Precaution.protects(self, yard: Int, needed: Measure) -> Bool {
+  // The claims about joining and lifting rest on this, so it's spelled out in plain numbers.
+  claim result
+    == (@span.from <= yard < @span.to and match needed {
+      :patrol => true
+      :speed(limit) => @measure is :speed(mph) and mph <= limit
+    })
+
   @span.has(yard) and @measure.is_as_strict_as(needed)
 }
 
