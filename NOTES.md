@@ -21,3 +21,36 @@ SPEC.md is silent on these. Each has the answer that the program gives today.
 5. A lift never takes away protection that a yard still needs.
 6. Disturbed track never gets more margin than the track around it.
 7. What the screen says was recorded is still there after a crash or a restart.
+
+## Other rules
+Readings
+- The hottest of a stretch's sensors decides, for its disturbed parts too.
+- A limit applies from its exact temperature. Readings are rounded to a tenth of a degree.
+- A line of readings.csv isn't read until its line ending arrives. The file may be replaced or
+  emptied at any time. Sensors that sensors.csv doesn't list are ignored.
+- A line that can't be used is skipped with a warning. That includes one outside -60 to 100 °C, or
+  dated over a minute ahead. If it has its three cells, its sensor is silent until a newer good one.
+- Of two readings from one sensor for the same moment, the hotter counts.
+- A projection follows the best straight line through a fresh sensor's readings, once they span a
+  sixth of `trend_minutes`. It's only a warning, and proposes nothing.
+
+Track
+- A span includes its `from` and not its `to`. Stretches may overlap, or leave gaps.
+- Track in no stretch has no limits, even under a work. A work that's on no stretch is refused.
+- A work counts from the start of `first_day` to the end of `last_day`, in local time.
+- Each measure is laid over the nearby track that needs it or something stricter, so a 20 can lie
+  inside a 60, inside a patrol. Each is imposed, inspected and lifted separately.
+- A mistake in the desk's files stops the program from starting. If it's already running, it keeps
+  the last good files, shows a warning, and refuses lifts until the mistake is mended.
+
+Operator
+- Nothing is imposed by itself, and only what's proposed can be imposed. What's in force keeps its
+  mileages and speed, so if the heat spreads, a longer restriction is proposed to replace it.
+- A countdown starts at imposition, or carries on from the longest-uninspected thing in force that
+  it overlaps.
+- A lift needs no inspection first, but the question says if there hasn't been one.
+- If the selected row disappears, nothing is selected.
+- An entry that can't be saved is refused, and the screen says NOT RECORDED.
+- log.csv is rewritten at each entry, so an edit made while the screen is open is lost. A damaged
+  log stops the program from starting. Its times are in UTC, and the screen's are local.
+- A desk can be open on one screen at a time.
