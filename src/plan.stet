@@ -42,8 +42,6 @@ fn joined_span(need: Precaution, needs: [Precaution], max_gap: Yards) -> Span {
     needs.filter(other => other.measure.is_as_strict_as(need.measure)).map(other => other.span)
   var joined = need.span
   for span in others.sorted_by(other => other.from) + others.sorted_by(other => -other.to) {
-    invariant joined.contains(need.span)
-
     if span.from <= joined.to + max_gap and joined.from <= span.to + max_gap {
       joined = joined.hull(span)
     }

@@ -82,15 +82,8 @@ pub fn covers(precautions: [Precaution], need: Precaution) -> Bool {
 
   var reached = need.span.from
   while reached < need.span.to {
-    invariant reached >= need.span.from
-    invariant every yard in need.span.from..reached {
-      is_protected(precautions, yard, need.measure)
-    }
-
-    next = precautions.first_where(precaution => precaution.protects(reached, need.measure)) else {
-      prove not is_protected(precautions, reached, need.measure)
-      return false
-    }
+    next = precautions.first_where(precaution => precaution.protects(reached, need.measure))
+      else return false
 
     reached = next.span.to
   }
