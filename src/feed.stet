@@ -76,7 +76,7 @@ fn Feed.add_line(edit self, line: [u8], policy: Policy, now: Moment) {
   [when, sensor, temperature] = cells else fail Fault.malformed
   if when == "time" { return }
 
-  edit history = @histories.get_or_insert(sensor.trim(), History {})
+  edit history = @histories.get_or_insert(sensor.trim(), History())
   history.add(parse_reading(when.trim(), temperature.trim()), policy, now) catch e {
     history.is_faulty = true
     match e {

@@ -1,4 +1,4 @@
-import ./samples { files, history, noon, patrol, speed, test_desk }
+import ./samples { faulty_history, files, history, noon, patrol, speed, test_desk }
 
 fn rail_at(now: Moment, sensors: [History]) -> (Celsius, Source) {
   rail = temperature_of(sensors, test_desk().policy, now)
@@ -24,8 +24,7 @@ test "a stretch with no fresh reading uses the fallback, unless it was last seen
 }
 
 test "a sensor in the shade doesn't hide a hot one that has gone silent" {
-  expect rail_at(noon(), [History { ..history([56]), is_faulty: true }, history([35])])
-    == (56, :held)
+  expect rail_at(noon(), [faulty_history([56]), history([35])]) == (56, :held)
 }
 
 test "a limit applies from its exact temperature" {

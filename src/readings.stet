@@ -6,20 +6,57 @@ const max_clock_lead = 1m
 
 pub data Reading { at: Moment, celsius: Celsius }
 
-// `recent` is oldest first. `is_faulty` says that the last thing the sensor sent couldn't be used.
-pub data History { recent: List<Reading> = [], is_faulty: Bool = false }
+// `is_faulty` says that the last thing the sensor sent couldn't be used.
+pub type History { pub readonly recent: List<Reading> = [], pub is_faulty: Bool = false }
+  // So the last reading is the newest.
+  claim is_oldest_first(@recent)
+
+spec fn is_oldest_first(readings: [Reading]) -> Bool {
+  every later in 0..readings.size {
+    every earlier in 0..later { readings[earlier].at < readings[later].at }
+  }
+}
+
+pub fn History.new() -> History { History {} }
+
+// Of two readings for the same moment, the hotter counts.
+spec fn newer_of(a: Reading, b: Reading) -> Reading {
+  if a.at > b.at or (a.at == b.at and a.celsius >= b.celsius) { a } else { b }
+}
 
 pub data DatedAhead {}
 
 // Keeps as many readings as the trend needs. Of two for the same moment it keeps the hotter, so
 // reading a file again does no harm.
 pub fn History.add(edit self, reading: Reading, policy: Policy, now: Moment) {
+  claim fails == (reading.at > now + 1m)
+  claim if fails { self == old self }
+
+  // The newest reading ends up last, in whatever order they arrive.
+  claim if succeeds {
+    if (old @recent).last() is some(last) and last.at <= now + 1m {
+      @recent.last() == newer_of(last, reading)
+    } else if (old @recent).is_empty() {
+      @recent.last() == reading
+    } else {
+      @recent.last() is some(latest) and reading.at <= latest.at <= now + 1m
+    }
+  }
+
+  // Only a newer reading clears a fault.
+  claim if succeeds and (old @recent).last() is some(last) and last.at <= now + 1m {
+    @is_faulty == (old @is_faulty and reading.at <= last.at)
+  }
+
   if reading.at > now + max_clock_lead { fail DatedAhead {} }
 
   // If the desk's clock has been put back, what came before mustn't hide the new readings.
   @recent.retain(kept => kept.at <= now + max_clock_lead)
+  prove is_oldest_first(@recent)
+  prove if (old @recent).last() is some(last) and last.at <= now + 1m { @recent.last() == last }
 
   place = @recent.partition_point(kept => kept.at < reading.at)
+  prove every index in 0..@recent.size { (index < place) == (@recent[index].at < reading.at) }
   if place == @recent.size { @is_faulty = false }
   if place < @recent.size and @recent[place].at == reading.at {
     @recent[place].celsius = max(@recent[place].celsius, reading.celsius)
@@ -27,8 +64,10 @@ pub fn History.add(edit self, reading: Reading, policy: Policy, now: Moment) {
     @recent.insert(place, reading)
   }
 
-  newest = @recent[@recent.size - 1].at
-  @recent.retain(kept => newest - kept.at <= 1m * policy.trend_minutes)
+  prove is_oldest_first(@recent)
+  newest = @recent[@recent.size - 1]
+  @recent.retain(kept => newest.at - kept.at <= 1m * policy.trend_minutes)
+  prove @recent.last() == newest
 }
 
 pub fn History.is_fresh(self, policy: Policy, now: Moment) -> Bool {

@@ -1,4 +1,4 @@
-import ./samples { history, noon, test_desk }
+import ./samples { faulty_history, history, noon, test_desk }
 
 fn usual() -> Policy { test_desk().policy }
 
@@ -9,7 +9,7 @@ test "a reading is fresh for exactly as long as the desk says" {
 }
 
 test "a reading that arrives late doesn't replace the latest, or clear a fault" {
-  var sensor = History { ..history([50]), is_faulty: true }
+  var sensor = faulty_history([50])
   sensor.add(Reading { at: noon() - 10m, celsius: 30 }, usual(), noon())
   expect sensor.recent == history([30, 50]).recent and not sensor.is_fresh(usual(), noon())
 

@@ -46,12 +46,20 @@ pub fn noon() -> Moment { Moment.from_seconds(1_814_443_200) }  // on 1 July 202
 
 // Readings that are ten minutes apart, of which the last is at noon.
 pub fn history(temperatures: [Celsius]) -> History {
-  var recent = List<Reading>()
+  var sensor = History()
   for index, celsius in temperatures {
-    recent.push(Reading { at: noon() - 10m * (temperatures.size - 1 - index), celsius })
+    at = noon() - 10m * (temperatures.size - 1 - index)
+    sensor.add(Reading { at, celsius }, test_desk().policy, noon())
   }
 
-  History { recent }
+  sensor
+}
+
+// The same, from a sensor that then sent an error code.
+pub fn faulty_history(temperatures: [Celsius]) -> History {
+  var sensor = history(temperatures)
+  sensor.is_faulty = true
+  sensor
 }
 
 // A register in which these were imposed at noon.
