@@ -3,6 +3,7 @@ import csv
 import io
 import time
 import ./desk { Celsius, Degrees, Policy }
+import ./last_readings { LastReading }
 import ./readings { History, Reading }
 
 // Enough of the file to tell whether it has been replaced, and not just added to.
@@ -34,6 +35,17 @@ pub fn Feed.new() -> Feed { Feed {} }
 pub fn Feed.poll(edit self, folder: Path, policy: Policy) {
   @read_failure = none
   @read_on(io.open("{folder}/readings.csv"), policy) catch e { @read_failure = "{e.reason}" }
+}
+
+// Puts back the last readings that readings.csv no longer gives.
+pub fn Feed.recall(edit self, known: Map<Text, LastReading>, policy: Policy, now: Moment) {
+  claim every sensor, last in known {
+    @histories.get(sensor) is some(history) and history.remembers(last.reading(), policy, now)
+  }
+
+  for sensor, last in known {
+    @histories.get_or_insert(sensor, History()).recall(last.reading(), last.is_faulty, policy, now)
+  }
 }
 
 // A skipped line is shown for as long as its reading would have been fresh.

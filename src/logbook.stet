@@ -1,8 +1,8 @@
 // log.csv, which holds every entry that the register was made from.
-import csv
 import io
 import ./desk { Invalid }
 import ./register { Entry, Register }
+import ./saved_rows
 
 // The entries are frozen because the screen copies its state at each event.
 pub type Logbook { file: Path, entries: Frozen<List<Entry>>, pub readonly register: Register }
@@ -10,12 +10,7 @@ pub type Logbook { file: Path, entries: Frozen<List<Entry>>, pub readonly regist
 // A damaged log is refused, since skipping a row could forget a restriction that's in force.
 pub fn open(folder: Path) -> Logbook {
   file: Path = "{folder}/log.csv"
-  text = io.read_text(file) catch e {
-    if e.reason is not :missing { fail Invalid { file: "log.csv", problem: "{e.reason}" } }
-    to_csv([])
-  }
-
-  entries = desk.parse_rows<Entry>("log.csv", text)
+  entries = saved_rows.load<Entry>(file, "log.csv")
   var replayed = Register.new()
   for index, entry in entries {
     replayed.apply(entry) catch refusal {
@@ -26,8 +21,7 @@ pub fn open(folder: Path) -> Logbook {
   Logbook { file, entries: Frozen.of(entries), register: replayed }
 }
 
-// The entry takes effect only once it's on the disk. The file is replaced whole, so that a crash
-// can't leave half a row.
+// The entry takes effect only once it's on the disk.
 pub fn Logbook.record(edit self, entry: Entry) {
   claim if succeeds { io.save returned _ } else { @register == old @register }
   claim if succeeds and entry.action is :lifted {
@@ -41,16 +35,6 @@ pub fn Logbook.record(edit self, entry: Entry) {
   var changed = @register
   changed.apply(entry)
   entries = @entries.value + [entry]
-  io.save(@file, to_csv(entries))
+  saved_rows.save(@file, entries)
   (@entries, @register) = (Frozen.of(entries), changed)
-}
-
-fn to_csv(entries: [Entry]) -> Text {
-  var writer = csv.Writer.for_programs(',', line_ending: :lf)
-  writer.write_header<Entry>()
-  for entry in entries {
-    writer.write_record(entry) catch e { panic("every entry can be written: {e}") }
-  }
-
-  writer.take_text()
 }

@@ -45,6 +45,30 @@ test "a restriction outlasts a crash and the heat, until it's lifted" with scena
   })
 }
 
+test "a silent sensor's last reading outlasts its file and a restart" with scenarios {
+  scenarios.run(main, autostart: false, () => {
+    write_desk()
+    header = files().stretches.lines()[0]
+    write_file("desk/stretches.csv", "{header}\nCutting,0m,1m,46,50,60,54,20\n")
+    write_file("desk/sensors.csv", "name,at\nSun,0m10ch\nShade,0m70ch\n")
+    write_file("desk/readings.csv", "{Clock.now() - 1h},Sun,56\n{Clock.now()},Shade,40\n")
+    first = start()
+    press(first, "i", "R1 imposed: 20 mph")
+    write_file("desk/readings.csv", "{Clock.now()},Shade,40\n")
+    first.signal(each(:kill, :term))
+    _ = first.wait_for_exit(1s)
+
+    second = start()
+    press(second, "", "56.0?")
+    press(second, "", "sensor silent")
+    press(second, "ly", "R1 is still needed")
+
+    write_file("desk/readings.csv", "{Clock.now()},Sun,41\n")
+    press(second, "", "can lift")
+    press(second, "ly", "R1 lifted")
+  })
+}
+
 test "a desk can be open on only one screen" with scenarios {
   scenarios.run(main, autostart: false, () => {
     write_desk()

@@ -55,9 +55,46 @@ pub fn History.add(edit self, reading: Reading, policy: Policy, now: Moment) {
   prove is_oldest_first(@recent)
   prove if (old @recent).last() is some(last) and last.at <= now + 1m { @recent.last() == last }
 
+  if not (@recent.last() is some(last) and last.at >= reading.at) { @is_faulty = false }
+  @insert(reading, policy)
+}
+
+// Whether the reading still counts, unless the sensor has reported since. Once the desk's clock has
+// been put back before the reading, a fresh one is taken to have come since.
+pub spec fn History.remembers(self, known: Reading, policy: Policy, now: Moment) -> Bool {
+  @recent.last() is some(last)
+    and (last.celsius >= known.celsius
+      or last.at > known.at
+      or (known.at > now + 1m and @is_fresh(policy, now)))
+}
+
+// Puts back what was known to be the sensor's last reading, unless it has reported since.
+pub fn History.recall(edit self, known: Reading, was_faulty: Bool, policy: Policy, now: Moment) {
+  claim @remembers(known, policy, now)
+  claim if (old @recent).is_empty() {
+    @recent.last() == known and @is_faulty == (old @is_faulty or was_faulty)
+  }
+
+  // It never hides a newer reading.
+  claim if (old @recent).last() is some(last) and last.at > known.at { self == old self }
+
+  if @recent.last() is some(last) {
+    if last.at > known.at { return }
+
+    // After the clock is put back, the times don't say which came last, so the hotter counts.
+    is_ahead = known.at > now + max_clock_lead
+    if is_ahead and (@is_fresh(policy, now) or last.celsius >= known.celsius) { return }
+  }
+
+  @is_faulty = @is_faulty or was_faulty
+  @insert(known, policy)
+}
+
+fn History.insert(edit self, reading: Reading, policy: Policy) {
+  claim @recent.last() == newer_of((old @recent).last() else reading, reading)
+
   place = @recent.partition_point(kept => kept.at < reading.at)
   prove every index in 0..@recent.size { (index < place) == (@recent[index].at < reading.at) }
-  if place == @recent.size { @is_faulty = false }
   if place < @recent.size and @recent[place].at == reading.at {
     @recent[place].celsius = max(@recent[place].celsius, reading.celsius)
   } else {

@@ -37,6 +37,25 @@ test "readings carry on after the clock is put back" {
   expect sensor.recent == [earlier]
 }
 
+// The last reading after this one is recalled, and whether it's fresh at noon.
+fn recalled(take sensor: History, at: Moment, celsius: Celsius) -> (Celsius?, Bool) {
+  sensor.recall(Reading { at, celsius }, false, usual(), noon())
+  (sensor.recent.last()?.celsius, sensor.is_fresh(usual(), noon()))
+}
+
+test "a recalled reading counts unless there's a newer one" {
+  expect recalled(history([]), noon() - 1h, 56) == (56, false)
+  expect recalled(history([40]), noon() + each(0s, 1s), 56) == (56, true)
+  expect recalled(history([40]), noon(), 30) == (40, true)
+  expect recalled(history([40]), noon() - 1s, 56) == (40, true)
+}
+
+test "a reading from before the clock was put back gives way to a fresh one or a hotter one" {
+  expect recalled(history([40]), noon() + 2h, 56) == (40, true)
+  expect recalled(faulty_history([57]), noon() + 2h, 56) == (57, false)
+  expect recalled(faulty_history([40]), noon() + 2h, 56) == (56, false)
+}
+
 test "only the trend's window is kept" {
   var sensor = history([10, 40, 41, 42])
   sensor.add(Reading { at: noon() + 10m, celsius: 43 }, usual(), noon() + 10m)

@@ -5,6 +5,7 @@ import zone { Zone }
 import ./desk { Desk, Files, Invalid }
 import ./feed { Feed }
 import ./heat { Section }
+import ./last_readings { LastReadings }
 import ./plan
 import ./precaution { Precaution, is_protected }
 import ./track { Span }
@@ -25,6 +26,7 @@ pub spec fn is_served(section: Section, span: Span, precautions: [Precaution]) -
 pub type Watch {
   folder: Path,
   files: Files,
+  last_readings: LastReadings,
   pub readonly zone: Zone,
   pub readonly desk: Desk,
   pub readonly desk_problem: Invalid? = none,
@@ -38,6 +40,7 @@ pub fn open(folder: Path, take local: Zone) -> Watch {
   var opened = Watch {
     folder,
     files,
+    last_readings: last_readings.open(folder),
     zone: local,
     desk: desk.parse(files),
     feed: Feed.new(),
@@ -55,6 +58,9 @@ pub fn Watch.refresh(edit self) {
   @feed.poll(@folder, @desk.policy)
 
   @now = Clock.now()
+  @feed.recall(@last_readings.by_sensor, @desk.policy, @now)
+  @last_readings.update(@desk.sensors, @feed.histories)
+
   sections = heat.assess(@desk, @feed.histories, @now, @zone.to_local(@now).date)
   planned = plan.assemble(heat.needs_of(sections), @desk.policy.join_gap_yards)
   @outlook = Outlook { sections, planned }
@@ -69,6 +75,9 @@ pub fn Watch.warnings(self) -> List<Text> {
   var warnings = List<Text>()
   if @desk_problem is some(problem) { warnings.push("Changes not loaded: {problem}") }
   if @feed.warning(@desk.policy, @now) is some(warning) { warnings.push(warning) }
+  if @last_readings.save_failure is some(reason) {
+    warnings.push("Can't save last_readings.csv, so don't restart: {reason}")
+  }
 
   silent = @desk.sensors.filter(sensor => @is_silent(sensor)).map(sensor => "{sensor.name}")
   if not silent.is_empty() { warnings.push("No fresh reading from {silent.join(", ")}") }

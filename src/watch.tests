@@ -1,6 +1,6 @@
 import system { FakeDisk }
 import tasks
-import ./samples { patrol, save_desk, speed, weather }
+import ./samples { patrol, report, save_desk, speed, weather }
 
 with Fs, Disk, FileInfo, FileControl = FakeDisk.new()
 
@@ -41,4 +41,38 @@ test "a new work record is picked up, and a mistake after it leaves it standing"
   save_desk()
   line.refresh()
   expect line.outlook.planned == [] and line.warnings() == []
+}
+
+// The logger empties its file, and then the program is started again.
+fn restarted() -> Watch {
+  io.save("readings.csv", "")
+  open(".", Zone.new_utc())
+}
+
+test "a restart doesn't make a faulty sensor's last reading fresh" {
+  var line = watching(30, 30)
+  report("C", "-127")
+  line.refresh()
+  expect restarted().outlook.planned == [speed(60, 0, 1760)]
+}
+
+test "a silent sensor stops counting when it's taken out of sensors.csv" {
+  _ = watching(56, 30)
+  expect restarted().outlook.planned == [speed(20, 0, 1760)]
+
+  io.save("sensors.csv", "name,at\nB,1m100y\nM,5m880y\n")
+  expect restarted().outlook.planned == []
+}
+
+test "readings that can't be saved still count, with a warning, and are saved once they can be" {
+  var line = watching(30, 30)
+  weather(56, 30)
+  Fs.free_bytes = 0
+  line.refresh()
+  expect line.outlook.planned == [speed(20, 0, 1760)]
+  expect line.warnings().any(warning => warning.starts_with("Can't save last_readings.csv"))
+
+  Fs.free_bytes = 100_000
+  line.refresh()
+  expect line.warnings() == [] and restarted().outlook.planned == [speed(20, 0, 1760)]
 }

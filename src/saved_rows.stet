@@ -1,0 +1,25 @@
+// Reads and writes the tables that the program itself keeps in the desk's folder.
+import csv
+import io
+import ./desk { Invalid }
+
+// A file that's missing has no rows yet. One that's damaged or can't be read is refused.
+pub fn load<T: csv.Csv + Owned>(file: Path, name: Str) -> List<T> {
+  text = io.read_text(file) catch e {
+    if e.reason is :missing { return [] }
+    fail Invalid { file: name, problem: "{e.reason}" }
+  }
+
+  desk.parse_rows<T>(name, text)
+}
+
+// The file is replaced whole, so that a crash can't leave half a row.
+pub fn save<T: csv.Csv>(file: Path, rows: [T]) {
+  var writer = csv.Writer.for_programs(',', line_ending: :lf)
+  writer.write_header<T>()
+  for row in rows {
+    writer.write_record(row) catch e { panic("every row can be written: {e}") }
+  }
+
+  io.save(file, writer.take_text())
+}
