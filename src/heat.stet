@@ -21,6 +21,10 @@ fn temperature_of(sensors: [History], policy: Policy, now: Moment) -> Temperatur
     if sensor.recent.last() is some(last) { result.celsius >= last.celsius }
   }
 
+  // Nor is it taken to be any hotter than that, or than the fallback.
+  claim (result.source is :fallback and result.celsius == policy.fallback_c)
+    or any sensor in sensors { sensor.recent.last()?.celsius == result.celsius }
+
   assumed = match hottest(sensors.filter(sensor => sensor.is_fresh(policy, now))) {
     some(celsius) => Temperature { celsius, source: :measured }
     none => Temperature { celsius: policy.fallback_c, source: :fallback }
@@ -47,6 +51,11 @@ fn needed(stretch: Stretch, lost: LostMargin, rail: Temperature) -> Measure? {
 
   claim if rail.celsius >= stretch.crawl_c - lost {
     result is some(:speed(mph)) and mph == stretch.crawl_mph
+  }
+
+  // No speed is called for until its own limit is reached.
+  claim if rail.celsius < stretch.crawl_c - lost and result is some(:speed(mph)) {
+    mph == stretch.slow_mph and rail.celsius >= stretch.slow_c - lost
   }
 
   effective = rail.celsius + lost
@@ -85,6 +94,93 @@ pub data Section {
   next: Crossing?,
 }
 
+// Whether the sensor counts for the stretch.
+pub spec fn serves(sensor: Sensor, stretch: Stretch, policy: Policy) -> Bool {
+  max(stretch.from.yards - sensor.at.yards, sensor.at.yards - stretch.to.yards)
+    <= policy.sensor_reach_yards
+}
+
+// Whether the work lowers the limits of any of the stretch's yards today.
+pub spec fn disturbs(work: Work, stretch: Stretch, today: time.Date) -> Bool {
+  work.from.yards < stretch.to.yards
+    and stretch.from.yards < work.to.yards
+    and work.first_day <= today
+    and not (work.last_day is some(last_day) and last_day < today)
+}
+
+pub spec fn has_fresh_reading(
+  stretch: Stretch,
+  line: Desk,
+  histories: Map<Text, History>,
+  now: Moment,
+) -> Bool {
+  any sensor in line.sensors {
+    serves(sensor, stretch, line.policy)
+      and histories.get(sensor.name) is some(history)
+      and history.is_fresh(line.policy, now)
+  }
+}
+
+// Whether `rail` is the hottest of the last readings of the stretch's own sensors, and of the
+// fallback if none of them is fresh.
+spec fn is_temperature_of(
+  rail: Temperature,
+  stretch: Stretch,
+  line: Desk,
+  histories: Map<Text, History>,
+  now: Moment,
+) -> Bool {
+  falls_back = not has_fresh_reading(stretch, line, histories, now)
+  none_is_hotter = every sensor in line.sensors {
+    if serves(sensor, stretch, line.policy)
+        and histories.get(sensor.name)?.recent.last() is some(last) {
+      last.celsius <= rail.celsius
+    }
+  }
+
+  was_read = any sensor in line.sensors {
+    serves(sensor, stretch, line.policy)
+      and histories.get(sensor.name)?.recent.last()?.celsius == rail.celsius
+  }
+
+  (rail.source is :fallback) == falls_back
+    and none_is_hotter
+    and if falls_back {
+      rail.celsius == line.policy.fallback_c or (was_read and rail.celsius > line.policy.fallback_c)
+    } else {
+      was_read
+    }
+}
+
+// Whether the stretch has a section with just its yards and what they need, and so does each part
+// of it that's disturbed today, at the same temperature.
+pub spec fn is_assessed(
+  stretch: Stretch,
+  sections: [Section],
+  line: Desk,
+  histories: Map<Text, History>,
+  now: Moment,
+  today: time.Date,
+) -> Bool {
+  any whole in sections {
+    whole.span.from == stretch.from.yards
+      and whole.span.to == stretch.to.yards
+      and is_temperature_of(whole.rail, stretch, line, histories, now)
+      and whole.needs == needed(stretch, 0, whole.rail)
+      and every work in line.works {
+        if disturbs(work, stretch, today) { has_part(sections, stretch, work, whole.rail) }
+      }
+  }
+}
+
+spec fn has_part(sections: [Section], stretch: Stretch, work: Work, rail: Temperature) -> Bool {
+  any section in sections {
+    section.span.from == max(stretch.from.yards, work.from.yards)
+      and section.span.to == min(stretch.to.yards, work.to.yards)
+      and section.needs == needed(stretch, work.lower_by_c, rail)
+  }
+}
+
 // Lists each stretch, followed by its disturbed parts.
 pub fn assess(
   line: Desk,
@@ -92,19 +188,70 @@ pub fn assess(
   now: Moment,
   today: time.Date,
 ) -> List<Section> {
+  claim every stretch in line.stretches {
+    is_assessed(stretch, result, line, histories, now, today)
+  }
+
   works = line.works.filter(work => is_unsettled(work, today))
   var sections = List<Section>()
-  for stretch in line.stretches {
-    sensors = line.sensors
-      .filter(sensor => is_in_reach(sensor, stretch, line.policy))
-      .filter_map(sensor => copy histories.get(sensor.name))
-    sections.push(assess_stretch(stretch, 0, sensors, line.policy, now))
-
-    for work in works {
-      span = work.span().intersection(stretch.span()) else continue
-      lowered = assess_stretch(stretch, work.lower_by_c, sensors, line.policy, now)
-      sections.push(Section { ..lowered, name: work.name, span, is_disturbed: true })
+  for at, stretch in line.stretches {
+    invariant every done in line.stretches[..at] {
+      is_assessed(done, sections, line, histories, now, today)
     }
+
+    sensors = histories_of(stretch, line, histories)
+    prove is_temperature_of(
+      temperature_of(sensors, line.policy, now),
+      stretch,
+      line,
+      histories,
+      now,
+    )
+    sections.append(sections_of(stretch, works, sensors, line.policy, now))
+  }
+
+  sections
+}
+
+fn histories_of(stretch: Stretch, line: Desk, histories: Map<Text, History>) -> List<History> {
+  claim every sensor in line.sensors {
+    if serves(sensor, stretch, line.policy) and histories.get(sensor.name) is some(history) {
+      result.has(history)
+    }
+  }
+
+  claim every history in result {
+    any sensor in line.sensors {
+      serves(sensor, stretch, line.policy) and histories.get(sensor.name) == history
+    }
+  }
+
+  line.sensors
+    .filter(sensor => is_in_reach(sensor, stretch, line.policy))
+    .filter_map(sensor => copy histories.get(sensor.name))
+}
+
+fn sections_of(
+  stretch: Stretch,
+  works: [Work],
+  sensors: [History],
+  policy: Policy,
+  now: Moment,
+) -> List<Section> {
+  spec rail = temperature_of(sensors, policy, now)
+  claim result.first() is some(whole)
+    and whole.span == stretch.span()
+    and whole.rail == rail
+    and whole.needs == needed(stretch, 0, rail)
+  claim every work in works {
+    if work.span().overlaps(stretch.span()) { has_part(result, stretch, work, rail) }
+  }
+
+  var sections: List<Section> = [assess_stretch(stretch, 0, sensors, policy, now)]
+  for work in works {
+    span = work.span().intersection(stretch.span()) else continue
+    lowered = assess_stretch(stretch, work.lower_by_c, sensors, policy, now)
+    sections.push(Section { ..lowered, name: work.name, span, is_disturbed: true })
   }
 
   sections
