@@ -32,10 +32,12 @@ pub fn open(folder: Path) -> LastReadings {
   LastReadings { file, by_sensor: Frozen.of(by_sensor) }
 }
 
-// Notes the last reading of each of the desk's sensors, and saves them if any has changed. A save
-// that fails is tried again at the next call.
-pub fn LastReadings.update(edit self, sensors: [Sensor], histories: Map<Text, History>) {
-  claim every sensor in sensors {
+pub spec fn LastReadings.is_up_to_date(
+  self,
+  sensors: [Sensor],
+  histories: Map<Text, History>,
+) -> Bool {
+  every sensor in sensors {
     if histories.get(sensor.name) is some(history) and history.recent.last() is some(last) {
       @by_sensor.get(sensor.name) is some(noted)
         and noted.sensor == sensor.name
@@ -43,7 +45,12 @@ pub fn LastReadings.update(edit self, sensors: [Sensor], histories: Map<Text, Hi
         and noted.is_faulty == history.is_faulty
     }
   }
+}
 
+// Notes the last reading of each of the desk's sensors, and saves them if any has changed. A save
+// that fails is tried again at the next call.
+pub fn LastReadings.update(edit self, sensors: [Sensor], histories: Map<Text, History>) {
+  claim @is_up_to_date(sensors, histories)
   claim if @save_failure is none {
     io.save returned _ or (old @save_failure is none and @by_sensor == old @by_sensor)
   }

@@ -4,6 +4,7 @@ import ./board { Item }
 import ./logbook { Logbook }
 import ./precaution { Precaution }
 import ./register { Action, Entry, Order }
+import ./safety { is_safe, served_yards_are_safe }
 import ./watch { Watch, is_served }
 
 pub type Command =
@@ -51,6 +52,18 @@ pub fn Shift.handle(edit self, command: Command) {
       is_served(section, subject.span, @log.register.in_force())
     }
   }
+
+  // So those yards are safe, by the desk's own limits and works and each sensor's last reading.
+  claim every subject in (old @log.register).in_force() {
+    @log.register.in_force().has(subject) or every yard in subject.span.from..subject.span.to {
+      is_safe(yard, @log.register.in_force(), @watch)
+    }
+  } by {
+    served_yards_are_safe(subject.span, @log.register.in_force(), @watch)
+  }
+
+  // Those are read again before anything is recorded.
+  claim before Logbook.record(_, _) { Watch.refresh returned _ }
 
   if command is not :refresh { @notice = none }
   @carry_out(command) catch refused { @notice = :refused(refused.reason) }

@@ -1,10 +1,11 @@
 // The state of the line, kept up to date from the desk's folder. Nothing here can reach the
 // register, so no change in the weather can lift a restriction.
 import io
+import time
 import zone { Zone }
 import ./desk { Desk, Files, Invalid }
 import ./feed { Feed }
-import ./heat { Section }
+import ./heat { Section, is_assessed }
 import ./last_readings { LastReadings }
 import ./plan
 import ./precaution { Precaution, is_protected }
@@ -13,6 +14,12 @@ import ./track { Span }
 pub type Outlook { pub readonly sections: List<Section>, pub readonly planned: List<Precaution> }
   // The plan leaves out no yard of any section that's over a limit.
   claim every section in @sections { is_served(section, section.span, @planned) }
+
+fn Outlook.new(line: Desk, readings: Feed, now: Moment, today: time.Date) -> Outlook {
+  sections = heat.assess(line, readings.histories, now, today)
+  planned = plan.assemble(heat.needs_of(sections), line.policy.join_gap_yards)
+  Outlook { sections, planned }
+}
 
 // Whether the section has what it needs on those of its yards that are in the span.
 pub spec fn is_served(section: Section, span: Span, precautions: [Precaution]) -> Bool {
@@ -32,20 +39,31 @@ pub type Watch {
   pub readonly desk_problem: Invalid? = none,
   pub readonly feed: Feed,
   pub readonly now: Moment,
+  pub readonly today: time.Date,
   pub readonly outlook: Outlook,
 }
+  claim @today == @zone.to_local(@now).date
+  claim @last_readings.is_up_to_date(@desk.sensors, @feed.histories)
+
+  // The outlook is never behind the desk's files or the readings that have been taken in.
+  claim every stretch in @desk.stretches {
+    is_assessed(stretch, @outlook.sections, @desk, @feed.histories, @now, @today)
+  }
 
 pub fn open(folder: Path, take local: Zone) -> Watch {
   files = read_files(folder)
+  (line, unread, now) = (desk.parse(files), Feed.new(), Clock.now())
+  today = local.to_local(now).date
   var opened = Watch {
     folder,
     files,
     last_readings: last_readings.open(folder),
     zone: local,
-    desk: desk.parse(files),
-    feed: Feed.new(),
-    now: Clock.now(),
-    outlook: Outlook { sections: [], planned: [] },
+    desk: line,
+    feed: unread,
+    now,
+    today,
+    outlook: Outlook(line, unread, now, today),
   }
 
   opened.refresh()
@@ -53,17 +71,21 @@ pub fn open(folder: Path, take local: Zone) -> Watch {
 }
 
 pub fn Watch.refresh(edit self) {
+  // Whatever readings.csv holds now, a last reading counts until its sensor reports again.
+  claim every sensor, last in old @last_readings.by_sensor.value {
+    @feed.histories.get(sensor) is some(history)
+      and history.remembers(last.reading(), @desk.policy, @now)
+  }
+
   @desk_problem = none
-  @reload_desk() catch problem { @desk_problem = problem }
+  reload_desk(@folder, edit @files, edit @desk) catch problem { @desk_problem = problem }
   @feed.poll(@folder, @desk.policy)
 
   @now = Clock.now()
+  @today = @zone.to_local(@now).date
   @feed.recall(@last_readings.by_sensor, @desk.policy, @now)
   @last_readings.update(@desk.sensors, @feed.histories)
-
-  sections = heat.assess(@desk, @feed.histories, @now, @zone.to_local(@now).date)
-  planned = plan.assemble(heat.needs_of(sections), @desk.policy.join_gap_yards)
-  @outlook = Outlook { sections, planned }
+  @outlook = Outlook(@desk, @feed, @now, @today)
 }
 
 pub fn Watch.is_silent(self, sensor: desk.Sensor) -> Bool {
@@ -84,9 +106,9 @@ pub fn Watch.warnings(self) -> List<Text> {
   warnings
 }
 
-fn Watch.reload_desk(edit self) {
-  files = read_files(@folder)
-  if files != @files { (@desk, @files) = (desk.parse(files), files) }
+fn reload_desk(folder: Path, edit loaded: Files, edit line: Desk) {
+  files = read_files(folder)
+  if files != loaded { (line, loaded) = (desk.parse(files), files) }
 }
 
 fn read_files(folder: Path) -> Files {

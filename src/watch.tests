@@ -43,6 +43,20 @@ test "a new work record is picked up, and a mistake after it leaves it standing"
   expect line.outlook.planned == [] and line.warnings() == []
 }
 
+test "a work starts at local midnight, with no change to the files" {
+  save_desk()
+  local = zone.parse_posix("AEST-10") else panic("that's a zone")
+  io.append_lines("works.csv", "Tamping,0m,0m100y,2027-03-02,,5\n")
+  var line = open(".", local)
+  _ = tasks.sleep((time.parse("2027-03-01T13:59:59Z") else panic("that's a time")) - Clock.now())
+  line.refresh()
+  expect not line.outlook.planned.has(speed(20, 0, 100))
+
+  _ = tasks.sleep(1s)
+  line.refresh()
+  expect line.outlook.planned.has(speed(20, 0, 100))
+}
+
 // The logger empties its file, and then the program is started again.
 fn restarted() -> Watch {
   io.save("readings.csv", "")

@@ -1,0 +1,66 @@
+// What it means for a yard to be safe, in terms of the desk's own rows and the last readings. It
+// doesn't mention sections or how they're judged, so that it can't share their mistakes.
+import ./desk { Celsius, LostMargin, Stretch }
+import ./heat { disturbs, has_fresh_reading, serves }
+import ./precaution { Precaution, is_protected }
+import ./track { Span }
+import ./watch { Watch, is_served }
+
+// Whether the yard has all that it needs, by every stretch and every work that it lies in.
+pub spec fn is_safe(yard: Int, precautions: [Precaution], line: Watch) -> Bool {
+  every stretch in line.desk.stretches {
+    if stretch.from.yards <= yard < stretch.to.yards {
+      withstands_readings(yard, precautions, stretch, 0, line) and every work in line.desk.works {
+        if work.from.yards <= yard < work.to.yards and disturbs(work, stretch, line.today) {
+          withstands_readings(yard, precautions, stretch, work.lower_by_c, line)
+        }
+      }
+    }
+  }
+}
+
+// Each sensor's last reading counts, however old it is. So does the fallback, if none is fresh.
+spec fn withstands_readings(
+  yard: Int,
+  precautions: [Precaution],
+  stretch: Stretch,
+  lost: LostMargin,
+  line: Watch,
+) -> Bool {
+  withstands_sensors = every sensor in line.desk.sensors {
+    if serves(sensor, stretch, line.desk.policy)
+        and line.feed.histories.get(sensor.name)?.recent.last() is some(last) {
+      withstands(yard, precautions, stretch, lost, last.celsius)
+    }
+  }
+
+  withstands_sensors
+    and if not has_fresh_reading(stretch, line.desk, line.feed.histories, line.now) {
+      is_protected(precautions, yard, :patrol)
+        and withstands(yard, precautions, stretch, lost, line.desk.policy.fallback_c)
+    }
+}
+
+spec fn withstands(
+  yard: Int,
+  precautions: [Precaution],
+  stretch: Stretch,
+  lost: LostMargin,
+  celsius: Celsius,
+) -> Bool {
+  (celsius < stretch.patrol_c - lost or is_protected(precautions, yard, :patrol))
+    and (celsius < stretch.slow_c - lost
+      or is_protected(precautions, yard, :speed(stretch.slow_mph)))
+    and (celsius < stretch.crawl_c - lost
+      or is_protected(precautions, yard, :speed(stretch.crawl_mph)))
+}
+
+pub proof fn served_yards_are_safe(span: Span, precautions: [Precaution], line: Watch) {
+  claim if every section in line.outlook.sections { is_served(section, span, precautions) } {
+    every yard in span.from..span.to { is_safe(yard, precautions, line) }
+  }
+}
+
+pub proof fn the_plan_makes_every_yard_safe(yard: Int, line: Watch) {
+  claim is_safe(yard, line.outlook.planned, line)
+}
