@@ -9,6 +9,9 @@ SPEC.md is silent on these. Each has the answer that the program gives today.
   sensor's last reading still counts, until it reports again or is taken out of sensors.csv.
 - **May the operator lift a restriction that the rail still needs?** No, and there's no override.
   That includes one that only the fallback calls for.
+- **May an overdue restriction be lifted with no inspection?** Yes, once it isn't needed. If a patrol
+  takes its place, that's due `patrol_minutes` after the track was last seen, so it may not be late
+  yet.
 - **Do two works on the same track add up?** No. The one that takes more off the limits decides.
 - **Is there more than one track?** No. A desk is one line, and a restriction applies both ways.
 
@@ -21,6 +24,7 @@ SPEC.md is silent on these. Each has the answer that the program gives today.
 5. A lift never takes away protection that a yard still needs.
 6. Disturbed track never gets more margin than the track around it.
 7. What the screen says was recorded is still there after a crash or a restart.
+8. An overdue patrol stays overdue until its inspection is recorded, or it's lifted.
 
 ## Other rules
 Readings
@@ -54,7 +58,8 @@ Operator
 - Nothing is imposed by itself, and only what's proposed can be imposed. What's in force keeps its
   mileages and speed, so if the heat spreads, a longer restriction is proposed to replace it.
 - A countdown starts at imposition, or carries on from the longest-uninspected thing in force that
-  it overlaps.
+  it overlaps. It follows the present policy and clock, so a longer interval in policy.json, or
+  putting the clock back, can give an overdue patrol more time.
 - A lift needs no inspection first, but the question says if there hasn't been one.
 - If the selected row disappears, nothing is selected.
 - An entry that can't be saved is refused, and the screen says NOT RECORDED.

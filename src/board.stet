@@ -11,9 +11,14 @@ pub type Status =
 
 // `order` is none until the precaution has been imposed.
 pub data Item { precaution: Precaution, status: Status, order: Order? }
+  where order is none or order?.precaution == precaution
 
 // Lists what's in force and what's planned, in order along the line.
 pub fn items(planned: [Precaution], book: Register) -> List<Item> {
+  claim every order in book.orders {
+    any item in result { item.order == order }
+  }
+
   in_force = book.in_force()
   imposed = book.orders.map(order => {
     subject = order.precaution
@@ -32,6 +37,13 @@ pub fn items(planned: [Precaution], book: Register) -> List<Item> {
 }
 
 pub fn Item.is_overdue(self, policy: Policy, now: Moment) -> Bool {
+  claim result == match @order {
+    none => false
+    some(order) if order.precaution.measure is :patrol =>
+      now >= order.unseen_since + 1m * policy.patrol_minutes
+    some(order) => now >= order.unseen_since + 1m * policy.restricted_patrol_minutes
+  }
+
   @order is some(order) and now >= order.patrol_due(policy)
 }
 

@@ -77,6 +77,31 @@ pub fn Register.apply(edit self, entry: Entry) {
     @in_force().has(subject) or (entry.action is :lifted and entry.precaution() == subject)
   }
 
+  // Only its own inspection touches its countdown.
+  claim every order in old @orders {
+    @orders.has(order) or (entry.action is not :imposed and entry.precaution() == order.precaution)
+  }
+
+  claim if succeeds and entry.action is :inspected {
+    any order in @orders {
+      order.number == entry.number
+        and order.inspected_at == entry.time
+        and order.unseen_since == entry.time
+    }
+  }
+
+  // A new order takes over the time for which any of its track has gone unseen.
+  claim if succeeds and entry.action is :imposed {
+    @orders.last() is some(added)
+      and added.precaution == entry.precaution()
+      and added.unseen_since <= entry.time
+      and every order in old @orders {
+        if order.precaution.span.overlaps(added.precaution.span) {
+          added.unseen_since <= order.unseen_since
+        }
+      }
+  }
+
   match entry.action {
     :imposed => @impose(entry)
     :inspected => {

@@ -95,5 +95,10 @@ pub fn weather(cutting: Int, bank: Int) {
 pub fn shift_with(cutting: Int, bank: Int) -> Shift {
   save_desk()
   weather(cutting, bank)
+  reopened_shift()
+}
+
+// What the program would start with, from the files as they are.
+pub fn reopened_shift() -> Shift {
   Shift(watch.open(".", zone.Zone.new_utc()), logbook.open("."))
 }

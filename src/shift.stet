@@ -65,9 +65,31 @@ pub fn Shift.handle(edit self, command: Command) {
   // Those are read again before anything is recorded.
   claim before Logbook.record(_, _) { Watch.refresh returned _ }
 
+  // An order and its countdown are left alone, unless its own inspection or lift has been saved.
+  claim every order in old @log.register.orders {
+    @log.register.orders.has(order)
+      or (command is :inspect and old @selected == order.precaution)
+      or (command is :confirm_lift and (old @lifting)?.precaution == order.precaution)
+  }
+
+  claim @log.register == old @log.register or io.save returned _
+
+  // So an overdue patrol stays overdue, unless the policy is changed or the clock is put back.
+  claim if @watch.desk.policy == old @watch.desk.policy and @watch.now >= old @watch.now {
+    every order in @log.register.orders {
+      if (old self).shows_overdue(order) { @shows_overdue(order) }
+    }
+  }
+
   if command is not :refresh { @notice = none }
   @carry_out(command) catch refused { @notice = :refused(refused.reason) }
   @list_items()
+}
+
+spec fn Shift.shows_overdue(self, order: Order) -> Bool {
+  any item in @items {
+    item.order == order and item.is_overdue(@watch.desk.policy, @watch.now)
+  }
 }
 
 pub fn Shift.selected_row(self) -> Size? { @items.find_where(item => item.precaution == @selected) }

@@ -1,6 +1,6 @@
 import system { FakeDisk }
 import tasks
-import ./samples { patrol, shift_with, speed, weather }
+import ./samples { patrol, reopened_shift, shift_with, speed, weather }
 
 with Fs, Disk, FileInfo, FileControl = FakeDisk.new()
 
@@ -57,6 +57,43 @@ test "only what's in force can be inspected or lifted, and it can't be imposed t
   shift.run([:impose, :impose])
   expect shift.in_force() == [patrol(0, 1760)]
     and shift.notice == :refused("P1 is already in force.")
+}
+
+fn Shift.overdue(self) -> List<Precaution> {
+  @items
+    .filter(item => item.is_overdue(@watch.desk.policy, @watch.now))
+    .map(item => item.precaution)
+}
+
+test "a patrol stays overdue through cooling, a restart and an inspection that wasn't saved" {
+  _ = cooled_shift()
+  _ = tasks.sleep(30m)
+  var shift = shift_with(30, 30)
+  expect shift.overdue() == [speed(20, 0, 1760)]
+
+  Fs.free_bytes = 0
+  shift.handle(:inspect)
+  expect shift.overdue() == [speed(20, 0, 1760)]
+
+  Fs.free_bytes = 100_000
+  shift.handle(:inspect)
+  expect shift.overdue() == [] and reopened_shift().overdue() == []
+}
+
+test "a patrol that replaces an overdue restriction is due an hour after the track was last seen" {
+  var shift = shift_with(56, 30)
+  shift.handle(:impose)
+  _ = tasks.sleep(39m)
+  weather(46, 30)
+  shift.run([:refresh, :move(1), :impose, :move(-1), :ask_to_lift])
+  expect shift.overdue() == [speed(20, 0, 1760)]
+
+  shift.handle(:confirm_lift)
+  expect shift.overdue() == []
+
+  _ = tasks.sleep(20m)
+  shift.handle(:refresh)
+  expect shift.overdue() == [patrol(0, 1760)]
 }
 
 type Warmth = Int where 0 <= it <= 3
