@@ -19,6 +19,11 @@ pub fn items(planned: [Precaution], book: Register) -> List<Item> {
     any item in result { item.order == order }
   }
 
+  claim every subject in planned {
+    covers(book.in_force(), subject)
+      or any item in result { item.precaution == subject and item.status is :to_impose }
+  }
+
   in_force = book.in_force()
   imposed = book.orders.map(order => {
     subject = order.precaution

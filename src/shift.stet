@@ -33,6 +33,8 @@ pub type Shift {
 }
 
 pub fn Shift.new(take line: Watch, take log: Logbook) -> Shift {
+  claim result.flags_unsafe_yards()
+
   var shift = Shift { watch: line, log }
   shift.list_items()
   shift
@@ -40,6 +42,8 @@ pub fn Shift.new(take line: Watch, take log: Logbook) -> Shift {
 
 // This is the only way that the screen changes a Shift.
 pub fn Shift.handle(edit self, command: Command) {
+  claim @flags_unsafe_yards()
+
   // Nothing is lifted unless the operator was asked about that very thing, and confirmed it.
   claim every subject in (old @log.register).in_force() {
     @log.register.in_force().has(subject)
@@ -86,6 +90,14 @@ pub fn Shift.handle(edit self, command: Command) {
   @list_items()
 }
 
+// Whether each yard is safe under what's in force, or else lies in a row that asks to be imposed.
+spec fn Shift.flags_unsafe_yards(self) -> Bool {
+  every yard: Int {
+    is_safe(yard, @log.register.in_force(), @watch)
+      or any item in @items { item.status is :to_impose and item.precaution.span.has(yard) }
+  }
+}
+
 spec fn Shift.shows_overdue(self, order: Order) -> Bool {
   any item in @items {
     item.order == order and item.is_overdue(@watch.desk.policy, @watch.now)
@@ -122,6 +134,8 @@ fn Shift.carry_out(edit self, command: Command) {
 }
 
 fn Shift.list_items(edit self) {
+  claim @flags_unsafe_yards()
+
   was_empty = @items.is_empty()
   @items = board.items(@watch.outlook.planned, @log.register)
   if was_empty { @selected = @items.first()?.precaution }
