@@ -1,3 +1,4 @@
+import clock { FakeClock }
 import system { FakeDisk }
 import tasks
 import ./samples { patrol, report, save_desk, speed, weather }
@@ -89,4 +90,65 @@ test "readings that can't be saved still count, with a warning, and are saved on
   Fs.free_bytes = 100_000
   line.refresh()
   expect line.warnings() == [] and restarted().outlook.planned == [speed(20, 0, 1760)]
+}
+
+test "reading old lines again after the clock is put back doesn't cool the rail"
+    with Clock = FakeClock.new() {
+  _ = watching(30, 30)
+  _ = tasks.sleep(1h)
+  var line = watching(56, 30)
+  Clock.ms -= 1h.ms()
+  if each(false, true) {
+    line = open(".", Zone.new_utc())
+  } else {
+    io.save("readings.csv", "time,sensor,celsius\n" + io.read_text("readings.csv"))
+    line.refresh()
+  }
+
+  expect line.outlook.sections[0].rail == heat.Temperature { celsius: 56, source: :fallback }
+
+  weather(40, 30)
+  line.refresh()
+  expect line.outlook.planned == [] and restarted().outlook.planned == []
+}
+
+type Side = sun | shade
+type Warmth = Int where 0 <= it <= 3
+type Event = send(Side, Warmth) | send_error(Side) | fall_quiet | empty_file | remove_file | restart
+
+data Heard { at: Moment, celsius: Int, is_faulty: Bool = false }
+
+// The model has no files, and is never restarted.
+fn model_celsius(heard: Map<Side, Heard>) -> Int? {
+  is_measured = heard.any((_, last) => not last.is_faulty and Clock.now() - last.at <= 15m)
+  var counted = heard.map((_, last) => last.celsius)
+  if not is_measured { counted.push(50) }
+  counted.max()
+}
+
+test "no loss of readings.csv, and no restart, changes a stretch's temperature" (day: [Event; 16]) {
+  save_desk()
+  io.save("sensors.csv", "name,at\nsun,0m10ch\nshade,0m70ch\n")
+  var line = open(".", Zone.new_utc()), heard = Map<Side, Heard>()
+  for event in day {
+    _ = tasks.sleep(50s)
+    match event {
+      :send(side, warmth) => {
+        celsius = 41 + 5 * warmth
+        report(side.name, "{celsius}")
+        heard[side] = Heard { at: Clock.now(), celsius }
+      }
+      :send_error(side) => {
+        report(side.name, "-127")
+        if edit heard.get(side) is some(last) { last.is_faulty = true }
+      }
+      :fall_quiet => _ = tasks.sleep(11m)
+      :empty_file => io.save("readings.csv", "")
+      :remove_file => io.remove("readings.csv")
+      :restart => line = open(".", Zone.new_utc())
+    }
+
+    line.refresh()
+    expect line.outlook.sections[0].rail.celsius.to_int(:floor) == model_celsius(heard)
+  }
 }
