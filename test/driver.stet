@@ -25,8 +25,13 @@ pub fn save_desk(stretches: Str, works: Str, sensors: Str) {
 
 pub type Step = press(Str) | report(sensor: Str, celsius: Int) | see(Str)
 
-// Starts the program, takes the steps and quits.
-pub fn run(steps: [Step]) {
+pub type Ending = quit | ctrl_c | sigterm
+
+// What the terminal shows before the program starts.
+const prompt = "$ hot-rail-watch .\r\n"
+
+// Starts the program, takes the steps and ends it. It has to leave the terminal as it found it.
+pub fn run(steps: [Step], ending: Ending = :quit) {
   program = settings.program("PROGRAM") else panic("PROGRAM isn't set")
   options = exec.Start {
     input: :terminal,
@@ -38,7 +43,7 @@ pub fn run(steps: [Step]) {
 
   :started(child) = exec.start("{program} .", options) else panic("it didn't start")
   terminal = Exec.stream(child, :input) else panic("it has no terminal")
-  var screen = tui.Pane.new(80, 24, 0)
+  var screen = shell_screen()
   for step in steps {
     match step {
       :press(keys) => terminal.add(keys.bytes)
@@ -48,10 +53,36 @@ pub fn run(steps: [Step]) {
     }
   }
 
+  if has_usual_modes(terminal) { panic("it didn't take over the keyboard") }
+  match ending {
+    :quit => terminal.add("q".bytes)
+    :ctrl_c => terminal.add("\x03".bytes)
+    :sigterm => _ = Exec.signal(child, :term, false)
+  }
+
   // Read to the end, since it can't end while the terminal's buffer is full.
-  terminal.add("q".bytes)
-  while tasks.limit_waits(30s, () => terminal.next()) is not none {}
-  if not exec.wait_for_end(child) is :exited(0) { panic("it didn't end cleanly") }
+  while tasks.limit_waits(30s, () => terminal.next()) is some(output) { _ = screen.push(output) }
+  match (ending, exec.wait_for_end(child)) {
+    (:quit, :exited(0)) | (:ctrl_c, :exited(130)) | (:sigterm, :killed(15)) => {}
+    else => panic("it didn't end cleanly after {ending}")
+  }
+
+  if not has_usual_modes(terminal) { panic("{ending} didn't put the keyboard's modes back") }
+
+  (left, found) = (screen.frame(0), shell_screen().frame(0))
+  if left.runs() != found.runs() { panic("{ending} left the screen showing {left.text()}") }
+  if left.cursor != found.cursor { panic("{ending} didn't put the cursor back") }
+}
+
+fn shell_screen() -> tui.Pane {
+  var screen = tui.Pane.new(80, 24, 0)
+  _ = screen.push(prompt)
+  screen
+}
+
+fn has_usual_modes(terminal: net.Conn) -> Bool {
+  :ok(modes) = Exec.modes(terminal) else panic("the terminal's modes can't be read")
+  modes == exec.TerminalModes {}
 }
 
 // Plays the program's output on `screen`, which is a terminal emulator, until that shows `text`.
