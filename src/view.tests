@@ -1,3 +1,4 @@
+import io
 import system { FakeDisk }
 import tasks
 import ./samples { shift_with, weather }
@@ -100,4 +101,26 @@ test "the diagram shows sensors, restrictions and countdowns, and zooms in on th
   expect screen.contains("Needed 20========== In force 20========== Patrol in R1 30:00")
   expect operator.press("++").contains("Sensors ▾56 ▾30 Line")
   expect operator.press("+++++++++-----").contains("Sensors ▾56 ▾30 ▾30 Line")
+}
+
+test "the diagram tells what's needed from what's in force, as the operator steps down" {
+  var operator = Operator(56, 30)
+  expect operator.press("").contains("Needed 20========== In force Patrol in")
+
+  _ = operator.press("ip")
+  weather(51, 30)
+  screen = operator.wait(1s)
+  expect screen.contains("Needed 60========== In force 20==========")
+  expect screen.contains("60 mph 0m0000y–1m0000y can ease to")
+  expect operator.press("ni").contains("Needed 60========== In force 20==========")
+  expect operator.press("nl").contains("Last inspected 09:01.")
+  expect operator.press("y").contains("Needed 60========== In force 60==========")
+}
+
+test "disturbed track is marked, and shows its own limits" {
+  var operator = Operator(46, 30)
+  io.append_lines("works.csv", "Tamping,0m,0m10ch,2000-01-01,,10\n")
+  screen = operator.wait(1s)
+  expect screen.contains("Line ##━") and screen.contains("Needed 20P-")
+  expect screen.contains("↳ Tamping 0m0000y–0m0220y 46.0 35/40/45 20 mph")
 }
