@@ -37,6 +37,10 @@ pub fn Logbook.record(edit self, entry: Entry) {
       or (entry.action is not :imposed and entry.precaution() == order.precaution)
   }
 
+  // The log only grows, so no save leaves out an earlier entry.
+  claim @entries.value == if succeeds { old @entries.value + [entry] } else { old @entries.value }
+  claim before saved_rows.save<Entry>(_, rows) { rows == old @entries.value + [entry] }
+
   var changed = @register
   changed.apply(entry)
   entries = @entries.value + [entry]
