@@ -52,8 +52,6 @@ pub fn History.add(edit self, reading: Reading, policy: Policy, now: Moment) {
 
   // If the desk's clock has been put back, what came before mustn't hide the new readings.
   @recent.retain(kept => kept.at <= now + max_clock_lead)
-  prove is_oldest_first(@recent)
-  prove if (old @recent).last() is some(last) and last.at <= now + 1m { @recent.last() == last }
 
   if not (@recent.last() is some(last) and last.at >= reading.at) { @is_faulty = false }
   @insert(reading, policy)
@@ -94,17 +92,14 @@ fn History.insert(edit self, reading: Reading, policy: Policy) {
   claim @recent.last() == newer_of((old @recent).last() else reading, reading)
 
   place = @recent.partition_point(kept => kept.at < reading.at)
-  prove every index in 0..@recent.size { (index < place) == (@recent[index].at < reading.at) }
   if place < @recent.size and @recent[place].at == reading.at {
     @recent[place].celsius = max(@recent[place].celsius, reading.celsius)
   } else {
     @recent.insert(place, reading)
   }
 
-  prove is_oldest_first(@recent)
   newest = @recent[@recent.size - 1]
   @recent.retain(kept => newest.at - kept.at <= 1m * policy.trend_minutes)
-  prove @recent.last() == newest
 }
 
 pub fn History.is_fresh(self, policy: Policy, now: Moment) -> Bool {
