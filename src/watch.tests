@@ -112,6 +112,19 @@ test "reading old lines again after the clock is put back doesn't cool the rail"
   expect line.outlook.planned == [] and restarted().outlook.planned == []
 }
 
+test "a dead sensor isn't fresh again after the clock is put back" with Clock = FakeClock.new() {
+  var line = watching(30, 30)
+  _ = tasks.sleep(each(0m, 1h))
+  line.refresh()
+  Clock.ms -= 1h.ms()
+  for _ in 0..8 {
+    line.refresh()
+    expect line.outlook.sections[0].rail == heat.Temperature { celsius: 50, source: :fallback }
+    expect open(".", Zone.new_utc()).outlook == line.outlook
+    _ = tasks.sleep(10m)
+  }
+}
+
 type Side = sun | shade
 type Warmth = Int where 0 <= it <= 3
 type Event = send(Side, Warmth) | send_error(Side) | fall_quiet | empty_file | remove_file | restart
