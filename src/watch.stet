@@ -45,6 +45,12 @@ pub type Watch {
   claim @today == @zone.to_local(@now).date
   claim @last_readings.is_up_to_date(@desk.sensors, @feed.histories)
 
+  // Whatever the clock does next, it alone can't bring a silent sensor back.
+  claim every _, history in @feed.histories {
+    history.is_fresh(@desk.policy, @now)
+      or every other: Moment { not history.is_fresh(@desk.policy, other) }
+  }
+
   // The outlook is never behind the desk's files or the readings that have been taken in.
   claim every stretch in @desk.stretches {
     is_assessed(stretch, @outlook.sections, @desk, @feed.histories, @now, @today)
