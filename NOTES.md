@@ -32,13 +32,15 @@ Readings
 - A limit applies from its exact temperature. Readings are rounded to a tenth of a degree.
 - A line of readings.csv isn't read until its line ending arrives. The file may be replaced or
   emptied at any time. Sensors that sensors.csv doesn't list are ignored.
-- Each listed sensor's last reading, and whether a bad line followed it, is saved in
-  last_readings.csv, so it outlasts readings.csv and a restart. A line that's both added and removed
-  while the screen is closed is never seen.
+- Each listed sensor's last reading, and whether it has gone silent, is saved in last_readings.csv,
+  so it outlasts readings.csv and a restart. A line that's both added and removed while the screen
+  is closed is never seen.
 - If last_readings.csv can't be saved, the readings still count, and the screen warns and tries
   again. If it's damaged, the program doesn't start. If it's missing, it's started afresh.
 - A line that can't be used is skipped with a warning. That includes one outside -60 to 100 °C, or
   dated over a minute ahead. If it has its three cells, its sensor is silent until a newer good one.
+- A silent sensor stays silent until it gives a new good reading. Neither a change to the clock nor
+  a longer `fresh_minutes` brings it back.
 - Of two readings from one sensor for the same moment, the hotter counts.
 - If the desk's clock is put back, a last reading that's now over a minute ahead isn't fresh. It
   counts until its sensor gives a fresh reading, or one that's at least as hot.

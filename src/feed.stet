@@ -48,6 +48,13 @@ pub fn Feed.recall(edit self, known: Map<Text, LastReading>, policy: Policy, now
   }
 }
 
+// Keeps each silent sensor silent until it reports again, even if the clock is put back.
+pub fn Feed.mark_silent_sensors(edit self, policy: Policy, now: Moment) {
+  for _, edit history in @histories {
+    if not history.is_fresh(policy, now) { history.is_faulty = true }
+  }
+}
+
 // A skipped line is shown for as long as its reading would have been fresh.
 pub fn Feed.warning(self, policy: Policy, now: Moment) -> Text? {
   if @read_failure is some(reason) { return "Can't read readings.csv: {reason}" }

@@ -6,7 +6,7 @@ import ./desk { Celsius, Invalid, Sensor }
 import ./readings { History, Reading }
 import ./saved_rows
 
-// `is_faulty` says that the sensor then sent something that couldn't be used.
+// `is_faulty` is as in the sensor's History.
 pub data LastReading { time: Moment, sensor: Text, celsius: Celsius, is_faulty: Bool }
 
 pub LastReading is csv.Csv { is_saved = true }

@@ -6,7 +6,8 @@ const max_clock_lead = 1m
 
 pub data Reading { at: Moment, celsius: Celsius }
 
-// `is_faulty` says that the last thing the sensor sent couldn't be used.
+// `is_faulty` says that since its last reading, the sensor has sent something that couldn't be
+// used, or has been found not to be fresh.
 pub type History { pub readonly recent: List<Reading> = [], pub is_faulty: Bool = false }
   // So the last reading is the newest.
   claim is_oldest_first(@recent)

@@ -90,6 +90,7 @@ pub fn Watch.refresh(edit self) {
   @now = Clock.now()
   @today = @zone.to_local(@now).date
   @feed.recall(@last_readings.by_sensor, @desk.policy, @now)
+  @feed.mark_silent_sensors(@desk.policy, @now)
   @last_readings.update(@desk.sensors, @feed.histories)
   @outlook = Outlook(@desk, @feed, @now, @today)
 }
