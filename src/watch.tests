@@ -125,6 +125,22 @@ test "a dead sensor isn't fresh again after the clock is put back" with Clock = 
   }
 }
 
+// The logger drops its oldest line, so the rest are read again.
+fn trim_file() {
+  lines = io.read_text("readings.csv") catch io.Error { reason: :missing, .. } { "" }
+  io.save("readings.csv", lines.cut('\n').1 else "")
+}
+
+test "an old bad line doesn't silence its sensor when it's read again" {
+  var line = watching(30, 30)
+  io.append_lines("readings.csv", each("{Clock.now()},C,-127\n", "noon,C,30\n"))
+  weather(31, 30)
+  line.refresh()
+  trim_file()
+  line.refresh()
+  expect line.outlook.planned == []
+}
+
 type Side = sun | shade
 type Warmth = Int where 0 <= it <= 3
 type Event = send(Side, Warmth) | send_error(Side) | fall_quiet | empty_file | remove_file | restart
