@@ -1,4 +1,5 @@
 import clock { FakeClock }
+import random
 import system { FakeDisk }
 import tasks
 import ./samples { patrol, report, save_desk, speed, weather }
@@ -143,19 +144,36 @@ test "an old bad line doesn't silence its sensor when it's read again" {
 
 type Side = sun | shade
 type Warmth = Int where 0 <= it <= 3
-type Event = send(Side, Warmth) | send_error(Side) | fall_quiet | empty_file | remove_file | restart
+
+type Event =
+  | send(Side, Warmth)
+  | send_error(Side)
+  | fall_quiet
+  | trim_file
+  | empty_file
+  | remove_file
+  | restart
 
 data Heard { at: Moment, celsius: Int, is_faulty: Bool = false }
 
+fn Heard.is_fresh(self) -> Bool { not @is_faulty and Clock.now() - @at <= 15m }
+
 // The model has no files, and is never restarted.
 fn model_celsius(heard: Map<Side, Heard>) -> Int? {
-  is_measured = heard.any((_, last) => not last.is_faulty and Clock.now() - last.at <= 15m)
+  is_measured = heard.any((_, last) => last.is_fresh())
   var counted = heard.map((_, last) => last.celsius)
   if not is_measured { counted.push(50) }
   counted.max()
 }
 
-test "no loss of readings.csv, and no restart, changes a stretch's temperature" (day: [Event; 16]) {
+fn Watch.refresh_and_compare(edit self, heard: Map<Side, Heard>) {
+  @refresh()
+  expect @outlook.sections[0].rail.celsius.to_int(:floor) == model_celsius(heard)
+  expect @desk.sensors.map(sensor => not @is_silent(sensor))
+    == Side.all.map(side => heard.get(side)?.is_fresh() else false)
+}
+
+fn compare_with_model(day: [Event], reads_twice: Bool) {
   save_desk()
   io.save("sensors.csv", "name,at\nsun,0m10ch\nshade,0m70ch\n")
   var line = open(".", Zone.new_utc()), heard = Map<Side, Heard>()
@@ -172,12 +190,32 @@ test "no loss of readings.csv, and no restart, changes a stretch's temperature" 
         if edit heard.get(side) is some(last) { last.is_faulty = true }
       }
       :fall_quiet => _ = tasks.sleep(11m)
+      :trim_file => trim_file()
       :empty_file => io.save("readings.csv", "")
       :remove_file => io.remove("readings.csv")
       :restart => line = open(".", Zone.new_utc())
     }
 
-    line.refresh()
-    expect line.outlook.sections[0].rail.celsius.to_int(:floor) == model_celsius(heard)
+    line.refresh_and_compare(heard)
+
+    // A blank line at the top makes it read the whole file again.
+    if reads_twice and io.exists("readings.csv") {
+      io.save("readings.csv", "\n" + io.read_text("readings.csv"))
+      line.refresh_and_compare(heard)
+    }
   }
+}
+
+test "no loss of readings.csv, and no restart, changes a stretch's temperature" (day: [Event; 16]) {
+  compare_with_model(day, each(false, true))
+}
+
+test "nor on a long day that mixes every kind of event" (seed: u64, reads_twice: Bool) {
+  var kinds: List<Event> = [:fall_quiet, :trim_file, :empty_file, :remove_file, :restart]
+  for side in Side.all {
+    kinds.extend([:send(side, 0), :send(side, 2), :send(side, 3), :send_error(side)])
+  }
+
+  var rng = random.new(seed)
+  compare_with_model(List.filled_by(30, _ => kinds[rng.below(kinds.size)]), reads_twice)
 }
