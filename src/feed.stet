@@ -3,7 +3,7 @@ import csv
 import io
 import time
 import ./desk { Celsius, Degrees, Policy }
-import ./last_readings { LastReading }
+import ./last_readings { LastReading, LastReadings }
 import ./readings { History, Reading }
 
 // Enough of the file to tell whether it has been replaced, and not just added to.
@@ -32,9 +32,9 @@ pub fn Feed.new() -> Feed { Feed {} }
 
 // Takes in the lines that have been finished since the last call. If the file can't be read, the
 // readings so far are kept, and go stale as usual.
-pub fn Feed.poll(edit self, folder: Path, policy: Policy) {
+pub fn Feed.poll(edit self, folder: Path, known: LastReadings, policy: Policy) {
   @read_failure = none
-  @read_on(io.open("{folder}/readings.csv"), policy) catch e { @read_failure = "{e.reason}" }
+  @read_on(io.open("{folder}/readings.csv"), known, policy) catch e { @read_failure = "{e.reason}" }
 }
 
 // Puts back the last readings that readings.csv no longer gives.
@@ -64,19 +64,20 @@ pub fn Feed.warning(self, policy: Policy, now: Moment) -> Text? {
   "Skipped readings.csv line {skipped.line_number}: {skipped.fault.message}"
 }
 
-fn Feed.read_on(edit self, file: io.File, policy: Policy) {
+fn Feed.read_on(edit self, file: io.File, known: LastReadings, policy: Policy) {
   tail_size = @bookmark.tail.size
   if file.read_exact(@bookmark.offset - tail_size, tail_size) != @bookmark.tail {
     @bookmark = Bookmark {}
   }
 
+  is_from_start = @bookmark.offset == 0
   var pending = List<u8>()
   while file.read_more(@bookmark.offset + pending.size, edit pending) {
     end = pending.find_last('\n') else continue
     now = Clock.now()
     for line in pending[..end].split('\n') {
       @bookmark.line_number += 1
-      @add_line(line, policy, now) catch fault {
+      @add_line(line, known, is_from_start, policy, now) catch fault {
         @last_skipped = Skipped { line_number: @bookmark.line_number, fault, noticed_at: now }
       }
     }
@@ -88,20 +89,40 @@ fn Feed.read_on(edit self, file: io.File, policy: Policy) {
   }
 }
 
-fn Feed.add_line(edit self, line: [u8], policy: Policy, now: Moment) {
+// When the file is read from its start, its lines may have been seen before. `known` says what came
+// of those.
+fn Feed.add_line(
+  edit self,
+  line: [u8],
+  known: LastReadings,
+  is_from_start: Bool,
+  policy: Policy,
+  now: Moment,
+) {
   text = line.trim().utf8() else fail Fault.malformed
   rows = csv.rows(text, ',') catch _ { fail Fault.malformed }
   cells = rows.first() else return
-  [when, sensor, temperature] = cells else fail Fault.malformed
+  [when, name, temperature] = cells else fail Fault.malformed
   if when == "time" { return }
 
-  edit history = @histories.get_or_insert(sensor.trim(), History())
-  history.add(parse_reading(when.trim(), temperature.trim()), policy, now) catch e {
+  sensor = name.trim()
+  edit history = @histories.get_or_insert(sensor, History())
+  reading = parse_reading(when.trim(), temperature.trim()) catch fault {
     history.is_faulty = true
-    match e {
-      Fault(fault) => fail fault
-      readings.DatedAhead(_) => fail Fault.dated_ahead
-    }
+    fail fault
+  }
+
+  history.add(reading, policy, now) catch _ {
+    history.is_faulty = true
+    fail Fault.dated_ahead
+  }
+
+  // The sensor had recovered from any bad line above its last reading.
+  if is_from_start
+      and known.by_sensor.get(sensor) is some(last)
+      and reading == last.reading()
+      and history.recent.last() == reading {
+    history.is_faulty = last.is_faulty
   }
 }
 

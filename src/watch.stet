@@ -85,7 +85,7 @@ pub fn Watch.refresh(edit self) {
 
   @desk_problem = none
   reload_desk(@folder, edit @files, edit @desk) catch problem { @desk_problem = problem }
-  @feed.poll(@folder, @desk.policy)
+  @feed.poll(@folder, @last_readings, @desk.policy)
 
   @now = Clock.now()
   @today = @zone.to_local(@now).date
