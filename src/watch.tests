@@ -142,6 +142,41 @@ test "an old bad line doesn't silence its sensor when it's read again" {
   expect line.outlook.planned == []
 }
 
+fn Watch.read_again(edit self) {
+  if each(false, true) {
+    self = open(".", Zone.new_utc())
+  } else {
+    trim_file()
+    @refresh()
+  }
+}
+
+test "a line that was skipped for its date doesn't cool the rail when it's read again" {
+  var line = watching(30, 30)
+  for minutes in [10, 20, 60] {
+    io.append_lines("readings.csv", "{Clock.now() + 1m * minutes},C,30\n")
+  }
+
+  weather(56, 30)
+  line.refresh()
+  _ = tasks.sleep(each(30m, 1h))
+  line.read_again()
+  expect line.outlook.sections[0].rail == heat.Temperature { celsius: 56, source: :fallback }
+}
+
+test "nor does one from before the clock was put back" with Clock = FakeClock.new() {
+  var line = watching(30, 30)
+  weather(31, 30)
+  line.refresh()
+  Clock.ms -= 1h.ms()
+  if each(false, true) { line.refresh() }
+  weather(56, 30)
+  line.refresh()
+  _ = tasks.sleep(1h)
+  line.read_again()
+  expect line.outlook.sections[0].rail == heat.Temperature { celsius: 56, source: :fallback }
+}
+
 type Side = sun | shade
 type Warmth = Int where 0 <= it <= 3
 
