@@ -179,10 +179,12 @@ test "nor does one from before the clock was put back" with Clock = FakeClock.ne
 
 type Side = sun | shade
 type Warmth = Int where 0 <= it <= 3
+type Lead = Int where 2 <= it <= 60  // in minutes
 
 type Event =
   | send(Side, Warmth)
   | send_error(Side)
+  | send_misdated(Side, Lead)
   | fall_quiet
   | trim_file
   | empty_file
@@ -224,6 +226,11 @@ fn compare_with_model(day: [Event], reads_twice: Bool) {
         report(side.name, "-127")
         if edit heard.get(side) is some(last) { last.is_faulty = true }
       }
+      :send_misdated(side, lead) => {
+        // It's cooler than any good line, so it can't be mistaken for one.
+        io.append_lines("readings.csv", "{Clock.now() + 1m * lead},{side.name},40\n")
+        if edit heard.get(side) is some(last) { last.is_faulty = true }
+      }
       :fall_quiet => _ = tasks.sleep(11m)
       :trim_file => trim_file()
       :empty_file => io.save("readings.csv", "")
@@ -249,6 +256,7 @@ test "nor on a long day that mixes every kind of event" (seed: u64, reads_twice:
   var kinds: List<Event> = [:fall_quiet, :trim_file, :empty_file, :remove_file, :restart]
   for side in Side.all {
     kinds.extend([:send(side, 0), :send(side, 2), :send(side, 3), :send_error(side)])
+    kinds.extend([:send_misdated(side, 2), :send_misdated(side, 5)])
   }
 
   var rng = random.new(seed)
