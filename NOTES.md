@@ -35,10 +35,14 @@ Readings
 - Each listed sensor's last reading, and whether it has gone silent, is saved in last_readings.csv,
   so it outlasts readings.csv and a restart. A line that's both added and removed while the screen
   is closed is never seen.
-- If last_readings.csv can't be saved, the readings still count, and the screen warns and tries
-  again. If it's damaged, the program doesn't start. If it's missing, it's started afresh.
+- If last_readings.csv or misdated_lines.csv can't be saved, the readings still count, and the
+  screen warns and tries again. If one is damaged, the program doesn't start. If one is missing, it's
+  started afresh.
 - A line that can't be used is skipped with a warning. That includes one outside -60 to 100 °C, or
   dated over a minute ahead. If it has its three cells, its sensor is silent until a newer good one.
+- A line that was found to be dated ahead never becomes fresh, or cools the rail, if it's read again
+  after its date. If it's hotter than the last reading, it may then count until the next one. A line
+  that's first read after its date is believed, since nothing shows that it was misdated.
 - A silent sensor stays silent until it gives a new good reading. Neither a change to the clock nor
   a longer `fresh_minutes` brings it back.
 - Of two readings from one sensor for the same moment, the hotter counts.

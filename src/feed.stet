@@ -23,16 +23,18 @@ data Bookmark { offset: Int = 0, line_number: Int = 0, tail: List<u8> = [] }
 
 pub type Feed {
   pub readonly histories: Map<Text, History> = Map(),
+  pub readonly misdated: Map<Text, Reading>,  // each sensor's last line that was dated ahead
   bookmark: Bookmark = Bookmark {},
   last_skipped: Skipped? = none,
   read_failure: Text? = none,
 }
 
-pub fn Feed.new() -> Feed { Feed {} }
+pub fn Feed.new(take misdated: Map<Text, Reading> = Map()) -> Feed { Feed { misdated } }
 
 // Takes in the lines that have been finished since the last call. If the file can't be read, the
 // readings so far are kept, and go stale as usual.
 pub fn Feed.poll(edit self, folder: Path, known: LastReadings, policy: Policy) {
+  @note_clock_put_back(known, Clock.now())
   @read_failure = none
   @read_on(io.open("{folder}/readings.csv"), known, policy) catch e { @read_failure = "{e.reason}" }
 }
@@ -62,6 +64,14 @@ pub fn Feed.warning(self, policy: Policy, now: Moment) -> Text? {
   skipped = try @last_skipped
   if now - skipped.noticed_at > 1m * policy.fresh_minutes { return none }
   "Skipped readings.csv line {skipped.line_number}: {skipped.fault.message}"
+}
+
+// Putting the clock back leaves a last reading misdated, though it was in order when it came.
+fn Feed.note_clock_put_back(edit self, known: LastReadings, now: Moment) {
+  for sensor, last in known.by_sensor.value {
+    has_later_line = @misdated.get(sensor) is some(line) and line.at > last.time and last.is_faulty
+    if last.reading().is_ahead_of(now) and not has_later_line { @misdated[sensor] = last.reading() }
+  }
 }
 
 fn Feed.read_on(edit self, file: io.File, known: LastReadings, policy: Policy) {
@@ -112,8 +122,16 @@ fn Feed.add_line(
     fail fault
   }
 
-  history.add(reading, policy, now) catch _ {
+  // Its date may have come by now, as may those of misdated lines above it.
+  if is_from_start and known.misdated.get(sensor) == reading {
+    distrust_dates(edit history, copy known.by_sensor.get(sensor), policy)
+    @misdated[sensor] = reading
+    fail Fault.dated_ahead
+  }
+
+  history.add(reading, policy, now) catch readings.DatedAhead(_) {
     history.is_faulty = true
+    @misdated[sensor] = reading
     fail Fault.dated_ahead
   }
 
@@ -123,6 +141,15 @@ fn Feed.add_line(
       and reading == last.reading()
       and history.recent.last() == reading {
     history.is_faulty = last.is_faulty
+  }
+}
+
+fn distrust_dates(edit history: History, known: LastReading?, policy: Policy) {
+  if known is some(last) {
+    history.go_back_to(last.reading(), last.is_faulty, policy)
+  } else if history.recent.last()?.celsius is some(celsius) {
+    // With no date to trust, it's made old enough that any good reading replaces it.
+    history.go_back_to(Reading { at: Moment.epoch(), celsius }, true, policy)
   }
 }
 

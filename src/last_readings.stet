@@ -1,5 +1,8 @@
 // last_readings.csv, which holds each sensor's last reading. The logger may replace readings.csv at
 // any time, so without this a restart could forget a hot sensor that has gone silent.
+//
+// Beside it, misdated_lines.csv holds each sensor's last line that was dated ahead. Without that, a
+// restart would believe such lines once their dates had come.
 import csv
 import io
 import ./desk { Celsius, Invalid, Sensor }
@@ -13,23 +16,29 @@ pub LastReading is csv.Csv { is_saved = true }
 
 pub fn LastReading.reading(self) -> Reading { Reading { at: @time, celsius: @celsius } }
 
+data MisdatedLine { time: Moment, sensor: Text, celsius: Celsius }
+
+MisdatedLine is csv.Csv { is_saved = true }
+
 // The readings are frozen because the screen copies its state at each event.
 pub type LastReadings {
-  file: Path,
+  folder: Path,
   pub readonly by_sensor: Frozen<Map<Text, LastReading>>,
-  pub readonly save_failure: Text? = none,
+  pub readonly misdated: Map<Text, Reading>,
+  pub readonly save_failure: Invalid? = none,
 }
 
 // A damaged file is refused, since skipping a row could make the rail look cooler.
 pub fn open(folder: Path) -> LastReadings {
-  file: Path = "{folder}/last_readings.csv"
-  rows = saved_rows.load<LastReading>(file, "last_readings.csv")
+  rows = saved_rows.load<LastReading>("{folder}/last_readings.csv", "last_readings.csv")
   by_sensor = Map.of(rows, row => (row.sensor, row))
   if by_sensor.size < rows.size {
     fail Invalid { file: "last_readings.csv", problem: "a sensor is listed twice" }
   }
 
-  LastReadings { file, by_sensor: Frozen.of(by_sensor) }
+  lines = saved_rows.load<MisdatedLine>("{folder}/misdated_lines.csv", "misdated_lines.csv")
+  misdated = Map.of(lines, line => (line.sensor, Reading { at: line.time, celsius: line.celsius }))
+  LastReadings { folder, by_sensor: Frozen.of(by_sensor), misdated }
 }
 
 pub spec fn LastReadings.is_up_to_date(
@@ -47,19 +56,46 @@ pub spec fn LastReadings.is_up_to_date(
   }
 }
 
-// Notes the last reading of each of the desk's sensors, and saves them if any has changed. A save
-// that fails is tried again at the next call.
-pub fn LastReadings.update(edit self, sensors: [Sensor], histories: Map<Text, History>) {
+// Notes the last reading and the last misdated line of each of the desk's sensors, and saves
+// whichever file has changed. A save that fails is tried again at the next call.
+pub fn LastReadings.update(
+  edit self,
+  sensors: [Sensor],
+  histories: Map<Text, History>,
+  misdated: Map<Text, Reading>,
+) {
   claim @is_up_to_date(sensors, histories)
   claim if @save_failure is none {
-    io.save returned _ or (old @save_failure is none and @by_sensor == old @by_sensor)
+    (saved_rows.save<LastReading> returned _ and io.save returned _)
+      or (old @save_failure is none and @by_sensor == old @by_sensor)
+  }
+
+  is_retry = @save_failure.take() is not none
+  listed = of_listed_sensors(sensors, misdated)
+  if is_retry or listed != @misdated {
+    @misdated = listed
+    save_misdated(@folder, @misdated) catch e {
+      @save_failure = Invalid { file: "misdated_lines.csv", problem: "{e.reason}" }
+    }
   }
 
   latest = last_of(sensors, histories)
-  if latest == @by_sensor.value and @save_failure is none { return }
+  has_changed = latest != @by_sensor.value
+  @by_sensor = Frozen.of(latest)
+  if is_retry or has_changed {
+    saved_rows.save("{@folder}/last_readings.csv", @by_sensor.values()) catch e {
+      @save_failure = Invalid { file: "last_readings.csv", problem: "{e.reason}" }
+    }
+  }
+}
 
-  (@by_sensor, @save_failure) = (Frozen.of(latest), none)
-  saved_rows.save(@file, @by_sensor.values()) catch e { @save_failure = "{e.reason}" }
+fn of_listed_sensors(sensors: [Sensor], lines: Map<Text, Reading>) -> Map<Text, Reading> {
+  Map.of_pairs(sensors.filter_map(sensor => ("{sensor.name}", try lines.get(sensor.name))))
+}
+
+fn save_misdated(folder: Path, lines: Map<Text, Reading>) {
+  rows = lines.map((sensor, line) => MisdatedLine { time: line.at, sensor, celsius: line.celsius })
+  saved_rows.save("{folder}/misdated_lines.csv", rows)
 }
 
 fn last_of(sensors: [Sensor], histories: Map<Text, History>) -> Map<Text, LastReading> {

@@ -5,7 +5,7 @@ import ./track { Mileage }
 with Fs, Disk, FileInfo, FileControl = FakeDisk.new()
 
 fn LastReadings.note(edit self, cutting: History) {
-  @update(test_desk().sensors, Map.of_pairs([("C", cutting), ("Unlisted", history([20]))]))
+  @update(test_desk().sensors, Map.of_pairs([("C", cutting), ("Unlisted", history([20]))]), Map())
 }
 
 fn saved_celsius() -> Celsius? { open(".").by_sensor.get("C")?.celsius }
@@ -24,7 +24,7 @@ test "a reading reads back exactly" (celsius: Celsius, micros_ago: u32) {
   sensor.add(Reading { at, celsius }, test_desk().policy, noon())
 
   var kept = open(".")
-  kept.update([Sensor { name, at: Mileage { yards: 0 } }], Map.of_pairs([(name, sensor)]))
+  kept.update([Sensor { name, at: Mileage { yards: 0 } }], Map.of_pairs([(name, sensor)]), Map())
   expect open(".").by_sensor.get(name)?.reading() == Reading { at, celsius }
 }
 
@@ -55,4 +55,16 @@ test "a damaged or unreadable file isn't taken for an empty one" {
   io.save("last_readings.csv", saved)
   Fs.denied = ["last_readings.csv"]
   expect open(".") fails Invalid { file: "last_readings.csv", .. }
+}
+
+test "misdated lines have a table of their own, which is refused if it's damaged" {
+  line = Reading { at: noon(), celsius: 30 }
+  var kept = open(".")
+  kept.update(test_desk().sensors, Map(), Map.of_pairs([("C", line), ("Unlisted", line)]))
+  expect io.read_text("misdated_lines.csv").lines()
+    == ["time,sensor,celsius", "2027-07-01T12:00:00.000Z,C,30.0"]
+  expect open(".").misdated == kept.misdated
+
+  io.save("misdated_lines.csv", "")
+  expect open(".") fails Invalid { file: "misdated_lines.csv", .. }
 }

@@ -6,6 +6,8 @@ const max_clock_lead = 1m
 
 pub data Reading { at: Moment, celsius: Celsius }
 
+pub fn Reading.is_ahead_of(self, now: Moment) -> Bool { @at > now + max_clock_lead }
+
 // `is_faulty` says that since its last reading, the sensor has sent something that couldn't be
 // used, or has been found not to be fresh.
 pub type History { pub readonly recent: List<Reading> = [], pub is_faulty: Bool = false }
@@ -49,10 +51,10 @@ pub fn History.add(edit self, reading: Reading, policy: Policy, now: Moment) {
     @is_faulty == (old @is_faulty and reading.at <= last.at)
   }
 
-  if reading.at > now + max_clock_lead { fail DatedAhead {} }
+  if reading.is_ahead_of(now) { fail DatedAhead {} }
 
   // If the desk's clock has been put back, what came before mustn't hide the new readings.
-  @recent.retain(kept => kept.at <= now + max_clock_lead)
+  @recent.retain(kept => not kept.is_ahead_of(now))
 
   if not (@recent.last() is some(last) and last.at >= reading.at) { @is_faulty = false }
   @insert(reading, policy)
@@ -81,12 +83,30 @@ pub fn History.recall(edit self, known: Reading, was_faulty: Bool, policy: Polic
     if last.at > known.at { return }
 
     // After the clock is put back, the times don't say which came last, so the hotter counts.
-    is_ahead = known.at > now + max_clock_lead
+    is_ahead = known.is_ahead_of(now)
     if is_ahead and (@is_fresh(policy, now) or last.celsius >= known.celsius) { return }
   }
 
   @is_faulty = @is_faulty or was_faulty
   @insert(known, policy)
+}
+
+// Takes back the readings that are dated after `known`, since their dates can't be trusted. If the
+// last of them was hotter, its temperature still counts, but isn't fresh.
+pub fn History.go_back_to(edit self, known: Reading, was_faulty: Bool, policy: Policy) {
+  claim @recent.last() is some(last)
+    and last.at == known.at
+    and last.celsius >= known.celsius
+    and if (old @recent).last() is some(doubted) and doubted.at > known.at {
+      last.celsius >= doubted.celsius
+    }
+
+  var celsius = known.celsius
+  if @recent.last() is some(last) and last.at > known.at { celsius = max(celsius, last.celsius) }
+
+  @recent.retain(kept => kept.at <= known.at)
+  @insert(Reading { at: known.at, celsius }, policy)
+  @is_faulty = was_faulty or celsius > known.celsius
 }
 
 fn History.insert(edit self, reading: Reading, policy: Policy) {

@@ -58,12 +58,13 @@ pub type Watch {
 
 pub fn open(folder: Path, take local: Zone) -> Watch {
   files = read_files(folder)
-  (line, unread, now) = (desk.parse(files), Feed.new(), Clock.now())
+  (line, known) = (desk.parse(files), last_readings.open(folder))
+  (unread, now) = (Feed.new(known.misdated), Clock.now())
   today = local.to_local(now).date
   var opened = Watch {
     folder,
     files,
-    last_readings: last_readings.open(folder),
+    last_readings: known,
     zone: local,
     desk: line,
     feed: unread,
@@ -91,7 +92,7 @@ pub fn Watch.refresh(edit self) {
   @today = @zone.to_local(@now).date
   @feed.recall(@last_readings.by_sensor, @desk.policy, @now)
   @feed.mark_silent_sensors(@desk.policy, @now)
-  @last_readings.update(@desk.sensors, @feed.histories)
+  @last_readings.update(@desk.sensors, @feed.histories, @feed.misdated)
   @outlook = Outlook(@desk, @feed, @now, @today)
 }
 
@@ -104,8 +105,8 @@ pub fn Watch.warnings(self) -> List<Text> {
   var warnings = List<Text>()
   if @desk_problem is some(problem) { warnings.push("Changes not loaded: {problem}") }
   if @feed.warning(@desk.policy, @now) is some(warning) { warnings.push(warning) }
-  if @last_readings.save_failure is some(reason) {
-    warnings.push("Can't save last_readings.csv, so don't restart: {reason}")
+  if @last_readings.save_failure is some(failure) {
+    warnings.push("Can't save {failure.file}, so don't restart: {failure.problem}")
   }
 
   silent = @desk.sensors.filter(sensor => @is_silent(sensor)).map(sensor => "{sensor.name}")

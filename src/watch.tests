@@ -177,6 +177,31 @@ test "nor does one from before the clock was put back" with Clock = FakeClock.ne
   expect line.outlook.sections[0].rail == heat.Temperature { celsius: 56, source: :fallback }
 }
 
+test "a hot line from while the screen was closed counts, above a repeated misdated one or below" {
+  var line = watching(30, 30)
+  glitch = "2106-02-07T06:28:15Z,C,0\n"
+  io.append_lines("readings.csv", glitch)
+  line.refresh()
+  weather(56, 30)
+  is_repeated = each(false, true)
+  if is_repeated { io.append_lines("readings.csv", glitch) }
+  expect open(".", Zone.new_utc()).outlook.sections[0].rail
+    == heat.Temperature { celsius: 56, source: if is_repeated { :fallback } else { :measured } }
+
+  weather(30, 30)
+  expect open(".", Zone.new_utc()).outlook.planned == []
+}
+
+test "a hot line above a misdated one counts even if last_readings.csv is lost" {
+  var line = watching(56, 30)
+  io.append_lines("readings.csv", "{Clock.now() + 1h},C,30\n")
+  line.refresh()
+  _ = tasks.sleep(1h)
+  io.remove("last_readings.csv")
+  expect open(".", Zone.new_utc()).outlook.sections[0].rail
+    == heat.Temperature { celsius: 56, source: :fallback }
+}
+
 type Side = sun | shade
 type Warmth = Int where 0 <= it <= 3
 type Lead = Int where 2 <= it <= 60  // in minutes
