@@ -43,6 +43,26 @@ test "the feed carries on when its file is removed and started again" {
   expect feed.poll_c() == [40, 9] and feed.warning_now() is none
 }
 
+// A file with a line for each sensor, in which C's has `below` others after it.
+fn table_of(others_at: Moment, below: Int, c_celsius: Int) -> Text {
+  var lines = "{Clock.now()},C,{c_celsius}\n"
+  for number in 0..below { lines.add("{others_at},Sensor {number},30.0\n") }
+  lines
+}
+
+fn readings_after_replacing(below: Int) -> List<Celsius> {
+  start = Clock.now()
+  var feed = Feed.new()
+  io.save("readings.csv", table_of(start, below, 30))
+  _ = feed.poll_c()
+  io.save("readings.csv", table_of(start, below, 56))
+  feed.poll_c()
+}
+
+test "a replaced file is read, though it's as long as the last and ends the same way" {
+  expect readings_after_replacing(50) == [30, 56]
+}
+
 test "an error code makes a sensor silent until its next good reading" {
   var feed = Feed.new()
   report("C", "40")
