@@ -63,6 +63,12 @@ test "a replaced file is read, though it's as long as the last and ends the same
   expect readings_after_replacing(50) == [30, 56]
 }
 
+type OtherSensors = Int where 0 <= it <= 1000
+
+test "a changed line is seen wherever it is among a long line's sensors" (below: OtherSensors) {
+  expect readings_after_replacing(below) == [30, 56]
+}
+
 test "an error code makes a sensor silent until its next good reading" {
   var feed = Feed.new()
   report("C", "40")
