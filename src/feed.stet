@@ -6,8 +6,9 @@ import ./desk { Celsius, Degrees, Policy }
 import ./last_readings { LastReading, LastReadings }
 import ./readings { History, Reading }
 
-// Enough of the file to tell whether it has been replaced, and not just added to.
-const tail_bytes = 1024
+// Enough of the file to tell whether it has been replaced, and not just added to. It holds a line
+// from each of a few thousand sensors, since a logger may change only one of those.
+const tail_bytes = 128 * 1024
 
 table Fault   | message: Str {
   malformed   | "expected time,sensor,celsius"
