@@ -33,6 +33,7 @@ Readings
 - A line of readings.csv isn't read until its line ending arrives. The file may be replaced or
   emptied at any time, but a change that leaves its last 128 KB just as they were isn't noticed until
   a restart. Sensors that sensors.csv doesn't list are ignored.
+- readings.csv has to be a plain file. A pipe, or a link out of the desk's folder, gives a warning.
 - Each listed sensor's last reading, and whether it has gone silent, is saved in last_readings.csv,
   so it outlasts readings.csv and a restart. A line that's both added and removed while the screen
   is closed is never seen.

@@ -1,5 +1,6 @@
 // Follows readings.csv, to which the sensors' logger adds lines of time, sensor and temperature.
 import csv
+import file_details
 import io
 import time
 import ./desk { Celsius, Degrees, Policy }
@@ -37,7 +38,9 @@ pub fn Feed.new(take misdated: Map<Text, Reading> = Map()) -> Feed { Feed { misd
 pub fn Feed.poll(edit self, folder: Path, known: LastReadings, policy: Policy) {
   @note_clock_put_back(known, Clock.now())
   @read_failure = none
-  @read_on(io.open("{folder}/readings.csv"), known, policy) catch e { @read_failure = "{e.reason}" }
+  @read_on(file_details.open_regular_file("{folder}/readings.csv"), known, policy) catch e {
+    @read_failure = "{e.reason}"
+  }
 }
 
 // Puts back the last readings that readings.csv no longer gives.
