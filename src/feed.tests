@@ -97,3 +97,13 @@ test "no bytes at all hide the next line" (noise: List<u8>) {
   report("C", "56")
   expect feed.poll_c().last() == 56
 }
+
+test "little is left to be read again, whatever the file is filled with" (filler: [u8; 2]) {
+  io.save("readings.csv", List.filled_by(100_000, at => filler[at % 2]))
+  var feed = Feed.new()
+  _ = feed.poll_c()
+  expect feed.bookmark.offset >= 90_000
+
+  report("C", "56")
+  expect feed.poll_c() == [56]
+}
