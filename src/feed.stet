@@ -11,6 +11,9 @@ import ./readings { History, Reading }
 // from each of a few thousand sensors, since a logger may change only one of those.
 const tail_bytes = 128 * 1024
 
+// No reading is this long.
+const max_line_bytes = 4096
+
 table Fault   | message: Str {
   malformed   | "expected time,sensor,celsius"
   bad_time    | "the time must be like 2027-07-01T12:00:00Z"
@@ -22,6 +25,14 @@ data Skipped { line_number: Int, fault: Fault, noticed_at: Moment }
 
 // How far the file has been read. `tail` is what came just before `offset`.
 data Bookmark { offset: Int = 0, line_number: Int = 0, tail: List<u8> = [] }
+
+// Moves past the first `count` bytes of `pending`, and removes them.
+fn Bookmark.advance(edit self, edit pending: List<u8>, count: Size) {
+  @offset += count
+  seen = concat([@tail, pending[..count]])
+  @tail = copy seen.last_items(tail_bytes)
+  pending.remove_range(0, count)
+}
 
 pub type Feed {
   pub readonly histories: Map<Text, History> = Map(),
@@ -87,8 +98,17 @@ fn Feed.read_on(edit self, file: io.File, known: LastReadings, policy: Policy) {
   is_from_start = @bookmark.offset == 0
   var pending = List<u8>()
   while file.read_more(@bookmark.offset + pending.size, edit pending) {
-    end = pending.find_last('\n') else continue
     now = Clock.now()
+    end = pending.find_last('\n') else {
+      if pending.size > max_line_bytes {
+        @bookmark.advance(edit pending, pending.size - max_line_bytes)
+        line_number = @bookmark.line_number + 1
+        @last_skipped = Skipped { line_number, fault: :malformed, noticed_at: now }
+      }
+
+      continue
+    }
+
     for line in pending[..end].split('\n') {
       @bookmark.line_number += 1
       @add_line(line, known, is_from_start, policy, now) catch fault {
@@ -96,10 +116,7 @@ fn Feed.read_on(edit self, file: io.File, known: LastReadings, policy: Policy) {
       }
     }
 
-    @bookmark.offset += end + 1
-    seen = concat([@bookmark.tail, pending[..end + 1]])
-    @bookmark.tail = copy seen.last_items(tail_bytes)
-    pending.remove_range(0, end + 1)
+    @bookmark.advance(edit pending, end + 1)
   }
 }
 
