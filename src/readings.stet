@@ -54,7 +54,9 @@ pub fn History.add(edit self, reading: Reading, policy: Policy, now: Moment) {
   if reading.is_ahead_of(now) { fail DatedAhead {} }
 
   // If the desk's clock has been put back, what came before mustn't hide the new readings.
-  @recent.retain(kept => not kept.is_ahead_of(now))
+  if @recent.last() is some(newest) and newest.is_ahead_of(now) {
+    @recent.retain(kept => not kept.is_ahead_of(now))
+  }
 
   if not (@recent.last() is some(last) and last.at >= reading.at) { @is_faulty = false }
   @insert(reading, policy)
@@ -120,7 +122,8 @@ fn History.insert(edit self, reading: Reading, policy: Policy) {
   }
 
   newest = @recent[@recent.size - 1]
-  @recent.retain(kept => newest.at - kept.at <= 1m * policy.trend_minutes)
+  too_old = @recent.partition_point(kept => newest.at - kept.at > 1m * policy.trend_minutes)
+  @recent.remove_range(0, too_old)
 }
 
 pub fn History.is_fresh(self, policy: Policy, now: Moment) -> Bool {
