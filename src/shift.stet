@@ -50,6 +50,11 @@ pub fn Shift.handle(edit self, command: Command) {
       or (command is :confirm_lift and (old @lifting)?.precaution == subject)
   }
 
+  // And that question is only put when the operator asks, about the selected row.
+  claim if @lifting is some(order) and old @lifting != order {
+    command is :ask_to_lift and old @selected == order.precaution
+  }
+
   // On the yards of whatever was lifted, every section still has all that it needs.
   claim every subject in (old @log.register).in_force() {
     @log.register.in_force().has(subject) or every section in @watch.outlook.sections {
@@ -68,6 +73,12 @@ pub fn Shift.handle(edit self, command: Command) {
 
   // Those are read again before anything is recorded.
   claim before Logbook.record(_, _) { Watch.refresh returned _ }
+  claim if command is :refresh { Watch.refresh returned _ }
+
+  // Nothing is lifted on the strength of files that couldn't be loaded.
+  claim if @watch.desk_problem is not none and command is :confirm_lift {
+    Logbook.record never called
+  }
 
   // An order and its countdown are left alone, unless its own inspection or lift has been saved.
   claim every order in old @log.register.orders {

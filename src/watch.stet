@@ -84,6 +84,10 @@ pub fn Watch.refresh(edit self) {
       and history.remembers(last.reading(), @desk.policy, @now)
   }
 
+  // It really looks at the folder, and doesn't pass over a mistake in the desk's files.
+  claim Feed.poll returned _
+  claim if @desk_problem is none { read_files returned _ and reload_desk returned _ }
+
   @desk_problem = none
   reload_desk(@folder, edit @files, edit @desk) catch problem { @desk_problem = problem }
   @feed.poll(@folder, @last_readings, @desk.policy)
