@@ -6,12 +6,31 @@ SPEC.md is silent on these. Each has the answer that the program gives today.
 - **What is the cautious fallback?** The desk sets a temperature. A stretch with no fresh reading is
   taken to be at that, or at its last reading if that was hotter, and always needs at least a patrol.
 - **What if only some of a stretch's sensors go silent?** The fallback isn't used, but a silent
-  sensor's last reading still counts, until it reports again or is taken out of sensors.csv.
+  sensor's last reading still counts, until it reports again or is taken out of sensors.csv. So if
+  the one in the sun dies at dawn, the one in the shade decides all day, with a warning. The other
+  choice is to fall back as soon as any is silent.
 - **May the operator lift a restriction that the rail still needs?** No, and there's no override.
   That includes one that only the fallback calls for.
 - **May an overdue restriction be lifted with no inspection?** Yes, once it isn't needed. If a patrol
   takes its place, that's due `patrol_minutes` after the track was last seen, so it may not be late
-  yet.
+  yet: a 20 that's ten minutes late can become a patrol with twenty to go. The other choice is to
+  ask for an inspection first.
+- **May a change of policy or clock clear LATE?** Yes. A countdown follows the present ones, so a
+  longer interval gives more time, and an inspection that was logged with the clock a day fast puts
+  the next off by a day. The other choice is to fix the due time at each entry, and count an entry
+  that's dated ahead as late.
+- **May `restricted_patrol_minutes` be longer than `patrol_minutes`?** Yes, though hotter rail is
+  then walked less often. The other choice is to refuse that policy.
+- **Can the operator record a restriction whose proposal has just gone?** No. If the rail warms or
+  cools while it's being arranged, only the new proposal can be recorded. The other choice is to keep
+  the selected row until the operator leaves it.
+- **What if log.csv is missing?** The desk starts with nothing in force, and no warning. The other
+  choice is to ask for a new desk to be set up on purpose.
+- **What if a restriction's stretch is taken out of stretches.csv, or moved?** The restriction can be
+  lifted, however hot the rail was. The other choice is to say so in the question.
+- **Must readings be caught while the screen is closed?** They aren't. A line that's both added and
+  removed in that time is never seen, and a misdated one is believed if its date has come. To avoid
+  that, the logger has to keep its lines, and its clock right.
 - **Do two works on the same track add up?** No. The one that takes more off the limits decides.
 - **Is there more than one track?** No. A desk is one line, and a restriction applies both ways.
 
@@ -35,16 +54,14 @@ Readings
   a restart. Sensors that sensors.csv doesn't list are ignored.
 - readings.csv has to be a plain file. A pipe, or a link out of the desk's folder, gives a warning.
 - Each listed sensor's last reading, and whether it has gone silent, is saved in last_readings.csv,
-  so it outlasts readings.csv and a restart. A line that's both added and removed while the screen
-  is closed is never seen.
+  so it outlasts readings.csv and a restart.
 - If last_readings.csv or misdated_lines.csv can't be saved, the readings still count, and the
   screen warns and tries again. If one is damaged, the program doesn't start. If one is missing, it's
   started afresh.
 - A line that can't be used is skipped with a warning. That includes one outside -60 to 100 °C, or
   dated over a minute ahead. If it has its three cells, its sensor is silent until a newer good one.
 - A line that was found to be dated ahead never becomes fresh, or cools the rail, if it's read again
-  after its date. If it's hotter than the last reading, it may then count until the next one. A line
-  that's first read after its date is believed, since nothing shows that it was misdated.
+  after its date. If it's hotter than the last reading, it may then count until the next one.
 - A silent sensor stays silent until it gives a new good reading. Neither a change to the clock nor
   a longer `fresh_minutes` brings it back.
 - Of two readings from one sensor for the same moment, the hotter counts.
@@ -66,11 +83,11 @@ Operator
 - Nothing is imposed by itself, and only what's proposed can be imposed. What's in force keeps its
   mileages and speed, so if the heat spreads, a longer restriction is proposed to replace it.
 - A countdown starts at imposition, or carries on from the longest-uninspected thing in force that
-  it overlaps. It follows the present policy and clock, so a longer interval in policy.json, or
-  putting the clock back, can give an overdue patrol more time.
+  it overlaps.
 - A lift needs no inspection first, but the question says if there hasn't been one.
-- If the selected row disappears, nothing is selected.
-- An entry that can't be saved is refused, and the screen says NOT RECORDED.
+- If the selected row disappears, nothing is selected. When an empty list gets rows, the first is.
+- An entry that can't be saved is refused, and the screen says NOT RECORDED. If the disk failed at
+  the very end of the save, a restart before the next entry may find it recorded after all.
 - log.csv is rewritten at each entry, so an edit made while the screen is open is lost. A damaged
   log stops the program from starting. Its times are in UTC, and the screen's are local.
 - A desk can be open on one screen at a time.
