@@ -102,3 +102,17 @@ pub fn shift_with(cutting: Int, bank: Int) -> Shift {
 pub fn reopened_shift() -> Shift {
   Shift(watch.open(".", zone.Zone.new_utc()), logbook.open("."))
 }
+
+// Another desk, whose one stretch has two sensors.
+pub fn save_mill(fallback: Int = 53) {
+  save_desk()
+  change_file("policy.json", `"fallback_c": 50`, "\"fallback_c\": {fallback}")
+  io.save("stretches.csv", "{files().stretches.lines()[0]}\nMill,10m,11m,46,50,60,54,20\n")
+  io.save("sensors.csv", "name,at\nSun,10m10ch\nShade,10m30ch\n")
+}
+
+pub fn change_file(name: Str, from: Str, to: Str) {
+  text = io.read_text("./{name}")
+  if not text.contains(from) { panic("{name} doesn't have {from}") }
+  io.save("./{name}", text.replace(from, to))
+}

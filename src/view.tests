@@ -1,18 +1,16 @@
 import io
 import system { FakeDisk }
 import tasks
-import ./samples { shift_with, weather }
+import ./samples { change_file, reopened_shift, report, save_mill, shift_with, weather }
 
 with Fs, Disk, FileInfo, FileControl = FakeDisk.new()
 
 type Operator { screen: Screen, session: ui.Session }
 
-fn Operator.new(cutting: Int, bank: Int) -> Operator {
-  var operator = Operator {
-    screen: Screen(shift_with(cutting, bank)),
-    session: ui.Session.new((80, 24)),
-  }
+fn Operator.new(cutting: Int, bank: Int) -> Operator { Operator.on(shift_with(cutting, bank)) }
 
+fn Operator.on(take shift: Shift) -> Operator {
+  var operator = Operator { screen: Screen(shift), session: ui.Session.new((80, 24)) }
   _ = operator.press("")
   operator
 }
@@ -123,4 +121,43 @@ test "disturbed track is marked, and shows its own limits" {
   screen = operator.wait(1s)
   expect screen.contains("Line ##━") and screen.contains("Needed 20P-")
   expect screen.contains("↳ Tamping 0m0000y–0m0220y 46.0 35/40/45 20 mph")
+}
+
+fn report_dead_sun() {
+  io.append_lines("readings.csv", "{Clock.now() - 5h},Sun,20\n")
+}
+
+test "a stretch falls back if one of its sensors has died, or has never reported" {
+  (fallback, shade, shown, needed) =
+    each((53, "44", "53.0", "60 mph"), (53, "55", "55.0", "20 mph"), (30, "44", "44.0", "patrol"))
+  save_mill(fallback)
+  if each(true, false) { report_dead_sun() }
+  report("Shade", shade)
+
+  var operator = Operator.on(reopened_shift())
+  expect operator.press("").contains("{shown}? 46/50/54 {needed} FALLBACK")
+  expect operator.press("").contains("{needed} 10m0000y–11m0000y IMPOSE NOW")
+}
+
+test "the fallback holds a restriction until the dead sensor reports, or is taken out" {
+  save_mill()
+  report_dead_sun()
+  report("Shade", "44")
+  var operator = Operator.on(reopened_shift())
+  expect operator.press("ily").contains("R1 is still needed")
+
+  is_mended = each(true, false)
+  if is_mended { report("Sun", "45") } else { change_file("sensors.csv", "Sun,10m10ch\n", "") }
+  screen = operator.wait(1s)
+  expect screen.contains(if is_mended { "45.0 46/50/54 – –" } else { "44.0 46/50/54 – –" })
+  expect screen.contains("R1 60 mph 10m0000y–11m0000y can lift")
+}
+
+test "a projection from the sensor that's left doesn't hide the fallback" {
+  save_mill()
+  report("Shade", "42")
+  var operator = Operator.on(reopened_shift())
+  _ = operator.wait(10m)
+  report("Shade", "44")
+  expect operator.wait(1s).contains("53.0? 46/50/54 60 mph FALLBACK, 20 mph in 49min")
 }
