@@ -108,6 +108,21 @@ pub spec fn disturbs(work: Work, stretch: Stretch, today: time.Date) -> Bool {
     and not (work.last_day is some(last_day) and last_day < today)
 }
 
+// Whether the stretch has a sensor, and a fresh reading from every one that it has.
+pub spec fn is_fully_read(
+  stretch: Stretch,
+  line: Desk,
+  histories: Map<Text, History>,
+  now: Moment,
+) -> Bool {
+  has_sensor = any sensor in line.sensors { serves(sensor, stretch, line.policy) }
+  has_sensor and every sensor in line.sensors {
+    if serves(sensor, stretch, line.policy) {
+      histories.get(sensor.name) is some(history) and history.is_fresh(line.policy, now)
+    }
+  }
+}
+
 pub spec fn has_fresh_reading(
   stretch: Stretch,
   line: Desk,

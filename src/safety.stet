@@ -1,7 +1,7 @@
 // What it means for a yard to be safe, in terms of the desk's own rows and the last readings. It
 // doesn't mention sections or how they're judged, so that it can't share their mistakes.
 import ./desk { Celsius, LostMargin, Stretch }
-import ./heat { disturbs, has_fresh_reading, serves }
+import ./heat { disturbs, is_fully_read, serves }
 import ./precaution { Precaution, is_protected }
 import ./track { Span }
 import ./watch { Watch, is_served }
@@ -19,7 +19,8 @@ pub spec fn is_safe(yard: Int, precautions: [Precaution], line: Watch) -> Bool {
   }
 }
 
-// Each sensor's last reading counts, however old it is. So does the fallback, if none is fresh.
+// Each sensor's last reading counts, however old it is. So does the fallback, if any of them is
+// silent or has never reported, or if there are none.
 spec fn withstands_readings(
   yard: Int,
   precautions: [Precaution],
@@ -35,7 +36,7 @@ spec fn withstands_readings(
   }
 
   withstands_sensors
-    and if not has_fresh_reading(stretch, line.desk, line.feed.histories, line.now) {
+    and if not is_fully_read(stretch, line.desk, line.feed.histories, line.now) {
       is_protected(precautions, yard, :patrol)
         and withstands(yard, precautions, stretch, lost, line.desk.policy.fallback_c)
     }

@@ -222,7 +222,7 @@ fn Heard.is_fresh(self) -> Bool { not @is_faulty and Clock.now() - @at <= 15m }
 
 // The model has no files, and is never restarted.
 fn model_celsius(heard: Map<Side, Heard>) -> Int? {
-  is_measured = heard.any((_, last) => last.is_fresh())
+  is_measured = Side.all.all(side => heard.get(side)?.is_fresh() else false)
   var counted = heard.map((_, last) => last.celsius)
   if not is_measured { counted.push(50) }
   counted.max()
