@@ -3,12 +3,8 @@
 ## Open questions
 SPEC.md is silent on these. Each has the answer that the program gives today.
 
-- **What is the cautious fallback?** The desk sets a temperature. A stretch with no fresh reading is
-  taken to be at that, or at its last reading if that was hotter, and always needs at least a patrol.
-- **What if only some of a stretch's sensors go silent?** The fallback isn't used, but a silent
-  sensor's last reading still counts, until it reports again or is taken out of sensors.csv. So if
-  the one in the sun dies at dawn, the one in the shade decides all day, with a warning. The other
-  choice is to fall back as soon as any is silent.
+- **What is the cautious fallback?** The desk sets a temperature. A stretch on the fallback is taken
+  to be at the hottest of that and its sensors' last readings, and always needs at least a patrol.
 - **May the operator lift a restriction that the rail still needs?** No, and there's no override.
   That includes one that only the fallback calls for.
 - **May an overdue restriction be lifted with no inspection?** Yes, once it isn't needed. If a patrol
@@ -37,8 +33,9 @@ SPEC.md is silent on these. Each has the answer that the program gives today.
 ## Rules that must always hold
 1. Where restrictions overlap, the lowest speed applies.
 2. Joining stretches into a restriction never leaves an affected yard out.
-3. A stretch with no fresh reading uses the cautious fallback, and a sensor that goes silent never
-   makes the rail look cooler.
+3. While any sensor within a stretch's reach is silent, or it has none, each of its yards is planned
+   at least what the fallback calls for, and no lift leaves it with less. A sensor that goes silent
+   never makes the rail look cooler.
 4. Cooling alone never lifts a restriction. Only the operator's confirmation does.
 5. A lift never takes away protection that a yard still needs.
 6. Disturbed track never gets more margin than the track around it.
@@ -48,6 +45,10 @@ SPEC.md is silent on these. Each has the answer that the program gives today.
 ## Other rules
 Readings
 - The hottest of a stretch's sensors decides, for its disturbed parts too.
+- A listed sensor that has never reported is silent. A silent sensor keeps every stretch within its
+  reach on the fallback, and its last reading counts, until it gives a fresh reading or is taken out
+  of sensors.csv.
+- A stretch on the fallback shows FALLBACK, followed by any projection from its fresh sensors.
 - A limit applies from its exact temperature. Readings are rounded to a tenth of a degree.
 - A line of readings.csv isn't read until its line ending arrives. The file may be replaced or
   emptied at any time, but a change that leaves its last 128 KB just as they were isn't noticed until

@@ -5,15 +5,15 @@ import ./precaution { Measure, Precaution }
 import ./readings { History }
 import ./track { Span }
 
-// A `held` temperature is the last reading of a silent sensor, which was hotter than the fresh
-// ones.
-pub type Source = measured | held | fallback
+// On the `fallback`, the temperature is the desk's own, or a last reading if that was hotter.
+pub type Source = measured | fallback
 
 pub data Temperature { celsius: Celsius, source: Source }
 
 // The temperature that a stretch with these sensors is taken to be at.
 fn temperature_of(sensors: [History], policy: Policy, now: Moment) -> Temperature {
-  claim (result.source is :fallback) == every sensor in sensors { not sensor.is_fresh(policy, now) }
+  claim (result.source is :fallback)
+    == (sensors.is_empty() or any sensor in sensors { not sensor.is_fresh(policy, now) })
   claim if result.source is :fallback { result.celsius >= policy.fallback_c }
 
   // However long a sensor is silent, the rail is never taken to be cooler than it last said.
@@ -25,20 +25,14 @@ fn temperature_of(sensors: [History], policy: Policy, now: Moment) -> Temperatur
   claim (result.source is :fallback and result.celsius == policy.fallback_c)
     or any sensor in sensors { sensor.recent.last()?.celsius == result.celsius }
 
-  assumed = match hottest(sensors.filter(sensor => sensor.is_fresh(policy, now))) {
-    some(celsius) => Temperature { celsius, source: :measured }
-    none => Temperature { celsius: policy.fallback_c, source: :fallback }
-  }
+  hottest = sensors.filter_map(sensor => sensor.recent.last()?.celsius).max()
+    else return Temperature { celsius: policy.fallback_c, source: :fallback }
 
-  if hottest(sensors) is some(celsius) and celsius > assumed.celsius {
-    Temperature { celsius, source: if assumed.source is :measured { :held } else { :fallback } }
+  if sensors.all(sensor => sensor.is_fresh(policy, now)) {
+    Temperature { celsius: hottest, source: :measured }
   } else {
-    assumed
+    Temperature { celsius: max(hottest, policy.fallback_c), source: :fallback }
   }
-}
-
-fn hottest(sensors: [History]) -> Celsius? {
-  sensors.filter_map(sensor => sensor.recent.last()?.celsius).max()
 }
 
 // What the stretch needs where its limits are lowered by `lost`.
@@ -123,21 +117,8 @@ pub spec fn is_fully_read(
   }
 }
 
-pub spec fn has_fresh_reading(
-  stretch: Stretch,
-  line: Desk,
-  histories: Map<Text, History>,
-  now: Moment,
-) -> Bool {
-  any sensor in line.sensors {
-    serves(sensor, stretch, line.policy)
-      and histories.get(sensor.name) is some(history)
-      and history.is_fresh(line.policy, now)
-  }
-}
-
 // Whether `rail` is the hottest of the last readings of the stretch's own sensors, and of the
-// fallback if none of them is fresh.
+// fallback unless all of them are fresh.
 spec fn is_temperature_of(
   rail: Temperature,
   stretch: Stretch,
@@ -145,7 +126,7 @@ spec fn is_temperature_of(
   histories: Map<Text, History>,
   now: Moment,
 ) -> Bool {
-  falls_back = not has_fresh_reading(stretch, line, histories, now)
+  falls_back = not is_fully_read(stretch, line, histories, now)
   none_is_hotter = every sensor in line.sensors {
     if serves(sensor, stretch, line.policy)
         and histories.get(sensor.name)?.recent.last() is some(last) {
@@ -228,22 +209,24 @@ pub fn assess(
   sections
 }
 
+// A sensor that has never reported has an empty history, so that it counts as silent.
 fn histories_of(stretch: Stretch, line: Desk, histories: Map<Text, History>) -> List<History> {
   claim every sensor in line.sensors {
-    if serves(sensor, stretch, line.policy) and histories.get(sensor.name) is some(history) {
-      result.has(history)
+    if serves(sensor, stretch, line.policy) {
+      result.has(histories.get(sensor.name) else History())
     }
   }
 
   claim every history in result {
     any sensor in line.sensors {
-      serves(sensor, stretch, line.policy) and histories.get(sensor.name) == history
+      serves(sensor, stretch, line.policy)
+        and (histories.get(sensor.name) else History()) == history
     }
   }
 
   line.sensors
     .filter(sensor => is_in_reach(sensor, stretch, line.policy))
-    .filter_map(sensor => copy histories.get(sensor.name))
+    .map(sensor => copy histories.get(sensor.name) else History())
 }
 
 fn sections_of(

@@ -24,7 +24,7 @@ test "a stretch with no fresh reading uses the fallback, unless it was last seen
 }
 
 test "a sensor in the shade doesn't hide a hot one that has gone silent" {
-  expect rail_at(noon(), [faulty_history([56]), history([35])]) == (56, :held)
+  expect rail_at(noon(), [faulty_history([56]), history([35])]) == (56, :fallback)
 }
 
 test "a limit applies from its exact temperature" {

@@ -60,7 +60,7 @@ test "a silent sensor's last reading outlasts its file and a restart" with scena
 
     second = start()
     press(second, "", "56.0?")
-    press(second, "", "sensor silent")
+    press(second, "", "FALLBACK")
     press(second, "ly", "R1 is still needed")
 
     write_file("desk/readings.csv", "{Clock.now()},Sun,41\n")

@@ -5,7 +5,7 @@ import ./listing { Column, Listing }
 import ./look
 import ./shift { Shift }
 import ./watch { Watch }
-import ./heat { Section }
+import ./heat { Crossing, Section }
 
 pub fn show_items(shift: Shift, has_focus: Bool, width: Int, height: Int) {
   columns = [
@@ -83,16 +83,23 @@ fn section_cells(section: Section, now: Moment) -> List<Run> {
   ]
 }
 
+// A stretch on the fallback can still have a projection, from the sensors that it has left.
 fn outlook_cell(section: Section, now: Moment) -> Run {
-  if section.next is some(next) {
-    minutes = (next.at - now) / 1m
-    when = if minutes < 1 { "imminent" } else { "in {minutes}min" }
-    return Run { text: "{next.measure} {when}", style: look.of_measure(next.measure) }
+  match (section.rail.source, section.next) {
+    (:measured, none) => Run { text: "–", style: look.muted }
+    (:measured, some(next)) => Run {
+      text: projection(next, now),
+      style: look.of_measure(next.measure),
+    }
+    (:fallback, none) => Run { text: "FALLBACK", style: look.caution }
+    (:fallback, some(next)) => Run {
+      text: "FALLBACK, {projection(next, now)}",
+      style: look.caution,
+    }
   }
+}
 
-  match section.rail.source {
-    :measured => Run { text: "–", style: look.muted }
-    :held => Run { text: "sensor silent", style: look.caution }
-    :fallback => Run { text: "FALLBACK", style: look.caution }
-  }
+fn projection(next: Crossing, now: Moment) -> Text {
+  minutes = (next.at - now) / 1m
+  if minutes < 1 { "{next.measure} imminent" } else { "{next.measure} in {minutes}min" }
 }
