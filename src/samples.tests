@@ -4,9 +4,9 @@ import tasks
 import zone
 import ./desk { Celsius, Desk }
 import ./logbook
-import ./precaution { Mph, Precaution }
+import ./precaution { Measure, Mph, Precaution }
 import ./readings { History, Reading }
-import ./register { Entry, Register }
+import ./register { Action, Entry, Register }
 import ./shift { Shift }
 import ./track { Span, Yards }
 import ./watch
@@ -115,4 +115,19 @@ pub fn change_file(name: Str, from: Str, to: Str) {
   text = io.read_text("./{name}")
   if not text.contains(from) { panic("{name} doesn't have {from}") }
   io.save("./{name}", text.replace(from, to))
+}
+
+// Both of Mill's sensors report this.
+pub fn rail_at(celsius: Str) {
+  for sensor in ["Sun", "Shade"] { report(sensor, celsius) }
+}
+
+pub fn over_mill(measure: Measure) -> Precaution {
+  Precaution { span: Span { from: 17_600, to: 19_360 }, measure }
+}
+
+// Adds an entry to log.csv, as an earlier shift would have.
+pub fn log_entry(at: Moment, action: Action, number: Int, subject: Precaution) {
+  var log = logbook.open(".")
+  log.record(Entry(at, action, number, subject))
 }

@@ -1,7 +1,10 @@
 import io
 import system { FakeDisk }
 import tasks
-import ./samples { change_file, reopened_shift, report, save_mill, shift_with, weather }
+import ./samples {
+  change_file, log_entry, over_mill, rail_at, reopened_shift, report, save_mill, shift_with,
+  weather,
+}
 
 with Fs, Disk, FileInfo, FileControl = FakeDisk.new()
 
@@ -160,4 +163,31 @@ test "a projection from the sensor that's left doesn't hide the fallback" {
   _ = operator.wait(10m)
   report("Shade", "44")
   expect operator.wait(1s).contains("53.0? 46/50/54 60 mph FALLBACK, 20 mph in 49min")
+}
+
+// P1 is needed, and its last inspection is dated this far ahead of the clock.
+fn inspected_ahead(lead: Duration) -> Operator {
+  save_mill()
+  rail_at("47")
+  log_entry(Clock.now() - 10m, :imposed, 1, over_mill(:patrol))
+  log_entry(Clock.now() + lead, :inspected, 1, over_mill(:patrol))
+  Operator.on(reopened_shift())
+}
+
+test "an inspection that's dated tomorrow shows CLOCK? until there's a new one" {
+  var operator = inspected_ahead(24h)
+  screen = operator.press("")
+  expect screen.contains("2 Mar CLOCK?") and screen.contains("P1 CLOCK?")
+  expect screen.contains("1 LATE")
+  expect operator.press("p").contains("P1 1:00:00")
+
+  operator = Operator.on(reopened_shift())
+  expect not operator.press("").contains(each("CLOCK?", "LATE"))
+}
+
+test "an inspection is believed once the clock is within a minute of it" {
+  var operator = inspected_ahead(61s)
+  expect operator.press("").contains("P1 CLOCK?")
+  expect operator.wait(1s).contains("P1 1:01:00")
+  expect operator.wait(30s).contains("P1 1:00:30") and not operator.press("").contains("LATE")
 }
