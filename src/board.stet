@@ -49,6 +49,14 @@ pub fn Item.is_overdue(self, policy: Policy, now: Moment) -> Bool {
     some(order) => now >= order.unseen_since + 1m * policy.restricted_patrol_minutes
   }
 
+  // Whatever the log says, nothing waits much longer than its interval without an alarm.
+  claim if @order is some(order) and not result {
+    order.patrol_due(policy) - now <= 1m + 1m * match order.precaution.measure {
+      :patrol => policy.patrol_minutes
+      :speed(_) => policy.restricted_patrol_minutes
+    }
+  }
+
   @order is some(order) and now >= order.patrol_due(policy)
 }
 

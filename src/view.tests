@@ -2,7 +2,7 @@ import io
 import system { FakeDisk }
 import tasks
 import ./samples {
-  change_file, log_entry, over_mill, rail_at, reopened_shift, report, save_mill, shift_with,
+  change_file, log_entry, over_mill, rail_at, reopened_shift, report, save_mill, shift_with, speed,
   weather,
 }
 
@@ -190,4 +190,20 @@ test "an inspection is believed once the clock is within a minute of it" {
   expect operator.press("").contains("P1 CLOCK?")
   expect operator.wait(1s).contains("P1 1:01:00")
   expect operator.wait(30s).contains("P1 1:00:30") and not operator.press("").contains("LATE")
+}
+
+test "any entry that's dated ahead raises the alarm, even under a restriction that's on time" (
+  seconds: u32,
+  is_inspection: Bool,
+) {
+  (crawl, ahead) = (speed(20, 0, 1760), Clock.now() + 3m + 1s * seconds)
+  log_entry(if is_inspection { Clock.now() } else { ahead }, :imposed, 1, crawl)
+  if is_inspection { log_entry(ahead, :inspected, 1, crawl) }
+  log_entry(Clock.now(), :imposed, 2, speed(60, 0, 3520))
+
+  var operator = Operator(56, 51)
+  screen = operator.press("n")
+  expect screen.contains("1 LATE") and screen.contains("› R1")
+  expect screen.contains("Patrol in R1 CLOCK?") and screen.count("CLOCK?") == 2
+  expect not operator.press("p").contains("CLOCK?") and not operator.press("").contains("LATE")
 }
