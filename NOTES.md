@@ -11,10 +11,7 @@ SPEC.md is silent on these. Each has the answer that the program gives today.
   takes its place, that's due `patrol_minutes` after the track was last seen, so it may not be late
   yet: a 20 that's ten minutes late can become a patrol with twenty to go. The other choice is to
   ask for an inspection first.
-- **May a change of policy or clock clear LATE?** Yes. A countdown follows the present ones, so a
-  longer interval gives more time, and an inspection that was logged with the clock a day fast puts
-  the next off by a day. The other choice is to fix the due time at each entry, and count an entry
-  that's dated ahead as late.
+- **May a change of policy or clock clear LATE?** Yes, as rule 8 says.
 - **May `restricted_patrol_minutes` be longer than `patrol_minutes`?** Yes, though hotter rail is
   then walked less often. The other choice is to refuse that policy.
 - **Can the operator record a restriction whose proposal has just gone?** No. If the rail warms or
@@ -40,7 +37,10 @@ SPEC.md is silent on these. Each has the answer that the program gives today.
 5. A lift never takes away protection that a yard still needs.
 6. Disturbed track never gets more margin than the track around it.
 7. What the screen says was recorded is still there after a crash or a restart.
-8. An overdue patrol stays overdue until its inspection is recorded, or it's lifted.
+8. An overdue patrol stays overdue until its inspection is recorded, or it's lifted. There are two
+   exceptions. A changed interval applies at once, even if that clears LATE, since the desk chose it.
+   And countdowns follow the clock: putting it back can clear LATE, and `CLOCK?` ends once the clock
+   is within a minute of the logged time.
 
 ## Other rules
 Readings
@@ -84,7 +84,9 @@ Operator
 - Nothing is imposed by itself, and only what's proposed can be imposed. What's in force keeps its
   mileages and speed, so if the heat spreads, a longer restriction is proposed to replace it.
 - A countdown starts at imposition, or carries on from the longest-uninspected thing in force that
-  it overlaps.
+  it overlaps. It doesn't carry on from one that shows `CLOCK?`, which keeps its own alarm.
+- While a countdown would run from over a minute ahead of the clock, whether from an inspection or an
+  imposition, it shows `CLOCK?` and is overdue.
 - A lift needs no inspection first, but the question says if there hasn't been one.
 - If the selected row disappears, nothing is selected. When an empty list gets rows, the first is.
 - An entry that can't be saved is refused, and the screen says NOT RECORDED. If the disk failed at

@@ -42,22 +42,9 @@ pub fn items(planned: [Precaution], book: Register) -> List<Item> {
 }
 
 pub fn Item.is_overdue(self, policy: Policy, now: Moment) -> Bool {
-  claim result == match @order {
-    none => false
-    some(order) if order.precaution.measure is :patrol =>
-      now >= order.unseen_since + 1m * policy.patrol_minutes
-    some(order) => now >= order.unseen_since + 1m * policy.restricted_patrol_minutes
-  }
+  claim result == (@order is some(order) and order.is_overdue(policy, now))
 
-  // Whatever the log says, nothing waits much longer than its interval without an alarm.
-  claim if @order is some(order) and not result {
-    order.patrol_due(policy) - now <= 1m + 1m * match order.precaution.measure {
-      :patrol => policy.patrol_minutes
-      :speed(_) => policy.restricted_patrol_minutes
-    }
-  }
-
-  @order is some(order) and now >= order.patrol_due(policy)
+  @order?.is_overdue(policy, now) else false
 }
 
 pub fn Item.needs_attention(self, policy: Policy, now: Moment) -> Bool {

@@ -163,13 +163,13 @@ fn band_text(measure: Measure, width: Int) -> Text {
   }
 }
 
-// Where there isn't room for all of them, the soonest come first.
+// Where there isn't room for all of them, the soonest come first. CLOCK? counts as due now.
 fn draw_countdowns(edit plot: Frame, row: Int, cells: [Span], shift: Shift) {
-  policy = shift.watch.desk.policy
-  orders = shift.log.register.orders.sorted_by(order => order.patrol_due(policy))
+  (policy, now) = (shift.watch.desk.policy, shift.watch.now)
+  orders = shift.log.register.orders.sorted_by(order => order.time_left(policy, now) else 0s)
   draw_labels(edit plot, row, orders.filter_map(order => {
     start = try cells.find_where(cell => cell.overlaps(order.precaution.span))
-    left = order.patrol_due(policy) - shift.watch.now
+    left = order.time_left(policy, now)
     text = "{order.name()} {look.countdown(left)}"
     Label { column: min(start, cells.size - text.size), text, style: look.of_countdown(left) }
   }))

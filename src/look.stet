@@ -28,14 +28,16 @@ pub fn temperature(rail: Temperature) -> Text {
 }
 
 // As in 29:59 or 1:00:00.
-pub fn countdown(left: Duration) -> Text {
+pub fn countdown(time_left: Duration?) -> Text {
+  left = time_left else return "CLOCK?"
   seconds = left.round_up(1s).abs().seconds()
   (hours, minutes, rest) = (seconds / 3600, seconds / 60 % 60, (seconds % 60).zero_pad(2))
   clock = if hours > 0 { "{hours}:{minutes.zero_pad(2)}:{rest}" } else { "{minutes}:{rest}" }
   if left > 0s { clock } else { "LATE {clock}" }
 }
 
-pub fn of_countdown(left: Duration) -> Style {
+pub fn of_countdown(time_left: Duration?) -> Style {
+  left = time_left else return alarm
   if left <= 0s { alarm } else if left <= 5m { caution } else { plain }
 }
 

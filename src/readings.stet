@@ -1,8 +1,8 @@
 // Each sensor's recent readings.
 import ./desk { Celsius, Policy }
 
-// How far a sensor's clock may run ahead of the desk's.
-const max_clock_lead = 1m
+// How far a sensor's time, or the log's, may be ahead of the desk's clock and still be believed.
+pub const max_clock_lead = 1m
 
 pub data Reading { at: Moment, celsius: Celsius }
 

@@ -2,6 +2,7 @@
 import csv
 import ./desk { Policy }
 import ./precaution { Measure, Precaution, covers, is_protected }
+import ./readings { max_clock_lead }
 import ./track { Mileage, Span }
 
 pub type Action = imposed | inspected | lifted
@@ -42,12 +43,33 @@ pub fn name_of(number: Int, measure: Measure) -> Text {
   if measure is :patrol { "P{number}" } else { "R{number}" }
 }
 
-pub fn Order.patrol_due(self, policy: Policy) -> Moment {
+fn Order.patrol_due(self, policy: Policy) -> Moment {
   @unseen_since
     + 1m * match @precaution.measure {
       :patrol => policy.patrol_minutes
       :speed(_) => policy.restricted_patrol_minutes
     }
+}
+
+// This is none while the countdown would run from ahead of the clock. One of the two is wrong, so
+// nobody can say when the track was last seen.
+pub fn Order.time_left(self, policy: Policy, now: Moment) -> Duration? {
+  if @unseen_since > now + max_clock_lead { none } else { @patrol_due(policy) - now }
+}
+
+pub fn Order.is_overdue(self, policy: Policy, now: Moment) -> Bool {
+  spec interval = 1m * match @precaution.measure {
+    :patrol => policy.patrol_minutes
+    :speed(_) => policy.restricted_patrol_minutes
+  }
+
+  claim result == (now >= @unseen_since + interval or @unseen_since > now + 1m)
+
+  // Whatever the log says, nothing waits much longer than its interval without an alarm.
+  claim result or @patrol_due(policy) - now <= interval + 1m
+
+  left = @time_left(policy, now) else return true
+  left <= 0s
 }
 
 pub table Refusal  | message: Str {

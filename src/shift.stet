@@ -89,10 +89,13 @@ pub fn Shift.handle(edit self, command: Command) {
 
   claim @log.register == old @log.register or io.save returned _
 
-  // So an overdue patrol stays overdue, unless the policy is changed or the clock is put back.
+  // So an overdue patrol stays overdue, unless the policy is changed or the clock is put back, or
+  // the clock has just caught up with an entry that was dated ahead.
   claim if @watch.desk.policy == old @watch.desk.policy and @watch.now >= old @watch.now {
     every order in @log.register.orders {
-      if (old self).shows_overdue(order) { @shows_overdue(order) }
+      if (old self).shows_overdue(order) {
+        @shows_overdue(order) or old @watch.now + 1m < order.unseen_since <= @watch.now + 1m
+      }
     }
   }
 

@@ -38,7 +38,7 @@ fn item_cells(item: Item, line: Watch) -> List<Run> {
   ]
 
   order = item.order else return cells
-  left = order.patrol_due(line.desk.policy) - line.now
+  left = order.time_left(line.desk.policy, line.now)
   cells + [
     Run { text: look.time_of(order.imposed_at, line.now, line.zone) },
     Run {
