@@ -1,6 +1,8 @@
 // These tests run the real main on a simulated machine.
 import extra/tui
-import server/scenarios { HostProcess, becomes_true, run_command, start_command, write_file }
+import server/scenarios {
+  HostProcess, becomes_true, remove_file, run_command, start_command, write_file,
+}
 import ./samples { files }
 
 // With no readings, the fallback calls for a 60 and a patrol.
@@ -89,5 +91,27 @@ test "it says why it can't start" with scenarios {
     result = run_command("desk")
     expect result.exit_code == 1
       and result.stderr == "hot-rail-watch: works.csv: it has no header row\n"
+  })
+}
+
+const no_log = "No log was found: check what is in force"
+
+fn quit(app: HostProcess) {
+  app.type_text("q")
+  expect app.wait_for_exit(1s) == 0
+}
+
+test "a desk whose log is lost says so, until its screen is closed" with scenarios {
+  scenarios.run(main, autostart: false, () => {
+    write_desk()
+    first = start()
+    press(first, "i", "R1 imposed")
+    quit(first)
+    remove_file("desk/log.csv")
+
+    second = start()
+    press(second, "", no_log)
+    quit(second)
+    expect not screen_text(start()).contains(no_log)
   })
 }

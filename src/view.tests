@@ -207,3 +207,12 @@ test "any entry that's dated ahead raises the alarm, even under a restriction th
   expect screen.contains("Patrol in R1 CLOCK?") and screen.count("CLOCK?") == 2
   expect not operator.press("p").contains("CLOCK?") and not operator.press("").contains("LATE")
 }
+
+test "the warning of a missing log stays until an entry is saved" {
+  var operator = Operator(56, 30)
+  expect operator.wait(1h).contains("No log was found")
+  Fs.free_bytes = 0
+  expect operator.press("pli").contains("No log was found")
+  Fs.free_bytes = 100_000
+  expect not operator.press("i").contains("No log was found")
+}
