@@ -115,3 +115,49 @@ test "a desk whose log is lost says so, until its screen is closed" with scenari
     expect not screen_text(start()).contains(no_log)
   })
 }
+
+type Mishap = lose_log | start_with_no_terminal | start_with_bad_file
+type Leaving = quit | crash | power_cut
+
+data Visit { before: [Mishap?; 2], records: Bool, leaving: Leaving }
+
+test "a screen starts with what the last one had in force, or else warns" (visits: [Visit; 3])
+    with scenarios {
+  scenarios.run(main, autostart: false, () => {
+    write_desk()
+    var in_force = 0, is_lost = true
+    for visit in visits {
+      for mishap in visit.before {
+        match mishap else continue {
+          :lose_log => {
+            if not is_lost { remove_file("desk/log.csv") }
+            (in_force, is_lost) = (0, true)
+          }
+          :start_with_no_terminal => expect run_command("desk").exit_code == 1
+          :start_with_bad_file => {
+            write_file("desk/works.csv", "")
+            expect start_command("desk", has_terminal: true).wait_for_exit(1s) == 1
+            write_desk()
+          }
+        }
+      }
+
+      app = start()
+      expect screen_text(app).contains("{in_force} in force")
+      expect screen_text(app).contains(no_log) == is_lost
+      is_lost = false
+      if visit.records {
+        press(app, "ip", "R1 inspected")
+        in_force = 1
+      }
+
+      match visit.leaving {
+        :quit => quit(app)
+        :crash => app.signal(:kill)
+        :power_cut => scenarios.power_loss()
+      }
+
+      _ = app.wait_for_exit(1s)
+    }
+  })
+}
