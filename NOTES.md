@@ -17,8 +17,6 @@ SPEC.md is silent on these. Each has the answer that the program gives today.
 - **Can the operator record a restriction whose proposal has just gone?** No. If the rail warms or
   cools while it's being arranged, only the new proposal can be recorded. The other choice is to keep
   the selected row until the operator leaves it.
-- **What if log.csv is missing?** The desk starts with nothing in force, and no warning. The other
-  choice is to ask for a new desk to be set up on purpose.
 - **What if a restriction's stretch is taken out of stretches.csv, or moved?** The restriction can be
   lifted, however hot the rail was. The other choice is to say so in the question.
 - **Must readings be caught while the screen is closed?** They aren't. A line that's both added and
@@ -93,4 +91,6 @@ Operator
   the very end of the save, a restart before the next entry may find it recorded after all.
 - log.csv is rewritten at each entry, so an edit made while the screen is open is lost. A damaged
   log stops the program from starting. Its times are in UTC, and the screen's are local.
-- A desk can be open on one screen at a time.
+- A desk that finds no log begins an empty one as its screen opens, and warns until an entry is saved
+  or the screen is closed. If it fails to start, or can't save that log, the next start warns too.
+ on one screen at a time.

@@ -30,13 +30,13 @@ pub type LastReadings {
 
 // A damaged file is refused, since skipping a row could make the rail look cooler.
 pub fn open(folder: Path) -> LastReadings {
-  rows = saved_rows.load<LastReading>("{folder}/last_readings.csv", "last_readings.csv")
+  rows = saved_rows.load<LastReading>("{folder}/last_readings.csv", "last_readings.csv") else []
   by_sensor = Map.of(rows, row => (row.sensor, row))
   if by_sensor.size < rows.size {
     fail Invalid { file: "last_readings.csv", problem: "a sensor is listed twice" }
   }
 
-  lines = saved_rows.load<MisdatedLine>("{folder}/misdated_lines.csv", "misdated_lines.csv")
+  lines = saved_rows.load<MisdatedLine>("{folder}/misdated_lines.csv", "misdated_lines.csv") else []
   misdated = Map.of(lines, line => (line.sensor, Reading { at: line.time, celsius: line.celsius }))
   LastReadings { folder, by_sensor: Frozen.of(by_sensor), misdated }
 }

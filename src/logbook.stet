@@ -5,12 +5,25 @@ import ./register { Entry, Register }
 import ./saved_rows
 
 // The entries are frozen because the screen copies its state at each event.
-pub type Logbook { file: Path, entries: Frozen<List<Entry>>, pub readonly register: Register }
+pub type Logbook {
+  file: Path,
+  entries: Frozen<List<Entry>>,
+  pub readonly register: Register,
+  pub readonly may_be_lost: Bool,  // No log was found, and nothing has been recorded since.
+}
 
 // A damaged log is refused, since skipping a row could forget a restriction that's in force.
 pub fn open(folder: Path) -> Logbook {
+  claim if succeeds { result.may_be_lost or io.read_text returned _ }
+
   file: Path = "{folder}/log.csv"
-  entries = saved_rows.load<Entry>(file, "log.csv")
+  entries = saved_rows.load<Entry>(file, "log.csv") else return Logbook {
+    file,
+    entries: Frozen.of([]),
+    register: Register.new(),
+    may_be_lost: true,
+  }
+
   var replayed = Register.new()
   for index, entry in entries {
     replayed.apply(entry) catch refusal {
@@ -18,7 +31,18 @@ pub fn open(folder: Path) -> Logbook {
     }
   }
 
-  Logbook { file, entries: Frozen.of(entries), register: replayed }
+  Logbook { file, entries: Frozen.of(entries), register: replayed, may_be_lost: false }
+}
+
+// Saves an empty log if none was found. The next start then gives no warning, so this has to wait
+// until there's a screen to show it on.
+pub fn Logbook.begin(self) {
+  claim if not @may_be_lost { io.save never called }
+
+  // If it can't be saved, the next start just warns again.
+  if @may_be_lost {
+    saved_rows.save(@file, @entries.value) catch io.Error(_) {}
+  }
 }
 
 // The entry takes effect only once it's on the disk.
@@ -45,5 +69,5 @@ pub fn Logbook.record(edit self, entry: Entry) {
   changed.apply(entry)
   entries = @entries.value + [entry]
   saved_rows.save(@file, entries)
-  (@entries, @register) = (Frozen.of(entries), changed)
+  (@entries, @register, @may_be_lost) = (Frozen.of(entries), changed, false)
 }

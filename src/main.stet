@@ -28,6 +28,7 @@ const time_to_stop = 5s
 // Takes over the terminal, runs the view until it ends, and then puts the terminal back.
 fn run_on_terminal(edit screen: Screen) -> ui.Ending {
   (ending, received) = terminal.full_screen(time_to_stop, taken => with ScreenIo = taken.io() {
+    screen.shift.log.begin()
     options = ui.Options { uses_mouse: false }
     ui.run(edit screen, options, (edit draft, edit provider) => with ui.View = edit provider {
       draft.show()

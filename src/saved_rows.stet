@@ -3,10 +3,10 @@ import csv
 import io
 import ./desk { Invalid }
 
-// A file that's missing has no rows yet. One that's damaged or can't be read is refused.
-pub fn load<T: csv.Csv + Owned>(file: Path, name: Str) -> List<T> {
+// This is none if the file is missing. One that's damaged or can't be read is refused.
+pub fn load<T: csv.Csv + Owned>(file: Path, name: Str) -> List<T>? {
   text = io.read_text(file) catch e {
-    if e.reason is :missing { return [] }
+    if e.reason is :missing { return none }
     fail Invalid { file: name, problem: "{e.reason}" }
   }
 

@@ -120,6 +120,15 @@ spec fn Shift.shows_overdue(self, order: Order) -> Bool {
 
 pub fn Shift.selected_row(self) -> Size? { @items.find_where(item => item.precaution == @selected) }
 
+pub fn Shift.warnings(self) -> List<Text> {
+  var warnings = @watch.warnings()
+  if @log.may_be_lost {
+    warnings.insert(0, "No log was found: check what is in force")
+  }
+
+  warnings
+}
+
 fn Shift.carry_out(edit self, command: Command) {
   // An entry needs the present time, and the rail may have warmed while a question was open.
   if command is :impose | :inspect | :confirm_lift { @watch.refresh() }

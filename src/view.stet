@@ -10,7 +10,12 @@ import ./track { Span }
 
 type Focus = items | sections
 
-pub type Screen { shift: Shift, focus: Focus = :items, section_row: Size = 0, zoom: Int = 0 }
+pub type Screen {
+  pub readonly shift: Shift,
+  focus: Focus = :items,
+  section_row: Size = 0,
+  zoom: Int = 0,
+}
 
 pub fn Screen.new(take shift: Shift) -> Screen { Screen { shift } }
 
@@ -22,7 +27,7 @@ pub fn Screen.show(edit self) {
   @handle_keys()
 
   show_heading(@shift)
-  for warning in @shift.watch.warnings() { ui.label("! {warning}", style: look.caution) }
+  for warning in @shift.warnings() { ui.label("! {warning}", style: look.caution) }
   diagram.show(@shift, @selected_span(), @zoom)
   ui.with_size((width, height) => @show_tables(width, height))
   show_notice(@shift)
