@@ -1,29 +1,7 @@
 # Notes
 
 ## Open questions
-SPEC.md is silent on these. Each has the answer that the program gives today.
-
-- **What is the cautious fallback?** The desk sets a temperature. A stretch on the fallback is taken
-  to be at the hottest of that and its sensors' last readings, and always needs at least a patrol.
-- **May the operator lift a restriction that the rail still needs?** No, and there's no override.
-  That includes one that only the fallback calls for.
-- **May an overdue restriction be lifted with no inspection?** Yes, once it isn't needed. If a patrol
-  takes its place, that's due `patrol_minutes` after the track was last seen, so it may not be late
-  yet: a 20 that's ten minutes late can become a patrol with twenty to go. The other choice is to
-  ask for an inspection first.
-- **May a change of policy or clock clear LATE?** Yes, as rule 8 says.
-- **May `restricted_patrol_minutes` be longer than `patrol_minutes`?** Yes, though hotter rail is
-  then walked less often. The other choice is to refuse that policy.
-- **Can the operator record a restriction whose proposal has just gone?** No. If the rail warms or
-  cools while it's being arranged, only the new proposal can be recorded. The other choice is to keep
-  the selected row until the operator leaves it.
-- **What if a restriction's stretch is taken out of stretches.csv, or moved?** The restriction can be
-  lifted, however hot the rail was. The other choice is to say so in the question.
-- **Must readings be caught while the screen is closed?** They aren't. A line that's both added and
-  removed in that time is never seen, and a misdated one is believed if its date has come. To avoid
-  that, the logger has to keep its lines, and its clock right.
-- **Do two works on the same track add up?** No. The one that takes more off the limits decides.
-- **Is there more than one track?** No. A desk is one line, and a restriction applies both ways.
+None. The owner has settled them all, and the answers are among the rules below.
 
 ## Rules that must always hold
 1. Where restrictions overlap, the lowest speed applies.
@@ -35,12 +13,31 @@ SPEC.md is silent on these. Each has the answer that the program gives today.
 5. A lift never takes away protection that a yard still needs.
 6. Disturbed track never gets more margin than the track around it.
 7. What the screen says was recorded is still there after a crash or a restart.
-8. An overdue patrol stays overdue until its inspection is recorded, or it's lifted. There are two
-   exceptions. A changed interval applies at once, even if that clears LATE, since the desk chose it.
-   And countdowns follow the clock: putting it back can clear LATE, and `CLOCK?` ends once the clock
-   is within a minute of the logged time.
+8. An overdue patrol stays overdue until its inspection is recorded, with two exceptions. A changed
+   interval applies at once, even if that clears LATE, since the desk chose it. And countdowns follow
+   the clock: putting it back can clear LATE, and `CLOCK?` ends once the clock is within a minute of
+   the logged time.
+9. Nothing is ever lifted while it's overdue, whether it shows LATE or `CLOCK?`.
+10. Keeping or recording a withdrawn proposal never hides a yard that needs more.
 
 ## Other rules
+Settled by the owner
+- The desk sets the fallback's temperature. A stretch on the fallback is taken to be at the hottest
+  of that and its sensors' last readings, and always needs at least a patrol.
+- There's no override for lifting what the rail still needs, even if only the fallback calls for it.
+- What's overdue but no longer needed is marked "walk first". Its lift is refused until its
+  inspection is recorded, even if it fell due while the question was open.
+- A `restricted_patrol_minutes` that's longer than `patrol_minutes` is a mistake. Equal is allowed.
+- When the selected proposal stops being proposed, it stays selected as "withdrawn", and can be
+  recorded as it stood. It isn't counted in TO IMPOSE or drawn as needed.
+- Yards that are in no stretch don't stop a lift, but the question says how many there are, and that
+  their heat isn't known.
+- Readings aren't caught while the screen is closed. A line that's both added and removed in that
+  time is never seen, and a misdated one is believed if its date has come. To avoid that, the logger
+  has to keep its lines, and its clock right.
+- Two works on the same track don't add up. The one that takes more off the limits decides.
+- A desk is one line, and a restriction applies both ways.
+
 Readings
 - The hottest of a stretch's sensors decides, for its disturbed parts too.
 - A listed sensor that has never reported is silent. A silent sensor keeps every stretch within its
@@ -79,14 +76,17 @@ Track
   the last good files, shows a warning, and refuses lifts until the mistake is mended.
 
 Operator
-- Nothing is imposed by itself, and only what's proposed can be imposed. What's in force keeps its
-  mileages and speed, so if the heat spreads, a longer restriction is proposed to replace it.
+- Nothing is imposed by itself, and only a proposed or withdrawn row can be imposed. What's in force
+  keeps its mileages and speed, so if the heat spreads, a longer one is proposed to replace it.
 - A countdown starts at imposition, or carries on from the longest-uninspected thing in force that
   it overlaps. It doesn't carry on from one that shows `CLOCK?`, which keeps its own alarm.
 - While a countdown would run from over a minute ahead of the clock, whether from an inspection or an
   imposition, it shows `CLOCK?` and is overdue.
-- A lift needs no inspection first, but the question says if there hasn't been one.
-- If the selected row disappears, nothing is selected. When an empty list gets rows, the first is.
+- What isn't overdue can be lifted with no inspection, but the question says if there hasn't been one.
+- A "can ease to" row can be withdrawn too. A withdrawn row that's proposed again is as before.
+- The arrows and page keys drop a withdrawn row, and move on from where it was. They leave it alone
+  in the list of stretches. `n` drops it from either list, even if nothing needs attention.
+- If a lift removes the selected row, nothing is selected. When an empty list gets rows, the first is.
 - An entry that can't be saved is refused, and the screen says NOT RECORDED. If the disk failed at
   the very end of the save, a restart before the next entry may find it recorded after all.
 - log.csv is rewritten at each entry, so an edit made while the screen is open is lost. A damaged
