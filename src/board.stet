@@ -4,9 +4,10 @@ import ./precaution { Precaution, covers }
 import ./register { Order, Register }
 
 pub type Status =
-  | to_impose  // Some of its yards have less protection than this.
-  | easier     // It's covered, but could take the place of something slower, longer or in pieces.
+  | to_impose   // Some of its yards have less protection than this.
+  | easier      // It's covered, but could take the place of something slower, longer or in pieces.
   | in_force
+  | walk_first  // It could be lifted if it weren't overdue.
   | can_lift
 
 // `order` is none until the precaution has been imposed.
@@ -14,7 +15,7 @@ pub data Item { precaution: Precaution, status: Status, order: Order? }
   where order is none or order?.precaution == precaution
 
 // Lists what's in force and what's planned, in order along the line.
-pub fn items(planned: [Precaution], book: Register) -> List<Item> {
+pub fn items(planned: [Precaution], book: Register, policy: Policy, now: Moment) -> List<Item> {
   claim every order in book.orders {
     any item in result { item.order == order }
   }
@@ -28,7 +29,15 @@ pub fn items(planned: [Precaution], book: Register) -> List<Item> {
   imposed = book.orders.map(order => {
     subject = order.precaution
     is_spare = not planned.has(subject) and book.can_lift(subject, planned)
-    Item { precaution: subject, status: if is_spare { :can_lift } else { :in_force }, order }
+    status: Status = if not is_spare {
+      :in_force
+    } else if order.is_overdue(policy, now) {
+      :walk_first
+    } else {
+      :can_lift
+    }
+
+    Item { precaution: subject, status, order }
   })
 
   proposed = planned.filter(subject => not in_force.has(subject)).map(subject => {

@@ -1,7 +1,12 @@
 import ./samples { imposed, noon, patrol, speed, test_desk }
 
-fn listed(planned: [Precaution], in_force: [Precaution]) -> List<(Precaution, Status)> {
-  items(planned, imposed(in_force)).map(item => (item.precaution, item.status))
+fn listed(
+  planned: [Precaution],
+  in_force: [Precaution],
+  after: Duration = 0s,
+) -> List<(Precaution, Status)> {
+  items(planned, imposed(in_force), test_desk().policy, noon() + after)
+    .map(item => (item.precaution, item.status))
 }
 
 test "a restriction is proposed, is in force, and stays listed once the rail has cooled" {
@@ -24,7 +29,13 @@ test "as the rail cools, the easier measure goes on before the stricter comes of
 }
 
 test "a patrol needs attention when its countdown ends" {
-  item = items([patrol(0, 50)], imposed([patrol(0, 50)]))[0]
+  item = items([patrol(0, 50)], imposed([patrol(0, 50)]), test_desk().policy, noon())[0]
   expect not item.needs_attention(test_desk().policy, noon() + 3599s)
   expect item.needs_attention(test_desk().policy, noon() + 1h)
+}
+
+test "what's overdue has to be walked first, but only if it could otherwise be lifted" {
+  (slow, after) = (speed(20, 0, 50), each(30m, -61s))
+  expect listed([], [slow], after) == [(slow, :walk_first)]
+  expect listed([slow], [slow], after) == [(slow, :in_force)]
 }

@@ -75,6 +75,13 @@ pub fn Shift.handle(edit self, command: Command) {
   claim before Logbook.record(_, _) { Watch.refresh returned _ }
   claim if command is :refresh { Watch.refresh returned _ }
 
+  // Nothing is lifted while it's overdue, by the clock as it was read then.
+  claim every order in old @log.register.orders {
+    if order.is_overdue(@watch.desk.policy, @watch.now) {
+      @log.register.in_force().has(order.precaution)
+    }
+  }
+
   // Nothing is lifted on the strength of files that couldn't be loaded.
   claim if @watch.desk_problem is not none and command is :confirm_lift {
     Logbook.record never called
@@ -160,7 +167,7 @@ fn Shift.list_items(edit self) {
   claim @flags_unsafe_yards()
 
   was_empty = @items.is_empty()
-  @items = board.items(@watch.outlook.planned, @log.register)
+  @items = board.items(@watch.outlook.planned, @log.register, @watch.desk.policy, @watch.now)
   if was_empty { @selected = @items.first()?.precaution }
   if @selected_row() is none { @selected = none }
 }
@@ -211,6 +218,16 @@ fn Shift.check_lift(self, order: Order) {
   if not @log.register.can_lift(order.precaution, @watch.outlook.planned) {
     fail Refused {
       reason: "{order.name()} is still needed, until the rail cools or another replaces it.",
+    }
+  }
+
+  // The question holds only a copy of the order, so its countdown is taken from the register.
+  (policy, now) = (@watch.desk.policy, @watch.now)
+  if @log.register.orders.any(
+    held => held.precaution == order.precaution and held.is_overdue(policy, now)
+  ) {
+    fail Refused {
+      reason: "{order.name()} is overdue, so walk first: the track may have buckled unseen.",
     }
   }
 }

@@ -80,16 +80,16 @@ test "a patrol stays overdue through cooling, a restart and an inspection that w
   expect shift.overdue() == [] and reopened_shift().overdue() == []
 }
 
-test "a patrol that replaces an overdue restriction is due an hour after the track was last seen" {
+test "a patrol that replaces an overdue restriction keeps its countdown, and doesn't spare its walk" {
   var shift = shift_with(56, 30)
   shift.handle(:impose)
   _ = tasks.sleep(39m)
   weather(46, 30)
-  shift.run([:refresh, :move(1), :impose, :move(-1), :ask_to_lift])
+  shift.run([:refresh, :move(1), :impose, :move(-1), :ask_to_lift, :confirm_lift])
   expect shift.overdue() == [speed(20, 0, 1760)]
 
-  shift.handle(:confirm_lift)
-  expect shift.overdue() == []
+  shift.run([:inspect, :ask_to_lift, :confirm_lift])
+  expect shift.overdue() == [] and shift.in_force() == [patrol(0, 1760)]
 
   _ = tasks.sleep(20m)
   shift.handle(:refresh)
@@ -110,6 +110,7 @@ test "an operator who follows the prompts ends up with just the plan" (day: [(Wa
       shift.handle(:next_needing_attention)
       match shift.items[shift.selected_row() else break].status {
         :to_impose | :easier => shift.handle(:impose)
+        :walk_first => shift.run([:inspect, :ask_to_lift, :confirm_lift])
         :can_lift => shift.run([:ask_to_lift, :confirm_lift])
         :in_force => break
       }

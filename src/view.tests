@@ -216,3 +216,36 @@ test "the warning of a missing log stays until an entry is saved" {
   Fs.free_bytes = 100_000
   expect not operator.press("i").contains("No log was found")
 }
+
+// R1 is a 20 over Mill that has never been inspected, and the rail has cooled.
+fn cooled_mill(imposed_ago: Duration) -> Operator {
+  save_mill()
+  rail_at("30")
+  log_entry(Clock.now() - imposed_ago, :imposed, 1, over_mill(:speed(20)))
+  Operator.on(reopened_shift())
+}
+
+test "what shows LATE or CLOCK? can't be lifted until it's been walked" {
+  (imposed_ago, countdown) = each((40m, "LATE 10:00"), (-24h, "CLOCK?"))
+  var operator = cooled_mill(imposed_ago)
+  log = io.read_text("log.csv")
+  screen = operator.press("")
+  expect screen.contains("R1 20 mph 10m0000y–11m0000y walk first")
+  expect screen.contains("not yet {countdown}")
+  expect not operator.press("l").contains("Lift R1?")
+  expect operator.press("y").contains("R1 is overdue, so walk first")
+  expect io.read_text("log.csv") == log
+
+  expect operator.press("p").contains("can lift")
+  expect operator.press("ly").contains("R1 lifted")
+}
+
+test "nor can what falls due while the question is open" {
+  var operator = cooled_mill(30m - 2s)
+  expect operator.press("l").contains("Lift R1?")
+
+  // The screen's timer may not have run since.
+  if each(true, false) { _ = operator.wait(4s) } else { _ = tasks.sleep(4s) }
+  screen = operator.press("y")
+  expect screen.contains("R1 is overdue, so walk first") and screen.contains("1 in force")
+}
