@@ -4,8 +4,9 @@ import ./precaution { Precaution, covers }
 import ./register { Order, Register }
 
 pub type Status =
-  | to_impose   // Some of its yards have less protection than this.
-  | easier      // It's covered, but could take the place of something slower, longer or in pieces.
+  | to_impose  // Some of its yards have less protection than this.
+  | easier     // It's covered, but could take the place of something slower, longer or in pieces.
+  | withdrawn  // It's no longer proposed, but the operator may have arranged it already.
   | in_force
   | walk_first  // It could be lifted if it weren't overdue.
   | can_lift
@@ -14,8 +15,15 @@ pub type Status =
 pub data Item { precaution: Precaution, status: Status, order: Order? }
   where order is none or order?.precaution == precaution
 
-// Lists what's in force and what's planned, in order along the line.
-pub fn items(planned: [Precaution], book: Register, policy: Policy, now: Moment) -> List<Item> {
+// Lists what's in force and what's planned, in order along the line. `chosen` is the proposal that
+// the operator has selected, which is listed even if it's no longer planned.
+pub fn items(
+  planned: [Precaution],
+  book: Register,
+  chosen: Precaution?,
+  policy: Policy,
+  now: Moment,
+) -> List<Item> {
   claim every order in book.orders {
     any item in result { item.order == order }
   }
@@ -23,6 +31,14 @@ pub fn items(planned: [Precaution], book: Register, policy: Policy, now: Moment)
   claim every subject in planned {
     covers(book.in_force(), subject)
       or any item in result { item.precaution == subject and item.status is :to_impose }
+  }
+
+  claim if chosen is some(subject) {
+    any item in result { item.precaution == subject }
+  }
+
+  claim every item in result {
+    if item.status is :to_impose { planned.has(item.precaution) }
   }
 
   in_force = book.in_force()
@@ -40,10 +56,14 @@ pub fn items(planned: [Precaution], book: Register, policy: Policy, now: Moment)
     Item { precaution: subject, status, order }
   })
 
-  proposed = planned.filter(subject => not in_force.has(subject)).map(subject => {
+  var proposed = planned.filter(subject => not in_force.has(subject)).map(subject => {
     status: Status = if covers(in_force, subject) { :easier } else { :to_impose }
     Item { precaution: subject, status, order: none }
   })
+
+  if chosen is some(subject) and not planned.has(subject) and not in_force.has(subject) {
+    proposed.push(Item { precaution: subject, status: :withdrawn, order: none })
+  }
 
   (imposed + proposed).sorted_by(item => {
     (item.precaution.span.from, -item.precaution.span.to, item.precaution.measure.sort_key())
@@ -57,5 +77,5 @@ pub fn Item.is_overdue(self, policy: Policy, now: Moment) -> Bool {
 }
 
 pub fn Item.needs_attention(self, policy: Policy, now: Moment) -> Bool {
-  @status is not :in_force or @is_overdue(policy, now)
+  not (@status is :in_force | :withdrawn) or @is_overdue(policy, now)
 }

@@ -56,6 +56,11 @@ pub fn Logbook.record(edit self, entry: Entry) {
     @register.in_force().has(subject) or (entry.action is :lifted and entry.precaution() == subject)
   }
 
+  claim every subject in @register.in_force() {
+    (old @register).in_force().has(subject)
+      or (entry.action is :imposed and entry.precaution() == subject)
+  }
+
   claim every order in old @register.orders {
     @register.orders.has(order)
       or (entry.action is not :imposed and entry.precaution() == order.precaution)

@@ -94,6 +94,12 @@ pub fn Register.apply(edit self, entry: Entry) {
     @in_force().has(entry.precaution()) == (entry.action is not :lifted)
   }
 
+  // Only its own imposition starts an order.
+  claim every subject in @in_force() {
+    (old self).in_force().has(subject)
+      or (entry.action is :imposed and entry.precaution() == subject)
+  }
+
   // Only its own lift ends an order.
   claim every subject in (old self).in_force() {
     @in_force().has(subject) or (entry.action is :lifted and entry.precaution() == subject)

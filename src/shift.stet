@@ -21,8 +21,8 @@ pub type Notice = done(Text) | refused(Text)
 
 data Refused { reason: Text }
 
-// The selection is a precaution and not a row, since rows come and go with the weather. If it
-// disappears then nothing is selected, so that a key can't act on whatever took its place.
+// The selection is a precaution and not a row, since rows come and go with the weather. A selected
+// proposal keeps its row until the operator leaves it, so a key can't act on what took its place.
 pub type Shift {
   pub readonly watch: Watch,
   pub readonly log: Logbook,
@@ -43,6 +43,17 @@ pub fn Shift.new(take line: Watch, take log: Logbook) -> Shift {
 // This is the only way that the screen changes a Shift.
 pub fn Shift.handle(edit self, command: Command) {
   claim @flags_unsafe_yards()
+
+  // A selected proposal outlasts any change in the weather, and only what's selected is imposed.
+  claim every item in old @items {
+    if command is :refresh and item.order is none and old @selected == item.precaution {
+      @selected == item.precaution
+    }
+  }
+
+  claim every subject in @log.register.in_force() {
+    (old @log.register).in_force().has(subject) or (command is :impose and old @selected == subject)
+  }
 
   // Nothing is lifted unless the operator was asked about that very thing, and confirmed it.
   claim every subject in (old @log.register).in_force() {
@@ -167,24 +178,37 @@ fn Shift.list_items(edit self) {
   claim @flags_unsafe_yards()
 
   was_empty = @items.is_empty()
-  @items = board.items(@watch.outlook.planned, @log.register, @watch.desk.policy, @watch.now)
+  chosen =
+    @items.first_where(item => item.precaution == @selected and item.order is none)?.precaution
+  @items =
+    board.items(@watch.outlook.planned, @log.register, chosen, @watch.desk.policy, @watch.now)
   if was_empty { @selected = @items.first()?.precaution }
   if @selected_row() is none { @selected = none }
 }
 
 fn Shift.move(edit self, rows: Int) {
-  if @items.is_empty() { return }
+  var target = @selected_row().map(row => row + rows) else 0
 
-  target = @selected_row().map(row => row + rows) else 0
-  @selected = @items[target.clamp(0, @items.size - 1)].precaution
+  // The rows below a withdrawn one move up as it goes.
+  if @drop_withdrawn() and rows > 0 { target -= 1 }
+  if not @items.is_empty() {
+    @selected = @items[target.clamp(0, @items.size - 1)].precaution
+  }
 }
 
 fn Shift.select_next_needing_attention(edit self) {
   start = @selected_row().map(row => row + 1) else 0
   in_turn = @items[start..] + @items[..start]
+  _ = @drop_withdrawn()
   next = in_turn.first_where(item => item.needs_attention(@watch.desk.policy, @watch.now))
     else fail Refused { reason: "Nothing needs attention." }
   @selected = next.precaution
+}
+
+// Returns whether there was a withdrawn row.
+fn Shift.drop_withdrawn(edit self) -> Bool {
+  _ = @items.remove(@items.find_where(item => item.status is :withdrawn) else return false)
+  true
 }
 
 fn Shift.selected_item(self) -> Item {

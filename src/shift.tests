@@ -1,6 +1,6 @@
 import system { FakeDisk }
 import tasks
-import ./samples { patrol, reopened_shift, shift_with, speed, weather }
+import ./samples { patrol, reopened_shift, report, shift_with, speed, weather }
 
 with Fs, Disk, FileInfo, FileControl = FakeDisk.new()
 
@@ -46,7 +46,7 @@ test "a key doesn't act on a proposal that has just replaced the selected one" {
   var shift = shift_with(46, 30)
   weather(56, 30)
   shift.run([:refresh, :impose])
-  expect shift.in_force() == [] and shift.selected is none
+  expect shift.in_force() == [patrol(0, 1760)]
 }
 
 test "only what's in force can be inspected or lifted, and it can't be imposed twice" {
@@ -113,10 +113,50 @@ test "an operator who follows the prompts ends up with just the plan" (day: [(Wa
         :walk_first => shift.run([:inspect, :ask_to_lift, :confirm_lift])
         :can_lift => shift.run([:ask_to_lift, :confirm_lift])
         :in_force => break
+        :withdrawn => panic("n drops a withdrawn row")
       }
     }
 
     expect Set.of(shift.in_force()) == Set.of(shift.watch.outlook.planned)
     expect logbook.open(".").register == shift.log.register
   }
+}
+
+test "the selection moves on from where a withdrawn row was" {
+  var shift = shift_with(51, 46)
+  shift.handle(:move(1))
+  weather(56, 46)
+  report("M", "52")
+  shift.handle(:refresh)
+  rows = [patrol(0, 3520), speed(20, 0, 1760), speed(60, 0, 1760), patrol(8800, 10_560)]
+  expect shift.items.map(item => item.precaution) == rows and shift.selected == rows[2]
+
+  (step, row) = each((-10, 0), (-1, 1), (1, 3), (10, 3))
+  shift.handle(:move(step))
+  expect shift.selected == rows[row] and shift.items.size == 3
+}
+
+test "a withdrawn row outlasts a save that fails, and is ordinary if it's proposed again" {
+  var shift = shift_with(56, 30)
+  weather(30, 30)
+  Fs.free_bytes = 0
+  shift.run([:refresh, :impose, :inspect, :ask_to_lift, :refresh])
+  expect shift.items.map(item => item.status) == [:withdrawn]
+
+  Fs.free_bytes = 100_000
+  weather(56, 30)
+  shift.handle(:refresh)
+  expect shift.items.map(item => item.status) == [:to_impose]
+}
+
+test "an easier measure can be withdrawn, but what's been lifted isn't" {
+  var shift = cooled_shift()
+  weather(51, 30)
+  shift.run([:refresh, :move(1)])
+  weather(30, 30)
+  shift.handle(:refresh)
+  expect shift.items.map(item => item.status) == [:can_lift, :withdrawn]
+
+  shift.run([:next_needing_attention, :ask_to_lift, :confirm_lift])
+  expect shift.items.is_empty() and shift.selected is none
 }

@@ -52,6 +52,7 @@ fn status_cell(status: Status) -> Run {
   match status {
     :to_impose => Run { text: "IMPOSE NOW", style: look.alarm }
     :easier => Run { text: "can ease to", style: look.good }
+    :withdrawn => Run { text: "withdrawn", style: look.caution }
     :in_force => Run { text: "in force" }
     :walk_first => Run { text: "walk first", style: look.caution }
     :can_lift => Run { text: "can lift", style: look.good }
