@@ -72,3 +72,14 @@ pub fn Span.intersection(self, other: Span) -> Span? {
 pub fn Span.hull(self, other: Span) -> Span {
   Span { from: min(@from, other.from), to: max(@to, other.to) }
 }
+
+// How many of its yards are in none of the others.
+pub fn Span.yards_outside(self, others: [Span]) -> Int {
+  var outside = 0, reached = @from
+  for part in others.filter_map(other => @intersection(other)).sorted_by(span => span.from) {
+    if part.from > reached { outside += part.from - reached }
+    reached = max(reached, part.to)
+  }
+
+  outside + @to - reached
+}

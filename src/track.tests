@@ -19,3 +19,16 @@ test "spans that only meet have no yard in common" {
 }
 
 expect "{Span { from: 5, to: 1800 }}" == "0m0005y–1m0040y"
+
+// These are close enough together to overlap, touch and leave gaps.
+fn short_span(seed: u8) -> Span { Span { from: seed % 16, to: seed % 16 + seed / 16 + 1 } }
+
+test "the yards outside other spans are the same as a count of each" (seed: u8, seeds: List<u8>) {
+  (span, others) = (short_span(seed), seeds.first_items(each(0..5)).map(short_span))
+  var outside = 0
+  for yard in span.from..span.to {
+    if not others.any(other => other.from <= yard < other.to) { outside += 1 }
+  }
+
+  expect span.yards_outside(others) == outside
+}

@@ -1,5 +1,6 @@
 // What the screen shows, and what each key does.
 import extra/term_ui as ui
+import ./desk { Desk }
 import ./diagram
 import ./listing
 import ./look
@@ -122,6 +123,7 @@ fn ask_to_confirm(edit shift: Shift, order: Order) {
       ui.label("It hasn't been inspected.", style: look.caution)
     }
 
+    show_unwatched_yards(order.precaution.span, shift.watch.desk)
     ui.label("")
     ui.label("Press y to lift it, or n to keep it.")
     if ui.is_pressed(:char('y'), help: "lift") { shift.handle(:confirm_lift) }
@@ -129,4 +131,14 @@ fn ask_to_confirm(edit shift: Shift, order: Order) {
       shift.handle(:cancel_lift)
     }
   })
+}
+
+fn show_unwatched_yards(span: Span, line: Desk) {
+  warning = match span.yards_outside(line.stretches.map(stretch => stretch.span())) {
+    0 => return
+    1 => "1 yard is in no stretch.\nIts heat isn't known."
+    yards => "{yards} yards are in no stretch.\nTheir heat isn't known."
+  }
+
+  ui.text(warning, style: look.caution)
 }

@@ -287,3 +287,18 @@ test "a key that moves in its list drops a withdrawn row, even if it's the only 
   _ = operator.press(each("\x1b[A", "\x1b[B", "\x1b[5~", "\x1b[6~", "n"))
   expect operator.screen.shift.items.is_empty() and not operator.wait(1s).contains("withdrawn")
 }
+
+test "the lift question says how many yards are in no stretch, and the lift is allowed" {
+  var operator = cooled_mill(0s)
+  expect operator.press("l").contains("Lift R1?") and not operator.press("").contains("no stretch")
+
+  (mill, yards) = each(
+    ("10m,10m880y", "880 yards are"),
+    ("10m1y,11m", "1 yard is"),
+    ("20m,21m", "1760 yards are"),
+  )
+  change_file("stretches.csv", "10m,11m", mill)
+  screen = operator.wait(1s)
+  expect screen.contains(" {yards} in no stretch.") and screen.contains("heat isn't known")
+  expect operator.press("y").contains("R1 lifted")
+}
