@@ -25,6 +25,8 @@ pub data Policy is Json {
   join_gap_yards: Yards,
   sensor_reach_yards: Yards,
 }
+  where restricted_patrol_minutes <= patrol_minutes,
+    "restricted_patrol_minutes can't be above patrol_minutes"
 
 pub data Stretch is csv.Csv {
   name: Name,

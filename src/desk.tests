@@ -50,3 +50,15 @@ test "a misspelled setting is refused" {
   misspelled = Files { ..files(), policy: files().policy.replace("fallback_c", "fallback") }
   expect problem(misspelled).starts_with("policy.json")
 }
+
+fn interval_problem(restricted_minutes: Int) -> Text {
+  setting = `"restricted_patrol_minutes": `
+  policy = files().policy.replace("{setting}30", "{setting}{restricted_minutes}")
+  problem(Files { ..files(), policy })
+}
+
+test "a restriction can't be walked less often than a patrol" {
+  expect interval_problem(60) == "none"
+  expect interval_problem(61)
+    == "policy.json: restricted_patrol_minutes can't be above patrol_minutes"
+}

@@ -302,3 +302,16 @@ test "the lift question says how many yards are in no stretch, and the lift is a
   expect screen.contains(" {yards} in no stretch.") and screen.contains("heat isn't known")
   expect operator.press("y").contains("R1 lifted")
 }
+
+test "a longer interval clears LATE at once, unless it's longer than a patrol's" {
+  var operator = cooled_mill(40m)
+  change_file("policy.json", `patrol_minutes": 30`, `patrol_minutes": 61`)
+  var screen = operator.wait(1s)
+  expect screen.contains("Changes not loaded: policy.json: restricted_patrol_minutes")
+  expect screen.contains("R1 LATE 10:01")
+
+  change_file("policy.json", "61", "60")
+  screen = operator.wait(1s)
+  expect not screen.contains("Changes not loaded")
+  expect screen.contains("R1 19:58") and screen.contains("can lift")
+}
