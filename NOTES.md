@@ -93,4 +93,4 @@ Operator
   log stops the program from starting. Its times are in UTC, and the screen's are local.
 - A desk that finds no log begins an empty one as its screen opens, and warns until an entry is saved
   or the screen is closed. If it fails to start, or can't save that log, the next start warns too.
- on one screen at a time.
+- A desk can be open on one screen at a time.
