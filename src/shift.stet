@@ -44,10 +44,10 @@ pub fn Shift.new(take line: Watch, take log: Logbook) -> Shift {
 pub fn Shift.handle(edit self, command: Command) {
   claim @flags_unsafe_yards()
 
-  // A selected proposal outlasts any change in the weather, and only what's selected is imposed.
+  // A selected proposal stays so until the operator moves on, and only what's selected is imposed.
   claim every item in old @items {
-    if command is :refresh and item.order is none and old @selected == item.precaution {
-      @selected == item.precaution
+    if item.order is none and old @selected == item.precaution {
+      @selected == item.precaution or command is :move(_) | :next_needing_attention
     }
   }
 

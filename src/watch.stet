@@ -88,6 +88,9 @@ pub fn Watch.refresh(edit self) {
   claim Feed.poll returned _
   claim if @desk_problem is none { read_files returned _ and reload_desk returned _ }
 
+  // Countdowns and freshness are judged by the clock's own time.
+  claim last Clock.now returned moment and moment == @now
+
   @desk_problem = none
   reload_desk(@folder, edit @files, edit @desk) catch problem { @desk_problem = problem }
   @feed.poll(@folder, @last_readings, @desk.policy)
