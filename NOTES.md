@@ -1,7 +1,10 @@
 # Notes
 
 ## Open questions
-None. The owner has settled them all, and the answers are among the rules below.
+1. Should a wait allow for other restrictions? It's taken to run until none of the row's yards is held
+   at its measure. So a row can turn to "can lift" early, if others cover the yards that are still held.
+2. Should readings that arrive late shorten a wait? They're taken not to, even if they fill a gap,
+   since a misdated line that's read again looks just the same. A late hot one does lengthen it.
 
 ## Rules that must always hold
 1. Where restrictions overlap, the lowest speed applies.
@@ -19,6 +22,10 @@ None. The owner has settled them all, and the answers are among the rules below.
    the logged time.
 9. Nothing is ever lifted while it's overdue, whether it shows LATE or `CLOCK?`.
 10. Keeping or recording a withdrawn proposal never hides a yard that needs more.
+11. No lift leaves a yard with less than it's held at.
+12. Holding never delays, hides or weakens what a yard needs now.
+13. Neither a restart nor losing lines of readings.csv ever shortens a wait. That can't cover a line
+    that the program never saw.
 
 ## Other rules
 Settled by the owner
@@ -65,6 +72,17 @@ Readings
   counts until its sensor gives a fresh reading, or one that's at least as hot.
 - A projection follows the best straight line through a fresh sensor's readings, once they span a
   sixth of `trend_minutes`. It's only a warning, and proposes nothing.
+
+Holding
+- A stretch's holding temperature is the hottest reading that stood at any of its sensors in the last
+  `cooling_minutes`, plus `cooling_margin_c`. A reading stands until its sensor's next, even if stale.
+- The fallback counts too, with at least a patrol and no margin, if in that time the stretch was on it
+  or a sensor's readings left a gap. A sensor that's taken out of sensors.csv stops counting at once.
+- A yard is held at what it would need at that temperature, under its present limits and works, but
+  at no more than is in force on it. That counts as needed everywhere but in the list of stretches.
+- A row that's in force shows "wait 12min" or "still warm" if some of its yards are held at its
+  measure and none needs that much now. It can't be lifted then, even from under a stricter one.
+- The last two hours are remembered whatever the settings are, so a longer wait applies at once.
 
 Track
 - A span includes its `from` and not its `to`. Stretches may overlap, or leave gaps.
