@@ -7,5 +7,7 @@
   "patrol_minutes": 6,
   "restricted_patrol_minutes": 2,
   "join_gap_yards": 880,
-  "sensor_reach_yards": 220
+  "sensor_reach_yards": 220,
+  "cooling_margin_c": 2,
+  "cooling_minutes": 1
 }

@@ -11,6 +11,10 @@ pub type Degrees = Decimal(1)
 pub type Celsius = Degrees where -60 <= it <= 100
 pub type LostMargin = Degrees where 0 <= it <= 160
 
+pub const max_cooling_minutes = 120
+
+type CoolingMargin = Degrees where 0 <= it <= 20
+type CoolingMinutes = Int where 0 <= it <= max_cooling_minutes
 type Minutes = Int where it >= 1
 type Name = Text where not it.is_blank(), "can't be blank"
 
@@ -24,6 +28,8 @@ pub data Policy is Json {
   restricted_patrol_minutes: Minutes,
   join_gap_yards: Yards,
   sensor_reach_yards: Yards,
+  cooling_margin_c: CoolingMargin = 0,
+  cooling_minutes: CoolingMinutes = 0,
 }
   where restricted_patrol_minutes <= patrol_minutes,
     "restricted_patrol_minutes can't be above patrol_minutes"

@@ -62,3 +62,24 @@ test "a restriction can't be walked less often than a patrol" {
   expect interval_problem(61)
     == "policy.json: restricted_patrol_minutes can't be above patrol_minutes"
 }
+
+fn with_setting(name: Str, value: Str) -> Files {
+  Files { ..files(), policy: files().policy.replace("}", ", \"{name}\": {value} }") }
+}
+
+test "a cooling setting that's left out is 0" {
+  policy = parse(with_setting("cooling_margin_c", "19.9")).policy
+  expect policy.cooling_margin_c == 19.9 and policy.cooling_minutes == 0
+
+  other = parse(with_setting("cooling_minutes", "120")).policy
+  expect other.cooling_margin_c == 0 and other.cooling_minutes == 120
+}
+
+test "a bad cooling setting is refused by name" {
+  (name, value) = each(
+    ("cooling_minutes", each("121", "-1", "1.5", "null")),
+    ("cooling_margin_c", each("-1", "20.1", "2.05", "null")),
+  )
+  message = problem(with_setting(name, value))
+  expect message.starts_with("policy.json") and message.contains(name)
+}
