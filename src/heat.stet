@@ -8,7 +8,10 @@ import ./track { Span }
 // On the `fallback`, the temperature is the desk's own, or a last reading if that was hotter.
 pub type Source = measured | fallback
 
-pub data Temperature { celsius: Celsius, source: Source }
+// A reading, to which the cooling margin may have been added.
+type Assumed = desk.Degrees where -60 <= it <= 120
+
+pub data Temperature { celsius: Assumed, source: Source }
 
 // The temperature that a stretch with these sensors is taken to be at.
 fn temperature_of(sensors: [History], policy: Policy, now: Moment) -> Temperature {
@@ -36,7 +39,7 @@ fn temperature_of(sensors: [History], policy: Policy, now: Moment) -> Temperatur
 }
 
 // What the stretch needs where its limits are lowered by `lost`.
-fn needed(stretch: Stretch, lost: LostMargin, rail: Temperature) -> Measure? {
+pub fn needed(stretch: Stretch, lost: LostMargin, rail: Temperature) -> Measure? {
   claim (result is none)
     == (rail.celsius < stretch.patrol_c - lost and rail.source is not :fallback)
   claim if rail.celsius >= stretch.slow_c - lost {
@@ -255,11 +258,11 @@ fn sections_of(
   sections
 }
 
-fn is_unsettled(work: Work, today: time.Date) -> Bool {
+pub fn is_unsettled(work: Work, today: time.Date) -> Bool {
   work.first_day <= today <= (work.last_day else today)
 }
 
-fn is_in_reach(sensor: Sensor, stretch: Stretch, policy: Policy) -> Bool {
+pub fn is_in_reach(sensor: Sensor, stretch: Stretch, policy: Policy) -> Bool {
   reach = policy.sensor_reach_yards
   stretch.from.yards - reach <= sensor.at.yards <= stretch.to.yards + reach
 }

@@ -111,6 +111,23 @@ pub fn save_mill(fallback: Int = 53) {
   io.save("sensors.csv", "name,at\nSun,10m10ch\nShade,10m30ch\n")
 }
 
+pub fn add_to_policy(settings: Str) { change_file("policy.json", "}", ", {settings} }") }
+
+// Mill has just the sensor Sun, a margin of 2 and a wait of 20 minutes.
+pub fn save_holding_mill() {
+  save_mill()
+  change_file("sensors.csv", "Shade,10m30ch\n", "")
+  add_to_policy(`"cooling_margin_c": 2, "cooling_minutes": 20`)
+}
+
+// Adds a reading for each minute from `from` minutes ago until `to` minutes ago, which is left out.
+pub fn gave(sensor: Str, celsius: Str, from: Int = 120, to: Int = -1) {
+  var lines = ""
+  for ago in reverse to + 1..from + 1 { lines.add("{Clock.now() - 1m * ago},{sensor},{celsius}\n") }
+
+  io.append_lines("readings.csv", lines)
+}
+
 pub fn change_file(name: Str, from: Str, to: Str) {
   text = io.read_text("./{name}")
   if not text.contains(from) { panic("{name} doesn't have {from}") }

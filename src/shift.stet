@@ -35,6 +35,7 @@ pub type Shift {
 pub fn Shift.new(take line: Watch, take log: Logbook) -> Shift {
   claim result.flags_unsafe_yards()
 
+  line.set_in_force(log.register.in_force())
   var shift = Shift { watch: line, log }
   shift.list_items()
   shift
@@ -266,6 +267,7 @@ fn Shift.record(edit self, action: Action, number: Int, subject: Precaution) {
     }
   }
 
+  @watch.set_in_force(@log.register.in_force())
   name = register.name_of(number, subject.measure)
   @notice = :done("{name} {action.name}: {subject.measure}, {subject.span}")
 }

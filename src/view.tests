@@ -1,9 +1,10 @@
 import io
 import system { FakeDisk }
 import tasks
+import ./precaution { Measure }
 import ./samples {
-  change_file, log_entry, over_mill, rail_at, reopened_shift, report, save_mill, shift_with, speed,
-  weather,
+  change_file, gave, log_entry, over_mill, rail_at, reopened_shift, report, save_holding_mill,
+  save_mill, shift_with, speed, weather,
 }
 
 with Fs, Disk, FileInfo, FileControl = FakeDisk.new()
@@ -314,4 +315,71 @@ test "a longer interval clears LATE at once, unless it's longer than a patrol's"
   screen = operator.wait(1s)
   expect not screen.contains("Changes not loaded")
   expect screen.contains("R1 19:58") and screen.contains("can lift")
+}
+
+// Opens the screen with this in force over Mill.
+fn holding(measure: Measure, imposed_ago: Duration = 0s) -> Operator {
+  log_entry(Clock.now() - imposed_ago, :imposed, 1, over_mill(measure))
+  Operator.on(reopened_shift())
+}
+
+// Whether the list has just these rows. Mill's own mileages are left out.
+fn Operator.lists(edit self, rows: [Str]) -> Bool {
+  screen = @press("").replace(" 10m0000y–11m0000y", "")
+  @screen.shift.items.size == rows.size and rows.all(row => screen.contains(row))
+}
+
+test "a restriction is held while the rail is within the margin of its limit" {
+  save_holding_mill()
+  gave("Sun", "52.0")
+  var operator = holding(:speed(20))
+  log = io.read_text("log.csv")
+  expect operator.lists(["R1 20 mph in force"])
+
+  screen = operator.press("ly")
+  expect screen.contains("R1 is still needed") and io.read_text("log.csv") == log
+  expect screen.contains("52.0 46/50/54 60 mph") and screen.contains("Needed 20=")
+}
+
+test "it can be eased from just under the margin, or just under the limit if there's none" {
+  save_holding_mill()
+  has_settings = each(true, false)
+  if not has_settings { io.save("policy.json", samples.files().policy) }
+  gave("Sun", if has_settings { "51.9" } else { "53.9" })
+  var operator = holding(:speed(20))
+  expect operator.lists(["R1 20 mph in force", "60 mph can ease to"])
+
+  _ = operator.press("ni")
+  expect operator.lists(["R1 20 mph can lift", "R2 60 mph in force"])
+}
+
+test "the fallback gets no margin" {
+  save_holding_mill()
+  io.save("sensors.csv", "name,at\n")
+  var operator = holding(:speed(20))
+  expect operator.lists(["R1 20 mph in force", "60 mph can ease to"])
+}
+
+test "disturbed track is held by its own limits" {
+  save_holding_mill()
+  io.append_lines("works.csv", "Tamping,10m440y,10m880y,2000-01-01,,7\n")
+  gave("Sun", "41")
+  var operator = holding(:speed(60))
+  expect operator.lists(["R1 60 mph in force", "60 mph 10m0440y–10m0880y can ease to"])
+
+  _ = operator.press("ni")
+  expect operator.lists(["R1 60 mph can lift", "R2 60 mph 10m0440y–10m0880y in force"])
+}
+
+test "what's held is joined to what's needed, and the longer one frees the old at once" {
+  save_holding_mill()
+  io.append_lines("stretches.csv", "Weir,11m440y,12m,46,50,60,54,20\n")
+  io.append_lines("sensors.csv", "Weir,11m880y\n")
+  gave("Sun", "49")
+  gave("Weir", "50")
+  var operator = holding(:speed(60))
+  expect operator.lists(["60 mph 10m0000y–12m0000y IMPOSE NOW", "R1 60 mph in force"])
+
+  _ = operator.press("i")
+  expect operator.lists(["R2 60 mph 10m0000y–12m0000y in force", "R1 60 mph can lift"])
 }

@@ -1,24 +1,38 @@
-// The state of the line, kept up to date from the desk's folder. Nothing here can reach the
-// register, so no change in the weather can lift a restriction.
+// The state of the line, kept up to date from the desk's folder. It's told what's in force, but
+// can't reach the register, so no change in the weather can lift a restriction.
 import io
 import time
 import zone { Zone }
 import ./desk { Desk, Files, Invalid }
 import ./feed { Feed }
 import ./heat { Section, is_assessed }
+import ./holding
 import ./last_readings { LastReadings }
 import ./plan
 import ./precaution { Precaution, is_protected }
 import ./track { Span }
 
-pub type Outlook { pub readonly sections: List<Section>, pub readonly planned: List<Precaution> }
+pub type Outlook {
+  pub readonly sections: List<Section>,
+  pub readonly holds: List<Precaution>,
+  pub readonly held: List<Precaution>,
+  pub readonly planned: List<Precaution>,
+}
   // The plan leaves out no yard of any section that's over a limit.
   claim every section in @sections { is_served(section, section.span, @planned) }
 
-fn Outlook.new(line: Desk, readings: Feed, now: Moment, today: time.Date) -> Outlook {
+fn Outlook.new(
+  line: Desk,
+  readings: Feed,
+  in_force: [Precaution],
+  now: Moment,
+  today: time.Date,
+) -> Outlook {
   sections = heat.assess(line, readings.histories, now, today)
-  planned = plan.assemble(heat.needs_of(sections), line.policy.join_gap_yards)
-  Outlook { sections, planned }
+  holds = holding.assess(line, readings.histories, now, today)
+  held = holding.held(holds, in_force)
+  planned = plan.assemble(heat.needs_of(sections) + held, line.policy.join_gap_yards)
+  Outlook { sections, holds, held, planned }
 }
 
 // Whether the section has what it needs on those of its yards that are in the span.
@@ -38,6 +52,7 @@ pub type Watch {
   pub readonly desk: Desk,
   pub readonly desk_problem: Invalid? = none,
   pub readonly feed: Feed,
+  pub readonly in_force: List<Precaution> = [],
   pub readonly now: Moment,
   pub readonly today: time.Date,
   pub readonly outlook: Outlook,
@@ -70,7 +85,7 @@ pub fn open(folder: Path, take local: Zone) -> Watch {
     feed: unread,
     now,
     today,
-    outlook: Outlook(line, unread, now, today),
+    outlook: Outlook(line, unread, [], now, today),
   }
 
   opened.refresh()
@@ -100,7 +115,15 @@ pub fn Watch.refresh(edit self) {
   @feed.recall(@last_readings.by_sensor, @desk.policy, @now)
   @feed.mark_silent_sensors(@desk.policy, @now)
   @last_readings.update(@desk.sensors, @feed.histories, @feed.misdated)
-  @outlook = Outlook(@desk, @feed, @now, @today)
+  @outlook = Outlook(@desk, @feed, @in_force, @now, @today)
+}
+
+// What's held depends on what's in force, so the plan has to be told of each change to that.
+pub fn Watch.set_in_force(edit self, take in_force: List<Precaution>) {
+  @in_force = in_force
+  if holding.held(@outlook.holds, @in_force) != @outlook.held {
+    @outlook = Outlook(@desk, @feed, @in_force, @now, @today)
+  }
 }
 
 pub fn Watch.is_silent(self, sensor: desk.Sensor) -> Bool {
