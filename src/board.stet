@@ -1,5 +1,6 @@
 // Sets the plan beside the register, to show the operator what to do next.
 import ./desk { Policy }
+import ./holding { is_only_held }
 import ./precaution { Precaution, covers }
 import ./register { Order, Register }
 
@@ -8,6 +9,7 @@ pub type Status =
   | easier     // It's covered, but could take the place of something slower, longer or in pieces.
   | withdrawn  // It's no longer proposed, but the operator may have arranged it already.
   | in_force
+  | still_warm  // It's only held, but will be for as long as the rail stays as it is.
   | walk_first  // It could be lifted if it weren't overdue.
   | can_lift
 
@@ -15,10 +17,13 @@ pub type Status =
 pub data Item { precaution: Precaution, status: Status, order: Order? }
   where order is none or order?.precaution == precaution
 
-// Lists what's in force and what's planned, in order along the line. `chosen` is the proposal that
-// the operator has selected, which is listed even if it's no longer planned.
+// Lists what's in force and what's planned, in order along the line. `needs` are those at the
+// present temperature. `chosen` is the proposal that the operator has selected, which is listed
+// even if it's no longer planned.
 pub fn items(
   planned: [Precaution],
+  needs: [Precaution],
+  holds: [Precaution],
   book: Register,
   chosen: Precaution?,
   policy: Policy,
@@ -44,9 +49,8 @@ pub fn items(
   in_force = book.in_force()
   imposed = book.orders.map(order => {
     subject = order.precaution
-    is_spare = not planned.has(subject) and book.can_lift(subject, planned)
-    status: Status = if not is_spare {
-      :in_force
+    status: Status = if not is_spare(subject, planned, book) {
+      if is_only_held(subject, needs, holds) { :still_warm } else { :in_force }
     } else if order.is_overdue(policy, now) {
       :walk_first
     } else {
@@ -70,6 +74,10 @@ pub fn items(
   })
 }
 
+pub fn is_spare(subject: Precaution, planned: [Precaution], book: Register) -> Bool {
+  not planned.has(subject) and book.can_lift(subject, planned)
+}
+
 pub fn Item.is_overdue(self, policy: Policy, now: Moment) -> Bool {
   claim result == (@order is some(order) and order.is_overdue(policy, now))
 
@@ -77,5 +85,5 @@ pub fn Item.is_overdue(self, policy: Policy, now: Moment) -> Bool {
 }
 
 pub fn Item.needs_attention(self, policy: Policy, now: Moment) -> Bool {
-  not (@status is :in_force | :withdrawn) or @is_overdue(policy, now)
+  not (@status is :in_force | :still_warm | :withdrawn) or @is_overdue(policy, now)
 }

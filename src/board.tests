@@ -5,7 +5,7 @@ fn listed(
   in_force: [Precaution],
   after: Duration = 0s,
 ) -> List<(Precaution, Status)> {
-  items(planned, imposed(in_force), none, test_desk().policy, noon() + after)
+  items(planned, planned, [], imposed(in_force), none, test_desk().policy, noon() + after)
     .map(item => (item.precaution, item.status))
 }
 
@@ -29,7 +29,8 @@ test "as the rail cools, the easier measure goes on before the stricter comes of
 }
 
 test "a patrol needs attention when its countdown ends" {
-  item = items([patrol(0, 50)], imposed([patrol(0, 50)]), none, test_desk().policy, noon())[0]
+  planned = [patrol(0, 50)]
+  item = items(planned, planned, [], imposed(planned), none, test_desk().policy, noon())[0]
   expect not item.needs_attention(test_desk().policy, noon() + 3599s)
   expect item.needs_attention(test_desk().policy, noon() + 1h)
 }

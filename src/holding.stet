@@ -84,3 +84,12 @@ pub fn held(holds: [Precaution], in_force: [Precaution]) -> List<Precaution> {
 fn weaker(a: Measure, b: Measure) -> Measure {
   if a.is_as_strict_as(b) { b } else { a }
 }
+
+// Whether some of the subject's yards are held at its measure, and none needs that much now.
+pub fn is_only_held(subject: Precaution, needs: [Precaution], holds: [Precaution]) -> Bool {
+  holds.any(hold => calls_for(hold, subject)) and not needs.any(need => calls_for(need, subject))
+}
+
+fn calls_for(need: Precaution, subject: Precaution) -> Bool {
+  need.span.overlaps(subject.span) and need.measure.is_as_strict_as(subject.measure)
+}

@@ -1,6 +1,8 @@
 // What the operator can do. This module knows nothing about the screen or its keys.
 import io
 import ./board { Item }
+import ./heat
+import ./holding
 import ./logbook { Logbook }
 import ./precaution { Precaution }
 import ./register { Action, Entry, Order }
@@ -181,8 +183,11 @@ fn Shift.list_items(edit self) {
   was_empty = @items.is_empty()
   chosen =
     @items.first_where(item => item.precaution == @selected and item.order is none)?.precaution
-  @items =
-    board.items(@watch.outlook.planned, @log.register, chosen, @watch.desk.policy, @watch.now)
+  outlook = @watch.outlook
+  needs = heat.needs_of(outlook.sections)
+  @items = board.items(
+    outlook.planned, needs, outlook.holds, @log.register, chosen, @watch.desk.policy, @watch.now,
+  )
   if was_empty { @selected = @items.first()?.precaution }
   if @selected_row() is none { @selected = none }
 }
@@ -240,7 +245,14 @@ fn Shift.check_lift(self, order: Order) {
     fail Refused { reason: "Mend {problem.file} before lifting anything." }
   }
 
-  if not @log.register.can_lift(order.precaution, @watch.outlook.planned) {
+  // This is refused even from under something stricter, which may be about to be lifted.
+  outlook = @watch.outlook
+  if not board.is_spare(order.precaution, outlook.planned, @log.register)
+      and holding.is_only_held(order.precaution, heat.needs_of(outlook.sections), outlook.holds) {
+    fail Refused { reason: "{order.name()} is held, since the rail hasn't stayed cool." }
+  }
+
+  if not @log.register.can_lift(order.precaution, outlook.planned) {
     fail Refused {
       reason: "{order.name()} is still needed, until the rail cools or another replaces it.",
     }

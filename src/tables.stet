@@ -54,6 +54,7 @@ fn status_cell(status: Status) -> Run {
     :easier => Run { text: "can ease to", style: look.good }
     :withdrawn => Run { text: "withdrawn", style: look.caution }
     :in_force => Run { text: "in force" }
+    :still_warm => Run { text: "still warm" }
     :walk_first => Run { text: "walk first", style: look.caution }
     :can_lift => Run { text: "can lift", style: look.good }
   }

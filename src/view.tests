@@ -334,10 +334,11 @@ test "a restriction is held while the rail is within the margin of its limit" {
   gave("Sun", "52.0")
   var operator = holding(:speed(20))
   log = io.read_text("log.csv")
-  expect operator.lists(["R1 20 mph in force"])
+  expect operator.lists(["R1 20 mph still warm"])
+  expect operator.press("n").contains("Nothing needs attention")
 
   screen = operator.press("ly")
-  expect screen.contains("R1 is still needed") and io.read_text("log.csv") == log
+  expect screen.contains("the rail hasn't stayed cool") and io.read_text("log.csv") == log
   expect screen.contains("52.0 46/50/54 60 mph") and screen.contains("Needed 20=")
 }
 
@@ -365,10 +366,10 @@ test "disturbed track is held by its own limits" {
   io.append_lines("works.csv", "Tamping,10m440y,10m880y,2000-01-01,,7\n")
   gave("Sun", "41")
   var operator = holding(:speed(60))
-  expect operator.lists(["R1 60 mph in force", "60 mph 10m0440y–10m0880y can ease to"])
+  expect operator.lists(["R1 60 mph still warm", "60 mph 10m0440y–10m0880y can ease to"])
 
   _ = operator.press("ni")
-  expect operator.lists(["R1 60 mph can lift", "R2 60 mph 10m0440y–10m0880y in force"])
+  expect operator.lists(["R1 60 mph can lift", "R2 60 mph 10m0440y–10m0880y still warm"])
 }
 
 test "what's held is joined to what's needed, and the longer one frees the old at once" {
@@ -378,8 +379,16 @@ test "what's held is joined to what's needed, and the longer one frees the old a
   gave("Sun", "49")
   gave("Weir", "50")
   var operator = holding(:speed(60))
-  expect operator.lists(["60 mph 10m0000y–12m0000y IMPOSE NOW", "R1 60 mph in force"])
+  expect operator.lists(["60 mph 10m0000y–12m0000y IMPOSE NOW", "R1 60 mph still warm"])
 
   _ = operator.press("i")
   expect operator.lists(["R2 60 mph 10m0000y–12m0000y in force", "R1 60 mph can lift"])
+}
+
+test "what's held can't be lifted from under the stricter one that it replaces" {
+  save_holding_mill()
+  gave("Sun", "49")
+  var operator = holding(:speed(20))
+  expect operator.press("nily").contains("R2 is held, since the rail hasn't stayed cool.")
+  expect operator.lists(["R1 20 mph can lift", "R2 60 mph still warm"])
 }
