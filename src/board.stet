@@ -1,6 +1,6 @@
 // Sets the plan beside the register, to show the operator what to do next.
 import ./desk { Policy }
-import ./holding { is_only_held }
+import ./holding { End, Hold }
 import ./precaution { Precaution, covers }
 import ./register { Order, Register }
 
@@ -9,8 +9,8 @@ pub type Status =
   | easier     // It's covered, but could take the place of something slower, longer or in pieces.
   | withdrawn  // It's no longer proposed, but the operator may have arranged it already.
   | in_force
-  | still_warm  // It's only held, but will be for as long as the rail stays as it is.
-  | walk_first  // It could be lifted if it weren't overdue.
+  | cooling(End)  // It's only held, and not needed at the present temperature.
+  | walk_first    // It could be lifted if it weren't overdue.
   | can_lift
 
 // `order` is none until the precaution has been imposed.
@@ -23,7 +23,7 @@ pub data Item { precaution: Precaution, status: Status, order: Order? }
 pub fn items(
   planned: [Precaution],
   needs: [Precaution],
-  holds: [Precaution],
+  holds: [Hold],
   book: Register,
   chosen: Precaution?,
   policy: Policy,
@@ -50,7 +50,7 @@ pub fn items(
   imposed = book.orders.map(order => {
     subject = order.precaution
     status: Status = if not is_spare(subject, planned, book) {
-      if is_only_held(subject, needs, holds) { :still_warm } else { :in_force }
+      if holding.wait_for(subject, needs, holds) is some(ends) { :cooling(ends) } else { :in_force }
     } else if order.is_overdue(policy, now) {
       :walk_first
     } else {
@@ -85,5 +85,5 @@ pub fn Item.is_overdue(self, policy: Policy, now: Moment) -> Bool {
 }
 
 pub fn Item.needs_attention(self, policy: Policy, now: Moment) -> Bool {
-  not (@status is :in_force | :still_warm | :withdrawn) or @is_overdue(policy, now)
+  not (@status is :in_force | :cooling(_) | :withdrawn) or @is_overdue(policy, now)
 }

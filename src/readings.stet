@@ -4,13 +4,19 @@ import ./desk { Celsius, Policy }
 // How far a sensor's time, or the log's, may be ahead of the desk's clock and still be believed.
 pub const max_clock_lead = 1m
 
+pub const longest_wait = 1m * desk.max_cooling_minutes
+
 pub data Reading { at: Moment, celsius: Celsius }
 
 pub fn Reading.is_ahead_of(self, now: Moment) -> Bool { @at > now + max_clock_lead }
 
 // `is_faulty` says that since its last reading, the sensor has sent something that couldn't be
 // used, or has been found not to be fresh.
-pub type History { pub readonly recent: List<Reading> = [], pub is_faulty: Bool = false }
+pub type History {
+  pub readonly recent: List<Reading> = [],  // for the trend
+  pub readonly past: List<Reading> = [],    // all that stood during the longest wait
+  pub is_faulty: Bool = false,
+}
   // So the last reading is the newest.
   claim is_oldest_first(@recent)
 
@@ -56,6 +62,7 @@ pub fn History.add(edit self, reading: Reading, policy: Policy, now: Moment) {
   // If the desk's clock has been put back, what came before mustn't hide the new readings.
   if @recent.last() is some(newest) and newest.is_ahead_of(now) {
     @recent.retain(kept => not kept.is_ahead_of(now))
+    @past = @recent
   }
 
   if not (@recent.last() is some(last) and last.at >= reading.at) { @is_faulty = false }
@@ -107,6 +114,7 @@ pub fn History.go_back_to(edit self, known: Reading, was_faulty: Bool, policy: P
   if @recent.last() is some(last) and last.at > known.at { celsius = max(celsius, last.celsius) }
 
   @recent.retain(kept => kept.at <= known.at)
+  @past.retain(kept => kept.at <= known.at)
   @insert(Reading { at: known.at, celsius }, policy)
   @is_faulty = was_faulty or celsius > known.celsius
 }
@@ -114,16 +122,24 @@ pub fn History.go_back_to(edit self, known: Reading, was_faulty: Bool, policy: P
 fn History.insert(edit self, reading: Reading, policy: Policy) {
   claim @recent.last() == newer_of((old @recent).last() else reading, reading)
 
-  place = @recent.partition_point(kept => kept.at < reading.at)
-  if place < @recent.size and @recent[place].at == reading.at {
-    @recent[place].celsius = max(@recent[place].celsius, reading.celsius)
-  } else {
-    @recent.insert(place, reading)
-  }
-
+  insert_in_order(edit @recent, reading)
   newest = @recent[@recent.size - 1]
   too_old = @recent.partition_point(kept => newest.at - kept.at > 1m * policy.trend_minutes)
   @recent.remove_range(0, too_old)
+
+  // The last reading from before that time was still standing at its start.
+  insert_in_order(edit @past, reading)
+  start = newest.at - max_clock_lead - longest_wait
+  @past.remove_range(0, max(@past.partition_point(kept => kept.at <= start) - 1, 0))
+}
+
+fn insert_in_order(edit readings: List<Reading>, reading: Reading) {
+  place = readings.partition_point(kept => kept.at < reading.at)
+  if place < readings.size and readings[place].at == reading.at {
+    readings[place].celsius = max(readings[place].celsius, reading.celsius)
+  } else {
+    readings.insert(place, reading)
+  }
 }
 
 pub fn History.is_fresh(self, policy: Policy, now: Moment) -> Bool {

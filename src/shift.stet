@@ -248,7 +248,8 @@ fn Shift.check_lift(self, order: Order) {
   // This is refused even from under something stricter, which may be about to be lifted.
   outlook = @watch.outlook
   if not board.is_spare(order.precaution, outlook.planned, @log.register)
-      and holding.is_only_held(order.precaution, heat.needs_of(outlook.sections), outlook.holds) {
+      and holding.wait_for(order.precaution, heat.needs_of(outlook.sections), outlook.holds)
+        is not none {
     fail Refused { reason: "{order.name()} is held, since the rail hasn't stayed cool." }
   }
 

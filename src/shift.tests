@@ -112,7 +112,7 @@ test "an operator who follows the prompts ends up with just the plan" (day: [(Wa
         :to_impose | :easier => shift.handle(:impose)
         :walk_first => shift.run([:inspect, :ask_to_lift, :confirm_lift])
         :can_lift => shift.run([:ask_to_lift, :confirm_lift])
-        :in_force | :still_warm => break
+        :in_force | :cooling(_) => break
         :withdrawn => panic("n drops a withdrawn row")
       }
     }

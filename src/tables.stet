@@ -34,7 +34,7 @@ fn item_cells(item: Item, line: Watch) -> List<Run> {
     Run { text: item.order?.name() else "" },
     Run { text: "{measure}", style: look.of_measure(measure) },
     Run { text: "{item.precaution.span}" },
-    status_cell(item.status),
+    status_cell(item.status, line.now),
   ]
 
   order = item.order else return cells
@@ -48,13 +48,14 @@ fn item_cells(item: Item, line: Watch) -> List<Run> {
   ]
 }
 
-fn status_cell(status: Status) -> Run {
+fn status_cell(status: Status, now: Moment) -> Run {
   match status {
     :to_impose => Run { text: "IMPOSE NOW", style: look.alarm }
     :easier => Run { text: "can ease to", style: look.good }
     :withdrawn => Run { text: "withdrawn", style: look.caution }
     :in_force => Run { text: "in force" }
-    :still_warm => Run { text: "still warm" }
+    :cooling(:at(ends)) => Run { text: "wait {(ends - now).round_up(1m) / 1m}min" }
+    :cooling(:no_end) => Run { text: "still warm" }
     :walk_first => Run { text: "walk first", style: look.caution }
     :can_lift => Run { text: "can lift", style: look.good }
   }

@@ -392,3 +392,106 @@ test "what's held can't be lifted from under the stricter one that it replaces" 
   expect operator.press("nily").contains("R2 is held, since the rail hasn't stayed cool.")
   expect operator.lists(["R1 20 mph can lift", "R2 60 mph still warm"])
 }
+
+// Sun gave 56 until its first 40, eight minutes ago.
+fn save_cooling_mill() {
+  save_holding_mill()
+  gave("Sun", "56", to: 8)
+  gave("Sun", "40", from: 8)
+}
+
+// Sun reports this at the end of each minute.
+fn Operator.go_on(edit self, celsius: Str, minutes: Int) {
+  for _ in 0..minutes {
+    _ = tasks.sleep(1m)
+    report("Sun", celsius)
+    @session.advance(1m)
+    _ = @press("")
+  }
+}
+
+test "a wait runs from the first cool reading, and its end lifts nothing" {
+  save_cooling_mill()
+  var operator = holding(:speed(20))
+  expect operator.lists(["R1 20 mph wait 12min"])
+  expect operator.press("n").contains("Nothing needs attention")
+  expect operator.press("ly").contains("the rail hasn't stayed cool")
+
+  operator.go_on("40", 11)
+  expect operator.wait(59s).contains("wait 1min")
+  _ = operator.wait(1s)
+  expect operator.lists(["R1 20 mph can lift"]) and operator.press("").contains("1 in force")
+}
+
+test "one warm reading starts the wait again, even if its line comes late" {
+  save_cooling_mill()
+  var operator = holding(:speed(20))
+  gave("Sun", "52", from: 3, to: 2)
+  if each(true, false) { operator = Operator.on(reopened_shift()) }
+  expect operator.wait(1s).contains("wait 18min")
+}
+
+test "only a step that the cooling allows is offered" {
+  save_holding_mill()
+  gave("Sun", "56", to: 25)
+  gave("Sun", "49", from: 25, to: 5)
+  gave("Sun", "30", from: 5)
+  var operator = holding(:speed(20))
+  expect operator.press("").contains("30.0 46/50/54 – –")
+  expect operator.lists(["R1 20 mph in force", "60 mph can ease to"])
+
+  _ = operator.press("ni")
+  expect operator.lists(["R1 20 mph can lift", "R2 60 mph wait 15min"])
+  expect operator.press("nly").contains("R1 lifted")
+}
+
+test "nothing is held at more than is in force, and new heat is marked at once" {
+  save_holding_mill()
+  gave("Sun", "56", to: 1)
+  gave("Sun", "49", from: 1)
+  var operator = Operator.on(reopened_shift())
+  expect operator.lists(["patrol IMPOSE NOW"])
+
+  _ = operator.press("i")
+  expect operator.lists(["P1 patrol in force"])
+
+  operator.go_on("50", 1)
+  expect operator.lists(["60 mph IMPOSE NOW", "P1 patrol in force"])
+}
+
+test "what's waiting is patrolled as usual, and y is judged afresh" {
+  save_cooling_mill()
+  var operator = holding(:speed(20), imposed_ago: 31m)
+  expect operator.lists(["R1 20 mph wait 12min"]) and operator.press("").contains("LATE 1:00")
+  expect not operator.press("n").contains("Nothing needs attention")
+
+  operator.go_on("40", 12)
+  expect operator.lists(["R1 20 mph walk first"])
+  expect operator.press("p").contains("can lift") and operator.press("l").contains("Lift R1?")
+
+  report("Sun", "52")
+  expect operator.press("y").contains("the rail hasn't stayed cool")
+  expect operator.lists(["R1 20 mph still warm"])
+}
+
+test "a changed wait applies at once" {
+  save_cooling_mill()
+  var operator = holding(:speed(20))
+  change_file("policy.json", `"cooling_minutes": 20`, `"cooling_minutes": 5`)
+  expect operator.wait(1s).contains("can lift")
+
+  change_file("policy.json", `"cooling_minutes": 5`, `"cooling_minutes": 30`)
+  expect operator.wait(1s).contains("wait 22min")
+
+  change_file("policy.json", `"cooling_minutes": 30`, `"cooling_minutes": 120`)
+  expect operator.wait(1s).contains("wait 112min 09:00 not yet 29:57")
+}
+
+test "with a margin but no wait, a sensor whose clock is fast doesn't cause one" {
+  save_holding_mill()
+  change_file("policy.json", `"cooling_minutes": 20`, `"cooling_minutes": 0`)
+  gave("Sun", "56")
+  io.append_lines("readings.csv", "{Clock.now() + 30s},Sun,40\n")
+  var operator = holding(:speed(20))
+  expect operator.lists(["R1 20 mph can lift"])
+}

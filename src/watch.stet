@@ -3,10 +3,11 @@
 import io
 import time
 import zone { Zone }
+import ./cooling { Cooling }
 import ./desk { Desk, Files, Invalid }
 import ./feed { Feed }
 import ./heat { Section, is_assessed }
-import ./holding
+import ./holding { Hold }
 import ./last_readings { LastReadings }
 import ./plan
 import ./precaution { Precaution, is_protected }
@@ -14,7 +15,7 @@ import ./track { Span }
 
 pub type Outlook {
   pub readonly sections: List<Section>,
-  pub readonly holds: List<Precaution>,
+  pub readonly holds: List<Hold>,
   pub readonly held: List<Precaution>,
   pub readonly planned: List<Precaution>,
 }
@@ -24,12 +25,13 @@ pub type Outlook {
 fn Outlook.new(
   line: Desk,
   readings: Feed,
+  past: Cooling,
   in_force: [Precaution],
   now: Moment,
   today: time.Date,
 ) -> Outlook {
   sections = heat.assess(line, readings.histories, now, today)
-  holds = holding.assess(line, readings.histories, now, today)
+  holds = holding.assess(line, readings.histories, past, now, today)
   held = holding.held(holds, in_force)
   planned = plan.assemble(heat.needs_of(sections) + held, line.policy.join_gap_yards)
   Outlook { sections, holds, held, planned }
@@ -52,6 +54,7 @@ pub type Watch {
   pub readonly desk: Desk,
   pub readonly desk_problem: Invalid? = none,
   pub readonly feed: Feed,
+  pub readonly cooling: Cooling = Cooling(),
   pub readonly in_force: List<Precaution> = [],
   pub readonly now: Moment,
   pub readonly today: time.Date,
@@ -85,7 +88,7 @@ pub fn open(folder: Path, take local: Zone) -> Watch {
     feed: unread,
     now,
     today,
-    outlook: Outlook(line, unread, [], now, today),
+    outlook: Outlook(line, unread, Cooling(), [], now, today),
   }
 
   opened.refresh()
@@ -114,15 +117,16 @@ pub fn Watch.refresh(edit self) {
   @today = @zone.to_local(@now).date
   @feed.recall(@last_readings.by_sensor, @desk.policy, @now)
   @feed.mark_silent_sensors(@desk.policy, @now)
+  @cooling.follow(@desk, @feed, @last_readings.by_sensor, @now)
   @last_readings.update(@desk.sensors, @feed.histories, @feed.misdated)
-  @outlook = Outlook(@desk, @feed, @in_force, @now, @today)
+  @outlook = Outlook(@desk, @feed, @cooling, @in_force, @now, @today)
 }
 
 // What's held depends on what's in force, so the plan has to be told of each change to that.
 pub fn Watch.set_in_force(edit self, take in_force: List<Precaution>) {
   @in_force = in_force
   if holding.held(@outlook.holds, @in_force) != @outlook.held {
-    @outlook = Outlook(@desk, @feed, @in_force, @now, @today)
+    @outlook = Outlook(@desk, @feed, @cooling, @in_force, @now, @today)
   }
 }
 
