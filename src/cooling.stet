@@ -1,11 +1,17 @@
 // The line's last two hours, as far as a wait depends on them.
 import ./desk { Desk }
-import ./feed { Feed }
+import ./feed { Feed, Lapse }
+import ./heat { is_in_reach }
 import ./last_readings { LastReading }
-import ./trail { Trail }
+import ./readings { History }
+import ./track { Span }
+import ./trail { Trail, fallback_until }
 
 // A sensor's trail is kept when it's taken out of sensors.csv, in case it's put back.
-pub type Cooling { pub readonly trails: Map<Text, Trail> = Map() }
+pub type Cooling {
+  pub readonly trails: Map<Text, Trail> = Map(),
+  pub readonly sensorless_until: Map<Span, Moment> = Map(),  // for stretches that have had none
+}
 
 pub fn Cooling.new() -> Cooling { Cooling {} }
 
@@ -18,8 +24,17 @@ pub fn Cooling.follow(
   now: Moment,
 ) {
   for sensor in line.sensors {
-    history = lines.histories.get(sensor.name) else continue
-    @trails.get_or_insert(sensor.name, Trail())
-      .follow(history, known.get(sensor.name)?.reading(), now)
+    history = lines.histories.get(sensor.name) else History()
+    lapse = lines.lapses.get(sensor.name) else Lapse {}
+    edit past = @trails.get_or_insert(sensor.name, Trail())
+    past.follow(history, known.get(sensor.name), lapse, line.policy, now)
+  }
+
+  for stretch in line.stretches {
+    has_none = not line.sensors.any(sensor => is_in_reach(sensor, stretch, line.policy))
+    if has_none or @sensorless_until.has(stretch.span()) {
+      edit until = @sensorless_until.get_or_insert(stretch.span(), now)
+      until = fallback_until(until, has_none, now)
+    }
   }
 }

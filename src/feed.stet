@@ -34,9 +34,16 @@ fn Bookmark.advance(edit self, edit pending: List<u8>, count: Size) {
   pending.remove_range(0, count)
 }
 
+// What one poll found of a sensor that its history doesn't show, and that a wait depends on.
+pub data Lapse {
+  recovered_at: Moment? = none,      // its last reading to end a silence
+  hottest_doubted: Celsius? = none,  // of the readings that were taken back for their dates
+}
+
 pub type Feed {
   pub readonly histories: Map<Text, History> = Map(),
   pub readonly misdated: Map<Text, Reading>,  // each sensor's last line that was dated ahead
+  pub readonly lapses: Map<Text, Lapse> = Map(),
   bookmark: Bookmark = Bookmark {},
   last_skipped: Skipped? = none,
   read_failure: Text? = none,
@@ -49,6 +56,7 @@ pub fn Feed.new(take misdated: Map<Text, Reading> = Map()) -> Feed { Feed { misd
 pub fn Feed.poll(edit self, folder: Path, known: LastReadings, policy: Policy) {
   @note_clock_put_back(known, Clock.now())
   @read_failure = none
+  @lapses.clear()
   @read_on(file_details.open_regular_file("{folder}/readings.csv"), known, policy) catch e {
     @read_failure = "{e.reason}"
   }
@@ -145,15 +153,27 @@ fn Feed.add_line(
 
   // Its date may have come by now, as may those of misdated lines above it.
   if is_from_start and known.misdated.get(sensor) == reading {
-    distrust_dates(edit history, copy known.by_sensor.get(sensor), policy)
+    last = copy known.by_sensor.get(sensor)
+    for doubted in history.past {
+      if doubted.at <= (last?.time else Moment.epoch()) { continue }
+      edit lapse = @lapses.get_or_insert(sensor, Lapse {})
+      lapse.hottest_doubted = max(lapse.hottest_doubted else doubted.celsius, doubted.celsius)
+    }
+
+    distrust_dates(edit history, last, policy)
     @misdated[sensor] = reading
     fail Fault.dated_ahead
   }
 
+  was_faulty = history.is_faulty
   history.add(reading, policy, now) catch readings.DatedAhead(_) {
     history.is_faulty = true
     @misdated[sensor] = reading
     fail Fault.dated_ahead
+  }
+
+  if was_faulty and not history.is_faulty {
+    @lapses.get_or_insert(sensor, Lapse {}).recovered_at = reading.at
   }
 
   // The sensor had recovered from any bad line above its last reading.

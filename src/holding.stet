@@ -58,6 +58,10 @@ fn spells_of(
   var spells = List<Spell>()
   sensors = line.sensors.filter(sensor => is_in_reach(sensor, stretch, policy))
   if sensors.is_empty() { spells.push(Spell { rail: fallback(policy), ends: :no_end }) }
+  if past.sensorless_until.get(stretch.span()) is some(until)
+      and end_of_wait(until, policy, now) is some(ends) {
+    spells.push(Spell { rail: fallback(policy), ends })
+  }
 
   for sensor in sensors {
     history = histories.get(sensor.name)
@@ -70,6 +74,10 @@ fn spells_of(
     }
 
     trail = past.trails.get(sensor.name) else continue
+    if end_of_wait(trail.silent_until, policy, now) is some(ends) {
+      spells.push(Spell { rail: fallback(policy), ends })
+    }
+
     for peak in trail.peaks {
       ends = end_of_wait(peak.until, policy, now) else continue
       spells.push(Spell { rail: with_margin(peak.celsius, policy), ends })

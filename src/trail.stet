@@ -1,6 +1,8 @@
 // What a wait needs to know of one sensor's past. It's only ever added to, until it's too old to
 // count, so nothing that happens to readings.csv can shorten a wait.
-import ./desk { Celsius }
+import ./desk { Celsius, Policy }
+import ./feed { Lapse }
+import ./last_readings { LastReading }
 import ./readings { History, Reading, longest_wait, max_clock_lead }
 
 // A temperature that stood at the sensor until that moment.
@@ -13,13 +15,63 @@ pub fn Peak.outdoes(self, other: Peak) -> Bool {
 
 // The peaks are oldest first, and each is hotter than all that follow. The sensor's last reading is
 // still standing, so it isn't among them. `read_to` is its time.
-pub type Trail { pub readonly peaks: List<Peak> = [], read_to: Moment? = none }
+pub type Trail {
+  pub readonly peaks: List<Peak> = [],
+  pub readonly silent_until: Moment = Moment.epoch(),
+  read_to: Moment? = none,
+}
 
 pub fn Trail.new() -> Trail { Trail {} }
 
-// Takes in whatever is new in the history. `known` was the sensor's last reading until now.
-pub fn Trail.follow(edit self, history: History, known: Reading?, now: Moment) {
-  past = history.past
+// What's still on the fallback is noted to the end of the minute, so that it changes only that
+// often. That's cut back to the present once it's off.
+pub fn fallback_until(noted: Moment, is_on_fallback: Bool, now: Moment) -> Moment {
+  if is_on_fallback { now.round_up(1m) } else { min(noted, now) }
+}
+
+// Takes in whatever is new in the history. `known` was the sensor's last reading until now, and
+// `lapse` is what the lines that have just been read say besides their readings.
+pub fn Trail.follow(
+  edit self,
+  history: History,
+  known: LastReading?,
+  lapse: Lapse,
+  policy: Policy,
+  now: Moment,
+) {
+  @note_gaps(history.past, known?.is_faulty else false, lapse, policy, now)
+  @silent_until = fallback_until(@silent_until, not history.is_fresh(policy, now), now)
+
+  if lapse.hottest_doubted is some(celsius) { @add(Peak { celsius, until: now }) }
+  @note_peaks(history.past, known?.reading(), now)
+}
+
+fn Trail.note_gaps(
+  edit self,
+  past: [Reading],
+  was_faulty: Bool,
+  lapse: Lapse,
+  policy: Policy,
+  now: Moment,
+) {
+  var covered_from = if was_faulty { none } else { @read_to }
+  for reading in past {
+    if @read_to is some(read_to) and reading.at <= read_to { continue }
+
+    is_covered = covered_from is some(before) and reading.at - before <= 1m * policy.fresh_minutes
+    if not is_covered or reading.at == lapse.recovered_at {
+      @silent_until = max(@silent_until, reading.at)
+    }
+
+    covered_from = reading.at
+  }
+
+  // Where the dates can't be trusted, neither can the cover that they seem to give.
+  is_put_back = @read_to is some(read_to) and read_to > now + max_clock_lead
+  if is_put_back or lapse.hottest_doubted is not none { @silent_until = now }
+}
+
+fn Trail.note_peaks(edit self, past: [Reading], known: Reading?, now: Moment) {
   for index in 1..past.size {
     if not past[index].is_ahead_of(now) { @note(past[index - 1], past[index].at) }
   }

@@ -13,7 +13,7 @@ fn history_of(readings: [(Int, Celsius)]) -> History {
 
 // Follows a history that has just these readings, and returns the peaks in the same form.
 fn Trail.after(edit self, readings: [(Int, Celsius)], now: Int = 60) -> List<(Int, Celsius)> {
-  @follow(history_of(readings), none, noon() + 1m * now)
+  @follow(history_of(readings), none, Lapse {}, test_desk().policy, noon() + 1m * now)
   @peaks.map(peak => ((peak.until - noon()) / 1m, peak.celsius))
 }
 
@@ -38,7 +38,8 @@ test "a late reading counts if it's hot, but doesn't cut another short" {
 
 test "the last reading from before a restart stands until the next, though its line is lost" {
   var trail = Trail()
-  trail.follow(history_of([(5, 40)]), Reading { at: noon(), celsius: 56 }, noon() + 5m)
+  known = LastReading { time: noon(), sensor: "C", celsius: 56, is_faulty: false }
+  trail.follow(history_of([(5, 40)]), known, Lapse {}, test_desk().policy, noon() + 5m)
   expect trail.peaks == [Peak { celsius: 56, until: noon() + 5m }]
 }
 
@@ -53,4 +54,13 @@ test "putting the clock back ends the wait no later than a whole one from then" 
   _ = trail.after([(600, 56), (601, 40)], now: 601)
   expect trail.after([(600, 56), (601, 40)], now: 0) == [(0, 56)]
   expect trail.after([(600, 56), (601, 40)], now: 5) == [(0, 56)]
+}
+
+test "a reading covers just as long as it's fresh" {
+  var trail = Trail()
+  _ = trail.after([(0, 30), (15, 30)], now: 15)
+  expect trail.silent_until == noon()
+
+  _ = trail.after([(31, 30), (32, 30)], now: 32)
+  expect trail.silent_until == noon() + 31m
 }

@@ -495,3 +495,62 @@ test "with a margin but no wait, a sensor whose clock is fast doesn't cause one"
   var operator = holding(:speed(20))
   expect operator.lists(["R1 20 mph can lift"])
 }
+
+test "the fallback counts for the time that a sensor's readings don't cover" {
+  save_holding_mill()
+  match each(0..3) {
+    0 => {}
+    1 => gave("Sun", "30", to: 59)
+    else => {
+      gave("Sun", "30", to: 5)
+      report("Sun", "-127")
+    }
+  }
+
+  gave("Sun", "30", from: 5)
+  var operator = holding(:speed(60))
+  expect operator.lists(["R1 60 mph wait 15min"])
+}
+
+test "and for a time on the fallback that late lines fill in, with at least a patrol" {
+  save_holding_mill()
+  change_file("policy.json", `"fallback_c": 53`, `"fallback_c": 30`)
+  gave("Sun", "30", to: 30)
+  var operator = holding(:patrol)
+  expect operator.lists(["P1 patrol in force"])
+
+  gave("Sun", "30", from: 30)
+  expect operator.wait(1s).contains("wait 20min")
+}
+
+test "and for a time when the stretch had no sensor" {
+  save_holding_mill()
+  io.save("sensors.csv", "name,at\n")
+  gave("Sun", "30")
+  var operator = holding(:speed(60))
+  io.append_lines("sensors.csv", "Sun,10m10ch\n")
+  expect operator.wait(1s).contains("wait 20min")
+
+  operator.go_on("30", 20)
+  expect operator.lists(["R1 60 mph can lift"])
+}
+
+test "a sensor that's taken out stops counting at once, whether it was hot or silent" {
+  save_holding_mill()
+  io.append_lines("sensors.csv", "Shade,10m30ch\n")
+  gave("Sun", "30")
+  if each(true, false) { gave("Shade", "56", to: 1) }
+  report("Shade", "30")
+  var operator = holding(:speed(60))
+  expect operator.lists(["R1 60 mph wait 20min"])
+
+  change_file("sensors.csv", "Shade,10m30ch\n", "")
+  expect operator.wait(1s).contains("can lift")
+}
+
+test "a silent sensor's last reading goes on standing, with the margin" {
+  save_holding_mill()
+  gave("Sun", "52", to: 30)
+  var operator = holding(:speed(20))
+  expect operator.lists(["R1 20 mph still warm"])
+}
