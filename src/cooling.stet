@@ -1,4 +1,5 @@
 // The line's last two hours, as far as a wait depends on them.
+import bytes { Bytes }
 import ./desk { Desk }
 import ./feed { Feed, Lapse }
 import ./heat { is_in_reach }
@@ -12,6 +13,8 @@ pub type Cooling {
   pub readonly trails: Map<Text, Trail> = Map(),
   pub readonly sensorless_until: Map<Span, Moment> = Map(),  // for stretches that have had none
 }
+
+pub Cooling is Bytes { is_saved = true }
 
 pub fn Cooling.new() -> Cooling { Cooling {} }
 

@@ -1,4 +1,5 @@
 // Places on the line.
+import bytes { Bytes }
 
 pub const yards_per_mile = 1760
 const yards_per_chain = 22
@@ -40,6 +41,8 @@ fn parse_yards(digits: Str, unit: Yards) -> Yards? {
 
 // The yards from `from` up to, but not including, `to`.
 pub data Span { from: Yards, to: Yards } where from < to
+
+pub Span is Bytes
 
 pub Span is Shown {
   fn text(self) -> Text { "{Mileage { yards: @from }}–{Mileage { yards: @to }}" }

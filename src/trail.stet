@@ -1,5 +1,6 @@
 // What a wait needs to know of one sensor's past. It's only ever added to, until it's too old to
 // count, so nothing that happens to readings.csv can shorten a wait.
+import bytes { Bytes }
 import ./desk { Celsius, Policy }
 import ./feed { Lapse }
 import ./last_readings { LastReading }
@@ -20,6 +21,8 @@ pub type Trail {
   pub readonly silent_until: Moment = Moment.epoch(),
   read_to: Moment? = none,
 }
+
+pub Trail is Bytes
 
 pub fn Trail.new() -> Trail { Trail {} }
 

@@ -554,3 +554,55 @@ test "a silent sensor's last reading goes on standing, with the margin" {
   var operator = holding(:speed(20))
   expect operator.lists(["R1 20 mph still warm"])
 }
+
+test "a wait carries on across a restart, whatever has become of readings.csv" {
+  save_cooling_mill()
+  _ = holding(:speed(each(20, 60)))
+  lines = io.read_text("readings.csv").lines()
+  match each(0..4) {
+    0 => io.save("readings.csv", "")
+    1 => io.remove("readings.csv")
+    2 => io.save("readings.csv", lines.last_items(2).join("\n") + "\n")
+    else => io.save("readings.csv", lines.first_items(100).join("\n") + "\n")
+  }
+
+  var operator = Operator.on(reopened_shift())
+  expect operator.press("").contains("wait 12min")
+
+  operator.go_on("40", 12)
+  expect operator.press("").contains("can lift")
+}
+
+test "a wait that's set later still knows what came before a restart" {
+  save_cooling_mill()
+  io.save("policy.json", samples.files().policy)
+  _ = holding(:speed(20))
+  io.save("readings.csv", "")
+  samples.add_to_policy(`"cooling_minutes": 30`)
+  var operator = Operator.on(reopened_shift())
+  expect operator.lists(["R1 20 mph wait 22min"])
+}
+
+test "a folder from before there were waits opens, and its last reading counts" {
+  save_holding_mill()
+  io.save("last_readings.csv", "time,sensor,celsius,is_faulty\n{Clock.now() - 9m},Sun,56.0,false\n")
+  gave("Sun", "40", from: 8)
+  var operator = holding(:speed(20))
+  expect operator.lists(["R1 20 mph wait 12min"])
+}
+
+test "a hot line from while the screen was closed counts, though a repeated misdated one follows" {
+  save_holding_mill()
+  gave("Sun", "30")
+  glitch = "2106-02-07T06:28:15Z,Sun,0\n"
+  io.append_lines("readings.csv", glitch)
+  _ = holding(:speed(20))
+
+  _ = tasks.sleep(3m)
+  gave("Sun", "56", from: 2, to: 1)
+  gave("Sun", "30", from: 1, to: 0)
+  io.append_lines("readings.csv", glitch)
+  report("Sun", "30")
+  var operator = Operator.on(reopened_shift())
+  expect operator.lists(["R1 20 mph wait 20min"])
+}

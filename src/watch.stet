@@ -4,6 +4,7 @@ import io
 import time
 import zone { Zone }
 import ./cooling { Cooling }
+import ./cooling_file { CoolingFile }
 import ./desk { Desk, Files, Invalid }
 import ./feed { Feed }
 import ./heat { Section, is_assessed }
@@ -54,7 +55,7 @@ pub type Watch {
   pub readonly desk: Desk,
   pub readonly desk_problem: Invalid? = none,
   pub readonly feed: Feed,
-  pub readonly cooling: Cooling = Cooling(),
+  pub readonly cooling: CoolingFile,
   pub readonly in_force: List<Precaution> = [],
   pub readonly now: Moment,
   pub readonly today: time.Date,
@@ -86,6 +87,7 @@ pub fn open(folder: Path, take local: Zone) -> Watch {
     zone: local,
     desk: line,
     feed: unread,
+    cooling: cooling_file.open(folder),
     now,
     today,
     outlook: Outlook(line, unread, Cooling(), [], now, today),
@@ -117,16 +119,20 @@ pub fn Watch.refresh(edit self) {
   @today = @zone.to_local(@now).date
   @feed.recall(@last_readings.by_sensor, @desk.policy, @now)
   @feed.mark_silent_sensors(@desk.policy, @now)
-  @cooling.follow(@desk, @feed, @last_readings.by_sensor, @now)
+
+  // A reading's end has to be saved before the reading itself is dropped from last_readings.csv.
+  var past = @cooling.past.value
+  past.follow(@desk, @feed, @last_readings.by_sensor, @now)
+  @cooling.update(past)
   @last_readings.update(@desk.sensors, @feed.histories, @feed.misdated)
-  @outlook = Outlook(@desk, @feed, @cooling, @in_force, @now, @today)
+  @outlook = Outlook(@desk, @feed, @cooling.past, @in_force, @now, @today)
 }
 
 // What's held depends on what's in force, so the plan has to be told of each change to that.
 pub fn Watch.set_in_force(edit self, take in_force: List<Precaution>) {
   @in_force = in_force
   if holding.held(@outlook.holds, @in_force) != @outlook.held {
-    @outlook = Outlook(@desk, @feed, @cooling, @in_force, @now, @today)
+    @outlook = Outlook(@desk, @feed, @cooling.past, @in_force, @now, @today)
   }
 }
 
@@ -139,7 +145,7 @@ pub fn Watch.warnings(self) -> List<Text> {
   var warnings = List<Text>()
   if @desk_problem is some(problem) { warnings.push("Changes not loaded: {problem}") }
   if @feed.warning(@desk.policy, @now) is some(warning) { warnings.push(warning) }
-  if @last_readings.save_failure is some(failure) {
+  if (@last_readings.save_failure else @cooling.save_failure) is some(failure) {
     warnings.push("Can't save {failure.file}, so don't restart: {failure.problem}")
   }
 

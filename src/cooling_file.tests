@@ -1,0 +1,80 @@
+import system { FakeDisk }
+import tasks
+import zone { Zone }
+import ./samples { gave, report, save_holding_mill }
+import ./watch { Watch }
+
+with Fs, Disk, FileInfo, FileControl = FakeDisk.new()
+
+fn watching() -> Watch {
+  save_holding_mill()
+  gave("Sun", "56")
+  watch.open(".", Zone.new_utc())
+}
+
+fn Watch.cool_down(edit self) {
+  _ = tasks.sleep(1m)
+  report("Sun", "40")
+  @refresh()
+}
+
+// The logger empties its file, and then the program is started again.
+fn restarted() -> Watch {
+  io.save("readings.csv", "")
+  watch.open(".", Zone.new_utc())
+}
+
+test "a file that's cut short or unreadable isn't taken for an empty one" {
+  _ = watching()
+  saved = io.read(file_name)
+  for size in 0..saved.size {
+    io.save(file_name, saved[..size])
+    expect open(".") fails Invalid { file: "cooling.dat", .. }
+  }
+
+  io.save(file_name, saved)
+  Fs.denied = [file_name]
+  expect open(".") fails Invalid { file: "cooling.dat", .. }
+}
+
+test "a wait that can't be saved still counts, with a warning, and is saved once it can be" {
+  var line = watching()
+  Fs.denied = [file_name]
+  line.cool_down()
+  expect line.warnings().any(warning => warning.starts_with("Can't save cooling.dat"))
+
+  Fs.denied = []
+  line.refresh()
+  expect line.warnings() == [] and restarted().outlook.holds == line.outlook.holds
+}
+
+test "nothing is written between readings, except once a minute while a sensor is silent" {
+  var line = watching()
+  is_silent = each(false, true)
+  if is_silent { report("Sun", "-127") }
+  line.refresh()
+
+  var saves = 0
+  for _ in 0..120 {
+    changes = Fs.changes_tried
+    _ = tasks.sleep(1s)
+    line.refresh()
+    if Fs.changes_tried != changes { saves += 1 }
+  }
+
+  expect saves == if is_silent { 2 } else { 0 }
+}
+
+test "a power cut at any point of the saves doesn't shorten the wait" {
+  var line = watching()
+  _ = tasks.sleep(1m)
+  (crawl, ends) = (samples.over_mill(:speed(20)), Clock.now() + 20m)
+  report("Sun", "40")
+  Disk.power_loss_after = each(0..16)
+  line.refresh()
+  Disk.restart(each(0..10))
+
+  expect restarted().outlook.holds.any(hold => {
+    hold.precaution == crawl and (hold.ends == :at(ends) or hold.ends is :no_end)
+  })
+}
