@@ -12,12 +12,13 @@ import ./holding { Hold }
 import ./last_readings { LastReadings }
 import ./plan
 import ./precaution { Precaution, is_protected }
-import ./track { Span }
+import ./track { Span, Yards }
 
 pub type Outlook {
   pub readonly sections: List<Section>,
   pub readonly holds: List<Hold>,
-  pub readonly held: List<Precaution>,
+  pub readonly in_force: List<Precaution>,
+  held: List<Precaution>,
   pub readonly planned: List<Precaution>,
 }
   // The plan leaves out no yard of any section that's over a limit.
@@ -35,7 +36,16 @@ fn Outlook.new(
   holds = holding.assess(line, readings.histories, past, now, today)
   held = holding.held(holds, in_force)
   planned = plan.assemble(heat.needs_of(sections) + held, line.policy.join_gap_yards)
-  Outlook { sections, holds, held, planned }
+  Outlook { sections, holds, in_force, held, planned }
+}
+
+fn Outlook.set_in_force(edit self, take in_force: List<Precaution>, max_gap: Yards) {
+  held = holding.held(@holds, in_force)
+  if held != @held {
+    @planned = plan.assemble(heat.needs_of(@sections) + held, max_gap)
+  }
+
+  (@in_force, @held) = (in_force, held)
 }
 
 // Whether the section has what it needs on those of its yards that are in the span.
@@ -56,7 +66,6 @@ pub type Watch {
   pub readonly desk_problem: Invalid? = none,
   pub readonly feed: Feed,
   pub readonly cooling: CoolingFile,
-  pub readonly in_force: List<Precaution> = [],
   pub readonly now: Moment,
   pub readonly today: time.Date,
   pub readonly outlook: Outlook,
@@ -125,15 +134,12 @@ pub fn Watch.refresh(edit self) {
   past.follow(@desk, @feed, @last_readings.by_sensor, @now)
   @cooling.update(past)
   @last_readings.update(@desk.sensors, @feed.histories, @feed.misdated)
-  @outlook = Outlook(@desk, @feed, @cooling.past, @in_force, @now, @today)
+  @outlook = Outlook(@desk, @feed, @cooling.past, @outlook.in_force, @now, @today)
 }
 
 // What's held depends on what's in force, so the plan has to be told of each change to that.
 pub fn Watch.set_in_force(edit self, take in_force: List<Precaution>) {
-  @in_force = in_force
-  if holding.held(@outlook.holds, @in_force) != @outlook.held {
-    @outlook = Outlook(@desk, @feed, @cooling.past, @in_force, @now, @today)
-  }
+  @outlook.set_in_force(in_force, @desk.policy.join_gap_yards)
 }
 
 pub fn Watch.is_silent(self, sensor: desk.Sensor) -> Bool {
