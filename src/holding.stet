@@ -2,9 +2,9 @@
 // This works out what's held in the meantime.
 import time
 import ./cooling { Cooling }
-import ./desk { Celsius, Desk, LostMargin, Policy, Stretch }
-import ./heat { Temperature, is_in_reach, is_unsettled, needed }
-import ./precaution { Measure, Precaution }
+import ./desk { Celsius, Desk, LostMargin, Policy, Stretch, Work }
+import ./heat { Temperature, disturbs, is_fully_read, is_in_reach, is_unsettled, needed, serves }
+import ./precaution { Measure, Precaution, is_protected }
 import ./readings { History }
 import ./track { Span }
 
@@ -19,6 +19,99 @@ fn later(a: End, b: End) -> End {
 // What some track would need at its holding temperature, whatever is in force on it.
 pub data Hold { precaution: Precaution, ends: End }
 
+// Whether the stretch's holding temperature has to be at least `rail`.
+pub spec fn counts(
+  rail: Temperature,
+  stretch: Stretch,
+  line: Desk,
+  histories: Map<Text, History>,
+  past: Cooling,
+  now: Moment,
+) -> Bool {
+  policy = line.policy
+  match rail.source {
+    :measured => any sensor in line.sensors {
+      serves(sensor, stretch, policy) and stood(rail, sensor.name, policy, histories, past, now)
+    }
+    :fallback =>
+      rail.celsius == policy.fallback_c and fell_back(stretch, line, histories, past, now)
+  }
+}
+
+// Whether `rail` is the margin above a reading that stood at the sensor during the wait.
+spec fn stood(
+  rail: Temperature,
+  sensor: Str,
+  policy: Policy,
+  histories: Map<Text, History>,
+  past: Cooling,
+  now: Moment,
+) -> Bool {
+  (histories.get(sensor)?.recent.last() is some(last)
+      and rail.celsius == last.celsius + policy.cooling_margin_c)
+    or (past.trails.get(sensor) is some(trail) and any peak in trail.peaks {
+      rail.celsius == peak.celsius + policy.cooling_margin_c and is_in_wait(peak.until, policy, now)
+    })
+}
+
+spec fn fell_back(
+  stretch: Stretch,
+  line: Desk,
+  histories: Map<Text, History>,
+  past: Cooling,
+  now: Moment,
+) -> Bool {
+  not is_fully_read(stretch, line, histories, now)
+    or (past.sensorless_until.get(stretch.span()) is some(until)
+      and is_in_wait(until, line.policy, now))
+    or any sensor in line.sensors {
+      serves(sensor, stretch, line.policy)
+        and past.trails.get(sensor.name) is some(trail)
+        and is_in_wait(trail.silent_until, line.policy, now)
+    }
+}
+
+spec fn is_in_wait(until: Moment, policy: Policy, now: Moment) -> Bool {
+  policy.cooling_minutes > 0 and until + 1m * policy.cooling_minutes > now
+}
+
+pub spec fn is_off(policy: Policy) -> Bool {
+  policy.cooling_margin_c == 0 and policy.cooling_minutes == 0
+}
+
+// Whether the stretch, and each part that's disturbed today, has a hold for all that counts.
+pub spec fn has_holds(
+  stretch: Stretch,
+  holds: [Hold],
+  line: Desk,
+  histories: Map<Text, History>,
+  past: Cooling,
+  now: Moment,
+  today: time.Date,
+) -> Bool {
+  every rail: Temperature {
+    if counts(rail, stretch, line, histories, past, now) {
+      has_hold(holds, stretch.from.yards, stretch.to.yards, needed(stretch, 0, rail))
+        and every work in line.works {
+          if disturbs(work, stretch, today) { has_part_hold(holds, stretch, work, rail) }
+        }
+    }
+  }
+}
+
+spec fn has_part_hold(holds: [Hold], stretch: Stretch, work: Work, rail: Temperature) -> Bool {
+  (from, to) = (max(stretch.from.yards, work.from.yards), min(stretch.to.yards, work.to.yards))
+  has_hold(holds, from, to, needed(stretch, work.lower_by_c, rail))
+}
+
+spec fn has_hold(holds: [Hold], from: Int, to: Int, measure: Measure?) -> Bool {
+  measure is none or any hold in holds {
+    hold.precaution.span.from == from
+      and hold.precaution.span.to == to
+      and hold.precaution.measure == measure
+  }
+}
+
 // Lists the holds on each stretch, and on each of its disturbed parts.
 pub fn assess(
   line: Desk,
@@ -27,18 +120,43 @@ pub fn assess(
   now: Moment,
   today: time.Date,
 ) -> List<Hold> {
+  claim is_off(line.policy) or every stretch in line.stretches {
+    has_holds(stretch, result, line, histories, past, now, today)
+  }
+
   // The holding temperature is then the present one, which is planned for already.
   if line.policy.cooling_margin_c == 0 and line.policy.cooling_minutes == 0 { return [] }
 
   works = line.works.filter(work => is_unsettled(work, today))
   var holds = List<Hold>()
-  for stretch in line.stretches {
-    spells = spells_of(stretch, line, histories, past, now)
-    holds.append(holds_over(stretch.span(), stretch, 0, spells))
-    for work in works {
-      span = work.span().intersection(stretch.span()) else continue
-      holds.append(holds_over(span, stretch, work.lower_by_c, spells))
+  for at, stretch in line.stretches {
+    invariant every done in line.stretches[..at] {
+      has_holds(done, holds, line, histories, past, now, today)
     }
+
+    added = holds_on(stretch, works, spells_of(stretch, line, histories, past, now))
+    prove has_holds(stretch, added, line, histories, past, now, today)
+    holds.append(added)
+  }
+
+  holds
+}
+
+fn holds_on(stretch: Stretch, works: [Work], spells: [Spell]) -> List<Hold> {
+  claim every spell in spells {
+    has_hold(result, stretch.from.yards, stretch.to.yards, needed(stretch, 0, spell.rail))
+  }
+
+  claim every work in works {
+    if work.span().overlaps(stretch.span()) {
+      every spell in spells { has_part_hold(result, stretch, work, spell.rail) }
+    }
+  }
+
+  var holds = holds_over(stretch.span(), stretch, 0, spells)
+  for work in works {
+    span = work.span().intersection(stretch.span()) else continue
+    holds.append(holds_over(span, stretch, work.lower_by_c, spells))
   }
 
   holds
@@ -54,6 +172,12 @@ fn spells_of(
   past: Cooling,
   now: Moment,
 ) -> List<Spell> {
+  claim every rail: Temperature {
+    if counts(rail, stretch, line, histories, past, now) {
+      any spell in result { spell.rail == rail }
+    }
+  }
+
   policy = line.policy
   var spells = List<Spell>()
   sensors = line.sensors.filter(sensor => is_in_reach(sensor, stretch, policy))
@@ -63,28 +187,47 @@ fn spells_of(
     spells.push(Spell { rail: fallback(policy), ends })
   }
 
-  for sensor in sensors {
-    history = histories.get(sensor.name)
-    if history?.recent.last() is some(last) {
-      spells.push(Spell { rail: with_margin(last.celsius, policy), ends: :no_end })
-    }
+  spells + sensors.flat_map(sensor => spells_at(sensor.name, policy, histories, past, now))
+}
 
-    if not (history?.is_fresh(policy, now) else false) {
-      spells.push(Spell { rail: fallback(policy), ends: :no_end })
-    }
-
-    trail = past.trails.get(sensor.name) else continue
-    if end_of_wait(trail.silent_until, policy, now) is some(ends) {
-      spells.push(Spell { rail: fallback(policy), ends })
-    }
-
-    for peak in trail.peaks {
-      ends = end_of_wait(peak.until, policy, now) else continue
-      spells.push(Spell { rail: with_margin(peak.celsius, policy), ends })
+fn spells_at(
+  sensor: Str,
+  policy: Policy,
+  histories: Map<Text, History>,
+  past: Cooling,
+  now: Moment,
+) -> List<Spell> {
+  claim every rail: Temperature {
+    if rail.source is :measured and stood(rail, sensor, policy, histories, past, now) {
+      any spell in result { spell.rail == rail }
     }
   }
 
-  spells
+  claim (any spell in result { spell.rail == fallback(policy) })
+    or (histories.get(sensor) is some(history)
+      and history.is_fresh(policy, now)
+      and not (past.trails.get(sensor) is some(trail)
+        and is_in_wait(trail.silent_until, policy, now)))
+
+  var spells = List<Spell>()
+  history = histories.get(sensor)
+  if history?.recent.last() is some(last) {
+    spells.push(Spell { rail: with_margin(last.celsius, policy), ends: :no_end })
+  }
+
+  if not (history?.is_fresh(policy, now) else false) {
+    spells.push(Spell { rail: fallback(policy), ends: :no_end })
+  }
+
+  trail = past.trails.get(sensor) else return spells
+  if end_of_wait(trail.silent_until, policy, now) is some(ends) {
+    spells.push(Spell { rail: fallback(policy), ends })
+  }
+
+  spells + trail.peaks.filter_map(peak => Spell {
+    rail: with_margin(peak.celsius, policy),
+    ends: try end_of_wait(peak.until, policy, now),
+  })
 }
 
 // This is none if it's over. A sensor's time may be a little ahead, but that alone makes no wait.
@@ -103,8 +246,17 @@ fn fallback(policy: Policy) -> Temperature {
 
 // Gives one hold for each measure, which lasts as long as any spell calls for it.
 fn holds_over(span: Span, stretch: Stretch, lost: LostMargin, spells: [Spell]) -> List<Hold> {
+  claim every spell in spells {
+    has_hold(result, span.from, span.to, needed(stretch, lost, spell.rail))
+  }
+
   var holds = List<Hold>()
-  for spell in spells {
+  for at, spell in spells {
+    invariant every hold in holds { hold.precaution.span == span }
+    invariant every done in spells[..at] {
+      has_hold(holds, span.from, span.to, needed(stretch, lost, done.rail))
+    }
+
     measure = needed(stretch, lost, spell.rail) else continue
     if edit holds.first_where(hold => hold.precaution.measure == measure) is some(hold) {
       hold.ends = later(hold.ends, spell.ends)
@@ -116,8 +268,30 @@ fn holds_over(span: Span, stretch: Stretch, lost: LostMargin, spells: [Spell]) -
   holds
 }
 
+// Whether the yard has the measure, or else all that it has `in_force`.
+pub spec fn keeps(
+  precautions: [Precaution],
+  yard: Int,
+  measure: Measure,
+  in_force: [Precaution],
+) -> Bool {
+  is_protected(precautions, yard, measure) or every imposed in in_force {
+    if imposed.span.has(yard) { is_protected(precautions, yard, imposed.measure) }
+  }
+}
+
 // What each yard is held at, which is never more than is in force on it.
 pub fn held(holds: [Hold], in_force: [Precaution]) -> List<Precaution> {
+  claim every hold in holds {
+    every yard in hold.precaution.span.from..hold.precaution.span.to {
+      keeps(result, yard, hold.precaution.measure, in_force)
+    }
+  }
+
+  claim every need in result {
+    every yard in need.span.from..need.span.to { is_protected(in_force, yard, need.measure) }
+  }
+
   holds.flat_map(hold => in_force.filter_map(imposed => Precaution {
     span: try hold.precaution.span.intersection(imposed.span),
     measure: weaker(hold.precaution.measure, imposed.measure),

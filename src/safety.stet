@@ -1,10 +1,11 @@
 // What it means for a yard to be safe, in terms of the desk's own rows and the last readings. It
 // doesn't mention sections or how they're judged, so that it can't share their mistakes.
 import ./desk { Celsius, LostMargin, Stretch }
-import ./heat { disturbs, is_fully_read, serves }
+import ./heat { Temperature, disturbs, is_fully_read, serves }
+import ./holding { counts, keeps }
 import ./precaution { Precaution, is_protected }
 import ./track { Span }
-import ./watch { Watch, is_served }
+import ./watch { Watch, is_kept, is_served }
 
 // Whether the yard has all that it needs, by every stretch and every work that it lies in.
 pub spec fn is_safe(yard: Int, precautions: [Precaution], line: Watch) -> Bool {
@@ -64,4 +65,50 @@ pub proof fn served_yards_are_safe(span: Span, precautions: [Precaution], line: 
 
 pub proof fn the_plan_makes_every_yard_safe(yard: Int, line: Watch) {
   claim is_safe(yard, line.outlook.planned, line)
+}
+
+// Whether the yard has all that it's held at, with `before` in force.
+pub spec fn stays_held(yard: Int, before: [Precaution], after: [Precaution], line: Watch) -> Bool {
+  every stretch in line.desk.stretches {
+    every rail: Temperature {
+      if stretch.from.yards <= yard < stretch.to.yards
+          and counts(
+            rail, stretch, line.desk, line.feed.histories, line.cooling.past.value, line.now,
+          ) {
+        stays_held_at(rail, yard, before, after, stretch, 0) and every work in line.desk.works {
+          if work.from.yards <= yard < work.to.yards and disturbs(work, stretch, line.today) {
+            stays_held_at(rail, yard, before, after, stretch, work.lower_by_c)
+          }
+        }
+      }
+    }
+  }
+}
+
+spec fn stays_held_at(
+  rail: Temperature,
+  yard: Int,
+  before: [Precaution],
+  after: [Precaution],
+  stretch: Stretch,
+  lost: LostMargin,
+) -> Bool {
+  ((rail.celsius < stretch.patrol_c - lost and rail.source is :measured)
+      or keeps(after, yard, :patrol, before))
+    and (rail.celsius < stretch.slow_c - lost
+      or keeps(after, yard, :speed(stretch.slow_mph), before))
+    and (rail.celsius < stretch.crawl_c - lost
+      or keeps(after, yard, :speed(stretch.crawl_mph), before))
+}
+
+pub proof fn kept_yards_stay_held(
+  span: Span,
+  before: [Precaution],
+  after: [Precaution],
+  line: Watch,
+) {
+  claim if (every section in line.outlook.sections { is_served(section, span, after) })
+      and (every hold in line.outlook.holds { is_kept(hold, span, after, before) }) {
+    every yard in span.from..span.to { stays_held(yard, before, after, line) }
+  }
 }

@@ -6,8 +6,8 @@ import ./holding
 import ./logbook { Logbook }
 import ./precaution { Precaution }
 import ./register { Action, Entry, Order }
-import ./safety { is_safe, served_yards_are_safe }
-import ./watch { Watch, is_served }
+import ./safety { is_safe, kept_yards_stay_held, served_yards_are_safe, stays_held }
+import ./watch { Watch, is_kept, is_served }
 
 pub type Command =
   | refresh
@@ -33,6 +33,8 @@ pub type Shift {
   pub readonly lifting: Order? = none,  // what the operator is being asked to confirm
   pub readonly notice: Notice? = none,
 }
+  // So the plan holds just what's in force now.
+  claim @watch.outlook.in_force == @log.register.in_force()
 
 pub fn Shift.new(take line: Watch, take log: Logbook) -> Shift {
   claim result.flags_unsafe_yards()
@@ -83,6 +85,20 @@ pub fn Shift.handle(edit self, command: Command) {
     }
   } by {
     served_yards_are_safe(subject.span, @log.register.in_force(), @watch)
+  }
+
+  // And none of them is left with less than it was held at.
+  claim every subject in (old @log.register).in_force() {
+    @log.register.in_force().has(subject) or every yard in subject.span.from..subject.span.to {
+      stays_held(yard, (old @log.register).in_force(), @log.register.in_force(), @watch)
+    }
+  } by {
+    kept_yards_stay_held(
+      subject.span,
+      (old @log.register).in_force(),
+      @log.register.in_force(),
+      @watch,
+    )
   }
 
   // Those are read again before anything is recorded.
@@ -238,6 +254,17 @@ fn Shift.check_lift(self, order: Order) {
   claim if succeeds {
     every section in @watch.outlook.sections {
       is_served(section, order.precaution.span, @log.register.without(order.precaution))
+    }
+  }
+
+  claim if succeeds {
+    every hold in @watch.outlook.holds {
+      is_kept(
+        hold,
+        order.precaution.span,
+        @log.register.without(order.precaution),
+        @log.register.in_force(),
+      )
     }
   }
 

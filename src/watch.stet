@@ -8,7 +8,7 @@ import ./cooling_file { CoolingFile }
 import ./desk { Desk, Files, Invalid }
 import ./feed { Feed }
 import ./heat { Section, is_assessed }
-import ./holding { Hold }
+import ./holding { Hold, has_holds, is_off, keeps }
 import ./last_readings { LastReadings }
 import ./plan
 import ./precaution { Precaution, is_protected }
@@ -23,6 +23,13 @@ pub type Outlook {
 }
   // The plan leaves out no yard of any section that's over a limit.
   claim every section in @sections { is_served(section, section.span, @planned) }
+
+  // Nor any that's held.
+  claim every need in @held {
+    every yard in need.span.from..need.span.to { is_protected(@planned, yard, need.measure) }
+  }
+
+  claim every hold in @holds { is_kept(hold, hold.precaution.span, @planned, @in_force) }
 
 fn Outlook.new(
   line: Desk,
@@ -57,6 +64,20 @@ pub spec fn is_served(section: Section, span: Span, precautions: [Precaution]) -
   }
 }
 
+// Whether the hold has what it's held at on those of its yards that are in the span.
+pub spec fn is_kept(
+  hold: Hold,
+  span: Span,
+  precautions: [Precaution],
+  in_force: [Precaution],
+) -> Bool {
+  every yard in span.from..span.to {
+    if hold.precaution.span.has(yard) {
+      keeps(precautions, yard, hold.precaution.measure, in_force)
+    }
+  }
+}
+
 pub type Watch {
   folder: Path,
   files: Files,
@@ -84,11 +105,16 @@ pub type Watch {
     is_assessed(stretch, @outlook.sections, @desk, @feed.histories, @now, @today)
   }
 
+  claim is_off(@desk.policy) or every stretch in @desk.stretches {
+    has_holds(stretch, @outlook.holds, @desk, @feed.histories, @cooling.past.value, @now, @today)
+  }
+
 pub fn open(folder: Path, take local: Zone) -> Watch {
   files = read_files(folder)
   (line, known) = (desk.parse(files), last_readings.open(folder))
   (unread, now) = (Feed.new(known.misdated), Clock.now())
   today = local.to_local(now).date
+  cooling = cooling_file.open(folder)
   var opened = Watch {
     folder,
     files,
@@ -96,10 +122,10 @@ pub fn open(folder: Path, take local: Zone) -> Watch {
     zone: local,
     desk: line,
     feed: unread,
-    cooling: cooling_file.open(folder),
+    cooling,
     now,
     today,
-    outlook: Outlook(line, unread, Cooling(), [], now, today),
+    outlook: Outlook(line, unread, cooling.past, [], now, today),
   }
 
   opened.refresh()
@@ -112,6 +138,8 @@ pub fn Watch.refresh(edit self) {
     @feed.histories.get(sensor) is some(history)
       and history.remembers(last.reading(), @desk.policy, @now)
   }
+
+  claim @outlook.in_force == old @outlook.in_force
 
   // It really looks at the folder, and doesn't pass over a mistake in the desk's files.
   claim Feed.poll returned _
