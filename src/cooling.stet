@@ -18,6 +18,12 @@ pub Cooling is Bytes { is_saved = true }
 
 pub fn Cooling.new() -> Cooling { Cooling {} }
 
+pub spec fn Cooling.carries_on(self, earlier: Cooling, now: Moment) -> Bool {
+  every sensor, had in earlier.trails {
+    @trails.get(sensor) is some(kept) and kept.carries_on(had, now)
+  }
+}
+
 // `known` has the sensors' last readings from before the feed was polled.
 pub fn Cooling.follow(
   edit self,
@@ -26,7 +32,11 @@ pub fn Cooling.follow(
   known: Map<Text, LastReading>,
   now: Moment,
 ) {
+  claim @carries_on(old self, now)
+
   for sensor in line.sensors {
+    invariant @carries_on(old self, now)
+
     history = lines.histories.get(sensor.name) else History()
     lapse = lines.lapses.get(sensor.name) else Lapse {}
     edit past = @trails.get_or_insert(sensor.name, Trail())

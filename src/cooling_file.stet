@@ -14,6 +14,8 @@ pub type CoolingFile {
   pub readonly save_failure: Invalid? = none,
 }
 
+claim every past: Cooling { bytes.try_decode<Cooling>(bytes.encode(past)) == past }
+
 // A damaged file is refused, since starting afresh could shorten a wait.
 pub fn open(folder: Path) -> CoolingFile {
   file: Path = "{folder}/{file_name}"
@@ -29,6 +31,12 @@ pub fn open(folder: Path) -> CoolingFile {
 
 // Saves it if it has changed. A save that fails is tried again at the next call.
 pub fn CoolingFile.update(edit self, take past: Cooling) {
+  claim @past.value == old past
+  claim before io.save(_, contents) { contents == bytes.encode(old past) }
+  claim if @save_failure is none {
+    io.save returned _ or (old @save_failure is none and @past.value == old @past.value)
+  }
+
   is_retry = @save_failure.take() is not none
   has_changed = past != @past.value
   @past = Frozen.of(past)

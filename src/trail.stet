@@ -26,6 +26,25 @@ pub Trail is Bytes
 
 pub fn Trail.new() -> Trail { Trail {} }
 
+// Whether all that `earlier` knew of the last two hours counts for as long, or at least until now.
+pub spec fn Trail.carries_on(self, earlier: Trail, now: Moment) -> Bool {
+  @silent_until >= min(earlier.silent_until, now) and every peak in earlier.peaks {
+    if now - peak.until < 120m { @has_as_hot(peak, now) }
+  }
+}
+
+spec fn Trail.has_as_hot(self, peak: Peak, now: Moment) -> Bool {
+  any kept in @peaks {
+    kept.celsius >= peak.celsius and kept.until >= min(peak.until, now)
+  }
+}
+
+spec fn Trail.outdoes(self, earlier: [Peak]) -> Bool {
+  every peak in earlier {
+    any kept in @peaks { kept.outdoes(peak) }
+  }
+}
+
 // What's still on the fallback is noted to the end of the minute, so that it changes only that
 // often. That's cut back to the present once it's off.
 pub fn fallback_until(noted: Moment, is_on_fallback: Bool, now: Moment) -> Moment {
@@ -42,6 +61,8 @@ pub fn Trail.follow(
   policy: Policy,
   now: Moment,
 ) {
+  claim @carries_on(old self, now)
+
   @note_gaps(history.past, known?.is_faulty else false, lapse, policy, now)
   @silent_until = fallback_until(@silent_until, not history.is_fresh(policy, now), now)
 
@@ -57,8 +78,12 @@ fn Trail.note_gaps(
   policy: Policy,
   now: Moment,
 ) {
+  claim @peaks == old @peaks and @silent_until >= min(old @silent_until, now)
+
   var covered_from = if was_faulty { none } else { @read_to }
   for reading in past {
+    invariant @silent_until >= old @silent_until
+
     if @read_to is some(read_to) and reading.at <= read_to { continue }
 
     is_covered = covered_from is some(before) and reading.at - before <= 1m * policy.fresh_minutes
@@ -75,7 +100,11 @@ fn Trail.note_gaps(
 }
 
 fn Trail.note_peaks(edit self, past: [Reading], known: Reading?, now: Moment) {
+  claim @carries_on(old self, now)
+
   for index in 1..past.size {
+    invariant @outdoes(old @peaks) and @silent_until == old @silent_until
+
     if not past[index].is_ahead_of(now) { @note(past[index - 1], past[index].at) }
   }
 
@@ -87,11 +116,13 @@ fn Trail.note_peaks(edit self, past: [Reading], known: Reading?, now: Moment) {
 
   @read_to = newest.at
   @note_clock_put_back(now)
-  @peaks.retain(peak => peak.until > min(newest.at, now) - longest_wait)
+  @peaks.retain(peak => min(newest.at, now) - peak.until < longest_wait)
 }
 
 // `next` is the time of the next reading that's known, though lines between them may be lost.
 fn Trail.note(edit self, reading: Reading, next: Moment) {
+  claim @outdoes(old @peaks) and @silent_until == old @silent_until
+
   var until = next
   if @read_to is some(read_to) and reading.at < read_to {
     if @has_noted(reading) { return }
@@ -108,6 +139,9 @@ fn Trail.has_noted(self, reading: Reading) -> Bool {
 }
 
 fn Trail.add(edit self, peak: Peak) {
+  claim any kept in @peaks { kept.outdoes(peak) }
+  claim @outdoes(old @peaks) and @silent_until == old @silent_until
+
   if @peaks.any(kept => kept.outdoes(peak)) { return }
 
   @peaks.retain(kept => not peak.outdoes(kept))
@@ -117,7 +151,16 @@ fn Trail.add(edit self, peak: Peak) {
 // What's now dated ahead is taken to have just ended, or a clock that was a year fast would make
 // the rail wait for a year.
 fn Trail.note_clock_put_back(edit self, now: Moment) {
+  claim every peak in old @peaks { @has_as_hot(peak, now) }
+  claim @silent_until == old @silent_until
+
   ahead = @peaks.filter(peak => peak.until > now + max_clock_lead)
   @peaks.retain(peak => peak.until <= now + max_clock_lead)
-  for peak in ahead { @add(Peak { ..peak, until: now }) }
+  spec in_order = @peaks
+  for at, peak in ahead {
+    invariant @outdoes(in_order) and @silent_until == old @silent_until
+    invariant every done in ahead[..at] { @has_as_hot(done, now) }
+
+    @add(Peak { ..peak, until: now })
+  }
 }

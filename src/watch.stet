@@ -139,6 +139,8 @@ pub fn Watch.refresh(edit self) {
       and history.remembers(last.reading(), @desk.policy, @now)
   }
 
+  // Nor is a hot reading or a silence forgotten while a wait could depend on it.
+  claim @cooling.past.value.carries_on(old @cooling.past.value, @now)
   claim @outlook.in_force == old @outlook.in_force
 
   // It really looks at the folder, and doesn't pass over a mistake in the desk's files.
