@@ -67,7 +67,7 @@ pub fn Trail.follow(
   @silent_until = fallback_until(@silent_until, not history.is_fresh(policy, now), now)
 
   if lapse.hottest_doubted is some(celsius) { @add(Peak { celsius, until: now }) }
-  @note_peaks(history.past, known?.reading(), now)
+  @note_peaks(history.past, known?.reading(), policy, now)
 }
 
 fn Trail.note_gaps(
@@ -99,19 +99,19 @@ fn Trail.note_gaps(
   if is_put_back or lapse.hottest_doubted is not none { @silent_until = now }
 }
 
-fn Trail.note_peaks(edit self, past: [Reading], known: Reading?, now: Moment) {
+fn Trail.note_peaks(edit self, past: [Reading], known: Reading?, policy: Policy, now: Moment) {
   claim @carries_on(old self, now)
 
   for index in 1..past.size {
     invariant @outdoes(old @peaks) and @silent_until == old @silent_until
 
-    if not past[index].is_ahead_of(now) { @note(past[index - 1], past[index].at) }
+    if not past[index].is_ahead_of(now) { @note(past[index - 1], past[index].at, policy) }
   }
 
   // Its line may have been lost before a restart.
   newest = past.last() else return
   if known is some(last) and last.at != newest.at {
-    @note(last, past.first_where(reading => reading.at > last.at)?.at else now)
+    @note(last, past.first_where(reading => reading.at > last.at)?.at else now, policy)
   }
 
   @read_to = newest.at
@@ -120,13 +120,16 @@ fn Trail.note_peaks(edit self, past: [Reading], known: Reading?, now: Moment) {
 }
 
 // `next` is the time of the next reading that's known, though lines between them may be lost.
-fn Trail.note(edit self, reading: Reading, next: Moment) {
+fn Trail.note(edit self, reading: Reading, next: Moment, policy: Policy) {
   claim @outdoes(old @peaks) and @silent_until == old @silent_until
 
   var until = next
   if @read_to is some(read_to) and reading.at < read_to {
     if @has_noted(reading) { return }
-    until = min(next, read_to)
+
+    // Since the last silence, another reading has always come before one could go stale.
+    replaced_by = max(reading.at + 1m * policy.fresh_minutes, @silent_until)
+    until = min(next, min(read_to, replaced_by))
   }
 
   @add(Peak { celsius: reading.celsius, until })

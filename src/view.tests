@@ -606,3 +606,11 @@ test "a hot line from while the screen was closed counts, though a repeated misd
   var operator = Operator.on(reopened_shift())
   expect operator.lists(["R1 20 mph wait 20min"])
 }
+
+test "an old copy of readings.csv doesn't start the wait again" {
+  save_cooling_mill()
+  _ = holding(:speed(20))
+  io.save("readings.csv", "{Clock.now() - 24h},Sun,60\n")
+  var operator = Operator.on(reopened_shift())
+  expect operator.lists(["R1 20 mph wait 12min"])
+}
