@@ -161,3 +161,45 @@ test "a screen starts with what the last one had in force, or else warns" (visit
     }
   })
 }
+
+fn write_policy_with(settings: Str) {
+  write_file("desk/policy.json", files().policy.replace("}", ", {settings} }"))
+}
+
+test "it doesn't start with a bad cooling setting, and names it" with scenarios {
+  scenarios.run(main, autostart: false, () => {
+    write_desk()
+    (name, value) = each(("cooling_minutes", 121), ("cooling_margin_c", -1))
+    write_policy_with("\"{name}\": {value}")
+    result = run_command("desk")
+    expect result.exit_code == 1 and result.stderr.contains(name)
+  })
+}
+
+test "a wait outlasts readings.csv, and a crash or a power cut" with scenarios {
+  scenarios.run(main, autostart: false, () => {
+    write_desk()
+    write_policy_with(`"cooling_margin_c": 2, "cooling_minutes": 20`)
+    write_file(
+      "desk/stretches.csv",
+      "{files().stretches.lines()[0]}\nCutting,0m,1m,46,50,60,54,20\n",
+    )
+    write_file("desk/readings.csv", "{Clock.now() - 9m},C,56\n")
+    first = start()
+    press(first, "i", "R1 imposed: 20 mph")
+    write_file("desk/readings.csv", "{Clock.now() - 8m},C,40\n{Clock.now()},C,40\n")
+    press(first, "", "wait 12min")
+
+    match each(Leaving.all) {
+      :quit => quit(first)
+      :crash => first.signal(:kill)
+      :power_cut => scenarios.power_loss()
+    }
+
+    _ = first.wait_for_exit(1s)
+    write_file("desk/readings.csv", "")
+    second = start()
+    press(second, "", "wait 12min")
+    press(second, "ly", "the rail hasn't stayed cool")
+  })
+}

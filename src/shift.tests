@@ -100,6 +100,10 @@ type Warmth = Int where 0 <= it <= 3
 
 test "an operator who follows the prompts ends up with just the plan" (day: [(Warmth, Warmth); 5]) {
   var shift = shift_with(30, 30)
+  if each(false, true) {
+    samples.add_to_policy(`"cooling_margin_c": 1, "cooling_minutes": 2`)
+  }
+
   for (cutting, bank) in day {
     weather(40 + 5 * cutting, 40 + 5 * bank)
     before = shift.in_force()

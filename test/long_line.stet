@@ -41,4 +41,10 @@ fn main() {
     :press("ly"),
     :see("R25002 lifted"),
   ])
+
+  // With the longest wait, the 51 that has just ended holds R25001 across a restart.
+  policy = io.read_text("policy.json")
+  io.save("policy.json", policy.replace("}", `, "cooling_margin_c": 20, "cooling_minutes": 120 }`))
+  io.save("readings.csv", "")
+  driver.run([:see("R25001 60 mph   0m0000y–0m0880y    wait 1")])
 }
