@@ -82,7 +82,14 @@ Holding
   at no more than is in force on it. That counts as needed everywhere but in the list of stretches.
 - A row that's in force shows "wait 12min" or "still warm" if some of its yards are held at its
   measure and none needs that much now. It can't be lifted then, even from under a stricter one.
-- The last two hours are remembered whatever the settings are, so a longer wait applies at once.
+- The last two hours are saved in cooling.dat whatever the settings are, so a longer wait applies at
+  once. If it can't be saved, or is damaged or missing, that's dealt with as for last_readings.csv.
+- A bad line's silence counts as time on the fallback, even if the screen was closed. So does time
+  when a stretch had no sensor, unless its mileages have changed since.
+- Where the past is in doubt, a wait is made longer. Closing the screen while a stretch is on the
+  fallback can add up to a minute. Readings that are taken back for their dates count until then, as
+  does the fallback. Putting the clock back can start a wait again, but not for longer than a whole one
+  from the first fresh reading.
 
 Track
 - A span includes its `from` and not its `to`. Stretches may overlap, or leave gaps.
