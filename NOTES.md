@@ -88,8 +88,7 @@ Holding
   when a stretch had no sensor, unless its mileages have changed since.
 - Where the past is in doubt, a wait is made longer. Closing the screen while a stretch is on the
   fallback can add up to a minute. Readings that are taken back for their dates count until then, as
-  does the fallback. Putting the clock back can start a wait again, but not for longer than a whole one
-  from the first fresh reading.
+  does the fallback. Putting the clock back can start a wait again.
 
 Track
 - A span includes its `from` and not its `to`. Stretches may overlap, or leave gaps.

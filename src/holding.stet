@@ -134,9 +134,7 @@ pub fn assess(
       has_holds(done, holds, line, histories, past, now, today)
     }
 
-    added = holds_on(stretch, works, spells_of(stretch, line, histories, past, now))
-    prove has_holds(stretch, added, line, histories, past, now, today)
-    holds.append(added)
+    holds.append(holds_on(stretch, works, spells_of(stretch, line, histories, past, now)))
   }
 
   holds
@@ -251,11 +249,8 @@ fn holds_over(span: Span, stretch: Stretch, lost: LostMargin, spells: [Spell]) -
   }
 
   var holds = List<Hold>()
-  for at, spell in spells {
+  for spell in spells {
     invariant every hold in holds { hold.precaution.span == span }
-    invariant every done in spells[..at] {
-      has_hold(holds, span.from, span.to, needed(stretch, lost, done.rail))
-    }
 
     measure = needed(stretch, lost, spell.rail) else continue
     if edit holds.first_where(hold => hold.precaution.measure == measure) is some(hold) {

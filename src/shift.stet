@@ -268,6 +268,12 @@ fn Shift.check_lift(self, order: Order) {
     }
   }
 
+  claim if succeeds {
+    every kept in @log.register.orders {
+      kept.precaution != order.precaution or not kept.is_overdue(@watch.desk.policy, @watch.now)
+    }
+  }
+
   if @watch.desk_problem is some(problem) {
     fail Refused { reason: "Mend {problem.file} before lifting anything." }
   }
@@ -289,7 +295,7 @@ fn Shift.check_lift(self, order: Order) {
   // The question holds only a copy of the order, so its countdown is taken from the register.
   (policy, now) = (@watch.desk.policy, @watch.now)
   if @log.register.orders.any(
-    held => held.precaution == order.precaution and held.is_overdue(policy, now)
+    kept => kept.precaution == order.precaution and kept.is_overdue(policy, now)
   ) {
     fail Refused {
       reason: "{order.name()} is overdue, so walk first: the track may have buckled unseen.",

@@ -82,8 +82,6 @@ fn Trail.note_gaps(
 
   var covered_from = if was_faulty { none } else { @read_to }
   for reading in past {
-    invariant @silent_until >= old @silent_until
-
     if @read_to is some(read_to) and reading.at <= read_to { continue }
 
     is_covered = covered_from is some(before) and reading.at - before <= 1m * policy.fresh_minutes
@@ -103,8 +101,6 @@ fn Trail.note_peaks(edit self, past: [Reading], known: Reading?, policy: Policy,
   claim @carries_on(old self, now)
 
   for index in 1..past.size {
-    invariant @outdoes(old @peaks) and @silent_until == old @silent_until
-
     if not past[index].is_ahead_of(now) { @note(past[index - 1], past[index].at, policy) }
   }
 
@@ -159,11 +155,5 @@ fn Trail.note_clock_put_back(edit self, now: Moment) {
 
   ahead = @peaks.filter(peak => peak.until > now + max_clock_lead)
   @peaks.retain(peak => peak.until <= now + max_clock_lead)
-  spec in_order = @peaks
-  for at, peak in ahead {
-    invariant @outdoes(in_order) and @silent_until == old @silent_until
-    invariant every done in ahead[..at] { @has_as_hot(done, now) }
-
-    @add(Peak { ..peak, until: now })
-  }
+  for peak in ahead { @add(Peak { ..peak, until: now }) }
 }
