@@ -1,10 +1,11 @@
 # Notes
 
 ## Open questions
-1. Should a wait allow for other restrictions? It's taken to run until none of the row's yards is held
-   at its measure. So a row can turn to "can lift" early, if others cover the yards that are still held.
-2. Should readings that arrive late shorten a wait? They're taken not to, even if they fill a gap,
-   since a misdated line that's read again looks just the same. A late hot one does lengthen it.
+1. What should `a` do with rows that each show "can lift" only because the other covers them? Lifting
+   both would break rule 5 or 11. It's taken to offer the one that's higher in the list, and to say how
+   many it has left out, so that the desk doesn't hand back a row that would then be refused.
+2. Should `y` lift the rest, if one of the rows that `a` named can no longer be lifted? It's taken to,
+   and the screen says which weren't lifted, and why.
 
 ## Rules that must always hold
 1. Where restrictions overlap, the lowest speed applies.
@@ -26,6 +27,10 @@
 12. Holding never delays, hides or weakens what a yard needs now.
 13. Neither a restart nor losing lines of readings.csv ever shortens a wait. That can't cover a line
     that the program never saw.
+14. `a` lifts nothing without `y`, and nothing that its question didn't name.
+15. What the screen says was lifted is just what the log says, even if a save fails. If a failed save
+    can't be undone either, rule 7 comes first: nothing is called lifted, and the screen says that the
+    log may differ.
 
 ## Other rules
 Settled by the owner
@@ -44,6 +49,9 @@ Settled by the owner
   has to keep its lines, and its clock right.
 - Two works on the same track don't add up. The one that takes more off the limits decides.
 - A desk is one line, and a restriction applies both ways.
+- A wait doesn't allow for other restrictions. It runs until none of the row's yards is held at its
+  measure, so a row can turn to "can lift" early, if others cover the yards that are still held.
+- Readings that arrive late never shorten a wait, even if they fill a gap. A late hot one lengthens it.
 
 Readings
 - The hottest of a stretch's sensors decides, for its disturbed parts too.
@@ -111,8 +119,11 @@ Operator
 - The arrows and page keys drop a withdrawn row, and move on from where it was. They leave it alone
   in the list of stretches. `n` drops it from either list, even if nothing needs attention.
 - If a lift removes the selected row, nothing is selected. When an empty list gets rows, the first is.
+- The rows in `a`'s question don't change while it's open. At `y`, each has to be "can lift" still,
+  once those above it have gone. They're saved together, so a failed save or a crash lifts all or none.
 - An entry that can't be saved is refused, and the screen says NOT RECORDED. If the disk failed at
-  the very end of the save, a restart before the next entry may find it recorded after all.
+  the very end of the save, a restart before the next entry may find an imposition or an inspection
+  recorded after all. A lift is taken out of the log again, though a power cut may undo that.
 - log.csv is rewritten at each entry, so an edit made while the screen is open is lost. A damaged
   log stops the program from starting. Its times are in UTC, and the screen's are local.
 - A desk that finds no log begins an empty one as its screen opens, and warns until an entry is saved
