@@ -1,7 +1,8 @@
 // log.csv, which holds every entry that the register was made from.
 import io
 import ./desk { Invalid }
-import ./register { Entry, Register }
+import ./precaution { Precaution }
+import ./register { Action, Entry, Register }
 import ./saved_rows
 
 // The entries are frozen because the screen copies its state at each event.
@@ -45,34 +46,39 @@ pub fn Logbook.begin(self) {
   }
 }
 
-// The entry takes effect only once it's on the disk.
-pub fn Logbook.record(edit self, entry: Entry) {
+// The entries take effect together, and only once they're on the disk.
+pub fn Logbook.record(edit self, added: [Entry]) {
   claim if succeeds { io.save returned _ } else { @register == old @register }
-  claim if succeeds and entry.action is :lifted {
-    @register.in_force() == (old @register).without(entry.precaution())
+  claim if succeeds and (every entry in added { entry.action is :lifted }) {
+    @register.in_force()
+      == (old @register).in_force().filter(subject => not records(added, :lifted, subject))
   }
 
   claim every subject in (old @register).in_force() {
-    @register.in_force().has(subject) or (entry.action is :lifted and entry.precaution() == subject)
+    @register.in_force().has(subject) or records(added, :lifted, subject)
   }
 
   claim every subject in @register.in_force() {
-    (old @register).in_force().has(subject)
-      or (entry.action is :imposed and entry.precaution() == subject)
+    (old @register).in_force().has(subject) or records(added, :imposed, subject)
   }
 
   claim every order in old @register.orders {
     @register.orders.has(order)
-      or (entry.action is not :imposed and entry.precaution() == order.precaution)
+      or records(added, :inspected, order.precaution)
+      or records(added, :lifted, order.precaution)
   }
 
   // The log only grows, so no save leaves out an earlier entry.
-  claim @entries.value == if succeeds { old @entries.value + [entry] } else { old @entries.value }
-  claim before saved_rows.save<Entry>(_, rows) { rows == old @entries.value + [entry] }
+  claim @entries.value == if succeeds { old @entries.value + added } else { old @entries.value }
+  claim before saved_rows.save<Entry>(_, rows) { rows == old @entries.value + added }
 
   var changed = @register
-  changed.apply(entry)
-  entries = @entries.value + [entry]
+  for entry in added { changed.apply(entry) }
+  entries = @entries.value + added
   saved_rows.save(@file, entries)
   (@entries, @register, @may_be_lost) = (Frozen.of(entries), changed, false)
+}
+
+pub spec fn records(entries: [Entry], action: Action, subject: Precaution) -> Bool {
+  any entry in entries { entry.action == action and entry.precaution() == subject }
 }

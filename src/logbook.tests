@@ -5,15 +5,15 @@ with Fs, Disk, FileInfo, FileControl = FakeDisk.new()
 
 fn with_one_restriction() -> Logbook {
   var log = open(".")
-  log.record(Entry(noon(), :imposed, 1, speed(20, 0, 1800)))
+  log.record([Entry(noon(), :imposed, 1, speed(20, 0, 1800))])
   log
 }
 
 test "the log is a plain table, and reads back as the same register" {
   var log = with_one_restriction()
-  log.record(Entry(noon(), :imposed, 2, patrol(0, 50)))
-  log.record(Entry(noon() + 5m, :inspected, 1, speed(20, 0, 1800)))
-  log.record(Entry(noon() + 6m, :lifted, 2, patrol(0, 50)))
+  log.record([Entry(noon(), :imposed, 2, patrol(0, 50))])
+  log.record([Entry(noon() + 5m, :inspected, 1, speed(20, 0, 1800))])
+  log.record([Entry(noon() + 6m, :lifted, 2, patrol(0, 50))])
 
   expect open(".").register == log.register
   expect io.read_text("log.csv").lines() == [
@@ -29,20 +29,30 @@ test "a lift that can't be saved doesn't happen, and can be tried again" {
   var log = with_one_restriction()
   lift = Entry(noon(), :lifted, 1, speed(20, 0, 1800))
   Fs.free_bytes = 0
-  expect log.record(lift) fails io.Error { reason: :full, .. }
+  expect log.record([lift]) fails io.Error { reason: :full, .. }
   expect log.register.orders.size == 1 and open(".").register == log.register
 
   Fs.free_bytes = 100_000
-  log.record(lift)
+  log.record([lift])
   expect open(".").register.orders.is_empty()
 }
 
 test "a power cut loses nothing that was recorded" {
   var log = with_one_restriction()
   Disk.power_loss_after = each(0..10)
-  log.record(Entry(noon(), :imposed, 2, patrol(0, 50))) catch io.Error(_) {}
+  log.record([Entry(noon(), :imposed, 2, patrol(0, 50))]) catch io.Error(_) {}
   Disk.restart(each(0..10))
   expect open(".").register.orders.first_items(log.register.orders.size) == log.register.orders
+}
+
+test "entries that are recorded together are all kept, or none of them is" {
+  var log = with_one_restriction()
+  log.record([Entry(noon(), :imposed, 2, patrol(0, 50))])
+  lifts = log.register.orders.map(order => Entry(noon(), :lifted, order.number, order.precaution))
+  Disk.power_loss_after = each(0..10)
+  log.record(lifts) catch io.Error(_) {}
+  Disk.restart(each(0..10))
+  expect (log.register.orders.size, open(".").register.orders.size) is (0, 0) | (2, 0) | (2, 2)
 }
 
 test "a damaged or unreadable log isn't taken for an empty one" {

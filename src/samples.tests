@@ -146,5 +146,5 @@ pub fn over_mill(measure: Measure) -> Precaution {
 // Adds an entry to log.csv, as an earlier shift would have.
 pub fn log_entry(at: Moment, action: Action, number: Int, subject: Precaution) {
   var log = logbook.open(".")
-  log.record(Entry(at, action, number, subject))
+  log.record([Entry(at, action, number, subject)])
 }

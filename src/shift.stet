@@ -304,7 +304,7 @@ fn Shift.check_lift(self, order: Order) {
 }
 
 fn Shift.record(edit self, action: Action, number: Int, subject: Precaution) {
-  @log.record(Entry(@watch.now, action, number, subject)) catch e {
+  @log.record([Entry(@watch.now, action, number, subject)]) catch e {
     match e {
       io.Error(failure) => fail Refused {
         reason: "NOT RECORDED. Can't save log.csv: {failure.reason}",
