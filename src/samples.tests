@@ -120,6 +120,26 @@ pub fn save_holding_mill() {
   add_to_policy(`"cooling_margin_c": 2, "cooling_minutes": 20`)
 }
 
+// Stretches of a mile, a mile apart from 10m, with Mill's limits, margin and wait. Each has a
+// sensor of its own name, which has given this temperature for two hours.
+pub fn save_line(stretches: [(Str, Str)]) {
+  save_holding_mill()
+  var rows = "{files().stretches.lines()[0]}\n", sensors = "name,at\n"
+  for index, (name, celsius) in stretches {
+    mile = 10 + 2 * index
+    rows.add("{name},{mile}m,{mile + 1}m,46,50,60,54,20\n")
+    sensors.add("{name},{mile}m40ch\n")
+    gave(name, celsius)
+  }
+
+  io.save("stretches.csv", rows)
+  io.save("sensors.csv", sensors)
+}
+
+pub fn over_miles(measure: Measure, from: Int, to: Int) -> Precaution {
+  Precaution { span: Span { from: 1760 * from, to: 1760 * to }, measure }
+}
+
 // Adds a reading for each minute from `from` minutes ago until `to` minutes ago, which is left out.
 pub fn gave(sensor: Str, celsius: Str, from: Int = 120, to: Int = -1) {
   var lines = ""

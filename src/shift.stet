@@ -5,7 +5,7 @@ import ./heat
 import ./holding
 import ./logbook { Logbook }
 import ./precaution { Precaution }
-import ./register { Action, Entry, Order }
+import ./register { Action, Entry, Order, Register }
 import ./safety { is_safe, kept_yards_stay_held, served_yards_are_safe, stays_held }
 import ./watch { Watch, is_kept, is_served }
 
@@ -16,10 +16,25 @@ pub type Command =
   | impose
   | inspect
   | ask_to_lift
+  | ask_to_lift_all
   | confirm_lift
   | cancel_lift
 
-pub type Notice = done(Text) | refused(Text)
+pub type Question = lift(Order) | lift_all(Offer)
+
+const max_offered = 8
+
+// Between them, these account for every row that's marked "can lift".
+pub data Offer {
+  orders: List<Order>,
+  left: Int,    // how many there was no room for
+  needed: Int,  // how many can't be lifted once the others have been
+}
+
+pub type Notice = done(Text) | refused(Text) | outcome(Outcome)
+
+// What became of an offer's orders. `reasons` say why any were kept.
+pub data Outcome { lifted: List<Order>, kept: List<Order>, reasons: List<Text> }
 
 data Refused { reason: Text }
 
@@ -30,7 +45,7 @@ pub type Shift {
   pub readonly log: Logbook,
   pub readonly items: List<Item> = [],
   pub readonly selected: Precaution? = none,
-  pub readonly lifting: Order? = none,  // what the operator is being asked to confirm
+  pub readonly lifting: Question? = none,  // what the operator is being asked to confirm
   pub readonly notice: Notice? = none,
 }
   // So the plan holds just what's in force now.
@@ -63,12 +78,18 @@ pub fn Shift.handle(edit self, command: Command) {
   // Nothing is lifted unless the operator was asked about that very thing, and confirmed it.
   claim every subject in (old @log.register).in_force() {
     @log.register.in_force().has(subject)
-      or (command is :confirm_lift and (old @lifting)?.precaution == subject)
+      or (command is :confirm_lift and names(old @lifting, subject))
   }
 
-  // And that question is only put when the operator asks, about the selected row.
-  claim if @lifting is some(order) and old @lifting != order {
-    command is :ask_to_lift and old @selected == order.precaution
+  // And that question is only put when the operator asks, about the selected row or those marked
+  // "can lift".
+  claim if @lifting is some(question) and old @lifting != question {
+    match question {
+      :lift(order) => command is :ask_to_lift and old @selected == order.precaution
+      :lift_all(offer) => command is :ask_to_lift_all and every order in offer.orders {
+        any item in old @items { item.order == order and item.status is :can_lift }
+      }
+    }
   }
 
   // On the yards of whatever was lifted, every section still has all that it needs.
@@ -121,7 +142,7 @@ pub fn Shift.handle(edit self, command: Command) {
   claim every order in old @log.register.orders {
     @log.register.orders.has(order)
       or (command is :inspect and old @selected == order.precaution)
-      or (command is :confirm_lift and (old @lifting)?.precaution == order.precaution)
+      or (command is :confirm_lift and names(old @lifting, order.precaution))
   }
 
   claim @log.register == old @log.register or io.save returned _
@@ -139,6 +160,14 @@ pub fn Shift.handle(edit self, command: Command) {
   if command is not :refresh { @notice = none }
   @carry_out(command) catch refused { @notice = :refused(refused.reason) }
   @list_items()
+}
+
+spec fn names(question: Question?, subject: Precaution) -> Bool {
+  match question {
+    none => false
+    some(:lift(order)) => order.precaution == subject
+    some(:lift_all(offer)) => any order in offer.orders { order.precaution == subject }
+  }
 }
 
 // Whether each yard is safe under what's in force, or else lies in a row that asks to be imposed.
@@ -181,13 +210,16 @@ fn Shift.carry_out(edit self, command: Command) {
     }
     :ask_to_lift => {
       order = @selected_order()
-      @check_lift(order)
-      @lifting = order
+      @check_lift(order, @log.register)
+      @lifting = :lift(order)
     }
-    :confirm_lift => {
-      order = @lifting.take() else return
-      @check_lift(order)
-      @record(:lifted, order.number, order.precaution)
+    :ask_to_lift_all => @lifting = :lift_all(@offer())
+    :confirm_lift => match @lifting.take() else return {
+      :lift(order) => {
+        @check_lift(order, @log.register)
+        @record(:lifted, order.number, order.precaution)
+      }
+      :lift_all(offer) => @lift_all(offer.orders)
     }
     :cancel_lift => @lifting = none
   }
@@ -250,21 +282,68 @@ fn Shift.impose(edit self) {
   @record(:imposed, @log.register.next_number, item.precaution)
 }
 
-fn Shift.check_lift(self, order: Order) {
+fn Shift.offer(self) -> Offer {
+  marked = @items.filter(item => item.status is :can_lift).filter_map(item => item.order)
+  (allowed, reasons) = @judge_together(marked)
+  if allowed.is_empty() {
+    fail Refused { reason: reasons.first() else "Nothing can be lifted." }
+  }
+
+  orders = allowed.first_items(max_offered)
+  Offer { orders, left: allowed.size - orders.size, needed: marked.size - allowed.size }
+}
+
+fn Shift.lift_all(edit self, named: [Order]) {
+  var (lifted, reasons) = @judge_together(named)
+  if not lifted.is_empty() {
+    @save(lifted.map(order => @lift_entry(order))) catch refused {
+      lifted.clear()
+      reasons.push(refused.reason)
+    }
+  }
+
+  kept = named.filter(order => not lifted.has(order))
+  @notice = :outcome(Outcome { lifted, kept, reasons })
+}
+
+// Returns the orders that can all be lifted, and why the rest can't. Two rows may each be marked
+// "can lift" because the other covers it, so each is judged with those before it gone.
+fn Shift.judge_together(self, orders: [Order]) -> (List<Order>, List<Text>) {
+  var book = @log.register, allowed = List<Order>(), reasons = List<Text>()
+  for order in orders {
+    @check_marked(order, book) catch refused {
+      reasons.push_unique(refused.reason)
+      continue
+    }
+
+    book.apply(@lift_entry(order)) catch _ { panic("the items are listed from the register") }
+    allowed.push(order)
+  }
+
+  (allowed, reasons)
+}
+
+fn Shift.lift_entry(self, order: Order) -> Entry {
+  Entry(@watch.now, :lifted, order.number, order.precaution)
+}
+
+// A planned row can be lifted by itself from under a stricter one, but isn't marked "can lift".
+fn Shift.check_marked(self, order: Order, book: Register) {
+  @check_lift(order, book)
+  if @watch.outlook.planned.has(order.precaution) { fail still_needed(order) }
+}
+
+// `book` has what would be in force just before this lift.
+fn Shift.check_lift(self, order: Order, book: Register) {
   claim if succeeds {
     every section in @watch.outlook.sections {
-      is_served(section, order.precaution.span, @log.register.without(order.precaution))
+      is_served(section, order.precaution.span, book.without(order.precaution))
     }
   }
 
   claim if succeeds {
     every hold in @watch.outlook.holds {
-      is_kept(
-        hold,
-        order.precaution.span,
-        @log.register.without(order.precaution),
-        @log.register.in_force(),
-      )
+      is_kept(hold, order.precaution.span, book.without(order.precaution), @log.register.in_force())
     }
   }
 
@@ -280,17 +359,13 @@ fn Shift.check_lift(self, order: Order) {
 
   // This is refused even from under something stricter, which may be about to be lifted.
   outlook = @watch.outlook
-  if not board.is_spare(order.precaution, outlook.planned, @log.register)
+  if not board.is_spare(order.precaution, outlook.planned, book)
       and holding.wait_for(order.precaution, heat.needs_of(outlook.sections), outlook.holds)
         is not none {
     fail Refused { reason: "{order.name()} is held, since the rail hasn't stayed cool." }
   }
 
-  if not @log.register.can_lift(order.precaution, outlook.planned) {
-    fail Refused {
-      reason: "{order.name()} is still needed, until the rail cools or another replaces it.",
-    }
-  }
+  if not book.can_lift(order.precaution, outlook.planned) { fail still_needed(order) }
 
   // The question holds only a copy of the order, so its countdown is taken from the register.
   (policy, now) = (@watch.desk.policy, @watch.now)
@@ -303,8 +378,18 @@ fn Shift.check_lift(self, order: Order) {
   }
 }
 
+fn still_needed(order: Order) -> Refused {
+  Refused { reason: "{order.name()} is still needed, until the rail cools or another replaces it." }
+}
+
 fn Shift.record(edit self, action: Action, number: Int, subject: Precaution) {
-  @log.record([Entry(@watch.now, action, number, subject)]) catch e {
+  @save([Entry(@watch.now, action, number, subject)])
+  name = register.name_of(number, subject.measure)
+  @notice = :done("{name} {action.name}: {subject.measure}, {subject.span}")
+}
+
+fn Shift.save(edit self, entries: [Entry]) {
+  @log.record(entries) catch e {
     match e {
       io.Error(failure) => fail Refused {
         reason: "NOT RECORDED. Can't save log.csv: {failure.reason}",
@@ -314,6 +399,4 @@ fn Shift.record(edit self, action: Action, number: Int, subject: Precaution) {
   }
 
   @watch.set_in_force(@log.register.in_force())
-  name = register.name_of(number, subject.measure)
-  @notice = :done("{name} {action.name}: {subject.measure}, {subject.span}")
 }

@@ -5,7 +5,7 @@ import ./diagram
 import ./listing
 import ./look
 import ./register { Order }
-import ./shift { Shift }
+import ./shift { Offer, Outcome, Shift }
 import ./tables
 import ./track { Span }
 
@@ -34,7 +34,10 @@ pub fn Screen.show(edit self) {
   show_notice(@shift)
   ui.key_help()
 
-  if @shift.lifting is some(order) { ask_to_confirm(edit @shift, order) }
+  match @shift.lifting else return {
+    :lift(order) => ask_to_confirm(edit @shift, order)
+    :lift_all(offer) => ask_to_confirm_all(edit @shift, offer)
+  }
 }
 
 fn Screen.handle_keys(edit self) {
@@ -53,6 +56,7 @@ fn Screen.handle_keys(edit self) {
     if ui.is_pressed(:char('l'), help: "lift") { @shift.handle(:ask_to_lift) }
   }
 
+  if ui.is_pressed(:char('a'), help: "lift all") { @shift.handle(:ask_to_lift_all) }
   if ui.is_pressed(:tab, help: "list") {
     @focus = if @focus is :items { :sections } else { :items }
   }
@@ -110,8 +114,27 @@ fn show_notice(shift: Shift) {
   match shift.notice {
     some(:done(text)) => ui.text(text, style: look.good)
     some(:refused(text)) => ui.text(text, style: look.alarm)
+    some(:outcome(outcome)) => show_outcome(outcome)
     none => ui.label("")
   }
+}
+
+fn show_outcome(outcome: Outcome) {
+  if not outcome.lifted.is_empty() {
+    ui.text("{names_of(outcome.lifted)} lifted.", style: look.good)
+  }
+
+  if not outcome.kept.is_empty() {
+    ui.text("{names_of(outcome.kept)} STILL IN FORCE.", style: look.alarm)
+    for reason in outcome.reasons { ui.text(reason, style: look.alarm) }
+  }
+}
+
+// As in "R1, R2 and P3".
+fn names_of(orders: [Order]) -> Text {
+  var names = orders.map(order => order.name())
+  last = names.pop() else return ""
+  if names.is_empty() { last } else { "{names.join(", ")} and {last}" }
 }
 
 fn ask_to_confirm(edit shift: Shift, order: Order) {
@@ -124,13 +147,48 @@ fn ask_to_confirm(edit shift: Shift, order: Order) {
     }
 
     show_unwatched_yards(order.precaution.span, shift.watch.desk)
-    ui.label("")
-    ui.label("Press y to lift it, or n to keep it.")
-    if ui.is_pressed(:char('y'), help: "lift") { shift.handle(:confirm_lift) }
-    if ui.is_pressed(:char('n'), help: "keep") or ui.is_pressed(:escape) {
-      shift.handle(:cancel_lift)
-    }
+    take_answer(edit shift, "it")
   })
+}
+
+fn ask_to_confirm_all(edit shift: Shift, offer: Offer) {
+  (these, them) = if offer.orders.size == 1 {
+    ("this", "it")
+  } else {
+    ("these {offer.orders.size}", "them")
+  }
+
+  ui.dialog("lift all", "Lift {these}?", width: :fixed(80), () => {
+    for order in offer.orders {
+      ui.label(
+        "{order.name()} {order.precaution.measure}, {order.precaution.span}",
+        style: look.strong,
+      )
+    }
+
+    if offer.left > 0 { ui.label("{more_rows(offer.left)} left for another a.") }
+    if offer.needed > 0 {
+      ui.label(
+        "{more_rows(offer.needed)} marked \"can lift\", but will be needed once the rest are lifted.",
+        style: look.caution,
+      )
+    }
+
+    take_answer(edit shift, them)
+  })
+}
+
+fn more_rows(count: Int) -> Text {
+  if count == 1 { "1 more is" } else { "{count} more are" }
+}
+
+fn take_answer(edit shift: Shift, them: Str) {
+  ui.label("")
+  ui.label("Press y to lift {them}, or n to keep {them}.")
+  if ui.is_pressed(:char('y'), help: "lift") { shift.handle(:confirm_lift) }
+  if ui.is_pressed(:char('n'), help: "keep") or ui.is_pressed(:escape) {
+    shift.handle(:cancel_lift)
+  }
 }
 
 fn show_unwatched_yards(span: Span, line: Desk) {

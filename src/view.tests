@@ -1,10 +1,10 @@
 import io
 import system { FakeDisk }
 import tasks
-import ./precaution { Measure }
+import ./precaution { Measure, Precaution }
 import ./samples {
-  change_file, gave, log_entry, over_mill, rail_at, reopened_shift, report, save_holding_mill,
-  save_mill, shift_with, speed, weather,
+  change_file, gave, log_entry, over_mill, over_miles, rail_at, reopened_shift, report,
+  save_holding_mill, save_line, save_mill, shift_with, speed, weather,
 }
 
 with Fs, Disk, FileInfo, FileControl = FakeDisk.new()
@@ -67,7 +67,7 @@ test "no keys but y take anything out of force, on a screen of any size" (
 ) {
   var operator = Operator(56, 51)
   operator.session.resize((width, height))
-  keys = ["n", "i", "p", "l", "\r", "\t", "+", "-", "\x1b[A", "\x1b[B", "\x1b[5~", "\x1b[6~"]
+  keys = ["n", "i", "p", "l", "a", "\r", "\t", "+", "-", "\x1b[A", "\x1b[B", "\x1b[5~", "\x1b[6~"]
   for step, choice in choices {
     before = operator.screen.shift.log.register.orders.size
     if step == 6 { weather(30, 30) }
@@ -613,4 +613,204 @@ test "an old copy of readings.csv doesn't start the wait again" {
   io.save("readings.csv", "{Clock.now() - 24h},Sun,60\n")
   var operator = Operator.on(reopened_shift())
   expect operator.lists(["R1 20 mph wait 12min"])
+}
+
+fn save_evening(ash: Str = "30", mill: Str = "30", moor: Str = "30") {
+  save_line([("Ash", ash), ("Mill", mill), ("Moor", moor)])
+}
+
+// Opens the screen with these in force, numbered from 1.
+fn with_in_force(subjects: [Precaution]) -> Operator {
+  for index, subject in subjects { log_entry(Clock.now(), :imposed, index + 1, subject) }
+  Operator.on(reopened_shift())
+}
+
+// One over each of Ash, Mill and Moor.
+fn evening_rows() -> List<Precaution> {
+  [over_miles(:speed(60), 10, 11), over_miles(:speed(20), 12, 13), over_miles(:patrol, 14, 15)]
+}
+
+// The lines inside the dialog's border, with single spaces between their words.
+fn Operator.question(edit self, keys: Str) -> List<Text> {
+  @session.send_keys(keys)
+  frame = @session.render((edit provider) => with ui.View = edit provider { @screen.show() })
+  frame.text()
+    .lines()
+    .filter_map(line => (try line.split_text("│").get(1)).words().list().join(" "))
+}
+
+// The numbers of the rows that the question names.
+fn Operator.asked(edit self, keys: Str) -> Text {
+  @question(keys).filter(line => line.contains("y–")).map(line => "{line.cut(' ').0}").join(" ")
+}
+
+// The number in each of the log's lifts.
+fn logged_lifts() -> Text {
+  log = io.read_text("log.csv")
+  log.lines().filter_map(line => "{(try line.cut_text(",lifted,").1).cut(',').0}").join(" ")
+}
+
+test "a asks about all that can be lifted, and y lifts it" {
+  save_evening()
+  var operator = with_in_force(evening_rows())
+  log = io.read_text("log.csv")
+  expect operator.asked("a") == "R1 R2 P3" and io.read_text("log.csv") == log
+
+  screen = operator.press("y")
+  now = operator.screen.shift.watch.now
+  expect screen.contains("R1, R2 and P3 lifted.") and screen.contains("0 in force")
+  expect io.read_text("log.csv").lines()
+    == log.lines() + [
+      "{now},lifted,1,10m0000y,11m0000y,60 mph",
+      "{now},lifted,2,12m0000y,13m0000y,20 mph",
+      "{now},lifted,3,14m0000y,15m0000y,patrol",
+    ]
+
+  if each(true, false) { operator = Operator.on(reopened_shift()) }
+  expect operator.question("a").is_empty()
+  expect operator.press("").contains("Nothing can be lifted.")
+  expect operator.press("").contains("0 in force")
+}
+
+test "a works from either list, and only y confirms it" {
+  save_evening()
+  var operator = with_in_force(evening_rows())
+  log = io.read_text("log.csv")
+  expect operator.asked(each("a", "\ta", "yaal\r ")) == "R1 R2 P3"
+  expect operator.question(each("n", "\x1b")).is_empty()
+  expect operator.press("y").contains("3 in force") and io.read_text("log.csv") == log
+}
+
+test "a leaves what's needed or held alone, even if it's selected" {
+  save_evening(mill: "55", moor: "45")
+  var operator = with_in_force(evening_rows())
+  expect operator.press("\x1b[B").contains("› R2")
+  expect operator.asked("a") == "R1"
+  expect operator.press("y").contains("R1 lifted.") and operator.press("").contains("› R2")
+  expect operator.lists([
+    "R2 20 mph 12m0000y–13m0000y in force",
+    "P3 patrol 14m0000y–15m0000y still warm",
+  ])
+}
+
+test "a leaves what's overdue until it's been walked" {
+  save_evening()
+  for index, subject in evening_rows() {
+    log_entry(Clock.now() - if index == 1 { 31m } else { 0s }, :imposed, index + 1, subject)
+  }
+
+  var operator = Operator.on(reopened_shift())
+  expect operator.asked("a") == "R1 P3"
+  expect operator.press("y").contains("R1 and P3 lifted.")
+  expect operator.lists(["R2 20 mph 12m0000y–13m0000y walk first"])
+  expect operator.press("a").contains("Nothing can be lifted.")
+  expect operator.asked("npa") == "R2"
+}
+
+test "a names rows that lie inside each other in the list's order" {
+  save_evening()
+  var operator = with_in_force([
+    over_miles(:speed(60), 10, 13),
+    over_miles(:speed(20), 12, 13),
+    over_miles(:patrol, 10, 15),
+  ])
+  expect operator.asked("a") == "P3 R1 R2"
+  expect operator.press("y").contains("P3, R1 and R2 lifted.") and logged_lifts() == "3 1 2"
+}
+
+test "a takes eight rows at a time, and says how many are left" {
+  names = List.filled_by(10, index => "S{index}")
+  save_line(names.map(name => (name[..], "30"[..])))
+  var operator =
+    with_in_force(List.filled_by(10, index => over_miles(:patrol, 10 + 2 * index, 11 + 2 * index)))
+  expect operator.asked("a") == "P1 P2 P3 P4 P5 P6 P7 P8"
+  expect operator.question("").has("2 more are left for another a.")
+  expect operator.press("y").contains("P1, P2, P3, P4, P5, P6, P7 and P8 lifted.")
+  expect operator.asked("a") == "P9 P10" and not operator.press("").contains("more are")
+}
+
+test "of two rows that cover for each other, a offers only the first" {
+  save_evening(ash: each("51", "49"))  // Ash needs 60 mph, or is held at it.
+  var operator = with_in_force([over_miles(:speed(20), 10, 11), over_miles(:speed(60), 10, 13)])
+  expect operator.press("").count("can lift") == 2
+  expect operator.asked("a") == "R2"
+  expect operator.press("").contains("1 more is marked \"can lift\", but will be needed")
+  expect operator.press("y").contains("R2 lifted.") and logged_lifts() == "2"
+  expect operator.press("a").contains("Nothing can be lifted.")
+}
+
+test "if they come to cover for each other while the question is open, y lifts only the first" {
+  save_evening()
+  var operator = with_in_force([over_miles(:speed(20), 10, 11), over_miles(:speed(60), 10, 13)])
+  expect operator.asked("a") == "R2 R1"
+  report("Ash", each("51", "49"))
+  expect operator.press("y").contains("R2 lifted. R1 STILL IN FORCE. R1 is still needed")
+  expect logged_lifts() == "2"
+}
+
+test "y keeps a row that can no longer be lifted, and says why" {
+  save_evening()
+  for index, subject in evening_rows() {
+    log_entry(Clock.now() - if index == 1 { 29m } else { 0s }, :imposed, index + 1, subject)
+  }
+
+  var operator = Operator.on(reopened_shift())
+  expect operator.asked("a") == "R1 R2 P3"
+  (celsius, delay, reason) =
+    each(("55", 1s, "still needed"), ("53", 1s, "held"), ("30", 1m, "overdue"))
+  report("Mill", celsius)
+  if each(true, false) { _ = operator.wait(delay) } else { _ = tasks.sleep(delay) }
+  expect operator.press("y").contains("R1 and P3 lifted. R2 STILL IN FORCE. R2 is {reason}")
+  expect logged_lifts() == "1 3"
+}
+
+test "y keeps a row that's come to be needed, even from under a stricter one" {
+  save_evening()
+  log_entry(Clock.now(), :imposed, 1, over_miles(:speed(60), 10, 11))
+  log_entry(Clock.now() - 31m, :imposed, 2, over_miles(:speed(20), 10, 11))
+  var operator = Operator.on(reopened_shift())
+  expect operator.asked("a") == "R1"
+  report("Ash", "51")
+  screen = operator.press("y")
+  expect screen.contains("R1 STILL IN FORCE. R1 is still needed") and not screen.contains("lifted")
+  expect logged_lifts() == ""
+}
+
+test "y doesn't lift a row that became free while the question was open" {
+  save_evening(moor: "45")
+  var operator = with_in_force(evening_rows())
+  expect operator.asked("a") == "R1 R2"
+  change_file("policy.json", `"cooling_margin_c": 2`, `"cooling_margin_c": 0`)
+  _ = operator.wait(1s)
+  expect operator.asked("") == "R1 R2" and operator.press("y").contains("R1 and R2 lifted.")
+  expect operator.lists(["P3 patrol 14m0000y–15m0000y can lift"])
+}
+
+test "a lifts nothing while the desk's files have a mistake" {
+  save_evening()
+  var operator = with_in_force(evening_rows())
+  expect operator.asked("a") == "R1 R2 P3"
+  io.save("works.csv", "")
+  screen = operator.press("y")
+  expect screen.contains("R1, R2 and P3 STILL IN FORCE.") and screen.count("Mend works.csv") == 1
+  expect operator.question("a").is_empty() and operator.press("").contains("Mend works.csv")
+  expect logged_lifts() == ""
+}
+
+test "if the log can't be saved, a lifts none of them" {
+  save_evening()
+  var operator = with_in_force(evening_rows())
+  Fs.free_bytes = 0
+  screen = operator.press("ay")
+  expect screen.contains("R1, R2 and P3 STILL IN FORCE. NOT RECORDED.")
+  expect screen.contains("3 in force") and logged_lifts() == ""
+
+  Fs.free_bytes = 100_000
+  expect operator.press("ay").contains("R1, R2 and P3 lifted.") and logged_lifts() == "1 2 3"
+}
+
+test "the line of keys fits at 80 columns" {
+  var operator = Operator(30, 30)
+  expect operator.press("")
+    .ends_with("n next i impose p patrolled l lift a lift all tab list + in - out q quit")
 }
