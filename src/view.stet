@@ -1,5 +1,6 @@
 // What the screen shows, and what each key does.
 import extra/term_ui as ui
+import extra/tui { Run }
 import ./desk { Desk }
 import ./diagram
 import ./listing
@@ -159,13 +160,7 @@ fn ask_to_confirm_all(edit shift: Shift, offer: Offer) {
   }
 
   ui.dialog("lift all", "Lift {these}?", width: :fixed(80), () => {
-    for order in offer.orders {
-      ui.label(
-        "{order.name()} {order.precaution.measure}, {order.precaution.span}",
-        style: look.strong,
-      )
-    }
-
+    show_offered(offer.orders, shift.watch.desk)
     if offer.left > 0 { ui.label("{more_rows(offer.left)} left for another a.") }
     if offer.needed > 0 {
       ui.label(
@@ -176,6 +171,34 @@ fn ask_to_confirm_all(edit shift: Shift, offer: Offer) {
 
     take_answer(edit shift, them)
   })
+}
+
+fn show_offered(orders: [Order], line: Desk) {
+  for order in orders {
+    (measure, span) = (order.precaution.measure, order.precaution.span)
+    ui.styled_text([
+      Run {
+        text: "{order.name().pad_end(4)} {"{measure}".pad_end(8)} {span}  ",
+        style: look.strong,
+      },
+      Run { text: marks_of(order, line).join(", "), style: look.caution },
+    ])
+  }
+
+  if orders.any(order => unwatched_yards(order.precaution.span, line) > 0) {
+    ui.label("The heat isn't known outside a stretch.", style: look.caution)
+  }
+}
+
+fn marks_of(order: Order, line: Desk) -> List<Text> {
+  var marks = List<Text>()
+  if order.inspected_at is none { marks.push("never inspected") }
+  yards = unwatched_yards(order.precaution.span, line)
+  if yards > 0 {
+    marks.push("{yards.with_noun("yard", "yards")} in no stretch")
+  }
+
+  marks
 }
 
 fn more_rows(count: Int) -> Text {
@@ -192,11 +215,15 @@ fn take_answer(edit shift: Shift, them: Str) {
 }
 
 fn show_unwatched_yards(span: Span, line: Desk) {
-  warning = match span.yards_outside(line.stretches.map(stretch => stretch.span())) {
+  warning = match unwatched_yards(span, line) {
     0 => return
     1 => "1 yard is in no stretch.\nIts heat isn't known."
     yards => "{yards} yards are in no stretch.\nTheir heat isn't known."
   }
 
   ui.text(warning, style: look.caution)
+}
+
+fn unwatched_yards(span: Span, line: Desk) -> Int {
+  span.yards_outside(line.stretches.map(stretch => stretch.span()))
 }

@@ -718,6 +718,43 @@ test "a names rows that lie inside each other in the list's order" {
   expect operator.press("y").contains("P3, R1 and R2 lifted.") and logged_lifts() == "3 1 2"
 }
 
+test "the question marks what was never inspected, and what has yards in no stretch" {
+  save_evening()
+  var rows = evening_rows()
+  rows[0] = speed(60, 17_600, 19_460)
+  _ = with_in_force(rows)
+  for index in [0, 2] { log_entry(Clock.now(), :inspected, index + 1, rows[index]) }
+
+  var operator = Operator.on(reopened_shift())
+  expect operator.question("a") == [
+    "R1 60 mph 10m0000y–11m0100y 100 yards in no stretch",
+    "R2 20 mph 12m0000y–13m0000y never inspected",
+    "P3 patrol 14m0000y–15m0000y",
+    "The heat isn't known outside a stretch.",
+    "",
+    "Press y to lift them, or n to keep them.",
+  ]
+  expect operator.press("y").contains("R1, R2 and P3 lifted.")
+}
+
+test "the longest question fits at 80 by 24, and so does its longest answer" {
+  save_evening(ash: "51")
+  far_away = List.filled_by(9, index => over_miles(:speed(125), 1000 + index, 9000))
+  var operator =
+    with_in_force([over_miles(:speed(20), 10, 11), over_miles(:speed(60), 10, 13)] + far_away)
+  question = operator.question("a").join(" ")
+  expect operator.asked("") == "R2 R3 R4 R5 R6 R7 R8 R9"
+  expect question.count("never inspected") == 8 and question.count("yards in no stretch") == 8
+  expect question.contains("2 more are left") and question.contains("1 more is marked")
+  expect question.ends_with("or n to keep them.")
+
+  // By then all are overdue, and the fallback needs R2 over Mill.
+  _ = tasks.sleep(31m)
+  screen = operator.press("y")
+  expect screen.contains("R2, R3, R4, R5, R6, R7, R8 and R9 STILL IN FORCE. R2 is still needed")
+  expect screen.count("may have buckled unseen.") == 7 and screen.ends_with("q quit")
+}
+
 test "a takes eight rows at a time, and says how many are left" {
   names = List.filled_by(10, index => "S{index}")
   save_line(names.map(name => (name[..], "30"[..])))
