@@ -28,9 +28,9 @@
 13. Neither a restart nor losing lines of readings.csv ever shortens a wait. That can't cover a line
     that the program never saw.
 14. `a` lifts nothing without `y`, and nothing that its question didn't name.
-15. What the screen says was lifted is just what the log says, even if a save fails. If a failed save
-    can't be undone either, rule 7 comes first: nothing is called lifted, and the screen says that the
-    log may differ.
+15. What the screen says was lifted is just what the log says, even if a save fails. While a failed
+    save can't be undone, rule 7 comes first: nothing is called lifted, and the screen warns that the
+    log may differ, and keeps trying.
 
 ## Other rules
 Settled by the owner

@@ -11,6 +11,7 @@ pub type Logbook {
   entries: Frozen<List<Entry>>,
   pub readonly register: Register,
   pub readonly may_be_lost: Bool,  // No log was found, and nothing has been recorded since.
+  pub readonly may_be_ahead: Bool = false,  // The file may hold a lift that wasn't recorded.
 }
 
 // A damaged log is refused, since skipping a row could forget a restriction that's in force.
@@ -76,7 +77,23 @@ pub fn Logbook.record(edit self, added: [Entry]) {
   for entry in added { changed.apply(entry) }
   entries = @entries.value + added
   saved_rows.save(@file, entries)
-  (@entries, @register, @may_be_lost) = (Frozen.of(entries), changed, false)
+  (@entries, @register) = (Frozen.of(entries), changed)
+  (@may_be_lost, @may_be_ahead) = (false, false)
+}
+
+// A save can fail after it has replaced the file. This takes out what such a save left there.
+pub fn Logbook.put_back(edit self) {
+  claim @register == old @register and @entries.value == old @entries.value
+  claim before saved_rows.save<Entry>(_, rows) { rows == old @entries.value }
+
+  @may_be_ahead = false
+  if @matches_file() { return }
+  saved_rows.save(@file, @entries.value) catch io.Error(_) { @may_be_ahead = not @matches_file() }
+}
+
+fn Logbook.matches_file(self) -> Bool {
+  saved = saved_rows.load<Entry>(@file, "log.csv") catch _ { return false }
+  saved == @entries.value
 }
 
 pub spec fn records(entries: [Entry], action: Action, subject: Precaution) -> Bool {

@@ -192,6 +192,10 @@ pub fn Shift.warnings(self) -> List<Text> {
     warnings.insert(0, "No log was found: check what is in force")
   }
 
+  if @log.may_be_ahead {
+    warnings.insert(0, "log.csv may show a lift that wasn't recorded, so don't restart")
+  }
+
   warnings
 }
 
@@ -200,7 +204,10 @@ fn Shift.carry_out(edit self, command: Command) {
   if command is :impose | :inspect | :confirm_lift { @watch.refresh() }
 
   match command {
-    :refresh => @watch.refresh()
+    :refresh => {
+      if @log.may_be_ahead { @log.put_back() }
+      @watch.refresh()
+    }
     :move(rows) => @move(rows)
     :next_needing_attention => @select_next_needing_attention()
     :impose => @impose()
@@ -390,6 +397,7 @@ fn Shift.record(edit self, action: Action, number: Int, subject: Precaution) {
 
 fn Shift.save(edit self, entries: [Entry]) {
   @log.record(entries) catch e {
+    if entries.any(entry => entry.action is :lifted) { @log.put_back() }
     match e {
       io.Error(failure) => fail Refused {
         reason: "NOT RECORDED. Can't save log.csv: {failure.reason}",

@@ -840,10 +840,47 @@ test "if the log can't be saved, a lifts none of them" {
   Fs.free_bytes = 0
   screen = operator.press("ay")
   expect screen.contains("R1, R2 and P3 STILL IN FORCE. NOT RECORDED.")
-  expect screen.contains("3 in force") and logged_lifts() == ""
+  expect agrees_with_log(screen) and logged_lifts() == "" and not screen.contains(log_warning)
 
   Fs.free_bytes = 100_000
   expect operator.press("ay").contains("R1, R2 and P3 lifted.") and logged_lifts() == "1 2 3"
+}
+
+// Whether the screen says that just what the log has was lifted, of the evening's three rows.
+fn agrees_with_log(screen: Str) -> Bool {
+  match logged_lifts() {
+    "" => not screen.contains("lifted") and screen.contains("3 in force")
+    "1" => screen.contains("R1 lifted:") and screen.contains("2 in force")
+    "1 2 3" => screen.contains("R1, R2 and P3 lifted.") and screen.contains("0 in force")
+    else => false
+  }
+}
+
+const log_warning = "log.csv may show a lift that wasn't recorded"
+
+test "the screen and the log agree on a lift, whichever call to the disk fails" {
+  save_evening()
+  var operator = with_in_force(evening_rows())
+  _ = operator.press(each("a", "l"))
+  Fs.failing_calls = [each(0..50)]
+  screen = operator.press("y")
+  Fs.failing_calls = []
+  expect agrees_with_log(screen) and not screen.contains(log_warning)
+}
+
+test "if a failed save can't be undone, the screen warns until it has been" {
+  save_evening()
+  var operator = with_in_force(evening_rows())
+  _ = operator.press(each("a", "l"))
+  Fs.syncs_before_failure = 1  // The new file is synced, but its name isn't.
+  screen = operator.press("y")
+  expect screen.contains("NOT RECORDED") and screen.contains("3 in force") and logged_lifts() != ""
+  expect screen.contains(log_warning) and operator.wait(1s).contains(log_warning)
+
+  Fs.syncs_before_failure = none
+  later = if each(true, false) { operator.wait(1s) } else { operator.press("p") }
+  expect agrees_with_log(later) and not later.contains(log_warning)
+  expect reopened_shift().log.register.orders.size == 3
 }
 
 test "the line of keys fits at 80 columns" {
