@@ -203,3 +203,19 @@ test "a wait outlasts readings.csv, and a crash or a power cut" with scenarios {
     press(second, "ly", "the rail hasn't stayed cool")
   })
 }
+
+test "what a has lifted stays lifted, and an unanswered question lifts nothing" with scenarios {
+  scenarios.run(main, autostart: false, () => {
+    write_desk()
+    first = start()
+    press(first, "ini", "P2 imposed")
+    write_file("desk/readings.csv", "{Clock.now()},C,20\n{Clock.now()},B,20\n{Clock.now()},M,20\n")
+    press(first, "", "can lift")
+    press(first, "a", "Lift these 2?")
+    is_confirmed = each(true, false)
+    if is_confirmed { press(first, "y", "R1 and P2 lifted.") }
+    if each(true, false) { first.signal(:kill) } else { scenarios.power_loss() }
+    _ = first.wait_for_exit(1s)
+    press(start(), "", if is_confirmed { "0 in force" } else { "2 in force" })
+  })
+}

@@ -1,6 +1,10 @@
 import system { FakeDisk }
 import tasks
-import ./samples { patrol, reopened_shift, report, shift_with, speed, weather }
+import ./precaution { Measure }
+import ./saved_rows
+import ./samples {
+  log_entry, over_miles, patrol, reopened_shift, report, save_line, shift_with, speed, weather,
+}
 
 with Fs, Disk, FileInfo, FileControl = FakeDisk.new()
 
@@ -163,4 +167,86 @@ test "an easier measure can be withdrawn, but what's been lifted isn't" {
 
   shift.run([:next_needing_attention, :ask_to_lift, :confirm_lift])
   expect shift.items.is_empty() and shift.selected is none
+}
+
+table Heat       | celsius: Str {
+  cool           | "30"
+  held_at_patrol | "45"
+  needs_patrol   | "46"
+  held_at_60     | "49"
+  needs_60       | "51"
+  needs_20       | "55"
+}
+
+type Miles = Int where 0 <= it <= 2
+type Strictness = Int where 0 <= it <= 2
+
+// Something in force, which starts at one of three stretches and may run on over the others.
+data Row { start: Miles, beyond: Miles, strictness: Strictness, is_overdue: Bool }
+
+fn save_rows(rows: [Row]) {
+  measures: [Measure; 3] = [:patrol, :speed(60), :speed(20)]
+  var imposed = List<Precaution>()
+
+  // The overdue ones come last, so that the others don't take over their countdowns.
+  for row in rows.sorted_by(row => row.is_overdue) {
+    from = 10 + 2 * row.start
+    subject = over_miles(measures[row.strictness], from, from + 1 + 2 * row.beyond)
+    if imposed.has(subject) { continue }
+    imposed.push(subject)
+    log_entry(Clock.now() - if row.is_overdue { 2h } else { 0s }, :imposed, imposed.size, subject)
+  }
+}
+
+// Lifts each of these in turn with l and y, if it's marked "can lift" by then.
+fn Shift.lift_singly(edit self, subjects: [Precaution]) {
+  for subject in subjects {
+    @handle(:refresh)
+    row = @items.find_where(item => item.precaution == subject and item.status is :can_lift)
+      else continue
+    @run([:move(-100), :move(row), :ask_to_lift, :confirm_lift])
+  }
+}
+
+fn logged_lifts() -> List<Precaution> {
+  entries = saved_rows.load<Entry>("log.csv", "log.csv") else panic("there's no log")
+  entries.filter(entry => entry.action is :lifted).map(entry => entry.precaution())
+}
+
+// What that would lift, from the files as they are. The log is then put back.
+fn lifted_singly(subjects: [Precaution]) -> List<Precaution> {
+  log = io.read_text("log.csv")
+  var shift = reopened_shift()
+  shift.lift_singly(subjects)
+  lifted = logged_lifts()
+  io.save("log.csv", log)
+  lifted
+}
+
+test "lifting together does just what lifting singly would, whatever changes before y" (
+  rows: [Row; 8],
+  heat: [Heat; 3],
+  later: [Heat?; 3],
+) {
+  names = ["Ash", "Mill", "Moor"]
+  save_line(List.filled_by(3, index => (names[index], heat[index].celsius)))
+  save_rows(rows)
+  var shift = reopened_shift()
+  marked = shift.items.filter(item => item.status is :can_lift).map(item => item.precaution)
+  named = lifted_singly(marked)
+  shift.handle(:ask_to_lift_all)
+  some(:lift_all(offer)) = shift.lifting else {
+    expect marked.is_empty() and shift.notice == :refused("Nothing can be lifted.")
+    return
+  }
+
+  expect offer.orders.map(order => order.precaution) == named
+  expect offer.left == 0 and offer.needed == marked.size - named.size
+
+  for index, change in later { report(names[index], (change else continue).celsius) }
+  expected = lifted_singly(named)
+  shift.handle(:confirm_lift)
+  some(:outcome(outcome)) = shift.notice else panic("y said nothing")
+  expect logged_lifts() == expected and outcome.lifted.map(order => order.precaution) == expected
+  expect shift.log.register == logbook.open(".").register
 }

@@ -47,4 +47,23 @@ fn main() {
   io.save("policy.json", policy.replace("}", `, "cooling_margin_c": 20, "cooling_minutes": 120 }`))
   io.save("readings.csv", "")
   driver.run([:see("R25001 60 mph   0m0000y–0m0880y    wait 1")])
+
+  // In the evening, everything on the line can be lifted.
+  io.save("policy.json", policy)
+  var log = io.read_text("log.csv"), readings = ""
+  for mile in 0..miles {
+    log.add("{Clock.now()},imposed,{25_003 + mile},{mile}m,{mile}m40ch,patrol\n")
+    readings.add("{Clock.now()},S{mile},20\n")
+  }
+
+  io.save("log.csv", log)
+  io.save("readings.csv", readings)
+  driver.run([
+    :see("1001 in force"),
+    :press("a"),
+    :see("993 more are left"),
+    :press("y"),
+    :see("P25008 and P25009 lifted."),
+    :see("993 in force"),
+  ])
 }
