@@ -50,9 +50,15 @@ pub fn Logbook.begin(self) {
 // The entries take effect together, and only once they're on the disk.
 pub fn Logbook.record(edit self, added: [Entry]) {
   claim if succeeds { io.save returned _ } else { @register == old @register }
+  claim if succeeds and added is [entry] and entry.action is :lifted {
+    @register.in_force() == (old @register).without(entry.precaution())
+  }
+
   claim if succeeds and (every entry in added { entry.action is :lifted }) {
-    @register.in_force()
-      == (old @register).in_force().filter(subject => not records(added, :lifted, subject))
+    every subject: Precaution {
+      @register.in_force().has(subject)
+        == ((old @register).in_force().has(subject) and not records(added, :lifted, subject))
+    }
   }
 
   claim every subject in (old @register).in_force() {

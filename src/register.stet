@@ -94,6 +94,10 @@ pub fn Register.apply(edit self, entry: Entry) {
     @in_force().has(entry.precaution()) == (entry.action is not :lifted)
   }
 
+  claim if succeeds and entry.action is :lifted {
+    @in_force() == (old self).without(entry.precaution())
+  }
+
   // Only its own imposition starts an order.
   claim every subject in @in_force() {
     (old self).in_force().has(subject)

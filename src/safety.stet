@@ -5,7 +5,7 @@ import ./heat { Temperature, disturbs, is_fully_read, serves }
 import ./holding { counts, keeps }
 import ./precaution { Precaution, is_protected }
 import ./track { Span }
-import ./watch { Watch, is_kept, is_served }
+import ./watch { Outlook, Watch, is_kept, is_served }
 
 // Whether the yard has all that it needs, by every stretch and every work that it lies in.
 pub spec fn is_safe(yard: Int, precautions: [Precaution], line: Watch) -> Bool {
@@ -110,5 +110,32 @@ pub proof fn kept_yards_stay_held(
   claim if (every section in line.outlook.sections { is_served(section, span, after) })
       and (every hold in line.outlook.holds { is_kept(hold, span, after, before) }) {
     every yard in span.from..span.to { stays_held(yard, before, after, line) }
+  }
+}
+
+// Whether the span's yards still have all that they need, and all that they were held at.
+pub spec fn has_enough(
+  span: Span,
+  before: [Precaution],
+  after: [Precaution],
+  outlook: Outlook,
+) -> Bool {
+  (every section in outlook.sections { is_served(section, span, after) })
+    and every hold in outlook.holds { is_kept(hold, span, after, before) }
+}
+
+// A later lift can't take from the span what an earlier one left it.
+pub proof fn enough_is_left(
+  span: Span,
+  before: [Precaution],
+  after: [Precaution],
+  later: [Precaution],
+  outlook: Outlook,
+) {
+  claim if has_enough(span, before, after, outlook)
+      and (every subject in after {
+        later.has(subject) or has_enough(subject.span, before, later, outlook)
+      }) {
+    has_enough(span, before, later, outlook)
   }
 }

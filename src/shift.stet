@@ -3,10 +3,12 @@ import io
 import ./board { Item }
 import ./heat
 import ./holding
-import ./logbook { Logbook }
+import ./logbook { Logbook, records }
 import ./precaution { Precaution }
 import ./register { Action, Entry, Order, Register }
-import ./safety { is_safe, kept_yards_stay_held, served_yards_are_safe, stays_held }
+import ./safety {
+  enough_is_left, has_enough, is_safe, kept_yards_stay_held, served_yards_are_safe, stays_held,
+}
 import ./watch { Watch, is_kept, is_served }
 
 pub type Command =
@@ -92,6 +94,12 @@ pub fn Shift.handle(edit self, command: Command) {
     }
   }
 
+  // The answer to an offer calls lifted just those orders that have gone out of force.
+  claim if command is :confirm_lift and old @lifting is some(:lift_all(_)) {
+    @notice is some(:outcome(outcome))
+      and tells_lifts(outcome, (old @log.register).in_force(), @log.register.in_force())
+  }
+
   // On the yards of whatever was lifted, every section still has all that it needs.
   claim every subject in (old @log.register).in_force() {
     @log.register.in_force().has(subject) or every section in @watch.outlook.sections {
@@ -166,7 +174,17 @@ spec fn names(question: Question?, subject: Precaution) -> Bool {
   match question {
     none => false
     some(:lift(order)) => order.precaution == subject
-    some(:lift_all(offer)) => any order in offer.orders { order.precaution == subject }
+    some(:lift_all(offer)) => has_order(offer.orders, subject)
+  }
+}
+
+spec fn has_order(orders: [Order], subject: Precaution) -> Bool {
+  any order in orders { order.precaution == subject }
+}
+
+spec fn tells_lifts(outcome: Outcome, before: [Precaution], after: [Precaution]) -> Bool {
+  every subject: Precaution {
+    has_order(outcome.lifted, subject) == (before.has(subject) and not after.has(subject))
   }
 }
 
@@ -200,6 +218,8 @@ pub fn Shift.warnings(self) -> List<Text> {
 }
 
 fn Shift.carry_out(edit self, command: Command) {
+  claim if command is :refresh { succeeds and Watch.refresh returned _ }
+
   // An entry needs the present time, and the rail may have warmed while a question was open.
   if command is :impose | :inspect | :confirm_lift { @watch.refresh() }
 
@@ -290,6 +310,12 @@ fn Shift.impose(edit self) {
 }
 
 fn Shift.offer(self) -> Offer {
+  claim if succeeds {
+    1 <= result.orders.size <= 8 and every order in result.orders {
+      any item in @items { item.order == order and item.status is :can_lift }
+    }
+  }
+
   marked = @items.filter(item => item.status is :can_lift).filter_map(item => item.order)
   (allowed, reasons) = @judge_together(marked)
   if allowed.is_empty() {
@@ -301,12 +327,48 @@ fn Shift.offer(self) -> Offer {
 }
 
 fn Shift.lift_all(edit self, named: [Order]) {
+  spec before = (old @log.register).in_force()
+  claim every subject in @log.register.in_force() { before.has(subject) }
+  claim every subject in before {
+    @log.register.in_force().has(subject)
+      or (has_order(named, subject)
+        and has_enough(subject.span, before, @log.register.in_force(), @watch.outlook))
+  }
+
+  claim every order in old @log.register.orders {
+    @log.register.orders.has(order)
+      or (has_order(named, order.precaution)
+        and not order.is_overdue(@watch.desk.policy, @watch.now))
+  }
+
+  claim @notice is some(:outcome(outcome))
+    and tells_lifts(outcome, before, @log.register.in_force())
+  claim if @watch.desk_problem is not none { Logbook.record never called }
+
   var (lifted, reasons) = @judge_together(named)
   if not lifted.is_empty() {
-    @save(lifted.map(order => @lift_entry(order))) catch refused {
+    entries = lifted.map(order => @lift_entry(order))
+    prove every entry in entries { entry.action is :lifted }
+    prove every subject: Precaution {
+      records(entries, :lifted, subject) == has_order(lifted, subject)
+    }
+
+    @save(entries) catch refused {
       lifted.clear()
       reasons.push(refused.reason)
     }
+  }
+
+  spec rest = before.filter(subject => not has_order(lifted, subject))
+  prove every subject: Precaution { @log.register.in_force().has(subject) == rest.has(subject) }
+  prove every order in lifted {
+    has_enough(order.precaution.span, before, rest, @watch.outlook)
+  }
+
+  prove every order in lifted {
+    has_enough(order.precaution.span, before, @log.register.in_force(), @watch.outlook)
+  } by {
+    enough_is_left(order.precaution.span, before, rest, @log.register.in_force(), @watch.outlook)
   }
 
   kept = named.filter(order => not lifted.has(order))
@@ -316,15 +378,57 @@ fn Shift.lift_all(edit self, named: [Order]) {
 // Returns the orders that can all be lifted, and why the rest can't. Two rows may each be marked
 // "can lift" because the other covers it, so each is judged with those before it gone.
 fn Shift.judge_together(self, orders: [Order]) -> (List<Order>, List<Text>) {
+  spec before = @log.register.in_force()
+  claim every order in result.0 { orders.has(order) and before.has(order.precaution) }
+  claim every order in result.0 {
+    has_enough(
+      order.precaution.span,
+      before,
+      before.filter(subject => not has_order(result.0, subject)),
+      @watch.outlook,
+    )
+  }
+
+  claim every kept in @log.register.orders {
+    not (has_order(result.0, kept.precaution) and kept.is_overdue(@watch.desk.policy, @watch.now))
+  }
+
+  claim @watch.desk_problem is none or result.0.is_empty()
+
   var book = @log.register, allowed = List<Order>(), reasons = List<Text>()
   for order in orders {
+    invariant every subject: Precaution {
+      book.in_force().has(subject) == (before.has(subject) and not has_order(allowed, subject))
+    }
+
+    invariant every done in allowed {
+      has_enough(done.precaution.span, before, book.in_force(), @watch.outlook)
+    }
+
     @check_marked(order, book) catch refused {
       reasons.push_unique(refused.reason)
       continue
     }
 
+    spec earlier = book.in_force()
+    spec rest_of_book = book.without(order.precaution)
     book.apply(@lift_entry(order)) catch _ { panic("the items are listed from the register") }
+    prove book.in_force() == rest_of_book
+    prove has_enough(order.precaution.span, before, book.in_force(), @watch.outlook)
+    prove every done in allowed {
+      has_enough(done.precaution.span, before, book.in_force(), @watch.outlook)
+    } by {
+      enough_is_left(done.precaution.span, before, earlier, book.in_force(), @watch.outlook)
+    }
+
     allowed.push(order)
+  }
+
+  spec rest = before.filter(subject => not has_order(allowed, subject))
+  prove every done in allowed {
+    has_enough(done.precaution.span, before, rest, @watch.outlook)
+  } by {
+    enough_is_left(done.precaution.span, before, book.in_force(), rest, @watch.outlook)
   }
 
   (allowed, reasons)
@@ -336,6 +440,15 @@ fn Shift.lift_entry(self, order: Order) -> Entry {
 
 // A planned row can be lifted by itself from under a stricter one, but isn't marked "can lift".
 fn Shift.check_marked(self, order: Order, book: Register) {
+  claim if succeeds {
+    has_enough(
+      order.precaution.span,
+      @log.register.in_force(),
+      book.without(order.precaution),
+      @watch.outlook,
+    )
+  }
+
   @check_lift(order, book)
   if @watch.outlook.planned.has(order.precaution) { fail still_needed(order) }
 }
@@ -390,12 +503,45 @@ fn still_needed(order: Order) -> Refused {
 }
 
 fn Shift.record(edit self, action: Action, number: Int, subject: Precaution) {
+  claim if fails { @log.register == old @log.register }
+  claim if succeeds and action is :lifted {
+    @log.register.in_force() == (old @log.register).without(subject)
+  }
+
+  claim every other in @log.register.in_force() {
+    (old @log.register).in_force().has(other) or (action is :imposed and other == subject)
+  }
+
+  claim every other in (old @log.register).in_force() {
+    @log.register.in_force().has(other) or (action is :lifted and other == subject)
+  }
+
+  claim every order in old @log.register.orders {
+    @log.register.orders.has(order) or (action is not :imposed and order.precaution == subject)
+  }
+
   @save([Entry(@watch.now, action, number, subject)])
   name = register.name_of(number, subject.measure)
   @notice = :done("{name} {action.name}: {subject.measure}, {subject.span}")
 }
 
 fn Shift.save(edit self, entries: [Entry]) {
+  claim if fails { @log.register == old @log.register }
+  claim if succeeds and (every entry in entries { entry.action is :lifted }) {
+    every subject: Precaution {
+      @log.register.in_force().has(subject)
+        == ((old @log.register).in_force().has(subject) and not records(entries, :lifted, subject))
+    }
+  }
+
+  claim every order in old @log.register.orders {
+    @log.register.orders.has(order)
+      or records(entries, :inspected, order.precaution)
+      or records(entries, :lifted, order.precaution)
+  }
+
+  claim @watch.outlook.in_force == @log.register.in_force()
+
   @log.record(entries) catch e {
     if entries.any(entry => entry.action is :lifted) { @log.put_back() }
     match e {
