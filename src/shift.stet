@@ -219,6 +219,9 @@ pub fn Shift.warnings(self) -> List<Text> {
 
 fn Shift.carry_out(edit self, command: Command) {
   claim if command is :refresh { succeeds and Watch.refresh returned _ }
+  claim if @watch.desk_problem is not none and command is :confirm_lift {
+    Logbook.record never called
+  }
 
   // An entry needs the present time, and the rail may have warmed while a question was open.
   if command is :impose | :inspect | :confirm_lift { @watch.refresh() }
