@@ -1,11 +1,7 @@
 # Notes
 
 ## Open questions
-1. What should `a` do with rows that each show "can lift" only because the other covers them? Lifting
-   both would break rule 5 or 11. It's taken to offer the one that's higher in the list, and to say how
-   many it has left out, so that the desk doesn't hand back a row that would then be refused.
-2. Should `y` lift the rest, if one of the rows that `a` named can no longer be lifted? It's taken to,
-   and the screen says which weren't lifted, and why.
+None.
 
 ## Rules that must always hold
 1. Where restrictions overlap, the lowest speed applies.
@@ -52,6 +48,10 @@ Settled by the owner
 - A wait doesn't allow for other restrictions. It runs until none of the row's yards is held at its
   measure, so a row can turn to "can lift" early, if others cover the yards that are still held.
 - Readings that arrive late never shorten a wait, even if they fill a gap. A late hot one lengthens it.
+- Of rows that each show "can lift" only because the other covers them, `a` offers the one that's
+  higher in the list, and says how many it has left out.
+- If one of the rows that `a` named can no longer be lifted, `y` lifts the rest, and the screen says
+  which weren't lifted, and why.
 
 Readings
 - The hottest of a stretch's sensors decides, for its disturbed parts too.
