@@ -77,11 +77,11 @@ pub fn report(sensor: Str, celsius: Str) {
   io.append_lines("readings.csv", "{Clock.now()},{sensor},{celsius}\n")
 }
 
-pub fn save_desk() {
-  io.save("policy.json", files().policy)
-  io.save("stretches.csv", files().stretches)
-  io.save("works.csv", files().works)
-  io.save("sensors.csv", files().sensors)
+pub fn save_desk(saved: desk.Files = files()) {
+  io.save("policy.json", saved.policy)
+  io.save("stretches.csv", saved.stretches)
+  io.save("works.csv", saved.works)
+  io.save("sensors.csv", saved.sensors)
 }
 
 // A minute later, Cutting and Bank report these temperatures, and Moor reports that it's cool.
@@ -118,6 +118,25 @@ pub fn save_holding_mill() {
   save_mill()
   change_file("sensors.csv", "Shade,10m30ch\n", "")
   add_to_policy(`"cooling_margin_c": 2, "cooling_minutes": 20`)
+}
+
+// Mill runs from 12m to 13m, with a sensor of the same name. Readings are fresh for 10 minutes, the
+// reach is 220 yards, the fallback is 50, the margin is 2 and the wait is 20 minutes.
+pub fn lone_mill() -> desk.Files {
+  desk.Files {
+    policy: files().policy
+      .replace(`"fresh_minutes": 15`, `"fresh_minutes": 10`)
+      .replace("100", `220, "cooling_margin_c": 2, "cooling_minutes": 20`),
+    stretches: "{files().stretches.lines()[0]}\nMill,12m,13m,46,50,60,54,20\n",
+    works: files().works,
+    sensors: "name,at\nMill,12m880y\n",
+  }
+}
+
+// R1 was imposed over it a minute ago.
+pub fn save_lone_mill(mph: Mph = 20) {
+  save_desk(lone_mill())
+  log_entry(Clock.now() - 1m, :imposed, 1, over_miles(:speed(mph), 12, 13))
 }
 
 // Stretches of a mile, a mile apart from 10m, with Mill's limits, margin and wait. Each has a

@@ -4,7 +4,7 @@ import tasks
 import ./precaution { Measure, Precaution }
 import ./samples {
   change_file, gave, log_entry, over_mill, over_miles, rail_at, reopened_shift, report,
-  save_holding_mill, save_line, save_mill, shift_with, speed, weather,
+  save_holding_mill, save_line, save_lone_mill, save_mill, shift_with, speed, weather,
 }
 
 with Fs, Disk, FileInfo, FileControl = FakeDisk.new()
@@ -887,4 +887,49 @@ test "the line of keys fits at 80 columns" {
   var operator = Operator(30, 30)
   expect operator.press("")
     .ends_with("n next i impose p patrolled l lift a lift all tab list + in - out q quit")
+}
+
+// R1's status, as the list shows it.
+fn Operator.status(edit self) -> Text {
+  row = @press("").cut_text("mph 12m0000y–13m0000y ").1 else panic("Mill has no row")
+  "{row.cut_text(" 08:59").0}"
+}
+
+fn save_cool_mill_and_hot_sun() {
+  save_lone_mill()
+  gave("Mill", "30")
+  gave("Sun", "58")
+}
+
+test "a sensor that's within reach of no stretch stops the start" {
+  save_cool_mill_and_hot_sun()
+  io.append_lines("sensors.csv", "Sun,{each("112m880y", "13m221y", "11m1539y")}\n")
+  _ = reopened_shift() catch e {
+    expect "{e}" == "sensors.csv: Sun isn't near any stretch"
+    return
+  }
+
+  panic("it started")
+}
+
+test "one at the edge of the reach counts, and one that isn't listed doesn't" {
+  save_cool_mill_and_hot_sun()
+  (row, status) =
+    each(("Sun,13m220y\n", "in force"), ("Sun,11m1540y\n", "in force"), ("", "can lift"))
+  io.save("sensors.csv", samples.lone_mill().sensors + row)
+  var operator = Operator.on(reopened_shift())
+  expect operator.status() == status
+}
+
+test "a stray sensor that's added later is named, and nothing is lifted until it's taken out" {
+  save_cool_mill_and_hot_sun()
+  var operator = Operator.on(reopened_shift())
+  name = each("Sun", "Wexcombeviaductnorth")
+  io.append_lines("sensors.csv", "{name},112m880y\n")
+  expect operator.wait(1s).contains("sensors.csv: {name} isn't near any stretch")
+  expect operator.press(each("ly", "ay")).contains("Mend sensors.csv") and logged_lifts() == ""
+
+  change_file("sensors.csv", "{name},112m880y\n", "")
+  expect not operator.wait(1s).contains("Changes not loaded")
+  expect operator.press("ly").contains("R1 lifted")
 }
