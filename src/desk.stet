@@ -2,6 +2,7 @@
 import csv
 import json { Json }
 import time
+import ./heat { serves }
 import ./precaution { Mph }
 import ./track { Mileage, Span, Yards }
 
@@ -79,6 +80,21 @@ pub Invalid is Shown {
 }
 
 pub fn parse(files: Files) -> Desk {
+  // Whatever is listed counts somewhere, so no sensor's heat and no work goes unseen.
+  claim if succeeds {
+    every sensor in result.sensors {
+      any stretch in result.stretches { serves(sensor, stretch, result.policy) }
+    }
+  }
+
+  claim if succeeds {
+    every work in result.works {
+      any stretch in result.stretches {
+        work.from.yards < stretch.to.yards and stretch.from.yards < work.to.yards
+      }
+    }
+  }
+
   policy = json.decode_strict<Policy>(files.policy) catch e {
     fail Invalid { file: "policy.json", problem: "{e}" }
   }
