@@ -100,7 +100,8 @@ Holding
 
 Track
 - A span includes its `from` and not its `to`. Stretches may overlap, or leave gaps.
-- Track in no stretch has no limits, even under a work. A work that's on no stretch is refused.
+- Track in no stretch has no limits, even under a work. A work that's on no stretch is a mistake in
+  the desk's files, and so is a listed sensor that's within reach of none.
 - A work counts from the start of `first_day` to the end of `last_day`, in local time.
 - Each measure is laid over the nearby track that needs it or something stricter, so a 20 can lie
   inside a 60, inside a patrol. Each is imposed, inspected and lifted separately.

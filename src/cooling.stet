@@ -1,8 +1,7 @@
 // The line's last two hours, as far as a wait depends on them.
 import bytes { Bytes }
-import ./desk { Desk }
+import ./desk { Desk, is_in_reach }
 import ./feed { Feed, Lapse }
-import ./heat { is_in_reach }
 import ./last_readings { LastReading }
 import ./readings { History }
 import ./track { Span }

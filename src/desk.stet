@@ -70,6 +70,11 @@ pub fn Stretch.span(self) -> Span { Span.between(@from, @to) }
 
 pub fn Work.span(self) -> Span { Span.between(@from, @to) }
 
+pub fn is_in_reach(sensor: Sensor, stretch: Stretch, policy: Policy) -> Bool {
+  reach = policy.sensor_reach_yards
+  stretch.from.yards - reach <= sensor.at.yards <= stretch.to.yards + reach
+}
+
 // What the desk's four files hold.
 pub data Files { policy: Text, stretches: Text, works: Text, sensors: Text }
 
@@ -120,6 +125,11 @@ pub fn parse(files: Files) -> Desk {
     }
 
     names.add(sensor.name)
+
+    // This too is likely to be a mistyped mileage, and its heat would count nowhere.
+    if not stretches.any(stretch => is_in_reach(sensor, stretch, policy)) {
+      fail Invalid { file: "sensors.csv", problem: "{sensor.name} isn't near any stretch" }
+    }
   }
 
   Desk { policy, stretches: stretches.sorted_by(stretch => stretch.from.yards), works, sensors }

@@ -1,6 +1,6 @@
 // Compares the rail's temperature with each stretch's limits.
 import time
-import ./desk { Celsius, Desk, LostMargin, Policy, Sensor, Stretch, Work }
+import ./desk { Celsius, Desk, LostMargin, Policy, Sensor, Stretch, Work, is_in_reach }
 import ./precaution { Measure, Precaution }
 import ./readings { History }
 import ./track { Span }
@@ -260,11 +260,6 @@ fn sections_of(
 
 pub fn is_unsettled(work: Work, today: time.Date) -> Bool {
   work.first_day <= today <= (work.last_day else today)
-}
-
-pub fn is_in_reach(sensor: Sensor, stretch: Stretch, policy: Policy) -> Bool {
-  reach = policy.sensor_reach_yards
-  stretch.from.yards - reach <= sensor.at.yards <= stretch.to.yards + reach
 }
 
 fn assess_stretch(

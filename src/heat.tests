@@ -58,8 +58,9 @@ test "disturbed track is projected to reach its own next limit" {
 }
 
 test "a sensor serves the stretches within the desk's reach" {
-  line = desk.parse(desk.Files { ..files(), sensors: "name,at\nC,1m100y\nM,4m1659y" })
+  stretches = "{files().stretches}\nFen,4m,4m1700y,45,50,60,55,20"
+  line = desk.parse(desk.Files { ..files(), stretches, sensors: "name,at\nC,1m100y\nM,4m1659y" })
   histories: Map<Text, History> = Map.of_pairs([("C", history([30])), ("M", history([30]))])
   sources = assess(line, histories, noon(), time.date(noon())).map(section => section.rail.source)
-  expect sources == [:measured, :measured, :fallback]
+  expect sources == [:measured, :measured, :measured, :fallback]
 }

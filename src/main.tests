@@ -184,6 +184,7 @@ test "a wait outlasts readings.csv, and a crash or a power cut" with scenarios {
       "desk/stretches.csv",
       "{files().stretches.lines()[0]}\nCutting,0m,1m,46,50,60,54,20\n",
     )
+    write_file("desk/sensors.csv", "name,at\nC,0m880y\n")
     write_file("desk/readings.csv", "{Clock.now() - 9m},C,56\n")
     first = start()
     press(first, "i", "R1 imposed: 20 mph")

@@ -293,12 +293,13 @@ test "the lift question says how many yards are in no stretch, and the lift is a
   var operator = cooled_mill(0s)
   expect operator.press("l").contains("Lift R1?") and not operator.press("").contains("no stretch")
 
-  (mill, yards) = each(
-    ("10m,10m880y", "880 yards are"),
-    ("10m1y,11m", "1 yard is"),
-    ("20m,21m", "1760 yards are"),
+  (mill, mile, yards) = each(
+    ("10m,10m880y", "10m", "880 yards are"),
+    ("10m1y,11m", "10m", "1 yard is"),
+    ("20m,21m", "20m", "1760 yards are"),
   )
   change_file("stretches.csv", "10m,11m", mill)
+  change_file("sensors.csv", "10m", mile)
   screen = operator.wait(1s)
   expect screen.contains(" {yards} in no stretch.") and screen.contains("heat isn't known")
   expect operator.press("y").contains("R1 lifted")
