@@ -934,3 +934,48 @@ test "a stray sensor that's added later is named, and nothing is lifted until it
   expect not operator.wait(1s).contains("Changes not loaded")
   expect operator.press("ly").contains("R1 lifted")
 }
+
+// Adds these lines from Mill in one write. Each is dated that long ago.
+fn mill_sends(lines: [(Duration, Str)]) {
+  text = lines.map(((ago, celsius)) => "{Clock.now() - ago},Mill,{celsius}\n").join("")
+  io.append_lines("readings.csv", text)
+}
+
+test "a backlog doesn't take back the time that a silent sensor's last reading was shown" {
+  _ = tasks.sleep(each(0s, 30s))
+  save_lone_mill()
+  gave("Mill", "56", to: 29)
+  var operator = Operator.on(reopened_shift())
+  expect operator.press("").contains("56.0?")
+
+  backlog: List<(Duration, Str)> = List.filled_by(30, minutes => (1m * minutes, "30"))
+  mill_sends(if each(true, false) { backlog.reversed() } else { backlog })
+  if each(false, true) { operator = Operator.on(reopened_shift()) }
+  screen = operator.wait(1s)
+  expect screen.contains("30.0 46/50/54 – –") and not screen.contains("can ease to")
+  expect operator.status() == "wait 20min"
+
+  _ = operator.wait(9m)
+  mill_sends([(0s, "30")])
+  operator = Operator.on(reopened_shift())
+  expect operator.status() == "wait 11min"
+}
+
+test "lines that come while their sensor is fresh go by their dates" {
+  save_lone_mill()
+  gave("Mill", "56", to: 4)
+  var operator = Operator.on(reopened_shift())
+  gave("Mill", "30", from: 4)
+  expect operator.wait(1s).contains("wait 16min")
+}
+
+test "so does the time when the screen was closed, from the end of its last minute" {
+  _ = tasks.sleep(30s)
+  save_lone_mill()
+  gave("Mill", "56", to: 29)
+  _ = reopened_shift()
+  _ = tasks.sleep(5m)
+  gave("Mill", "30", from: 34)
+  var operator = Operator.on(reopened_shift())
+  expect operator.status() == "wait 16min"
+}
