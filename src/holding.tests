@@ -5,7 +5,9 @@ import random
 import sim
 import system { FakeDisk }
 import tasks
-import ./samples { change_file, log_entry, over_mill, reopened_shift, report, save_mill }
+import ./samples {
+  change_file, gave, log_entry, over_mill, reopened_shift, report, save_lone_mill, save_mill,
+}
 import ./shift { Shift }
 
 with Fs, Disk, FileInfo, FileControl = FakeDisk.new()
@@ -156,5 +158,59 @@ test "no restart, and no loss of lines, shortens a wait" (seed: u64, is_rough: B
 
     if is_restart { shift = reopened_shift() } else { shift.handle(:refresh) }
     model.compare(shift, in_force, is_rough)
+  }
+}
+
+// A level that the screen showed for a silent sensor, with the margin, and when.
+data Shown { level: Int, at: Moment }
+
+fn note_silence(shift: Shift, edit seen: List<Shown>) {
+  rail = shift.watch.outlook.sections[0].rail
+  if rail.source is :fallback {
+    celsius = rail.celsius.to_int(:floor)
+    seen.push(Shown {
+      level: level_at(if celsius > 50 { celsius + 2 } else { 50 }),
+      at: Clock.now(),
+    })
+  }
+}
+
+// The logger sends some or all of the lines that it has held back, in any order.
+fn send_some(edit rng: random.Rng, edit unsent: List<Text>) {
+  rng.shuffle(edit unsent)
+  kept = if rng.below(2) == 0 { 0 } else { rng.below(unsent.size + 1) }
+  io.append_lines("readings.csv", unsent.split_off(kept).join(""))
+}
+
+test "no late lines take back a silence that was shown, or its heat" (seed: u64) {
+  sim.set_max_delay(0ms)
+  save_lone_mill()
+  change_file("policy.json", `"fresh_minutes": 10`, `"fresh_minutes": 2`)
+  gave("Mill", "56", from: 0)
+  var rng = random.new(seed), shift = reopened_shift(), seen = List<Shown>(), unsent = List<Text>()
+  for _ in 0..40 {
+    _ = tasks.sleep(1s * (1 + rng.below(90)))
+    unsent.push("{Clock.now()},Mill,{["30", "30", "30", "52", "56", "ERR"][rng.below(6)]}\n")
+    shift.handle(:refresh)
+    note_silence(shift, edit seen)
+
+    // The sensor may be out of sensors.csv as its lines come, or the screen may be closed.
+    is_taken_out = rng.below(8) == 0
+    if is_taken_out {
+      io.save("sensors.csv", "name,at\n")
+      shift.handle(:refresh)
+    }
+
+    if rng.below(5) == 0 { send_some(edit rng, edit unsent) }
+    if is_taken_out { io.save("sensors.csv", samples.lone_mill().sensors) }
+    if rng.below(4) == 0 { shift = reopened_shift() } else { shift.handle(:refresh) }
+    if rng.below(8) == 0 { lose_lines(edit rng, true) }
+
+    for shown in seen.filter(shown => Clock.now() - shown.at < 20m) {
+      expect shift.watch.outlook.holds.any(hold => {
+        hold.precaution.measure.is_as_strict_as(measures[shown.level - 1])
+          and later(hold.ends, :at(shown.at + 20m)) == hold.ends
+      })
+    }
   }
 }

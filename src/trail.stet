@@ -33,6 +33,14 @@ pub spec fn Trail.carries_on(self, earlier: Trail, now: Moment) -> Bool {
   }
 }
 
+// Whether the sensor is fresh, or else the fallback and its last reading both count until now.
+pub spec fn Trail.has_silence(self, history: History, policy: Policy, now: Moment) -> Bool {
+  history.is_fresh(policy, now)
+    or (@silent_until >= now and if history.recent.last() is some(last) {
+      any kept in @peaks { kept.celsius >= last.celsius and kept.until >= now }
+    })
+}
+
 spec fn Trail.has_as_hot(self, peak: Peak, now: Moment) -> Bool {
   any kept in @peaks {
     kept.celsius >= peak.celsius and kept.until >= min(peak.until, now)

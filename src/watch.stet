@@ -12,6 +12,7 @@ import ./holding { Hold, has_holds, is_off, keeps }
 import ./last_readings { LastReadings }
 import ./plan
 import ./precaution { Precaution, is_protected }
+import ./readings { History }
 import ./track { Span, Yards }
 
 pub type Outlook {
@@ -142,6 +143,12 @@ pub fn Watch.refresh(edit self) {
   // Nor is a hot reading or a silence forgotten while a wait could depend on it.
   claim @cooling.past.value.carries_on(old @cooling.past.value, @now)
   claim @outlook.in_force == old @outlook.in_force
+
+  // Each silence that the screen will show is noted with its heat, so no later line takes it back.
+  claim every sensor in @desk.sensors {
+    @cooling.past.value.trails.get(sensor.name) is some(trail)
+      and trail.has_silence(@feed.histories.get(sensor.name) else History(), @desk.policy, @now)
+  }
 
   // It really looks at the folder, and doesn't pass over a mistake in the desk's files.
   claim Feed.poll returned _
