@@ -27,6 +27,7 @@ None.
 15. What the screen says was lifted is just what the log says, even if a save fails. While a failed
     save can't be undone, rule 7 comes first: nothing is called lifted, and the screen warns that the
     log may differ, and keeps trying.
+16. Late readings never take back a silence that the screen has shown, or its heat.
 
 ## Other rules
 Settled by the owner
@@ -83,7 +84,8 @@ Readings
 
 Holding
 - A stretch's holding temperature is the hottest reading that stood at any of its sensors in the last
-  `cooling_minutes`, plus `cooling_margin_c`. A reading stands until its sensor's next, even if stale.
+  `cooling_minutes`, plus `cooling_margin_c`. A reading stands until the date of its sensor's next,
+  even if stale. One that the screen shows as silent stands at least until the screen gets the next.
 - The fallback counts too, with at least a patrol and no margin, if in that time the stretch was on it
   or a sensor's readings left a gap. A sensor that's taken out of sensors.csv stops counting at once.
 - A yard is held at what it would need at that temperature, under its present limits and works, but

@@ -1,6 +1,6 @@
 // The line's last two hours, as far as a wait depends on them.
 import bytes { Bytes }
-import ./desk { Desk, is_in_reach }
+import ./desk { Desk, Policy, Sensor, is_in_reach }
 import ./feed { Feed, Lapse }
 import ./last_readings { LastReading }
 import ./readings { History }
@@ -23,6 +23,19 @@ pub spec fn Cooling.carries_on(self, earlier: Cooling, now: Moment) -> Bool {
   }
 }
 
+pub spec fn Cooling.has_silences(
+  self,
+  sensors: [Sensor],
+  histories: Map<Text, History>,
+  policy: Policy,
+  now: Moment,
+) -> Bool {
+  every sensor in sensors {
+    @trails.get(sensor.name) is some(trail)
+      and trail.has_silence(histories.get(sensor.name) else History(), policy, now)
+  }
+}
+
 // `known` has the sensors' last readings from before the feed was polled.
 pub fn Cooling.follow(
   edit self,
@@ -32,9 +45,11 @@ pub fn Cooling.follow(
   now: Moment,
 ) {
   claim @carries_on(old self, now)
+  claim @has_silences(line.sensors, lines.histories, line.policy, now)
 
-  for sensor in line.sensors {
+  for at, sensor in line.sensors {
     invariant @carries_on(old self, now)
+    invariant @has_silences(line.sensors[..at], lines.histories, line.policy, now)
 
     history = lines.histories.get(sensor.name) else History()
     lapse = lines.lapses.get(sensor.name) else Lapse {}

@@ -15,7 +15,7 @@ pub fn Peak.outdoes(self, other: Peak) -> Bool {
 }
 
 // The peaks are oldest first, and each is hotter than all that follow. The sensor's last reading is
-// still standing, so it isn't among them. `read_to` is its time.
+// still standing, and is among them only while the sensor is silent. `read_to` is its time.
 pub type Trail {
   pub readonly peaks: List<Peak> = [],
   pub readonly silent_until: Moment = Moment.epoch(),
@@ -36,9 +36,10 @@ pub spec fn Trail.carries_on(self, earlier: Trail, now: Moment) -> Bool {
 // Whether the sensor is fresh, or else the fallback and its last reading both count until now.
 pub spec fn Trail.has_silence(self, history: History, policy: Policy, now: Moment) -> Bool {
   history.is_fresh(policy, now)
-    or (@silent_until >= now and if history.recent.last() is some(last) {
-      any kept in @peaks { kept.celsius >= last.celsius and kept.until >= now }
-    })
+    or (@silent_until >= now
+      and if history.recent.last() is some(last) {
+        any kept in @peaks { kept.celsius >= last.celsius and kept.until >= now }
+      })
 }
 
 spec fn Trail.has_as_hot(self, peak: Peak, now: Moment) -> Bool {
@@ -70,12 +71,31 @@ pub fn Trail.follow(
   now: Moment,
 ) {
   claim @carries_on(old self, now)
+  claim @has_silence(history, policy, now)
 
+  if known is some(last) and last.is_faulty { @cut_back_silent_peak(last.celsius, now) }
+
+  is_silent = not history.is_fresh(policy, now)
   @note_gaps(history.past, known?.is_faulty else false, lapse, policy, now)
-  @silent_until = fallback_until(@silent_until, not history.is_fresh(policy, now), now)
+  @silent_until = fallback_until(@silent_until, is_silent, now)
 
   if lapse.hottest_doubted is some(celsius) { @add(Peak { celsius, until: now }) }
   @note_peaks(history.past, known?.reading(), policy, now)
+
+  // This can't be left to the next reading's date, which a backlog would put in the past.
+  if is_silent and history.recent.last() is some(last) {
+    @add(Peak { celsius: last.celsius, until: @silent_until })
+  }
+}
+
+// A silent sensor's last reading is noted for as long as the fallback, and is cut back as that is.
+fn Trail.cut_back_silent_peak(edit self, celsius: Celsius, now: Moment) {
+  claim every peak in old @peaks { @has_as_hot(peak, now) }
+  claim @silent_until == old @silent_until
+
+  noted = Peak { celsius, until: @silent_until }
+  @peaks.retain(peak => peak != noted)
+  @add(Peak { celsius, until: min(noted.until, now) })
 }
 
 fn Trail.note_gaps(

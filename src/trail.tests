@@ -12,7 +12,7 @@ fn history_of(readings: [(Int, Celsius)]) -> History {
 }
 
 // Follows a history that has just these readings, and returns the peaks in the same form.
-fn Trail.after(edit self, readings: [(Int, Celsius)], now: Int = 60) -> List<(Int, Celsius)> {
+fn Trail.after(edit self, readings: [(Int, Celsius)], now: Int = 15) -> List<(Int, Celsius)> {
   @follow(history_of(readings), none, Lapse {}, test_desk().policy, noon() + 1m * now)
   @peaks.map(peak => ((peak.until - noon()) / 1m, peak.celsius))
 }
@@ -53,7 +53,7 @@ test "putting the clock back ends the wait no later than a whole one from then" 
   var trail = Trail()
   _ = trail.after([(600, 56), (601, 40)], now: 601)
   expect trail.after([(600, 56), (601, 40)], now: 0) == [(0, 56)]
-  expect trail.after([(600, 56), (601, 40)], now: 5) == [(0, 56)]
+  expect trail.after([(600, 56), (601, 40)], now: 5) == [(0, 56), (5, 40)]
 }
 
 test "a reading covers just as long as it's fresh" {
@@ -63,4 +63,12 @@ test "a reading covers just as long as it's fresh" {
 
   _ = trail.after([(31, 30), (32, 30)], now: 32)
   expect trail.silent_until == noon() + 31m
+}
+
+test "a silence that was saved without its heat gets that from the last reading" {
+  var trail = Trail { silent_until: noon() + 30m, read_to: noon() }
+  known = LastReading { time: noon(), sensor: "C", celsius: 56, is_faulty: true }
+  backlog = history_of([(0, 56), (1, 30), (35, 30)])
+  trail.follow(backlog, known, Lapse {}, test_desk().policy, noon() + 35m)
+  expect trail.peaks.first() == Peak { celsius: 56, until: noon() + 30m }
 }

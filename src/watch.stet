@@ -12,7 +12,6 @@ import ./holding { Hold, has_holds, is_off, keeps }
 import ./last_readings { LastReadings }
 import ./plan
 import ./precaution { Precaution, is_protected }
-import ./readings { History }
 import ./track { Span, Yards }
 
 pub type Outlook {
@@ -145,10 +144,7 @@ pub fn Watch.refresh(edit self) {
   claim @outlook.in_force == old @outlook.in_force
 
   // Each silence that the screen will show is noted with its heat, so no later line takes it back.
-  claim every sensor in @desk.sensors {
-    @cooling.past.value.trails.get(sensor.name) is some(trail)
-      and trail.has_silence(@feed.histories.get(sensor.name) else History(), @desk.policy, @now)
-  }
+  claim @cooling.past.value.has_silences(@desk.sensors, @feed.histories, @desk.policy, @now)
 
   // It really looks at the folder, and doesn't pass over a mistake in the desk's files.
   claim Feed.poll returned _
