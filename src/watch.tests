@@ -1,5 +1,6 @@
 import clock { FakeClock }
 import random
+import sim
 import system { FakeDisk }
 import tasks
 import ./samples { patrol, report, save_desk, speed, weather }
@@ -286,4 +287,72 @@ test "nor on a long day that mixes every kind of event" (seed: u64, reads_twice:
 
   var rng = random.new(seed)
   compare_with_model(List.filled_by(30, _ => kinds[rng.below(kinds.size)]), reads_twice)
+}
+
+// What has been heard from Mill. This model too has no files, and is never restarted.
+data Lines {
+  good: List<Moment> = [],
+  bad: List<Moment> = [],
+  awaits_new_reading: Bool = false,  // after a line whose date can't be believed
+}
+
+// Returns a line of any kind, which may be late, or have been sent before.
+fn Lines.draw(edit self, edit rng: random.Rng, has_undated: Bool) -> Text {
+  at = Clock.now() - 10s * rng.below(12)
+  match rng.below(if has_undated { 8 } else { 6 }) {
+    0 => {
+      @bad.push(at)
+      "{at},Mill,ERR\n"
+    }
+    1 | 2 if rng.choice(@good) is some(earlier) => "{earlier},Mill,30\n"
+    6 | 7 => {
+      @awaits_new_reading = true
+      [
+        "noon,Mill,30\n",
+        "9999-01-01T00:00:00Z,Mill,ERR\n",
+        "{Clock.now() + 1h},Mill,30\n",
+      ][rng.below(3)]
+    }
+    else => {
+      if @good.all(earlier => earlier < at) { @awaits_new_reading = false }
+      @good.push(at)
+      "{at},Mill,30\n"
+    }
+  }
+}
+
+fn Lines.is_silent(self) -> Bool {
+  newest = @good.max() else return true
+  @awaits_new_reading or @bad.any(at => at >= newest) or Clock.now() - newest > 10m
+}
+
+// When the last dated bad line's silence ended.
+fn Lines.recovered_at(self) -> Moment? {
+  failed_at = try @bad.max()
+  @good.filter(at => at > failed_at).min()
+}
+
+test "a sensor is silent just until it reports after its bad lines, however they come" (
+  seed: u64,
+  has_undated: Bool,
+) {
+  sim.set_max_delay(0ms)
+  save_desk(samples.lone_mill())
+  var rng = random.new(seed), heard = Lines {}, file = List<Text>()
+  var line = open(".", Zone.new_utc())
+  for _ in 0..40 {
+    _ = tasks.sleep(20s)
+    if rng.below(4) == 0 { file.remove_range(0, rng.below(file.size + 1)) }
+    for _ in 0..rng.below(4) { file.push(heard.draw(edit rng, has_undated)) }
+
+    // Only its place in the file says when an undated line came.
+    if not has_undated and rng.below(4) == 0 { rng.shuffle(edit file) }
+    io.save("readings.csv", file.join(""))
+    if rng.below(3) == 0 { line = open(".", Zone.new_utc()) } else { line.refresh() }
+
+    expect line.is_silent(line.desk.sensors[0]) == heard.is_silent()
+    if heard.recovered_at() is some(at) {
+      expect line.cooling.past.value.trails.get("Mill") is some(trail) and trail.silent_until >= at
+    }
+  }
 }
