@@ -28,6 +28,7 @@ None.
     save can't be undone, rule 7 comes first: nothing is called lifted, and the screen warns that the
     log may differ, and keeps trying.
 16. Late readings never take back a silence that the screen has shown, or its heat.
+17. A reading from before a bad line never ends that line's silence.
 
 ## Other rules
 Settled by the owner
@@ -67,11 +68,16 @@ Readings
 - readings.csv has to be a plain file. A pipe, or a link out of the desk's folder, gives a warning.
 - Each listed sensor's last reading, and whether it has gone silent, is saved in last_readings.csv,
   so it outlasts readings.csv and a restart.
-- If last_readings.csv or misdated_lines.csv can't be saved, the readings still count, and the
-  screen warns and tries again. If one is damaged, the program doesn't start. If one is missing, it's
-  started afresh.
+- If last_readings.csv, misdated_lines.csv or bad_lines.csv can't be saved, the readings still count,
+  and the screen warns and tries again. If one can't be read as its table, the program doesn't start.
+  If one is missing, it's started afresh.
 - A line that can't be used is skipped with a warning. That includes one outside -60 to 100 °C, or
-  dated over a minute ahead. If it has its three cells, its sensor is silent until a newer good one.
+  dated over a minute ahead. If it has its three cells, its sensor is silent until a good reading
+  that's dated later, in whatever order they come, and even if the line is lost. So a bad line that's
+  older than the last reading silences nothing, but counts toward a wait until the reading after it.
+- If a bad line's date is unreadable, or over a minute ahead of the clock, the next new good reading
+  ends its silence. Only a sensor's last such line is remembered, so an earlier one that's read again
+  after its date silences it from that date.
 - A line that was found to be dated ahead never becomes fresh, or cools the rail, if it's read again
   after its date. If it's hotter than the last reading, it may then count until the next one.
 - A silent sensor stays silent until it gives a new good reading. Neither a change to the clock nor

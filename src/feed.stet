@@ -1,11 +1,12 @@
 // Follows readings.csv, to which the sensors' logger adds lines of time, sensor and temperature.
+import crc
 import csv
 import file_details
 import io
 import time
 import ./desk { Celsius, Degrees, Policy }
 import ./last_readings { LastReading, LastReadings }
-import ./readings { History, Reading }
+import ./readings { BadLines, History, Reading }
 
 // Enough of the file to tell whether it has been replaced, and not just added to. It holds a line
 // from each of a few thousand sensors, since a logger may change only one of those.
@@ -45,6 +46,7 @@ pub type Feed {
   pub readonly misdated: Map<Text, Reading>,  // each sensor's last line that was dated ahead
   pub readonly lapses: Map<Text, Lapse> = Map(),
   bookmark: Bookmark = Bookmark {},
+  caught_up: Set<Text> = Set(),  // the sensors whose last readings this poll has come to again
   last_skipped: Skipped? = none,
   read_failure: Text? = none,
 }
@@ -57,9 +59,14 @@ pub fn Feed.poll(edit self, folder: Path, known: LastReadings, policy: Policy) {
   @note_clock_put_back(known, Clock.now())
   @read_failure = none
   @lapses.clear()
+  @caught_up = Set()
   @read_on(file_details.open_regular_file("{folder}/readings.csv"), known, policy) catch e {
     @read_failure = "{e.reason}"
   }
+}
+
+spec fn Feed.has_bad_lines_of(self, earlier: Feed) -> Bool {
+  every sensor, had in earlier.histories { @histories.get(sensor)?.bad_lines == had.bad_lines }
 }
 
 // Puts back the last readings that readings.csv no longer gives.
@@ -68,13 +75,30 @@ pub fn Feed.recall(edit self, known: Map<Text, LastReading>, policy: Policy, now
     @histories.get(sensor) is some(history) and history.remembers(last.reading(), policy, now)
   }
 
+  claim @has_bad_lines_of(old self)
+
   for sensor, last in known {
+    invariant @has_bad_lines_of(old self)
+
     @histories.get_or_insert(sensor, History()).recall(last.reading(), last.is_faulty, policy, now)
+  }
+}
+
+// And the bad lines.
+pub fn Feed.recall_bad_lines(edit self, known: Map<Text, BadLines>, now: Moment) {
+  claim every sensor, lines in known {
+    @histories.get(sensor) is some(history) and history.remembers_bad_line(lines, now)
+  }
+
+  for sensor, lines in known {
+    @histories.get_or_insert(sensor, History()).recall_bad_lines(lines, now)
   }
 }
 
 // Keeps each silent sensor silent until it reports again, even if the clock is put back.
 pub fn Feed.mark_silent_sensors(edit self, policy: Policy, now: Moment) {
+  claim @has_bad_lines_of(old self)
+
   for _, edit history in @histories {
     if not history.is_fresh(policy, now) { history.is_faulty = true }
   }
@@ -147,7 +171,10 @@ fn Feed.add_line(
   sensor = name.trim()
   edit history = @histories.get_or_insert(sensor, History())
   reading = parse_reading(when.trim(), temperature.trim()) catch fault {
-    history.is_faulty = true
+    // One that was found to be dated ahead isn't believed once its date has come.
+    checksum = crc.crc32(0, text)
+    was_undated = known.bad_lines.get(sensor)?.last_undated == checksum
+    history.add_bad_line(if was_undated { none } else { time.parse(when.trim()) }, checksum, now)
     fail fault
   }
 
@@ -161,6 +188,7 @@ fn Feed.add_line(
     }
 
     distrust_dates(edit history, last, policy)
+    if @caught_up.has(sensor) { history.is_faulty = true }
     @misdated[sensor] = reading
     fail Fault.dated_ahead
   }
@@ -176,13 +204,24 @@ fn Feed.add_line(
     @lapses.get_or_insert(sensor, Lapse {}).recovered_at = reading.at
   }
 
-  // The sensor had recovered from any bad line above its last reading.
-  if is_from_start
-      and known.by_sensor.get(sensor) is some(last)
-      and reading == last.reading()
-      and history.recent.last() == reading {
+  if not is_from_start { return }
+  last = known.by_sensor.get(sensor) else return
+  if reading.at > last.time or last.reading().is_ahead_of(now) { return }
+
+  // A reading that isn't new ends no silence. But the sensor had recovered from the bad lines above
+  // the first copy of its last reading, unless one of those is new.
+  history.is_faulty = was_faulty
+  if reading == last.reading() and history.recent.last() == reading and not @caught_up.has(sensor) {
+    @caught_up.add(sensor)
     history.is_faulty = last.is_faulty
+      or @misdated.get(sensor) != known.misdated.get(sensor)
+      or has_new_undated_line(history.bad_lines, known.bad_lines.get(sensor))
   }
+}
+
+// If nothing was saved of the sensor's bad lines, there's no telling, and they're taken to be old.
+fn has_new_undated_line(found: BadLines, known: BadLines?) -> Bool {
+  found.last_undated is some(line) and known is some(saved) and saved.last_undated != line
 }
 
 fn distrust_dates(edit history: History, known: LastReading?, policy: Policy) {

@@ -69,17 +69,21 @@ test "a changed line is seen wherever it is among a long line's sensors" (below:
   expect readings_after_replacing(below) == [30, 56]
 }
 
+fn Feed.is_c_fresh(self) -> Bool {
+  @histories.get("C")?.is_fresh(test_desk().policy, Clock.now()) else false
+}
+
 test "an error code makes a sensor silent until its next good reading" {
   var feed = Feed.new()
   report("C", "40")
   report("C", each("-127", "NaN", "", "1e999"))
-  expect feed.poll_c() == [40] and feed.histories.get("C")?.is_faulty == true
+  expect feed.poll_c() == [40] and not feed.is_c_fresh()
   expect feed.warning_now()
     == "Skipped readings.csv line 2: the temperature must be from -60 to 100"
 
   _ = tasks.sleep(15m)
   report("C", "41")
-  expect feed.poll_c() == [40, 41] and feed.histories.get("C")?.is_faulty == false
+  expect feed.poll_c() == [40, 41] and feed.is_c_fresh()
   expect feed.warning_now() is none
 }
 

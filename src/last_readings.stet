@@ -2,11 +2,12 @@
 // any time, so without this a restart could forget a hot sensor that has gone silent.
 //
 // Beside it, misdated_lines.csv holds each sensor's last line that was dated ahead. Without that, a
-// restart would believe such lines once their dates had come.
+// restart would believe such lines once their dates had come. And bad_lines.csv says when each
+// sensor last failed, since only a later reading ends that silence.
 import csv
 import io
 import ./desk { Celsius, Invalid, Sensor }
-import ./readings { History, Reading }
+import ./readings { BadLines, History, Reading }
 import ./saved_rows
 
 // `is_faulty` is as in the sensor's History.
@@ -20,11 +21,16 @@ data MisdatedLine { time: Moment, sensor: Text, celsius: Celsius }
 
 MisdatedLine is csv.Csv { is_saved = true }
 
+data BadLinesRow { sensor: Text, newest: Moment?, last_undated: u32? }
+
+BadLinesRow is csv.Csv { is_saved = true }
+
 // The readings are frozen because the screen copies its state at each event.
 pub type LastReadings {
   folder: Path,
   pub readonly by_sensor: Frozen<Map<Text, LastReading>>,
   pub readonly misdated: Map<Text, Reading>,
+  pub readonly bad_lines: Frozen<Map<Text, BadLines>>,
   pub readonly save_failure: Invalid? = none,
 }
 
@@ -38,7 +44,8 @@ pub fn open(folder: Path) -> LastReadings {
 
   lines = saved_rows.load<MisdatedLine>("{folder}/misdated_lines.csv", "misdated_lines.csv") else []
   misdated = Map.of(lines, line => (line.sensor, Reading { at: line.time, celsius: line.celsius }))
-  LastReadings { folder, by_sensor: Frozen.of(by_sensor), misdated }
+  bad_lines = Frozen.of(load_bad_lines(folder))
+  LastReadings { folder, by_sensor: Frozen.of(by_sensor), misdated, bad_lines }
 }
 
 pub spec fn LastReadings.is_up_to_date(
@@ -56,7 +63,19 @@ pub spec fn LastReadings.is_up_to_date(
   }
 }
 
-// Notes the last reading and the last misdated line of each of the desk's sensors, and saves
+pub spec fn LastReadings.has_bad_lines(
+  self,
+  sensors: [Sensor],
+  histories: Map<Text, History>,
+) -> Bool {
+  every sensor in sensors {
+    if histories.get(sensor.name) is some(history) {
+      @bad_lines.get(sensor.name) == history.bad_lines
+    }
+  }
+}
+
+// Notes the last reading and the bad and misdated lines of each of the desk's sensors, and saves
 // whichever file has changed. A save that fails is tried again at the next call.
 pub fn LastReadings.update(
   edit self,
@@ -64,7 +83,7 @@ pub fn LastReadings.update(
   histories: Map<Text, History>,
   misdated: Map<Text, Reading>,
 ) {
-  claim @is_up_to_date(sensors, histories)
+  claim @is_up_to_date(sensors, histories) and @has_bad_lines(sensors, histories)
   claim if @save_failure is none {
     (saved_rows.save<LastReading> returned _ and io.save returned _)
       or (old @save_failure is none and @by_sensor == old @by_sensor)
@@ -78,6 +97,15 @@ pub fn LastReadings.update(
       @save_failure = Invalid { file: "misdated_lines.csv", problem: "{e.reason}" }
     }
   }
+
+  bad_lines = bad_lines_of(sensors, histories)
+  if is_retry or bad_lines != @bad_lines.value {
+    save_bad_lines(@folder, bad_lines) catch e {
+      @save_failure = Invalid { file: "bad_lines.csv", problem: "{e.reason}" }
+    }
+  }
+
+  @bad_lines = Frozen.of(bad_lines)
 
   latest = last_of(sensors, histories)
   has_changed = latest != @by_sensor.value
@@ -96,6 +124,28 @@ fn of_listed_sensors(sensors: [Sensor], lines: Map<Text, Reading>) -> Map<Text, 
 fn save_misdated(folder: Path, lines: Map<Text, Reading>) {
   rows = lines.map((sensor, line) => MisdatedLine { time: line.at, sensor, celsius: line.celsius })
   saved_rows.save("{folder}/misdated_lines.csv", rows)
+}
+
+fn bad_lines_of(sensors: [Sensor], histories: Map<Text, History>) -> Map<Text, BadLines> {
+  var lines = Map<Text, BadLines>()
+  for sensor in sensors {
+    lines[sensor.name] = histories.get(sensor.name)?.bad_lines else BadLines {}
+  }
+
+  lines
+}
+
+fn load_bad_lines(folder: Path) -> Map<Text, BadLines> {
+  rows = saved_rows.load<BadLinesRow>("{folder}/bad_lines.csv", "bad_lines.csv") else []
+  Map.of(rows, row => (row.sensor, BadLines { newest: row.newest, last_undated: row.last_undated }))
+}
+
+fn save_bad_lines(folder: Path, by_sensor: Map<Text, BadLines>) {
+  rows = by_sensor.map((sensor, lines) => {
+    BadLinesRow { sensor, newest: lines.newest, last_undated: lines.last_undated }
+  })
+
+  saved_rows.save("{folder}/bad_lines.csv", rows)
 }
 
 fn last_of(sensors: [Sensor], histories: Map<Text, History>) -> Map<Text, LastReading> {

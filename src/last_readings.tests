@@ -68,3 +68,17 @@ test "misdated lines have a table of their own, which is refused if it's damaged
   io.save("misdated_lines.csv", "")
   expect open(".") fails Invalid { file: "misdated_lines.csv", .. }
 }
+
+test "so do bad lines" {
+  var sensor = History()
+  sensor.add_bad_line(noon(), 1, noon())
+  sensor.add_bad_line(none, 2, noon())
+  var kept = open(".")
+  kept.note(sensor)
+  expect io.read_text("bad_lines.csv").lines()
+    == ["sensor,newest,last_undated", "C,2027-07-01T12:00:00.000Z,2", "B,,", "M,,"]
+  expect open(".").bad_lines == kept.bad_lines
+
+  io.save("bad_lines.csv", "")
+  expect open(".") fails Invalid { file: "bad_lines.csv", .. }
+}

@@ -10,11 +10,18 @@ pub data Reading { at: Moment, celsius: Celsius }
 
 pub fn Reading.is_ahead_of(self, now: Moment) -> Bool { @at > now + max_clock_lead }
 
-// `is_faulty` says that since its last reading, the sensor has sent something that couldn't be
-// used, or has been found not to be fresh.
+// What's remembered of a sensor's lines whose time or temperature couldn't be used.
+pub data BadLines {
+  newest: Moment? = none,     // of those whose dates are believed
+  last_undated: u32? = none,  // a checksum of the last of the rest, to know it if it's read again
+}
+
+// `is_faulty` says that since its last reading, the sensor has sent a line whose date can't be
+// believed, or has been found not to be fresh.
 pub type History {
   pub readonly recent: List<Reading> = [],  // for the trend
   pub readonly past: List<Reading> = [],    // all that stood during the longest wait
+  pub readonly bad_lines: BadLines = BadLines {},
   pub is_faulty: Bool = false,
 }
   // So the last reading is the newest.
@@ -65,8 +72,42 @@ pub fn History.add(edit self, reading: Reading, policy: Policy, now: Moment) {
     @past = @recent
   }
 
+  @bad_lines.newest = believed(@bad_lines.newest, now)
   if not (@recent.last() is some(last) and last.at >= reading.at) { @is_faulty = false }
   @insert(reading, policy)
+}
+
+// The sensor is silent until a reading that's dated after the line, or if the line's date can't be
+// believed, until its next new one.
+pub fn History.add_bad_line(edit self, at: Moment?, checksum: u32, now: Moment) {
+  if believed(at, now) is some(date) {
+    @note_bad_date(date, now)
+  } else {
+    (@is_faulty, @bad_lines.last_undated) = (true, checksum)
+  }
+}
+
+// Whether only a reading that's dated after that bad line can be fresh.
+pub spec fn History.remembers_bad_line(self, known: BadLines, now: Moment) -> Bool {
+  if known.newest is some(at) and at <= now + 1m {
+    @bad_lines.newest is some(newest) and newest >= at
+  }
+}
+
+// Puts back what was known of bad lines that readings.csv may no longer have.
+pub fn History.recall_bad_lines(edit self, known: BadLines, now: Moment) {
+  claim @remembers_bad_line(known, now)
+
+  if believed(known.newest, now) is some(date) { @note_bad_date(date, now) }
+  @bad_lines.last_undated = @bad_lines.last_undated else known.last_undated
+}
+
+fn History.note_bad_date(edit self, date: Moment, now: Moment) {
+  @bad_lines.newest = max(believed(@bad_lines.newest, now) else date, date)
+}
+
+fn believed(date: Moment?, now: Moment) -> Moment? {
+  if date is some(at) and at <= now + max_clock_lead { at } else { none }
 }
 
 // Whether the reading still counts, unless the sensor has reported since. Once the desk's clock has
@@ -146,9 +187,11 @@ pub fn History.is_fresh(self, policy: Policy, now: Moment) -> Bool {
   claim result
     == (not @is_faulty
       and @recent.last() is some(last)
-      and -1m <= now - last.at <= 1m * policy.fresh_minutes)
+      and -1m <= now - last.at <= 1m * policy.fresh_minutes
+      and not (@bad_lines.newest is some(at) and last.at <= at))
 
   latest = @recent.last() else return false
+  if @bad_lines.newest is some(at) and at >= latest.at { return false }
   not @is_faulty and -max_clock_lead <= now - latest.at <= 1m * policy.fresh_minutes
 }
 

@@ -20,6 +20,7 @@ pub type Trail {
   pub readonly peaks: List<Peak> = [],
   pub readonly silent_until: Moment = Moment.epoch(),
   read_to: Moment? = none,
+  recovered_from: Moment? = none,  // the date of the last bad line whose silence's end is noted
 }
 
 pub Trail is Bytes
@@ -77,6 +78,7 @@ pub fn Trail.follow(
 
   is_silent = not history.is_fresh(policy, now)
   @note_gaps(history.past, known?.is_faulty else false, lapse, policy, now)
+  @note_recovery(history, policy)
   @silent_until = fallback_until(@silent_until, is_silent, now)
 
   if lapse.hottest_doubted is some(celsius) { @add(Peak { celsius, until: now }) }
@@ -125,6 +127,18 @@ fn Trail.note_gaps(
   if is_put_back or lapse.hottest_doubted is not none { @silent_until = now }
 }
 
+// A bad line's silence lasts until the first reading that's dated later, whichever came first.
+fn Trail.note_recovery(edit self, history: History, policy: Policy) {
+  claim @peaks == old @peaks and @silent_until >= old @silent_until
+
+  failed_at = history.bad_lines.newest else return
+  if failed_at == @recovered_from { return }
+
+  next = history.past.first_where(reading => reading.at > failed_at) else return
+  @silent_until = max(@silent_until, @end_of(failed_at, next.at, policy))
+  @recovered_from = failed_at
+}
+
 fn Trail.note_peaks(edit self, past: [Reading], known: Reading?, policy: Policy, now: Moment) {
   claim @carries_on(old self, now)
 
@@ -143,20 +157,22 @@ fn Trail.note_peaks(edit self, past: [Reading], known: Reading?, policy: Policy,
   @peaks.retain(peak => min(newest.at, now) - peak.until < longest_wait)
 }
 
-// `next` is the time of the next reading that's known, though lines between them may be lost.
 fn Trail.note(edit self, reading: Reading, next: Moment, policy: Policy) {
   claim @outdoes(old @peaks) and @silent_until == old @silent_until
 
-  var until = next
-  if @read_to is some(read_to) and reading.at < read_to {
-    if @has_noted(reading) { return }
+  if @read_to is some(read_to) and reading.at < read_to and @has_noted(reading) { return }
+  @add(Peak { celsius: reading.celsius, until: @end_of(reading.at, next, policy) })
+}
 
-    // Since the last silence, another reading has always come before one could go stale.
-    replaced_by = max(reading.at + 1m * policy.fresh_minutes, @silent_until)
-    until = min(next, min(read_to, replaced_by))
-  }
+// When a line of that date gave way. `next` is the time of the next reading that's known, though
+// lines between them may be lost.
+fn Trail.end_of(self, at: Moment, next: Moment, policy: Policy) -> Moment {
+  read_to = @read_to else return next
+  if at >= read_to { return next }
 
-  @add(Peak { celsius: reading.celsius, until })
+  // Since the last silence, another reading has always come before one could go stale.
+  replaced_by = max(at + 1m * policy.fresh_minutes, @silent_until)
+  min(next, min(read_to, replaced_by))
 }
 
 // Whether something at least as hot stood after it.

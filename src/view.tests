@@ -504,7 +504,7 @@ test "the fallback counts for the time that a sensor's readings don't cover" {
     1 => gave("Sun", "30", to: 59)
     else => {
       gave("Sun", "30", to: 5)
-      report("Sun", "-127")
+      gave("Sun", "-127", from: 6, to: 5)
     }
   }
 

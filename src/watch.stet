@@ -139,7 +139,18 @@ pub fn Watch.refresh(edit self) {
       and history.remembers(last.reading(), @desk.policy, @now)
   }
 
-  // Nor is a hot reading or a silence forgotten while a wait could depend on it.
+  // And a sensor that has sent a bad line is fresh only by a reading that's dated later.
+  claim @last_readings.has_bad_lines(@desk.sensors, @feed.histories)
+  claim every sensor, lines in old @last_readings.bad_lines.value {
+    if lines.newest is some(failed_at)
+        and failed_at <= @now + 1m
+        and @feed.histories.get(sensor) is some(history)
+        and history.is_fresh(@desk.policy, @now) {
+      history.recent.last() is some(last) and last.at > failed_at
+    }
+  }
+
+  // No hot reading or silence is forgotten while a wait could depend on it.
   claim @cooling.past.value.carries_on(old @cooling.past.value, @now)
   claim @outlook.in_force == old @outlook.in_force
 
@@ -159,6 +170,7 @@ pub fn Watch.refresh(edit self) {
 
   @now = Clock.now()
   @today = @zone.to_local(@now).date
+  @feed.recall_bad_lines(@last_readings.bad_lines, @now)
   @feed.recall(@last_readings.by_sensor, @desk.policy, @now)
   @feed.mark_silent_sensors(@desk.policy, @now)
 

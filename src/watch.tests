@@ -203,6 +203,39 @@ test "a hot line above a misdated one counts even if last_readings.csv is lost" 
     == heat.Temperature { celsius: 56, source: :fallback }
 }
 
+test "a misdated line that's repeated while the screen is closed silences its sensor again" {
+  var line = watching(30, 30)
+  glitch = "2106-02-07T06:28:15Z,C,{each("0", "ERR")}\n"
+  io.append_lines("readings.csv", glitch)
+  weather(30, 30)
+  line.refresh()
+  io.append_lines("readings.csv", glitch)
+  expect open(".", Zone.new_utc()).outlook.planned == [speed(60, 0, 1760)]
+}
+
+test "a bad line from before the clock was put back doesn't hide the new readings"
+    with Clock = FakeClock.new() {
+  var line = watching(30, 30)
+  report("C", "ERR")
+  line.refresh()
+  Clock.ms -= 1h.ms()
+  if each(false, true) { line = restarted() }
+  for _ in 0..70 {
+    weather(30, 30)
+    line.refresh()
+    expect line.outlook.planned == []
+  }
+}
+
+test "in a folder from before bad lines were saved, an old one silences nothing" {
+  var line = watching(30, 30)
+  io.append_lines("readings.csv", each("{Clock.now()},C,-127\n", "noon,C,30\n"))
+  weather(31, 30)
+  line.refresh()
+  io.remove("bad_lines.csv")
+  expect open(".", Zone.new_utc()).outlook == line.outlook
+}
+
 type Side = sun | shade
 type Warmth = Int where 0 <= it <= 3
 type Lead = Int where 2 <= it <= 60  // in minutes
