@@ -1,7 +1,9 @@
 // These tests run the real main on a simulated machine.
+import io
+import tasks
 import extra/tui
 import server/scenarios {
-  HostProcess, becomes_true, remove_file, run_command, start_command, write_file,
+  HostProcess, becomes_true, read_file_bytes, remove_file, run_command, start_command, write_file,
 }
 import ./samples { files }
 
@@ -218,5 +220,41 @@ test "what a has lifted stays lifted, and an unanswered question lifts nothing" 
     if each(true, false) { first.signal(:kill) } else { scenarios.power_loss() }
     _ = first.wait_for_exit(1s)
     press(start(), "", if is_confirmed { "0 in force" } else { "2 in force" })
+  })
+}
+
+// Mill and Moor each need a 20.
+fn write_hot_desk() {
+  mill = samples.lone_mill()
+  write_file("desk/policy.json", mill.policy)
+  write_file("desk/stretches.csv", "{mill.stretches}Moor,14m,15m,46,50,60,54,20\n")
+  write_file("desk/works.csv", mill.works)
+  write_file("desk/sensors.csv", "{mill.sensors}Moor,14m880y\n")
+  write_file("desk/readings.csv", "{Clock.now()},Mill,56\n{Clock.now()},Moor,56\n")
+}
+
+// Renames the desk's folder, and puts a copy in its place.
+fn replace_folder(renamed: Str = "old") {
+  io.rename("desk", "./{renamed}")
+  for name in io.list_names("./{renamed}") {
+    write_file("desk/{name}", read_file_bytes("{renamed}/{name}") else panic("it was listed"))
+  }
+}
+
+test "a screen whose folder has been replaced warns, and records nothing" with scenarios {
+  scenarios.run(main, autostart: false, () => {
+    write_hot_desk()
+    first = start()
+    replace_folder()
+    second = start()
+    press(second, "\x1b[Bi", "R1 imposed: 20 mph, 14m0000y–15m0000y")
+    press(first, "i", "NOT RECORDED")
+    press(first, "", "folder was moved or replaced")
+    quit(first)
+    quit(second)
+
+    third = start()
+    press(third, "", "1 in force")
+    press(third, "", "R1   20 mph   14m0000y–15m0000y")
   })
 }
