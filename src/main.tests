@@ -1,5 +1,6 @@
 // These tests run the real main on a simulated machine.
 import io
+import random
 import tasks
 import extra/tui
 import server/scenarios {
@@ -256,5 +257,50 @@ test "a screen whose folder has been replaced warns, and records nothing" with s
     third = start()
     press(third, "", "1 in force")
     press(third, "", "R1   20 mph   14m0000y–15m0000y")
+  })
+}
+
+// All that the screens write in the desk's folder.
+fn saved_files() -> List<(Text, List<u8>?)> {
+  names = io.list_names("desk").filter(name => name != "readings.csv")
+  names.map(name => ("{name}", read_file_bytes("desk/{name}")))
+}
+
+type Turn = replace_folder | open_screen | record_on_each | send_lines
+
+test "only one screen writes to a desk, and all that any recorded is kept" (seed: u64)
+    with scenarios {
+  var rng = random.new(seed), turns = List.filled_by(12, index => Turn.all[index % Turn.all.size])
+  rng.shuffle(edit turns)
+  scenarios.run(main, autostart: false, () => {
+    write_hot_desk()
+    var screens: List<HostProcess> = [start()], is_open = true, inspections = 0
+    for number, turn in turns {
+      before = saved_files()
+      match turn {
+        :replace_folder => {
+          replace_folder("old {number}")
+          is_open = false
+        }
+        :open_screen if is_open => expect run_command("desk").stderr.contains("another screen")
+        :open_screen => {
+          screens.push(start())
+          is_open = true
+        }
+        :record_on_each => for app in screens {
+          app.type_text("ip")
+          _ = tasks.sleep(1s)
+          if screen_text(app).contains("R1 inspected") { inspections += 1 }
+        }
+        :send_lines => {
+          (now, ahead) = (Clock.now(), Clock.now() + 1h)
+          write_file("desk/readings.csv", "{now},Mill,57\n{now},Moor,ERR\n{ahead},Moor,30\n")
+          _ = tasks.sleep(2s)
+        }
+      }
+
+      if not is_open { expect saved_files() == before }
+      expect io.read_text("desk/log.csv").count("inspected") == inspections
+    }
   })
 }
