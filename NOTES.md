@@ -12,7 +12,7 @@ None.
 4. Cooling alone never lifts a restriction. Only the operator's confirmation does.
 5. A lift never takes away protection that a yard still needs.
 6. Disturbed track never gets more margin than the track around it.
-7. What the screen says was recorded is still there after a crash or a restart.
+7. What any screen says was recorded is still there after a crash or a restart.
 8. An overdue patrol stays overdue until its inspection is recorded, with two exceptions. A changed
    interval applies at once, even if that clears LATE, since the desk chose it. And countdowns follow
    the clock: putting it back can clear LATE, and `CLOCK?` ends once the clock is within a minute of
@@ -137,4 +137,5 @@ Operator
   log stops the program from starting. Its times are in UTC, and the screen's are local.
 - A desk that finds no log begins an empty one as its screen opens, and warns until an entry is saved
   or the screen is closed. If it fails to start, or can't save that log, the next start warns too.
-- A desk can be open on one screen at a time.
+- A desk can be open on one screen at a time. While a screen's folder is renamed, removed or replaced,
+  it warns, saves nothing, and says NOT RECORDED to each entry. It carries on if the folder is put back.

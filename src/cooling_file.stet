@@ -4,12 +4,13 @@ import bytes
 import io
 import ./cooling { Cooling }
 import ./desk { Invalid }
+import ./desk_folder { DeskFolder }
 
 const file_name = "cooling.dat"
 
 // `past` is frozen because the screen copies its state at each event.
 pub type CoolingFile {
-  file: Path,
+  folder: DeskFolder,
   pub readonly past: Frozen<Cooling>,
   pub readonly save_failure: Invalid? = none,
 }
@@ -17,16 +18,15 @@ pub type CoolingFile {
 claim every past: Cooling { bytes.try_decode<Cooling>(bytes.encode(past)) == past }
 
 // A damaged file is refused, since starting afresh could shorten a wait.
-pub fn open(folder: Path) -> CoolingFile {
-  file: Path = "{folder}/{file_name}"
-  saved = io.read(file) catch e {
-    if e.reason is :missing { return CoolingFile { file, past: Frozen.of(Cooling()) } }
+pub fn open(folder: DeskFolder) -> CoolingFile {
+  saved = io.read("{folder.path}/{file_name}") catch e {
+    if e.reason is :missing { return CoolingFile { folder, past: Frozen.of(Cooling()) } }
     fail Invalid { file: file_name, problem: "{e.reason}" }
   }
 
   past = bytes.try_decode<Cooling>(saved)
     else fail Invalid { file: file_name, problem: "it's damaged" }
-  CoolingFile { file, past: Frozen.of(past) }
+  CoolingFile { folder, past: Frozen.of(past) }
 }
 
 // Saves it if it has changed. A save that fails is tried again at the next call.
@@ -41,7 +41,7 @@ pub fn CoolingFile.update(edit self, take past: Cooling) {
   has_changed = past != @past.value
   @past = Frozen.of(past)
   if is_retry or has_changed {
-    io.save(@file, bytes.encode(@past.value)) catch e {
+    @folder.save("{@folder.path}/{file_name}", bytes.encode(@past.value)) catch e {
       @save_failure = Invalid { file: file_name, problem: "{e.reason}" }
     }
   }

@@ -9,7 +9,7 @@ with Fs, Disk, FileInfo, FileControl = FakeDisk.new()
 fn watching() -> Watch {
   save_holding_mill()
   gave("Sun", "56")
-  watch.open(".", Zone.new_utc())
+  watch.open(DeskFolder("."), Zone.new_utc())
 }
 
 fn Watch.cool_down(edit self) {
@@ -21,7 +21,7 @@ fn Watch.cool_down(edit self) {
 // The logger empties its file, and then the program is started again.
 fn restarted() -> Watch {
   io.save("readings.csv", "")
-  watch.open(".", Zone.new_utc())
+  watch.open(DeskFolder("."), Zone.new_utc())
 }
 
 test "a file that's cut short or unreadable isn't taken for an empty one" {
@@ -29,12 +29,12 @@ test "a file that's cut short or unreadable isn't taken for an empty one" {
   saved = io.read(file_name)
   for size in 0..saved.size {
     io.save(file_name, saved[..size])
-    expect open(".") fails Invalid { file: "cooling.dat", .. }
+    expect open(DeskFolder(".")) fails Invalid { file: "cooling.dat", .. }
   }
 
   io.save(file_name, saved)
   Fs.denied = [file_name]
-  expect open(".") fails Invalid { file: "cooling.dat", .. }
+  expect open(DeskFolder(".")) fails Invalid { file: "cooling.dat", .. }
 }
 
 test "a wait that can't be saved still counts, with a warning, and is saved once it can be" {

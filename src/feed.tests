@@ -1,5 +1,6 @@
 import system { FakeDisk }
 import tasks
+import ./desk_folder { DeskFolder }
 import ./samples { report, test_desk }
 
 with Fs, Disk, FileInfo, FileControl = FakeDisk.new()
@@ -7,7 +8,7 @@ with Fs, Disk, FileInfo, FileControl = FakeDisk.new()
 // Polls a second later, and returns sensor C's readings.
 fn Feed.poll_c(edit self) -> List<Celsius> {
   _ = tasks.sleep(1s)
-  @poll(".", last_readings.open("."), test_desk().policy)
+  @poll(".", last_readings.open(DeskFolder(".")), test_desk().policy)
   history = @histories.get("C") else return []
   history.recent.map(reading => reading.celsius)
 }

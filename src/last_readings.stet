@@ -7,6 +7,7 @@
 import csv
 import io
 import ./desk { Celsius, Invalid, Sensor }
+import ./desk_folder { DeskFolder }
 import ./readings { BadLines, History, Reading }
 import ./saved_rows
 
@@ -27,7 +28,7 @@ BadLinesRow is csv.Csv { is_saved = true }
 
 // The readings are frozen because the screen copies its state at each event.
 pub type LastReadings {
-  folder: Path,
+  folder: DeskFolder,
   pub readonly by_sensor: Frozen<Map<Text, LastReading>>,
   pub readonly misdated: Map<Text, Reading>,
   pub readonly bad_lines: Frozen<Map<Text, BadLines>>,
@@ -35,14 +36,16 @@ pub type LastReadings {
 }
 
 // A damaged file is refused, since skipping a row could make the rail look cooler.
-pub fn open(folder: Path) -> LastReadings {
-  rows = saved_rows.load<LastReading>("{folder}/last_readings.csv", "last_readings.csv") else []
+pub fn open(folder: DeskFolder) -> LastReadings {
+  rows =
+    saved_rows.load<LastReading>("{folder.path}/last_readings.csv", "last_readings.csv") else []
   by_sensor = Map.of(rows, row => (row.sensor, row))
   if by_sensor.size < rows.size {
     fail Invalid { file: "last_readings.csv", problem: "a sensor is listed twice" }
   }
 
-  lines = saved_rows.load<MisdatedLine>("{folder}/misdated_lines.csv", "misdated_lines.csv") else []
+  lines =
+    saved_rows.load<MisdatedLine>("{folder.path}/misdated_lines.csv", "misdated_lines.csv") else []
   misdated = Map.of(lines, line => (line.sensor, Reading { at: line.time, celsius: line.celsius }))
   bad_lines = Frozen.of(load_bad_lines(folder))
   LastReadings { folder, by_sensor: Frozen.of(by_sensor), misdated, bad_lines }
@@ -111,7 +114,7 @@ pub fn LastReadings.update(
   has_changed = latest != @by_sensor.value
   @by_sensor = Frozen.of(latest)
   if is_retry or has_changed {
-    saved_rows.save("{@folder}/last_readings.csv", @by_sensor.values()) catch e {
+    saved_rows.save(@folder, "{@folder.path}/last_readings.csv", @by_sensor.values()) catch e {
       @save_failure = Invalid { file: "last_readings.csv", problem: "{e.reason}" }
     }
   }
@@ -121,9 +124,9 @@ fn of_listed_sensors(sensors: [Sensor], lines: Map<Text, Reading>) -> Map<Text, 
   Map.of_pairs(sensors.filter_map(sensor => ("{sensor.name}", try lines.get(sensor.name))))
 }
 
-fn save_misdated(folder: Path, lines: Map<Text, Reading>) {
+fn save_misdated(folder: DeskFolder, lines: Map<Text, Reading>) {
   rows = lines.map((sensor, line) => MisdatedLine { time: line.at, sensor, celsius: line.celsius })
-  saved_rows.save("{folder}/misdated_lines.csv", rows)
+  saved_rows.save(folder, "{folder.path}/misdated_lines.csv", rows)
 }
 
 fn bad_lines_of(sensors: [Sensor], histories: Map<Text, History>) -> Map<Text, BadLines> {
@@ -135,17 +138,17 @@ fn bad_lines_of(sensors: [Sensor], histories: Map<Text, History>) -> Map<Text, B
   lines
 }
 
-fn load_bad_lines(folder: Path) -> Map<Text, BadLines> {
-  rows = saved_rows.load<BadLinesRow>("{folder}/bad_lines.csv", "bad_lines.csv") else []
+fn load_bad_lines(folder: DeskFolder) -> Map<Text, BadLines> {
+  rows = saved_rows.load<BadLinesRow>("{folder.path}/bad_lines.csv", "bad_lines.csv") else []
   Map.of(rows, row => (row.sensor, BadLines { newest: row.newest, last_undated: row.last_undated }))
 }
 
-fn save_bad_lines(folder: Path, by_sensor: Map<Text, BadLines>) {
+fn save_bad_lines(folder: DeskFolder, by_sensor: Map<Text, BadLines>) {
   rows = by_sensor.map((sensor, lines) => {
     BadLinesRow { sensor, newest: lines.newest, last_undated: lines.last_undated }
   })
 
-  saved_rows.save("{folder}/bad_lines.csv", rows)
+  saved_rows.save(folder, "{folder.path}/bad_lines.csv", rows)
 }
 
 fn last_of(sensors: [Sensor], histories: Map<Text, History>) -> Map<Text, LastReading> {

@@ -1,12 +1,14 @@
 // log.csv, which holds every entry that the register was made from.
 import io
 import ./desk { Invalid }
+import ./desk_folder { DeskFolder }
 import ./precaution { Precaution }
 import ./register { Action, Entry, Register }
 import ./saved_rows
 
 // The entries are frozen because the screen copies its state at each event.
 pub type Logbook {
+  folder: DeskFolder,
   file: Path,
   entries: Frozen<List<Entry>>,
   pub readonly register: Register,
@@ -15,11 +17,12 @@ pub type Logbook {
 }
 
 // A damaged log is refused, since skipping a row could forget a restriction that's in force.
-pub fn open(folder: Path) -> Logbook {
+pub fn open(folder: DeskFolder) -> Logbook {
   claim if succeeds { result.may_be_lost or io.read_text returned _ }
 
-  file: Path = "{folder}/log.csv"
+  file: Path = "{folder.path}/log.csv"
   entries = saved_rows.load<Entry>(file, "log.csv") else return Logbook {
+    folder,
     file,
     entries: Frozen.of([]),
     register: Register.new(),
@@ -33,7 +36,7 @@ pub fn open(folder: Path) -> Logbook {
     }
   }
 
-  Logbook { file, entries: Frozen.of(entries), register: replayed, may_be_lost: false }
+  Logbook { folder, file, entries: Frozen.of(entries), register: replayed, may_be_lost: false }
 }
 
 // Saves an empty log if none was found. The next start then gives no warning, so this has to wait
@@ -43,7 +46,7 @@ pub fn Logbook.begin(self) {
 
   // If it can't be saved, the next start just warns again.
   if @may_be_lost {
-    saved_rows.save(@file, @entries.value) catch io.Error(_) {}
+    saved_rows.save(@folder, @file, @entries.value) catch io.Error(_) {}
   }
 }
 
@@ -77,12 +80,12 @@ pub fn Logbook.record(edit self, added: [Entry]) {
 
   // The log only grows, so no save leaves out an earlier entry.
   claim @entries.value == if succeeds { old @entries.value + added } else { old @entries.value }
-  claim before saved_rows.save<Entry>(_, rows) { rows == old @entries.value + added }
+  claim before saved_rows.save<Entry>(_, _, rows) { rows == old @entries.value + added }
 
   var changed = @register
   for entry in added { changed.apply(entry) }
   entries = @entries.value + added
-  saved_rows.save(@file, entries)
+  saved_rows.save(@folder, @file, entries)
   (@entries, @register) = (Frozen.of(entries), changed)
   (@may_be_lost, @may_be_ahead) = (false, false)
 }
@@ -90,11 +93,13 @@ pub fn Logbook.record(edit self, added: [Entry]) {
 // A save can fail after it has replaced the file. This takes out what such a save left there.
 pub fn Logbook.put_back(edit self) {
   claim @register == old @register and @entries.value == old @entries.value
-  claim before saved_rows.save<Entry>(_, rows) { rows == old @entries.value }
+  claim before saved_rows.save<Entry>(_, _, rows) { rows == old @entries.value }
 
   @may_be_ahead = false
   if @matches_file() { return }
-  saved_rows.save(@file, @entries.value) catch io.Error(_) { @may_be_ahead = not @matches_file() }
+  saved_rows.save(@folder, @file, @entries.value) catch io.Error(_) {
+    @may_be_ahead = not @matches_file()
+  }
 }
 
 fn Logbook.matches_file(self) -> Bool {

@@ -8,6 +8,7 @@ import system
 import terminal
 import zone
 import extra/term_ui as ui
+import ./desk_folder { DeskFolder }
 import ./logbook
 import ./shift { Shift }
 import ./view { Screen }
@@ -40,7 +41,7 @@ fn run_on_terminal(edit screen: Screen) -> ui.Ending {
   ending
 }
 
-fn start_shift(folder: Path) -> Shift {
+fn start_shift(folder: DeskFolder) -> Shift {
   Shift(watch.open(folder, zone.local(system.time_zone())), logbook.open(folder))
 }
 
@@ -49,11 +50,14 @@ fn report(problem: Str) -> u8 {
 }
 
 fn main() -> u8 {
+  // So nothing is written to a folder that has taken the place of the one that's locked.
+  claim never uses files except [files.read, io.lock, DeskFolder.save]
+
   options = cli.read<Options>("hot-rail-watch") catch e { return cli.report(e) }
-  folder = options.desk.path()
+  folder = DeskFolder(options.desk.path()) catch e { return report("{e}") }
 
   // Two screens would each save the log without the other's entries.
-  _lock = io.lock("{folder}/", 0s) catch e {
+  _lock = io.lock("{folder.path}/", 0s) catch e {
     return report(if e.reason is :busy { "that desk is open on another screen" } else { "{e}" })
   }
 

@@ -3,6 +3,7 @@ import io
 import tasks
 import zone
 import ./desk { Celsius, Desk }
+import ./desk_folder { DeskFolder }
 import ./logbook
 import ./precaution { Measure, Mph, Precaution }
 import ./readings { History, Reading }
@@ -100,7 +101,7 @@ pub fn shift_with(cutting: Int, bank: Int) -> Shift {
 
 // What the program would start with, from the files as they are.
 pub fn reopened_shift() -> Shift {
-  Shift(watch.open(".", zone.Zone.new_utc()), logbook.open("."))
+  Shift(watch.open(DeskFolder("."), zone.Zone.new_utc()), logbook.open(DeskFolder(".")))
 }
 
 // Another desk, whose one stretch has two sensors.
@@ -184,6 +185,6 @@ pub fn over_mill(measure: Measure) -> Precaution {
 
 // Adds an entry to log.csv, as an earlier shift would have.
 pub fn log_entry(at: Moment, action: Action, number: Int, subject: Precaution) {
-  var log = logbook.open(".")
+  var log = logbook.open(DeskFolder("."))
   log.record([Entry(at, action, number, subject)])
 }

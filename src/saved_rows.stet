@@ -2,6 +2,7 @@
 import csv
 import io
 import ./desk { Invalid }
+import ./desk_folder { DeskFolder }
 
 // This is none if the file is missing. One that's damaged or can't be read is refused.
 pub fn load<T: csv.Csv + Owned>(file: Path, name: Str) -> List<T>? {
@@ -14,12 +15,12 @@ pub fn load<T: csv.Csv + Owned>(file: Path, name: Str) -> List<T>? {
 }
 
 // The file is replaced whole, so that a crash can't leave half a row.
-pub fn save<T: csv.Csv>(file: Path, rows: [T]) {
+pub fn save<T: csv.Csv>(folder: DeskFolder, file: Path, rows: [T]) {
   var writer = csv.Writer.for_programs(',', line_ending: :lf)
   writer.write_header<T>()
   for row in rows {
     writer.write_record(row) catch e { panic("every row can be written: {e}") }
   }
 
-  io.save(file, writer.take_text())
+  folder.save(file, writer.take_text())
 }

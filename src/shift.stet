@@ -545,6 +545,10 @@ fn Shift.save(edit self, entries: [Entry]) {
 
   claim @watch.outlook.in_force == @log.register.in_force()
 
+  if @watch.is_folder_replaced {
+    fail Refused { reason: "NOT RECORDED. The desk's folder was moved or replaced." }
+  }
+
   @log.record(entries) catch e {
     if entries.any(entry => entry.action is :lifted) { @log.put_back() }
     match e {

@@ -1,5 +1,6 @@
 import system { FakeDisk }
 import tasks
+import ./desk_folder { DeskFolder }
 import ./precaution { Measure }
 import ./saved_rows
 import ./samples {
@@ -126,7 +127,7 @@ test "an operator who follows the prompts ends up with just the plan" (day: [(Wa
     }
 
     expect Set.of(shift.in_force()) == Set.of(shift.watch.outlook.planned)
-    expect logbook.open(".").register == shift.log.register
+    expect logbook.open(DeskFolder(".")).register == shift.log.register
   }
 }
 
@@ -248,5 +249,5 @@ test "lifting together does just what lifting singly would, whatever changes bef
   shift.handle(:confirm_lift)
   some(:outcome(outcome)) = shift.notice else panic("y said nothing")
   expect logged_lifts() == expected and outcome.lifted.map(order => order.precaution) == expected
-  expect shift.log.register == logbook.open(".").register
+  expect shift.log.register == logbook.open(DeskFolder(".")).register
 }

@@ -1053,3 +1053,22 @@ test "the next new reading ends the silence of a line whose date can't be believ
   operator = Operator.on(reopened_shift())
   expect operator.status() == "wait 18min"
 }
+
+test "while the folder is away, no entry is recorded, and all is saved once it's back" {
+  save_cool_mill_and_hot_sun()
+  var operator = Operator.on(reopened_shift())
+  log = io.read_text("log.csv")
+
+  // The screen was opened on ".", which goes with the folder.
+  io.rename("/here", "/away")
+  _ = tasks.sleep(1m)
+  mill_sends([(0s, "31")])
+  screen = operator.press(each("p", "ly", "ay"))
+  expect screen.contains("NOT RECORDED") and screen.contains("restart to record anything")
+  expect not screen.contains("don't restart") and io.read_text("log.csv") == log
+
+  io.rename("/away", "/here")
+  expect not operator.wait(1s).contains("restart")
+  expect io.read_text("last_readings.csv").contains("31.0")
+  expect operator.press("ly").contains("R1 lifted")
+}

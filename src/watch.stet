@@ -6,6 +6,7 @@ import zone { Zone }
 import ./cooling { Cooling }
 import ./cooling_file { CoolingFile }
 import ./desk { Desk, Files, Invalid }
+import ./desk_folder { DeskFolder }
 import ./feed { Feed }
 import ./heat { Section, is_assessed }
 import ./holding { Hold, has_holds, is_off, keeps }
@@ -79,12 +80,13 @@ pub spec fn is_kept(
 }
 
 pub type Watch {
-  folder: Path,
+  folder: DeskFolder,
   files: Files,
   last_readings: LastReadings,
   pub readonly zone: Zone,
   pub readonly desk: Desk,
   pub readonly desk_problem: Invalid? = none,
+  pub readonly is_folder_replaced: Bool = false,
   pub readonly feed: Feed,
   pub readonly cooling: CoolingFile,
   pub readonly now: Moment,
@@ -109,8 +111,8 @@ pub type Watch {
     has_holds(stretch, @outlook.holds, @desk, @feed.histories, @cooling.past.value, @now, @today)
   }
 
-pub fn open(folder: Path, take local: Zone) -> Watch {
-  files = read_files(folder)
+pub fn open(folder: DeskFolder, take local: Zone) -> Watch {
+  files = read_files(folder.path)
   (line, known) = (desk.parse(files), last_readings.open(folder))
   (unread, now) = (Feed.new(known.misdated), Clock.now())
   today = local.to_local(now).date
@@ -165,8 +167,8 @@ pub fn Watch.refresh(edit self) {
   claim last Clock.now returned moment and moment == @now
 
   @desk_problem = none
-  reload_desk(@folder, edit @files, edit @desk) catch problem { @desk_problem = problem }
-  @feed.poll(@folder, @last_readings, @desk.policy)
+  reload_desk(@folder.path, edit @files, edit @desk) catch problem { @desk_problem = problem }
+  @feed.poll(@folder.path, @last_readings, @desk.policy)
 
   @now = Clock.now()
   @today = @zone.to_local(@now).date
@@ -180,6 +182,9 @@ pub fn Watch.refresh(edit self) {
   @cooling.update(past)
   @last_readings.update(@desk.sensors, @feed.histories, @feed.misdated)
   @outlook = Outlook(@desk, @feed, @cooling.past, @outlook.in_force, @now, @today)
+
+  // If there's no telling, each save checks for itself, and says why it failed.
+  @is_folder_replaced = @folder.is_replaced() catch io.Error(_) { false }
 }
 
 // What's held depends on what's in force, so the plan has to be told of each change to that.
@@ -196,7 +201,9 @@ pub fn Watch.warnings(self) -> List<Text> {
   var warnings = List<Text>()
   if @desk_problem is some(problem) { warnings.push("Changes not loaded: {problem}") }
   if @feed.warning(@desk.policy, @now) is some(warning) { warnings.push(warning) }
-  if (@last_readings.save_failure else @cooling.save_failure) is some(failure) {
+  if @is_folder_replaced {
+    warnings.insert(0, "The desk's folder was moved or replaced: restart to record anything")
+  } else if (@last_readings.save_failure else @cooling.save_failure) is some(failure) {
     warnings.push("Can't save {failure.file}, so don't restart: {failure.problem}")
   }
 

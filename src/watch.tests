@@ -10,7 +10,7 @@ with Fs, Disk, FileInfo, FileControl = FakeDisk.new()
 fn watching(cutting: Int, bank: Int) -> Watch {
   save_desk()
   weather(cutting, bank)
-  open(".", Zone.new_utc())
+  open(DeskFolder("."), Zone.new_utc())
 }
 
 test "the plan follows the readings" {
@@ -50,7 +50,7 @@ test "a work starts at local midnight, with no change to the files" {
   save_desk()
   local = zone.parse_posix("AEST-10") else panic("that's a zone")
   io.append_lines("works.csv", "Tamping,0m,0m100y,2027-03-02,,5\n")
-  var line = open(".", local)
+  var line = open(DeskFolder("."), local)
   _ = tasks.sleep((time.parse("2027-03-01T13:59:59Z") else panic("that's a time")) - Clock.now())
   line.refresh()
   expect not line.outlook.planned.has(speed(20, 0, 100))
@@ -63,7 +63,7 @@ test "a work starts at local midnight, with no change to the files" {
 // The logger empties its file, and then the program is started again.
 fn restarted() -> Watch {
   io.save("readings.csv", "")
-  open(".", Zone.new_utc())
+  open(DeskFolder("."), Zone.new_utc())
 }
 
 test "a restart doesn't make a faulty sensor's last reading fresh" {
@@ -101,7 +101,7 @@ test "reading old lines again after the clock is put back doesn't cool the rail"
   var line = watching(56, 30)
   Clock.ms -= 1h.ms()
   if each(false, true) {
-    line = open(".", Zone.new_utc())
+    line = open(DeskFolder("."), Zone.new_utc())
   } else {
     io.save("readings.csv", "time,sensor,celsius\n" + io.read_text("readings.csv"))
     line.refresh()
@@ -122,7 +122,7 @@ test "a dead sensor isn't fresh again after the clock is put back" with Clock = 
   for _ in 0..8 {
     line.refresh()
     expect line.outlook.sections[0].rail == heat.Temperature { celsius: 50, source: :fallback }
-    expect open(".", Zone.new_utc()).outlook == line.outlook
+    expect open(DeskFolder("."), Zone.new_utc()).outlook == line.outlook
     _ = tasks.sleep(10m)
   }
 }
@@ -145,7 +145,7 @@ test "an old bad line doesn't silence its sensor when it's read again" {
 
 fn Watch.read_again(edit self) {
   if each(false, true) {
-    self = open(".", Zone.new_utc())
+    self = open(DeskFolder("."), Zone.new_utc())
   } else {
     trim_file()
     @refresh()
@@ -186,11 +186,11 @@ test "a hot line from while the screen was closed counts, above a repeated misda
   weather(56, 30)
   is_repeated = each(false, true)
   if is_repeated { io.append_lines("readings.csv", glitch) }
-  expect open(".", Zone.new_utc()).outlook.sections[0].rail
+  expect open(DeskFolder("."), Zone.new_utc()).outlook.sections[0].rail
     == heat.Temperature { celsius: 56, source: if is_repeated { :fallback } else { :measured } }
 
   weather(30, 30)
-  expect open(".", Zone.new_utc()).outlook.planned == []
+  expect open(DeskFolder("."), Zone.new_utc()).outlook.planned == []
 }
 
 test "a hot line above a misdated one counts even if last_readings.csv is lost" {
@@ -199,7 +199,7 @@ test "a hot line above a misdated one counts even if last_readings.csv is lost" 
   line.refresh()
   _ = tasks.sleep(1h)
   io.remove("last_readings.csv")
-  expect open(".", Zone.new_utc()).outlook.sections[0].rail
+  expect open(DeskFolder("."), Zone.new_utc()).outlook.sections[0].rail
     == heat.Temperature { celsius: 56, source: :fallback }
 }
 
@@ -210,7 +210,7 @@ test "a misdated line that's repeated while the screen is closed silences its se
   weather(30, 30)
   line.refresh()
   io.append_lines("readings.csv", glitch)
-  expect open(".", Zone.new_utc()).outlook.planned == [speed(60, 0, 1760)]
+  expect open(DeskFolder("."), Zone.new_utc()).outlook.planned == [speed(60, 0, 1760)]
 }
 
 test "a bad line from before the clock was put back doesn't hide the new readings"
@@ -233,7 +233,7 @@ test "in a folder from before bad lines were saved, an old one silences nothing"
   weather(31, 30)
   line.refresh()
   io.remove("bad_lines.csv")
-  expect open(".", Zone.new_utc()).outlook == line.outlook
+  expect open(DeskFolder("."), Zone.new_utc()).outlook == line.outlook
 }
 
 type Side = sun | shade
@@ -272,7 +272,7 @@ fn Watch.refresh_and_compare(edit self, heard: Map<Side, Heard>) {
 fn compare_with_model(day: [Event], reads_twice: Bool) {
   save_desk()
   io.save("sensors.csv", "name,at\nsun,0m10ch\nshade,0m70ch\n")
-  var line = open(".", Zone.new_utc()), heard = Map<Side, Heard>()
+  var line = open(DeskFolder("."), Zone.new_utc()), heard = Map<Side, Heard>()
   for event in day {
     _ = tasks.sleep(50s)
     match event {
@@ -294,7 +294,7 @@ fn compare_with_model(day: [Event], reads_twice: Bool) {
       :trim_file => trim_file()
       :empty_file => io.save("readings.csv", "")
       :remove_file => io.remove("readings.csv")
-      :restart => line = open(".", Zone.new_utc())
+      :restart => line = open(DeskFolder("."), Zone.new_utc())
     }
 
     line.refresh_and_compare(heard)
@@ -372,7 +372,7 @@ test "a sensor is silent just until it reports after its bad lines, however they
   sim.set_max_delay(0ms)
   save_desk(samples.lone_mill())
   var rng = random.new(seed), heard = Lines {}, file = List<Text>()
-  var line = open(".", Zone.new_utc())
+  var line = open(DeskFolder("."), Zone.new_utc())
   for _ in 0..40 {
     _ = tasks.sleep(20s)
     if rng.below(4) == 0 { file.remove_range(0, rng.below(file.size + 1)) }
@@ -381,7 +381,7 @@ test "a sensor is silent just until it reports after its bad lines, however they
     // Only its place in the file says when an undated line came.
     if not has_undated and rng.below(4) == 0 { rng.shuffle(edit file) }
     io.save("readings.csv", file.join(""))
-    if rng.below(3) == 0 { line = open(".", Zone.new_utc()) } else { line.refresh() }
+    if rng.below(3) == 0 { line = open(DeskFolder("."), Zone.new_utc()) } else { line.refresh() }
 
     expect line.is_silent(line.desk.sensors[0]) == heard.is_silent()
     if heard.recovered_at() is some(at) {
