@@ -1,3 +1,4 @@
+import codec
 import io
 import system { FakeDisk }
 import tasks
@@ -1071,4 +1072,38 @@ test "while the folder is away, no entry is recorded, and all is saved once it's
   expect not operator.wait(1s).contains("restart")
   expect io.read_text("last_readings.csv").contains("31.0")
   expect operator.press("ly").contains("R1 lifted")
+}
+
+// R1 has 18 minutes to wait as the screen is closed, and readings.csv is then emptied.
+fn close_while_waiting() {
+  save_lone_mill()
+  gave("Mill", "56", to: 2)
+  gave("Mill", "30", from: 2)
+  _ = reopened_shift()
+  io.save("readings.csv", "")
+}
+
+test "a wait isn't lost to a changed letter in cooling.dat" {
+  close_while_waiting()
+  io.save("cooling.dat", io.read("cooling.dat").replace("Mill", "Mall"))
+  _ = reopened_shift() catch e {
+    expect "{e}" == "cooling.dat: it's damaged"
+    return
+  }
+
+  panic("it started")
+}
+
+test "a cooling.dat from before it had a checksum opens with its wait" {
+  close_while_waiting()
+  if each(true, false) {
+    saved =
+      "823e7ee4ee6062444d696c6c838422723e679b1eccbee1909f6806a2023315fa9b1930021e3c10e236a16806"
+        + "192c011e3c1e093ea168061e3c1e093ea16806"
+    io.save("cooling.dat", codec.from_hex(saved) else panic("that's hex"))
+  }
+
+  _ = tasks.sleep(1s)
+  var operator = Operator.on(reopened_shift())
+  expect operator.status() == "wait 18min"
 }
