@@ -37,6 +37,18 @@ test "a file that's cut short or unreadable isn't taken for an empty one" {
   expect open(DeskFolder(".")) fails Invalid { file: "cooling.dat", .. }
 }
 
+test "nor is a file with any one byte changed" (flipped: u8) {
+  var line = watching()
+  line.cool_down()
+  saved = io.read(file_name)
+  for at in 0..saved.size {
+    var damaged = copy saved
+    damaged[at] ^= max(flipped, 1)
+    io.save(file_name, damaged)
+    expect open(DeskFolder(".")) fails Invalid { file: "cooling.dat", .. }
+  }
+}
+
 test "a wait that can't be saved still counts, with a warning, and is saved once it can be" {
   var line = watching()
   Fs.denied = [file_name]
