@@ -99,7 +99,8 @@ Holding
 - A row that's in force shows "wait 12min" or "still warm" if some of its yards are held at its
   measure and none needs that much now. It can't be lifted then, even from under a stricter one.
 - The last two hours are saved in cooling.dat whatever the settings are, so a longer wait applies at
-  once. If it can't be saved, or is damaged or missing, that's dealt with as for last_readings.csv.
+  once. If it can't be saved, or is missing, that's dealt with as for last_readings.csv. Any changed
+  byte stops the start, except in a file from before there was a checksum, until that's next saved.
 - A bad line's silence counts as time on the fallback, even if the screen was closed. So does time
   when a stretch had no sensor, unless its mileages have changed since.
 - Where the past is in doubt, a wait is made longer. Closing the screen while a stretch is on the

@@ -1,12 +1,19 @@
 // cooling.dat, which carries each wait across a restart. It isn't a table like the other files,
 // since it can have a hundred temperatures for each sensor, and changes with every reading.
 import bytes
+import crc
 import io
 import ./cooling { Cooling }
 import ./desk { Invalid }
 import ./desk_folder { DeskFolder }
 
 const file_name = "cooling.dat"
+
+// The file has this mark, then a checksum of the rest. One from before there was a checksum starts
+// straight in on a Cooling. No one changed byte can make either start look like the other.
+const mark: [u8; 4] = ['H', 'R', 'W', '1']
+const unchecked_start: [u8; 5] = [0x82, 0x3e, 0x7e, 0xe4, 0xee]
+const header_size = 8
 
 // `past` is frozen because the screen copies its state at each event.
 pub type CoolingFile {
@@ -15,7 +22,7 @@ pub type CoolingFile {
   pub readonly save_failure: Invalid? = none,
 }
 
-claim every past: Cooling { bytes.try_decode<Cooling>(bytes.encode(past)) == past }
+claim every past: Cooling { decode(encode(past)) == past }
 
 // A damaged file is refused, since starting afresh could shorten a wait.
 pub fn open(folder: DeskFolder) -> CoolingFile {
@@ -24,15 +31,14 @@ pub fn open(folder: DeskFolder) -> CoolingFile {
     fail Invalid { file: file_name, problem: "{e.reason}" }
   }
 
-  past = bytes.try_decode<Cooling>(saved)
-    else fail Invalid { file: file_name, problem: "it's damaged" }
+  past = decode(saved) else fail Invalid { file: file_name, problem: "it's damaged" }
   CoolingFile { folder, past: Frozen.of(past) }
 }
 
 // Saves it if it has changed. A save that fails is tried again at the next call.
 pub fn CoolingFile.update(edit self, take past: Cooling) {
   claim @past.value == old past
-  claim before io.save(_, contents) { contents == bytes.encode(old past) }
+  claim before io.save(_, contents) { contents == encode(old past) }
   claim if @save_failure is none {
     io.save returned _ or (old @save_failure is none and @past.value == old @past.value)
   }
@@ -41,8 +47,46 @@ pub fn CoolingFile.update(edit self, take past: Cooling) {
   has_changed = past != @past.value
   @past = Frozen.of(past)
   if is_retry or has_changed {
-    @folder.save("{@folder.path}/{file_name}", bytes.encode(@past.value)) catch e {
+    @folder.save("{@folder.path}/{file_name}", encode(@past.value)) catch e {
       @save_failure = Invalid { file: file_name, problem: "{e.reason}" }
     }
+  }
+}
+
+fn encode(past: Cooling) -> List<u8> { with_checksum(bytes.encode(past)) }
+
+fn decode(saved: [u8]) -> Cooling? { bytes.try_decode<Cooling>(try checked(saved)) }
+
+fn with_checksum(contents: [u8]) -> List<u8> {
+  concat([mark, crc.crc32(0, contents).be_bytes(), contents])
+}
+
+fn checked(saved: [u8]) -> [u8]? {
+  if saved.starts_with(unchecked_start) { return saved }
+
+  contents = try saved.slice(header_size, saved.size)
+  if saved.starts_with(mark) and saved.be32(mark.size) == crc.crc32(0, contents) {
+    contents
+  } else {
+    none
+  }
+}
+
+pub proof fn a_changed_byte_is_refused(
+  contents: [u8],
+  saved: [u8],
+  damaged: [u8],
+  at: Int,
+  byte: u8,
+) {
+  require saved == with_checksum(contents), 0 <= at < saved.size, byte != saved[at]
+  require damaged == saved.with_item_at(at, byte)
+  claim checked(damaged) is none
+
+  if at >= header_size {
+    prove damaged[header_size..] == contents.with_item_at(at - header_size, byte)
+    crc.crc32_shows_change(0, contents, at - header_size, byte)
+  } else {
+    prove damaged[header_size..] == contents
   }
 }
