@@ -27,6 +27,7 @@ pub fn DeskFolder.save(self, file: Path, contents: [u8]) {
 
 fn place_of(path: Path) -> Place {
   folder: Path = "{path}/"
+  real_path = io.real_path(folder)
   stat = io.stat(folder) else fail io.error(folder, :missing)
-  Place { real_path: io.real_path(folder), device: stat.device, inode: stat.inode }
+  Place { real_path, device: stat.device, inode: stat.inode }
 }

@@ -89,6 +89,7 @@ test "it says why it can't start" with scenarios {
     expect run_command("").exit_code == 2
     expect run_command("desk").stderr.contains("no such file or folder")
     write_desk()
+    expect run_command("desk/works.csv").stderr.contains("it isn't a folder")
     expect run_command("desk").stderr.contains("can't use the terminal")
     write_file("desk/works.csv", "")
     result = run_command("desk")
