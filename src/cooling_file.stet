@@ -85,8 +85,8 @@ pub proof fn a_changed_byte_is_refused(
 
   if at >= header_size {
     prove damaged[header_size..] == contents.with_item_at(at - header_size, byte)
+
+    // A changed byte always changes a CRC-32.
     crc.crc32_shows_change(0, contents, at - header_size, byte)
-  } else {
-    prove damaged[header_size..] == contents
   }
 }
