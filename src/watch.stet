@@ -141,8 +141,12 @@ pub fn Watch.refresh(edit self) {
       and history.remembers(last.reading(), @desk.policy, @now)
   }
 
-  // And a sensor that has sent a bad line is fresh only by a reading that's dated later.
+  // Its newest bad line is noted and kept, and it's fresh only by a reading that's dated later.
   claim @last_readings.has_bad_lines(@desk.sensors, @feed.histories)
+  claim every sensor, lines in old @last_readings.bad_lines.value {
+    @feed.histories.get(sensor) is some(history) and history.remembers_bad_line(lines, @now)
+  }
+
   claim every sensor, lines in old @last_readings.bad_lines.value {
     if lines.newest is some(failed_at)
         and failed_at <= @now + 1m
