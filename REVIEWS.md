@@ -1,5 +1,8 @@
 # Reviews
 
+Mended since: bug 2 of the first review, and bugs 1, 2 and 7 of the second, with its sensor that's
+within reach of no stretch. Its bug 6 is now left only for a bad line whose date can't be believed.
+
 ## 2027-01-08, of 81e0363
 
 I ran the built program in a terminal, on the real clock, and found six bugs. None is in `a`.
