@@ -28,7 +28,9 @@ None.
     save can't be undone, rule 7 comes first: nothing is called lifted, and the screen warns that the
     log may differ, and keeps trying.
 16. Late readings never take back a silence that the screen has shown, or its heat.
-17. A reading from before a bad line never ends that line's silence.
+17. A reading from before a bad line never ends that line's silence. That can't cover a rewritten
+    readings.csv that looks just like an old one: a word-for-word repeat of the sensor's last line
+    with no believable date, above the only copy of its last reading.
 
 ## Other rules
 Settled by the owner

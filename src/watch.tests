@@ -330,7 +330,7 @@ data Lines {
 }
 
 // Returns a line of any kind, which may be late, or have been sent before.
-fn Lines.draw(edit self, edit rng: random.Rng, has_undated: Bool) -> Text {
+fn Lines.draw(edit self, edit rng: random.Rng, has_undated: Bool, file: [Text]) -> Text {
   at = Clock.now() - 10s * rng.below(12)
   match rng.below(if has_undated { 8 } else { 6 }) {
     0 => {
@@ -340,9 +340,14 @@ fn Lines.draw(edit self, edit rng: random.Rng, has_undated: Bool) -> Text {
     1 | 2 if rng.choice(@good) is some(earlier) => "{earlier},Mill,30\n"
     6 | 7 => {
       @awaits_new_reading = true
+
+      // Once the file has lost the last reading, a word-for-word repeat of an old line, with that
+      // reading resent below it, would leave the same bytes as if nothing had come.
+      may_repeat = @good.max() is some(newest) and file.has("{newest},Mill,30\n")
+      tag = if may_repeat { "" } else { " at {Clock.now()}" }
       [
-        "noon,Mill,30\n",
-        "9999-01-01T00:00:00Z,Mill,ERR\n",
+        "noon{tag},Mill,30\n",
+        "9999-01-01T00:00:00Z,Mill,ERR{tag}\n",
         "{Clock.now() + 1h},Mill,30\n",
       ][rng.below(3)]
     }
@@ -376,7 +381,7 @@ test "a sensor is silent just until it reports after its bad lines, however they
   for _ in 0..40 {
     _ = tasks.sleep(20s)
     if rng.below(4) == 0 { file.remove_range(0, rng.below(file.size + 1)) }
-    for _ in 0..rng.below(4) { file.push(heard.draw(edit rng, has_undated)) }
+    for _ in 0..rng.below(4) { file.push(heard.draw(edit rng, has_undated, file)) }
 
     // Only its place in the file says when an undated line came.
     if not has_undated and rng.below(4) == 0 { rng.shuffle(edit file) }
