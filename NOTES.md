@@ -22,7 +22,8 @@ None.
 11. No lift leaves a yard with less than it's held at.
 12. Holding never delays, hides or weakens what a yard needs now.
 13. Neither a restart nor losing lines of readings.csv ever shortens a wait. That can't cover a line
-    that the program never saw.
+    that the program never saw. As a known limit, a restart can shorten the wait of a stretch that had
+    no sensor.
 14. `a` lifts nothing without `y`, and nothing that its question didn't name.
 15. What the screen says was lifted is just what the log says, even if a save fails. While a failed
     save can't be undone, rule 7 comes first: nothing is called lifted, and the screen warns that the
@@ -77,13 +78,16 @@ Readings
   dated over a minute ahead. If it has its three cells, its sensor is silent until a good reading
   that's dated later, in whatever order they come, and even if the line is lost. So a bad line that's
   older than the last reading silences nothing, but counts toward a wait until the reading after it.
+  As a known limit, a line that has a stray quote or isn't UTF-8 silences nothing.
 - If a bad line's date is unreadable, or over a minute ahead of the clock, the next new good reading
   ends its silence. Only a sensor's last such line is remembered, so an earlier one that's read again
   after its date silences it from that date.
 - A line that was found to be dated ahead never becomes fresh, or cools the rail, if it's read again
-  after its date. If it's hotter than the last reading, it may then count until the next one.
+  after its date. If it's hotter than the last reading, it may then count until the next one. As a
+  known limit, it does become fresh if it's resent after its date.
 - A silent sensor stays silent until it gives a new good reading. Neither a change to the clock nor
-  a longer `fresh_minutes` brings it back.
+  a longer `fresh_minutes` brings it back. As a known limit, a clock that's put back, with an old
+  readings.csv and a restart, can make it fresh.
 - Of two readings from one sensor for the same moment, the hotter counts.
 - If the desk's clock is put back, a last reading that's now over a minute ahead isn't fresh. It
   counts until its sensor gives a fresh reading, or one that's at least as hot.
