@@ -1,7 +1,6 @@
 import system { FakeDisk }
 import tasks
-import zone { Zone }
-import ./samples { gave, report, save_holding_mill }
+import ./samples { gave, reopened_watch, report, restarted, save_holding_mill }
 import ./watch { Watch }
 
 with Fs, Disk, FileInfo, FileControl = FakeDisk.new()
@@ -9,19 +8,13 @@ with Fs, Disk, FileInfo, FileControl = FakeDisk.new()
 fn watching() -> Watch {
   save_holding_mill()
   gave("Sun", "56")
-  watch.open(DeskFolder("."), Zone.new_utc())
+  reopened_watch()
 }
 
 fn Watch.cool_down(edit self) {
   _ = tasks.sleep(1m)
   report("Sun", "40")
   @refresh()
-}
-
-// The logger empties its file, and then the program is started again.
-fn restarted() -> Watch {
-  io.save("readings.csv", "")
-  watch.open(DeskFolder("."), Zone.new_utc())
 }
 
 test "a file that's cut short or unreadable isn't taken for an empty one" {

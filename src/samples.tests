@@ -8,9 +8,10 @@ import ./logbook
 import ./precaution { Measure, Mph, Precaution }
 import ./readings { History, Reading }
 import ./register { Action, Entry, Register }
+import ./saved_rows
 import ./shift { Shift }
 import ./track { Span, Yards }
-import ./watch
+import ./watch { Watch }
 
 pub fn speed(mph: Mph, from: Yards, to: Yards) -> Precaution {
   Precaution { span: Span { from, to }, measure: :speed(mph) }
@@ -100,8 +101,19 @@ pub fn shift_with(cutting: Int, bank: Int) -> Shift {
 }
 
 // What the program would start with, from the files as they are.
-pub fn reopened_shift() -> Shift {
-  Shift(watch.open(DeskFolder("."), zone.Zone.new_utc()), logbook.open(DeskFolder(".")))
+pub fn reopened_watch() -> Watch { watch.open(DeskFolder("."), zone.Zone.new_utc()) }
+
+pub fn reopened_shift() -> Shift { Shift(reopened_watch(), logbook.open(DeskFolder("."))) }
+
+// The logger empties its file, and then the program is started again.
+pub fn restarted() -> Watch {
+  io.save("readings.csv", "")
+  reopened_watch()
+}
+
+pub fn why_it_cannot_start() -> Text {
+  _ = reopened_shift() catch e { return "{e}" }
+  panic("it started")
 }
 
 // Another desk, whose one stretch has two sensors.
@@ -188,3 +200,10 @@ pub fn log_entry(at: Moment, action: Action, number: Int, subject: Precaution) {
   var log = logbook.open(DeskFolder("."))
   log.record([Entry(at, action, number, subject)])
 }
+
+pub fn logged_lifts() -> List<Entry> {
+  entries = saved_rows.load<Entry>("log.csv", "log.csv") else panic("there's no log")
+  entries.filter(entry => entry.action is :lifted)
+}
+
+pub fn lifted_numbers() -> List<Int> { logged_lifts().map(entry => entry.number) }

@@ -2,9 +2,9 @@ import system { FakeDisk }
 import tasks
 import ./desk_folder { DeskFolder }
 import ./precaution { Measure }
-import ./saved_rows
 import ./samples {
-  log_entry, over_miles, patrol, reopened_shift, report, save_line, shift_with, speed, weather,
+  log_entry, logged_lifts, over_miles, patrol, reopened_shift, report, save_line, shift_with, speed,
+  weather,
 }
 
 with Fs, Disk, FileInfo, FileControl = FakeDisk.new()
@@ -209,17 +209,12 @@ fn Shift.lift_singly(edit self, subjects: [Precaution]) {
   }
 }
 
-fn logged_lifts() -> List<Precaution> {
-  entries = saved_rows.load<Entry>("log.csv", "log.csv") else panic("there's no log")
-  entries.filter(entry => entry.action is :lifted).map(entry => entry.precaution())
-}
-
 // What that would lift, from the files as they are. The log is then put back.
 fn lifted_singly(subjects: [Precaution]) -> List<Precaution> {
   log = io.read_text("log.csv")
   var shift = reopened_shift()
   shift.lift_singly(subjects)
-  lifted = logged_lifts()
+  lifted = logged_lifts().map(entry => entry.precaution())
   io.save("log.csv", log)
   lifted
 }
@@ -248,6 +243,7 @@ test "lifting together does just what lifting singly would, whatever changes bef
   expected = lifted_singly(named)
   shift.handle(:confirm_lift)
   some(:outcome(outcome)) = shift.notice else panic("y said nothing")
-  expect logged_lifts() == expected and outcome.lifted.map(order => order.precaution) == expected
+  expect logged_lifts().map(entry => entry.precaution()) == expected
+  expect outcome.lifted.map(order => order.precaution) == expected
   expect shift.log.register == logbook.open(DeskFolder(".")).register
 }

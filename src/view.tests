@@ -2,36 +2,15 @@ import codec
 import io
 import system { FakeDisk }
 import tasks
-import ./precaution { Measure, Precaution }
+import ./operator { Operator }
+import ./precaution { Precaution }
 import ./samples {
-  change_file, gave, log_entry, over_mill, over_miles, rail_at, reopened_shift, report,
-  save_holding_mill, save_line, save_lone_mill, save_mill, shift_with, speed, weather,
+  change_file, gave, log_entry, lifted_numbers, over_mill, over_miles, rail_at, reopened_shift,
+  report, save_holding_mill, save_line, save_lone_mill, save_mill, speed, weather,
+  why_it_cannot_start,
 }
 
 with Fs, Disk, FileInfo, FileControl = FakeDisk.new()
-
-type Operator { screen: Screen, session: ui.Session }
-
-fn Operator.new(cutting: Int, bank: Int) -> Operator { Operator.on(shift_with(cutting, bank)) }
-
-fn Operator.on(take shift: Shift) -> Operator {
-  var operator = Operator { screen: Screen(shift), session: ui.Session.new((80, 24)) }
-  _ = operator.press("")
-  operator
-}
-
-// Returns the screen's text, with single spaces between its words.
-fn Operator.press(edit self, keys: Str) -> Text {
-  @session.send_keys(keys)
-  frame = @session.render((edit provider) => with ui.View = edit provider { @screen.show() })
-  frame.text().words().list().join(" ")
-}
-
-fn Operator.wait(edit self, duration: Duration) -> Text {
-  _ = tasks.sleep(duration)
-  @session.advance(duration)
-  @press("")
-}
 
 test "a restriction is imposed, falls due for a patrol and is inspected" {
   var operator = Operator(51, 51)
@@ -139,7 +118,7 @@ test "a stretch falls back if one of its sensors has died, or has never reported
   if each(true, false) { report_dead_sun() }
   report("Shade", shade)
 
-  var operator = Operator.on(reopened_shift())
+  var operator = Operator.open()
   expect operator.press("").contains("{shown}? 46/50/54 {needed} FALLBACK")
   expect operator.press("").contains("{needed} 10m0000y–11m0000y IMPOSE NOW")
 }
@@ -148,7 +127,7 @@ test "the fallback holds a restriction until the dead sensor reports, or is take
   save_mill()
   report_dead_sun()
   report("Shade", "44")
-  var operator = Operator.on(reopened_shift())
+  var operator = Operator.open()
   expect operator.press("ily").contains("R1 is still needed")
 
   is_mended = each(true, false)
@@ -161,7 +140,7 @@ test "the fallback holds a restriction until the dead sensor reports, or is take
 test "a projection from the sensor that's left doesn't hide the fallback" {
   save_mill()
   report("Shade", "42")
-  var operator = Operator.on(reopened_shift())
+  var operator = Operator.open()
   _ = operator.wait(10m)
   report("Shade", "44")
   expect operator.wait(1s).contains("53.0? 46/50/54 60 mph FALLBACK, 20 mph in 49min")
@@ -173,7 +152,7 @@ fn inspected_ahead(lead: Duration) -> Operator {
   rail_at("47")
   log_entry(Clock.now() - 10m, :imposed, 1, over_mill(:patrol))
   log_entry(Clock.now() + lead, :inspected, 1, over_mill(:patrol))
-  Operator.on(reopened_shift())
+  Operator.open()
 }
 
 test "an inspection that's dated tomorrow shows CLOCK? until there's a new one" {
@@ -183,7 +162,7 @@ test "an inspection that's dated tomorrow shows CLOCK? until there's a new one" 
   expect screen.contains("1 LATE")
   expect operator.press("p").contains("P1 1:00:00")
 
-  operator = Operator.on(reopened_shift())
+  operator = Operator.open()
   expect not operator.press("").contains(each("CLOCK?", "LATE"))
 }
 
@@ -223,8 +202,7 @@ test "the warning of a missing log stays until an entry is saved" {
 fn cooled_mill(imposed_ago: Duration) -> Operator {
   save_mill()
   rail_at("30")
-  log_entry(Clock.now() - imposed_ago, :imposed, 1, over_mill(:speed(20)))
-  Operator.on(reopened_shift())
+  Operator.open([over_mill(:speed(20))], imposed_ago)
 }
 
 test "what shows LATE or CLOCK? can't be lifted until it's been walked" {
@@ -256,7 +234,7 @@ test "nor can what falls due while the question is open" {
 fn overtaken(from: Str, to: Str) -> Operator {
   save_mill()
   rail_at(from)
-  var operator = Operator.on(reopened_shift())
+  var operator = Operator.open()
   _ = operator.wait(1m)
   rail_at(to)
   for _ in 0..3 { _ = operator.wait(1m) }
@@ -319,22 +297,10 @@ test "a longer interval clears LATE at once, unless it's longer than a patrol's"
   expect screen.contains("R1 19:58") and screen.contains("can lift")
 }
 
-// Opens the screen with this in force over Mill.
-fn holding(measure: Measure, imposed_ago: Duration = 0s) -> Operator {
-  log_entry(Clock.now() - imposed_ago, :imposed, 1, over_mill(measure))
-  Operator.on(reopened_shift())
-}
-
-// Whether the list has just these rows. Mill's own mileages are left out.
-fn Operator.lists(edit self, rows: [Str]) -> Bool {
-  screen = @press("").replace(" 10m0000y–11m0000y", "")
-  @screen.shift.items.size == rows.size and rows.all(row => screen.contains(row))
-}
-
 test "a restriction is held while the rail is within the margin of its limit" {
   save_holding_mill()
   gave("Sun", "52.0")
-  var operator = holding(:speed(20))
+  var operator = Operator.open([over_mill(:speed(20))])
   log = io.read_text("log.csv")
   expect operator.lists(["R1 20 mph still warm"])
   expect operator.press("n").contains("Nothing needs attention")
@@ -349,7 +315,7 @@ test "it can be eased from just under the margin, or just under the limit if the
   has_settings = each(true, false)
   if not has_settings { io.save("policy.json", samples.files().policy) }
   gave("Sun", if has_settings { "51.9" } else { "53.9" })
-  var operator = holding(:speed(20))
+  var operator = Operator.open([over_mill(:speed(20))])
   expect operator.lists(["R1 20 mph in force", "60 mph can ease to"])
 
   _ = operator.press("ni")
@@ -359,7 +325,7 @@ test "it can be eased from just under the margin, or just under the limit if the
 test "the fallback gets no margin" {
   save_holding_mill()
   io.save("sensors.csv", "name,at\n")
-  var operator = holding(:speed(20))
+  var operator = Operator.open([over_mill(:speed(20))])
   expect operator.lists(["R1 20 mph in force", "60 mph can ease to"])
 }
 
@@ -367,7 +333,7 @@ test "disturbed track is held by its own limits" {
   save_holding_mill()
   io.append_lines("works.csv", "Tamping,10m440y,10m880y,2000-01-01,,7\n")
   gave("Sun", "41")
-  var operator = holding(:speed(60))
+  var operator = Operator.open([over_mill(:speed(60))])
   expect operator.lists(["R1 60 mph still warm", "60 mph 10m0440y–10m0880y can ease to"])
 
   _ = operator.press("ni")
@@ -380,7 +346,7 @@ test "what's held is joined to what's needed, and the longer one frees the old a
   io.append_lines("sensors.csv", "Weir,11m880y\n")
   gave("Sun", "49")
   gave("Weir", "50")
-  var operator = holding(:speed(60))
+  var operator = Operator.open([over_mill(:speed(60))])
   expect operator.lists(["60 mph 10m0000y–12m0000y IMPOSE NOW", "R1 60 mph still warm"])
 
   _ = operator.press("i")
@@ -390,7 +356,7 @@ test "what's held is joined to what's needed, and the longer one frees the old a
 test "what's held can't be lifted from under the stricter one that it replaces" {
   save_holding_mill()
   gave("Sun", "49")
-  var operator = holding(:speed(20))
+  var operator = Operator.open([over_mill(:speed(20))])
   expect operator.press("nily").contains("R2 is held, since the rail hasn't stayed cool.")
   expect operator.lists(["R1 20 mph can lift", "R2 60 mph still warm"])
 }
@@ -414,7 +380,7 @@ fn Operator.go_on(edit self, celsius: Str, minutes: Int) {
 
 test "a wait runs from the first cool reading, and its end lifts nothing" {
   save_cooling_mill()
-  var operator = holding(:speed(20))
+  var operator = Operator.open([over_mill(:speed(20))])
   expect operator.lists(["R1 20 mph wait 12min"])
   expect operator.press("n").contains("Nothing needs attention")
   expect operator.press("ly").contains("the rail hasn't stayed cool")
@@ -427,9 +393,9 @@ test "a wait runs from the first cool reading, and its end lifts nothing" {
 
 test "one warm reading starts the wait again, even if its line comes late" {
   save_cooling_mill()
-  var operator = holding(:speed(20))
+  var operator = Operator.open([over_mill(:speed(20))])
   gave("Sun", "52", from: 3, to: 2)
-  if each(true, false) { operator = Operator.on(reopened_shift()) }
+  if each(true, false) { operator = Operator.open() }
   expect operator.wait(1s).contains("wait 18min")
 }
 
@@ -438,7 +404,7 @@ test "only a step that the cooling allows is offered" {
   gave("Sun", "56", to: 25)
   gave("Sun", "49", from: 25, to: 5)
   gave("Sun", "30", from: 5)
-  var operator = holding(:speed(20))
+  var operator = Operator.open([over_mill(:speed(20))])
   expect operator.press("").contains("30.0 46/50/54 – –")
   expect operator.lists(["R1 20 mph in force", "60 mph can ease to"])
 
@@ -451,7 +417,7 @@ test "nothing is held at more than is in force, and new heat is marked at once" 
   save_holding_mill()
   gave("Sun", "56", to: 1)
   gave("Sun", "49", from: 1)
-  var operator = Operator.on(reopened_shift())
+  var operator = Operator.open()
   expect operator.lists(["patrol IMPOSE NOW"])
 
   _ = operator.press("i")
@@ -463,7 +429,7 @@ test "nothing is held at more than is in force, and new heat is marked at once" 
 
 test "what's waiting is patrolled as usual, and y is judged afresh" {
   save_cooling_mill()
-  var operator = holding(:speed(20), imposed_ago: 31m)
+  var operator = Operator.open([over_mill(:speed(20))], ago: 31m)
   expect operator.lists(["R1 20 mph wait 12min"]) and operator.press("").contains("LATE 1:00")
   expect not operator.press("n").contains("Nothing needs attention")
 
@@ -478,7 +444,7 @@ test "what's waiting is patrolled as usual, and y is judged afresh" {
 
 test "a changed wait applies at once" {
   save_cooling_mill()
-  var operator = holding(:speed(20))
+  var operator = Operator.open([over_mill(:speed(20))])
   change_file("policy.json", `"cooling_minutes": 20`, `"cooling_minutes": 5`)
   expect operator.wait(1s).contains("can lift")
 
@@ -494,7 +460,7 @@ test "with a margin but no wait, a sensor whose clock is fast doesn't cause one"
   change_file("policy.json", `"cooling_minutes": 20`, `"cooling_minutes": 0`)
   gave("Sun", "56")
   io.append_lines("readings.csv", "{Clock.now() + 30s},Sun,40\n")
-  var operator = holding(:speed(20))
+  var operator = Operator.open([over_mill(:speed(20))])
   expect operator.lists(["R1 20 mph can lift"])
 }
 
@@ -510,7 +476,7 @@ test "the fallback counts for the time that a sensor's readings don't cover" {
   }
 
   gave("Sun", "30", from: 5)
-  var operator = holding(:speed(60))
+  var operator = Operator.open([over_mill(:speed(60))])
   expect operator.lists(["R1 60 mph wait 15min"])
 }
 
@@ -518,7 +484,7 @@ test "and for a time on the fallback that late lines fill in, with at least a pa
   save_holding_mill()
   change_file("policy.json", `"fallback_c": 53`, `"fallback_c": 30`)
   gave("Sun", "30", to: 30)
-  var operator = holding(:patrol)
+  var operator = Operator.open([over_mill(:patrol)])
   expect operator.lists(["P1 patrol in force"])
 
   gave("Sun", "30", from: 30)
@@ -529,7 +495,7 @@ test "and for a time when the stretch had no sensor" {
   save_holding_mill()
   io.save("sensors.csv", "name,at\n")
   gave("Sun", "30")
-  var operator = holding(:speed(60))
+  var operator = Operator.open([over_mill(:speed(60))])
   io.append_lines("sensors.csv", "Sun,10m10ch\n")
   expect operator.wait(1s).contains("wait 20min")
 
@@ -543,7 +509,7 @@ test "a sensor that's taken out stops counting at once, whether it was hot or si
   gave("Sun", "30")
   if each(true, false) { gave("Shade", "56", to: 1) }
   report("Shade", "30")
-  var operator = holding(:speed(60))
+  var operator = Operator.open([over_mill(:speed(60))])
   expect operator.lists(["R1 60 mph wait 20min"])
 
   change_file("sensors.csv", "Shade,10m30ch\n", "")
@@ -553,13 +519,13 @@ test "a sensor that's taken out stops counting at once, whether it was hot or si
 test "a silent sensor's last reading goes on standing, with the margin" {
   save_holding_mill()
   gave("Sun", "52", to: 30)
-  var operator = holding(:speed(20))
+  var operator = Operator.open([over_mill(:speed(20))])
   expect operator.lists(["R1 20 mph still warm"])
 }
 
 test "a wait carries on across a restart, whatever has become of readings.csv" {
   save_cooling_mill()
-  _ = holding(:speed(each(20, 60)))
+  _ = Operator.open([over_mill(:speed(each(20, 60)))])
   lines = io.read_text("readings.csv").lines()
   match each(0..4) {
     0 => io.save("readings.csv", "")
@@ -568,7 +534,7 @@ test "a wait carries on across a restart, whatever has become of readings.csv" {
     else => io.save("readings.csv", lines.first_items(100).join("\n") + "\n")
   }
 
-  var operator = Operator.on(reopened_shift())
+  var operator = Operator.open()
   expect operator.press("").contains("wait 12min")
 
   operator.go_on("40", 12)
@@ -578,10 +544,10 @@ test "a wait carries on across a restart, whatever has become of readings.csv" {
 test "a wait that's set later still knows what came before a restart" {
   save_cooling_mill()
   io.save("policy.json", samples.files().policy)
-  _ = holding(:speed(20))
+  _ = Operator.open([over_mill(:speed(20))])
   io.save("readings.csv", "")
   samples.add_to_policy(`"cooling_minutes": 30`)
-  var operator = Operator.on(reopened_shift())
+  var operator = Operator.open()
   expect operator.lists(["R1 20 mph wait 22min"])
 }
 
@@ -589,7 +555,7 @@ test "a folder from before there were waits opens, and its last reading counts" 
   save_holding_mill()
   io.save("last_readings.csv", "time,sensor,celsius,is_faulty\n{Clock.now() - 9m},Sun,56.0,false\n")
   gave("Sun", "40", from: 8)
-  var operator = holding(:speed(20))
+  var operator = Operator.open([over_mill(:speed(20))])
   expect operator.lists(["R1 20 mph wait 12min"])
 }
 
@@ -598,22 +564,22 @@ test "a hot line from while the screen was closed counts, though a repeated misd
   gave("Sun", "30")
   glitch = "2106-02-07T06:28:15Z,Sun,0\n"
   io.append_lines("readings.csv", glitch)
-  _ = holding(:speed(20))
+  _ = Operator.open([over_mill(:speed(20))])
 
   _ = tasks.sleep(3m)
   gave("Sun", "56", from: 2, to: 1)
   gave("Sun", "30", from: 1, to: 0)
   io.append_lines("readings.csv", glitch)
   report("Sun", "30")
-  var operator = Operator.on(reopened_shift())
+  var operator = Operator.open()
   expect operator.lists(["R1 20 mph wait 20min"])
 }
 
 test "an old copy of readings.csv doesn't start the wait again" {
   save_cooling_mill()
-  _ = holding(:speed(20))
+  _ = Operator.open([over_mill(:speed(20))])
   io.save("readings.csv", "{Clock.now() - 24h},Sun,60\n")
-  var operator = Operator.on(reopened_shift())
+  var operator = Operator.open()
   expect operator.lists(["R1 20 mph wait 12min"])
 }
 
@@ -621,40 +587,14 @@ fn save_evening(ash: Str = "30", mill: Str = "30", moor: Str = "30") {
   save_line([("Ash", ash), ("Mill", mill), ("Moor", moor)])
 }
 
-// Opens the screen with these in force, numbered from 1.
-fn with_in_force(subjects: [Precaution]) -> Operator {
-  for index, subject in subjects { log_entry(Clock.now(), :imposed, index + 1, subject) }
-  Operator.on(reopened_shift())
-}
-
 // One over each of Ash, Mill and Moor.
 fn evening_rows() -> List<Precaution> {
   [over_miles(:speed(60), 10, 11), over_miles(:speed(20), 12, 13), over_miles(:patrol, 14, 15)]
 }
 
-// The lines inside the dialog's border, with single spaces between their words.
-fn Operator.question(edit self, keys: Str) -> List<Text> {
-  @session.send_keys(keys)
-  frame = @session.render((edit provider) => with ui.View = edit provider { @screen.show() })
-  frame.text()
-    .lines()
-    .filter_map(line => (try line.split_text("│").get(1)).words().list().join(" "))
-}
-
-// The numbers of the rows that the question names.
-fn Operator.asked(edit self, keys: Str) -> Text {
-  @question(keys).filter(line => line.contains("y–")).map(line => "{line.cut(' ').0}").join(" ")
-}
-
-// The number in each of the log's lifts.
-fn logged_lifts() -> Text {
-  log = io.read_text("log.csv")
-  log.lines().filter_map(line => "{(try line.cut_text(",lifted,").1).cut(',').0}").join(" ")
-}
-
 test "a asks about all that can be lifted, and y lifts it" {
   save_evening()
-  var operator = with_in_force(evening_rows())
+  var operator = Operator.open(evening_rows())
   log = io.read_text("log.csv")
   expect operator.asked("a") == "R1 R2 P3" and io.read_text("log.csv") == log
 
@@ -668,7 +608,7 @@ test "a asks about all that can be lifted, and y lifts it" {
       "{now},lifted,3,14m0000y,15m0000y,patrol",
     ]
 
-  if each(true, false) { operator = Operator.on(reopened_shift()) }
+  if each(true, false) { operator = Operator.open() }
   expect operator.question("a").is_empty()
   expect operator.press("").contains("Nothing can be lifted.")
   expect operator.press("").contains("0 in force")
@@ -676,7 +616,7 @@ test "a asks about all that can be lifted, and y lifts it" {
 
 test "a works from either list, and only y confirms it" {
   save_evening()
-  var operator = with_in_force(evening_rows())
+  var operator = Operator.open(evening_rows())
   log = io.read_text("log.csv")
   expect operator.asked(each("a", "\ta", "yaal\r ")) == "R1 R2 P3"
   expect operator.question(each("n", "\x1b")).is_empty()
@@ -685,7 +625,7 @@ test "a works from either list, and only y confirms it" {
 
 test "a leaves what's needed or held alone, even if it's selected" {
   save_evening(mill: "55", moor: "45")
-  var operator = with_in_force(evening_rows())
+  var operator = Operator.open(evening_rows())
   expect operator.press("\x1b[B").contains("› R2")
   expect operator.asked("a") == "R1"
   expect operator.press("y").contains("R1 lifted.") and operator.press("").contains("› R2")
@@ -701,7 +641,7 @@ test "a leaves what's overdue until it's been walked" {
     log_entry(Clock.now() - if index == 1 { 31m } else { 0s }, :imposed, index + 1, subject)
   }
 
-  var operator = Operator.on(reopened_shift())
+  var operator = Operator.open()
   expect operator.asked("a") == "R1 P3"
   expect operator.press("y").contains("R1 and P3 lifted.")
   expect operator.lists(["R2 20 mph 12m0000y–13m0000y walk first"])
@@ -711,23 +651,23 @@ test "a leaves what's overdue until it's been walked" {
 
 test "a names rows that lie inside each other in the list's order" {
   save_evening()
-  var operator = with_in_force([
+  var operator = Operator.open([
     over_miles(:speed(60), 10, 13),
     over_miles(:speed(20), 12, 13),
     over_miles(:patrol, 10, 15),
   ])
   expect operator.asked("a") == "P3 R1 R2"
-  expect operator.press("y").contains("P3, R1 and R2 lifted.") and logged_lifts() == "3 1 2"
+  expect operator.press("y").contains("P3, R1 and R2 lifted.") and lifted_numbers() == [3, 1, 2]
 }
 
 test "the question marks what was never inspected, and what has yards in no stretch" {
   save_evening()
   var rows = evening_rows()
   rows[0] = speed(60, 17_600, 19_460)
-  _ = with_in_force(rows)
+  _ = Operator.open(rows)
   for index in [0, 2] { log_entry(Clock.now(), :inspected, index + 1, rows[index]) }
 
-  var operator = Operator.on(reopened_shift())
+  var operator = Operator.open()
   expect operator.question("a") == [
     "R1 60 mph 10m0000y–11m0100y 100 yards in no stretch",
     "R2 20 mph 12m0000y–13m0000y never inspected",
@@ -743,7 +683,7 @@ test "the longest question fits at 80 by 24, and so does its longest answer" {
   save_evening(ash: "51")
   far_away = List.filled_by(9, index => over_miles(:speed(125), 1000 + index, 9000))
   var operator =
-    with_in_force([over_miles(:speed(20), 10, 11), over_miles(:speed(60), 10, 13)] + far_away)
+    Operator.open([over_miles(:speed(20), 10, 11), over_miles(:speed(60), 10, 13)] + far_away)
   question = operator.question("a").join(" ")
   expect operator.asked("") == "R2 R3 R4 R5 R6 R7 R8 R9"
   expect question.count("never inspected") == 8 and question.count("yards in no stretch") == 8
@@ -761,7 +701,7 @@ test "a takes eight rows at a time, and says how many are left" {
   names = List.filled_by(10, index => "S{index}")
   save_line(names.map(name => (name[..], "30"[..])))
   var operator =
-    with_in_force(List.filled_by(10, index => over_miles(:patrol, 10 + 2 * index, 11 + 2 * index)))
+    Operator.open(List.filled_by(10, index => over_miles(:patrol, 10 + 2 * index, 11 + 2 * index)))
   expect operator.asked("a") == "P1 P2 P3 P4 P5 P6 P7 P8"
   expect operator.question("").has("2 more are left for another a.")
   expect operator.press("y").contains("P1, P2, P3, P4, P5, P6, P7 and P8 lifted.")
@@ -770,21 +710,21 @@ test "a takes eight rows at a time, and says how many are left" {
 
 test "of two rows that cover for each other, a offers only the first" {
   save_evening(ash: each("51", "49"))  // Ash needs 60 mph, or is held at it.
-  var operator = with_in_force([over_miles(:speed(20), 10, 11), over_miles(:speed(60), 10, 13)])
+  var operator = Operator.open([over_miles(:speed(20), 10, 11), over_miles(:speed(60), 10, 13)])
   expect operator.press("").count("can lift") == 2
   expect operator.asked("a") == "R2"
   expect operator.press("").contains("1 more is marked \"can lift\", but will be needed")
-  expect operator.press("y").contains("R2 lifted.") and logged_lifts() == "2"
+  expect operator.press("y").contains("R2 lifted.") and lifted_numbers() == [2]
   expect operator.press("a").contains("Nothing can be lifted.")
 }
 
 test "if they come to cover for each other while the question is open, y lifts only the first" {
   save_evening()
-  var operator = with_in_force([over_miles(:speed(20), 10, 11), over_miles(:speed(60), 10, 13)])
+  var operator = Operator.open([over_miles(:speed(20), 10, 11), over_miles(:speed(60), 10, 13)])
   expect operator.asked("a") == "R2 R1"
   report("Ash", each("51", "49"))
   expect operator.press("y").contains("R2 lifted. R1 STILL IN FORCE. R1 is still needed")
-  expect logged_lifts() == "2"
+  expect lifted_numbers() == [2]
 }
 
 test "y keeps a row that can no longer be lifted, and says why" {
@@ -793,31 +733,31 @@ test "y keeps a row that can no longer be lifted, and says why" {
     log_entry(Clock.now() - if index == 1 { 29m } else { 0s }, :imposed, index + 1, subject)
   }
 
-  var operator = Operator.on(reopened_shift())
+  var operator = Operator.open()
   expect operator.asked("a") == "R1 R2 P3"
   (celsius, delay, reason) =
     each(("55", 1s, "still needed"), ("53", 1s, "held"), ("30", 1m, "overdue"))
   report("Mill", celsius)
   if each(true, false) { _ = operator.wait(delay) } else { _ = tasks.sleep(delay) }
   expect operator.press("y").contains("R1 and P3 lifted. R2 STILL IN FORCE. R2 is {reason}")
-  expect logged_lifts() == "1 3"
+  expect lifted_numbers() == [1, 3]
 }
 
 test "y keeps a row that's come to be needed, even from under a stricter one" {
   save_evening()
   log_entry(Clock.now(), :imposed, 1, over_miles(:speed(60), 10, 11))
   log_entry(Clock.now() - 31m, :imposed, 2, over_miles(:speed(20), 10, 11))
-  var operator = Operator.on(reopened_shift())
+  var operator = Operator.open()
   expect operator.asked("a") == "R1"
   report("Ash", "51")
   screen = operator.press("y")
   expect screen.contains("R1 STILL IN FORCE. R1 is still needed") and not screen.contains("lifted")
-  expect logged_lifts() == ""
+  expect lifted_numbers() == []
 }
 
 test "y doesn't lift a row that became free while the question was open" {
   save_evening(moor: "45")
-  var operator = with_in_force(evening_rows())
+  var operator = Operator.open(evening_rows())
   expect operator.asked("a") == "R1 R2"
   change_file("policy.json", `"cooling_margin_c": 2`, `"cooling_margin_c": 0`)
   _ = operator.wait(1s)
@@ -827,33 +767,33 @@ test "y doesn't lift a row that became free while the question was open" {
 
 test "a lifts nothing while the desk's files have a mistake" {
   save_evening()
-  var operator = with_in_force(evening_rows())
+  var operator = Operator.open(evening_rows())
   expect operator.asked("a") == "R1 R2 P3"
   io.save("works.csv", "")
   screen = operator.press("y")
   expect screen.contains("R1, R2 and P3 STILL IN FORCE.") and screen.count("Mend works.csv") == 1
   expect operator.question("a").is_empty() and operator.press("").contains("Mend works.csv")
-  expect logged_lifts() == ""
+  expect lifted_numbers() == []
 }
 
 test "if the log can't be saved, a lifts none of them" {
   save_evening()
-  var operator = with_in_force(evening_rows())
+  var operator = Operator.open(evening_rows())
   Fs.free_bytes = 0
   screen = operator.press("ay")
   expect screen.contains("R1, R2 and P3 STILL IN FORCE. NOT RECORDED.")
-  expect agrees_with_log(screen) and logged_lifts() == "" and not screen.contains(log_warning)
+  expect agrees_with_log(screen) and lifted_numbers() == [] and not screen.contains(log_warning)
 
   Fs.free_bytes = 100_000
-  expect operator.press("ay").contains("R1, R2 and P3 lifted.") and logged_lifts() == "1 2 3"
+  expect operator.press("ay").contains("R1, R2 and P3 lifted.") and lifted_numbers() == [1, 2, 3]
 }
 
 // Whether the screen says that just what the log has was lifted, of the evening's three rows.
 fn agrees_with_log(screen: Str) -> Bool {
-  match logged_lifts() {
-    "" => not screen.contains("lifted") and screen.contains("3 in force")
-    "1" => screen.contains("R1 lifted:") and screen.contains("2 in force")
-    "1 2 3" => screen.contains("R1, R2 and P3 lifted.") and screen.contains("0 in force")
+  match lifted_numbers() {
+    [] => not screen.contains("lifted") and screen.contains("3 in force")
+    [1] => screen.contains("R1 lifted:") and screen.contains("2 in force")
+    [1, 2, 3] => screen.contains("R1, R2 and P3 lifted.") and screen.contains("0 in force")
     else => false
   }
 }
@@ -862,7 +802,7 @@ const log_warning = "log.csv may show a lift that wasn't recorded"
 
 test "the screen and the log agree on a lift, whichever call to the disk fails" {
   save_evening()
-  var operator = with_in_force(evening_rows())
+  var operator = Operator.open(evening_rows())
   _ = operator.press(each("a", "l"))
   Fs.failing_calls = [each(0..50)]
   screen = operator.press("y")
@@ -872,11 +812,13 @@ test "the screen and the log agree on a lift, whichever call to the disk fails" 
 
 test "if a failed save can't be undone, the screen warns until it has been" {
   save_evening()
-  var operator = with_in_force(evening_rows())
+  var operator = Operator.open(evening_rows())
   _ = operator.press(each("a", "l"))
   Fs.syncs_before_failure = 1  // The new file is synced, but its name isn't.
   screen = operator.press("y")
-  expect screen.contains("NOT RECORDED") and screen.contains("3 in force") and logged_lifts() != ""
+  expect screen.contains("NOT RECORDED")
+    and screen.contains("3 in force")
+    and lifted_numbers() != []
   expect screen.contains(log_warning) and operator.wait(1s).contains(log_warning)
 
   Fs.syncs_before_failure = none
@@ -891,12 +833,6 @@ test "the line of keys fits at 80 columns" {
     .ends_with("n next i impose p patrolled l lift a lift all tab list + in - out q quit")
 }
 
-// R1's status, as the list shows it.
-fn Operator.status(edit self) -> Text {
-  row = @press("").cut_text("mph 12m0000y–13m0000y ").1 else panic("Mill has no row")
-  "{row.cut_text(" 08:59").0}"
-}
-
 fn save_cool_mill_and_hot_sun() {
   save_lone_mill()
   gave("Mill", "30")
@@ -906,12 +842,7 @@ fn save_cool_mill_and_hot_sun() {
 test "a sensor that's within reach of no stretch stops the start" {
   save_cool_mill_and_hot_sun()
   io.append_lines("sensors.csv", "Sun,{each("112m880y", "13m221y", "11m1539y")}\n")
-  _ = reopened_shift() catch e {
-    expect "{e}" == "sensors.csv: Sun isn't near any stretch"
-    return
-  }
-
-  panic("it started")
+  expect why_it_cannot_start() == "sensors.csv: Sun isn't near any stretch"
 }
 
 test "one at the edge of the reach counts, and one that isn't listed doesn't" {
@@ -919,17 +850,17 @@ test "one at the edge of the reach counts, and one that isn't listed doesn't" {
   (row, status) =
     each(("Sun,13m220y\n", "in force"), ("Sun,11m1540y\n", "in force"), ("", "can lift"))
   io.save("sensors.csv", samples.lone_mill().sensors + row)
-  var operator = Operator.on(reopened_shift())
+  var operator = Operator.open()
   expect operator.status() == status
 }
 
 test "a stray sensor that's added later is named, and nothing is lifted until it's taken out" {
   save_cool_mill_and_hot_sun()
-  var operator = Operator.on(reopened_shift())
+  var operator = Operator.open()
   name = each("Sun", "Wexcombeviaductnorth")
   io.append_lines("sensors.csv", "{name},112m880y\n")
   expect operator.wait(1s).contains("sensors.csv: {name} isn't near any stretch")
-  expect operator.press(each("ly", "ay")).contains("Mend sensors.csv") and logged_lifts() == ""
+  expect operator.press(each("ly", "ay")).contains("Mend sensors.csv") and lifted_numbers() == []
 
   change_file("sensors.csv", "{name},112m880y\n", "")
   expect not operator.wait(1s).contains("Changes not loaded")
@@ -946,26 +877,26 @@ test "a backlog doesn't take back the time that a silent sensor's last reading w
   _ = tasks.sleep(each(0s, 30s))
   save_lone_mill()
   gave("Mill", "56", to: 29)
-  var operator = Operator.on(reopened_shift())
+  var operator = Operator.open()
   expect operator.press("").contains("56.0?")
 
   backlog: List<(Duration, Str)> = List.filled_by(30, minutes => (1m * minutes, "30"))
   mill_sends(if each(true, false) { backlog.reversed() } else { backlog })
-  if each(false, true) { operator = Operator.on(reopened_shift()) }
+  if each(false, true) { operator = Operator.open() }
   screen = operator.wait(1s)
   expect screen.contains("30.0 46/50/54 – –") and not screen.contains("can ease to")
   expect operator.status() == "wait 20min"
 
   _ = operator.wait(9m)
   mill_sends([(0s, "30")])
-  operator = Operator.on(reopened_shift())
+  operator = Operator.open()
   expect operator.status() == "wait 11min"
 }
 
 test "lines that come while their sensor is fresh go by their dates" {
   save_lone_mill()
   gave("Mill", "56", to: 4)
-  var operator = Operator.on(reopened_shift())
+  var operator = Operator.open()
   gave("Mill", "30", from: 4)
   expect operator.wait(1s).contains("wait 16min")
 }
@@ -977,7 +908,7 @@ test "so does the time when the screen was closed, from the end of its last minu
   _ = reopened_shift()
   _ = tasks.sleep(5m)
   gave("Mill", "30", from: 34)
-  var operator = Operator.on(reopened_shift())
+  var operator = Operator.open()
   expect operator.status() == "wait 16min"
 }
 
@@ -985,7 +916,7 @@ test "so does the time when the screen was closed, from the end of its last minu
 fn before_bad_line() -> Operator {
   save_lone_mill(60)
   gave("Mill", "30", to: 1)
-  Operator.on(reopened_shift())
+  Operator.open()
 }
 
 fn Operator.shows_silence(edit self) -> Bool {
@@ -1001,7 +932,7 @@ test "a bad line's silence lasts until a reading that's dated later, even once t
   expect operator.shows_silence()
 
   io.save("readings.csv", "{Clock.now() - 36s},Mill,30\n")
-  operator = Operator.on(reopened_shift())
+  operator = Operator.open()
   expect operator.shows_silence()
 
   mill_sends([(0s, "30")])
@@ -1013,7 +944,7 @@ test "that holds of a sensor whose first line is bad" {
   mill_sends([(5s, "ERR")])
   _ = reopened_shift()
   io.save("readings.csv", "{Clock.now() - 35s},Mill,30\n")
-  var operator = Operator.on(reopened_shift())
+  var operator = Operator.open()
   expect operator.shows_silence()
 }
 
@@ -1024,18 +955,18 @@ test "a reading that's resent, or in a file that's newest first, ends no bad lin
   is_resent = each(true, false)
   rewritten = if is_resent { lines + [bad] + lines.last_items(1) } else { [bad] + lines.reversed() }
   io.save("readings.csv", rewritten.join(""))
-  if each(true, false) { operator = Operator.on(reopened_shift()) }
+  if each(true, false) { operator = Operator.open() }
   expect operator.shows_silence()
 }
 
 test "a bad line that comes late silences nothing, but counts as the fallback until the next" {
   var operator = before_bad_line()
   mill_sends([(330s, "ERR")])
-  if each(true, false) { operator = Operator.on(reopened_shift()) }
+  if each(true, false) { operator = Operator.open() }
   expect operator.wait(1s).contains("30.0 46/50/54 – –") and operator.status() == "wait 15min"
 
   io.save("readings.csv", "")
-  operator = Operator.on(reopened_shift())
+  operator = Operator.open()
   expect operator.status() == "wait 15min"
 }
 
@@ -1043,7 +974,7 @@ test "the next new reading ends the silence of a line whose date can't be believ
   var operator = before_bad_line()
   date = each("9999-01-01T00:00:00Z", "noon", "{Clock.now() + 61s}")
   io.append_lines("readings.csv", "{date},Mill,ERR\n")
-  operator = Operator.on(reopened_shift())
+  operator = Operator.open()
   expect operator.shows_silence()
 
   mill_sends([(0s, "30")])
@@ -1051,13 +982,13 @@ test "the next new reading ends the silence of a line whose date can't be believ
 
   // It's no different when it's read again, even after its date.
   _ = tasks.sleep(2m)
-  operator = Operator.on(reopened_shift())
+  operator = Operator.open()
   expect operator.status() == "wait 18min"
 }
 
 test "while the folder is away, no entry is recorded, and all is saved once it's back" {
   save_cool_mill_and_hot_sun()
-  var operator = Operator.on(reopened_shift())
+  var operator = Operator.open()
   log = io.read_text("log.csv")
 
   // The screen was opened on ".", which goes with the folder.
@@ -1086,12 +1017,7 @@ fn close_while_waiting() {
 test "a wait isn't lost to a changed letter in cooling.dat" {
   close_while_waiting()
   io.save("cooling.dat", io.read("cooling.dat").replace("Mill", "Mall"))
-  _ = reopened_shift() catch e {
-    expect "{e}" == "cooling.dat: it's damaged"
-    return
-  }
-
-  panic("it started")
+  expect why_it_cannot_start() == "cooling.dat: it's damaged"
 }
 
 test "a cooling.dat from before it had a checksum opens with its wait" {
@@ -1104,6 +1030,6 @@ test "a cooling.dat from before it had a checksum opens with its wait" {
   }
 
   _ = tasks.sleep(1s)
-  var operator = Operator.on(reopened_shift())
+  var operator = Operator.open()
   expect operator.status() == "wait 18min"
 }

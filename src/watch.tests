@@ -3,14 +3,14 @@ import random
 import sim
 import system { FakeDisk }
 import tasks
-import ./samples { patrol, report, save_desk, speed, weather }
+import ./samples { patrol, reopened_watch, report, restarted, save_desk, speed, weather }
 
 with Fs, Disk, FileInfo, FileControl = FakeDisk.new()
 
 fn watching(cutting: Int, bank: Int) -> Watch {
   save_desk()
   weather(cutting, bank)
-  open(DeskFolder("."), Zone.new_utc())
+  reopened_watch()
 }
 
 test "the plan follows the readings" {
@@ -60,12 +60,6 @@ test "a work starts at local midnight, with no change to the files" {
   expect line.outlook.planned.has(speed(20, 0, 100))
 }
 
-// The logger empties its file, and then the program is started again.
-fn restarted() -> Watch {
-  io.save("readings.csv", "")
-  open(DeskFolder("."), Zone.new_utc())
-}
-
 test "a restart doesn't make a faulty sensor's last reading fresh" {
   var line = watching(30, 30)
   report("C", "-127")
@@ -101,7 +95,7 @@ test "reading old lines again after the clock is put back doesn't cool the rail"
   var line = watching(56, 30)
   Clock.ms -= 1h.ms()
   if each(false, true) {
-    line = open(DeskFolder("."), Zone.new_utc())
+    line = reopened_watch()
   } else {
     io.save("readings.csv", "time,sensor,celsius\n" + io.read_text("readings.csv"))
     line.refresh()
@@ -122,7 +116,7 @@ test "a dead sensor isn't fresh again after the clock is put back" with Clock = 
   for _ in 0..8 {
     line.refresh()
     expect line.outlook.sections[0].rail == heat.Temperature { celsius: 50, source: :fallback }
-    expect open(DeskFolder("."), Zone.new_utc()).outlook == line.outlook
+    expect reopened_watch().outlook == line.outlook
     _ = tasks.sleep(10m)
   }
 }
@@ -145,7 +139,7 @@ test "an old bad line doesn't silence its sensor when it's read again" {
 
 fn Watch.read_again(edit self) {
   if each(false, true) {
-    self = open(DeskFolder("."), Zone.new_utc())
+    self = reopened_watch()
   } else {
     trim_file()
     @refresh()
@@ -186,11 +180,11 @@ test "a hot line from while the screen was closed counts, above a repeated misda
   weather(56, 30)
   is_repeated = each(false, true)
   if is_repeated { io.append_lines("readings.csv", glitch) }
-  expect open(DeskFolder("."), Zone.new_utc()).outlook.sections[0].rail
+  expect reopened_watch().outlook.sections[0].rail
     == heat.Temperature { celsius: 56, source: if is_repeated { :fallback } else { :measured } }
 
   weather(30, 30)
-  expect open(DeskFolder("."), Zone.new_utc()).outlook.planned == []
+  expect reopened_watch().outlook.planned == []
 }
 
 test "a hot line above a misdated one counts even if last_readings.csv is lost" {
@@ -199,7 +193,7 @@ test "a hot line above a misdated one counts even if last_readings.csv is lost" 
   line.refresh()
   _ = tasks.sleep(1h)
   io.remove("last_readings.csv")
-  expect open(DeskFolder("."), Zone.new_utc()).outlook.sections[0].rail
+  expect reopened_watch().outlook.sections[0].rail
     == heat.Temperature { celsius: 56, source: :fallback }
 }
 
@@ -210,7 +204,7 @@ test "a misdated line that's repeated while the screen is closed silences its se
   weather(30, 30)
   line.refresh()
   io.append_lines("readings.csv", glitch)
-  expect open(DeskFolder("."), Zone.new_utc()).outlook.planned == [speed(60, 0, 1760)]
+  expect reopened_watch().outlook.planned == [speed(60, 0, 1760)]
 }
 
 test "a bad line from before the clock was put back doesn't hide the new readings"
@@ -233,7 +227,7 @@ test "in a folder from before bad lines were saved, an old one silences nothing"
   weather(31, 30)
   line.refresh()
   io.remove("bad_lines.csv")
-  expect open(DeskFolder("."), Zone.new_utc()).outlook == line.outlook
+  expect reopened_watch().outlook == line.outlook
 }
 
 type Side = sun | shade
@@ -272,7 +266,7 @@ fn Watch.refresh_and_compare(edit self, heard: Map<Side, Heard>) {
 fn compare_with_model(day: [Event], reads_twice: Bool) {
   save_desk()
   io.save("sensors.csv", "name,at\nsun,0m10ch\nshade,0m70ch\n")
-  var line = open(DeskFolder("."), Zone.new_utc()), heard = Map<Side, Heard>()
+  var line = reopened_watch(), heard = Map<Side, Heard>()
   for event in day {
     _ = tasks.sleep(50s)
     match event {
@@ -294,7 +288,7 @@ fn compare_with_model(day: [Event], reads_twice: Bool) {
       :trim_file => trim_file()
       :empty_file => io.save("readings.csv", "")
       :remove_file => io.remove("readings.csv")
-      :restart => line = open(DeskFolder("."), Zone.new_utc())
+      :restart => line = reopened_watch()
     }
 
     line.refresh_and_compare(heard)
@@ -377,7 +371,7 @@ test "a sensor is silent just until it reports after its bad lines, however they
   sim.set_max_delay(0ms)
   save_desk(samples.lone_mill())
   var rng = random.new(seed), heard = Lines {}, file = List<Text>()
-  var line = open(DeskFolder("."), Zone.new_utc())
+  var line = reopened_watch()
   for _ in 0..40 {
     _ = tasks.sleep(20s)
     if rng.below(4) == 0 { file.remove_range(0, rng.below(file.size + 1)) }
@@ -386,7 +380,7 @@ test "a sensor is silent just until it reports after its bad lines, however they
     // Only its place in the file says when an undated line came.
     if not has_undated and rng.below(4) == 0 { rng.shuffle(edit file) }
     io.save("readings.csv", file.join(""))
-    if rng.below(3) == 0 { line = open(DeskFolder("."), Zone.new_utc()) } else { line.refresh() }
+    if rng.below(3) == 0 { line = reopened_watch() } else { line.refresh() }
 
     expect line.is_silent(line.desk.sensors[0]) == heard.is_silent()
     if heard.recovered_at() is some(at) {
