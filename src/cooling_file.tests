@@ -1,19 +1,20 @@
 import system { FakeDisk }
 import tasks
-import ./samples { gave, reopened_watch, report, restarted, save_holding_mill }
+import ./mill { over_mill, save_mill }
+import ./samples { gave, reopened_watch, report, restarted }
 import ./watch { Watch }
 
 with Fs, Disk, FileInfo, FileControl = FakeDisk.new()
 
 fn watching() -> Watch {
-  save_holding_mill()
-  gave("Sun", "56")
+  save_mill()
+  gave("Mill", "56")
   reopened_watch()
 }
 
 fn Watch.cool_down(edit self) {
   _ = tasks.sleep(1m)
-  report("Sun", "40")
+  report("Mill", "40")
   @refresh()
 }
 
@@ -56,7 +57,7 @@ test "a wait that can't be saved still counts, with a warning, and is saved once
 test "nothing is written between readings, except once a minute while a sensor is silent" {
   var line = watching()
   is_silent = each(false, true)
-  if is_silent { report("Sun", "-127") }
+  if is_silent { report("Mill", "-127") }
   line.refresh()
 
   var saves = 0
@@ -73,8 +74,8 @@ test "nothing is written between readings, except once a minute while a sensor i
 test "a power cut at any point of the saves doesn't shorten the wait" {
   var line = watching()
   _ = tasks.sleep(1m)
-  (crawl, ends) = (samples.over_mill(:speed(20)), Clock.now() + 20m)
-  report("Sun", "40")
+  (crawl, ends) = (over_mill(:speed(20)), Clock.now() + 20m)
+  report("Mill", "40")
   Disk.power_loss_after = each(0..16)
   line.refresh()
   Disk.restart(each(0..10))

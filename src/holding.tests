@@ -5,9 +5,8 @@ import random
 import sim
 import system { FakeDisk }
 import tasks
-import ./samples {
-  change_file, gave, log_entry, over_mill, reopened_shift, report, save_lone_mill, save_mill,
-}
+import ./mill { Mill, over_mill, save_mill, save_policy, save_sensors, sun_and_shade }
+import ./samples { gave, log_entry, reopened_shift, report }
 import ./shift { Shift }
 
 with Fs, Disk, FileInfo, FileControl = FakeDisk.new()
@@ -97,13 +96,12 @@ fn Model.next_minute(
 }
 
 fn Model.change_policy(edit self, edit rng: random.Rng) {
-  before = @settings()
   (@margin, @wait) = ([0, 2, 5][rng.below(3)], [0, 2, 5, 20, 120][rng.below(5)])
-  change_file("policy.json", before, @settings())
+  save_policy(@mill())
 }
 
-fn Model.settings(self) -> Text {
-  "\"cooling_margin_c\": {@margin}, \"cooling_minutes\": {@wait}"
+fn Model.mill(self) -> Mill {
+  Mill { sensors: sun_and_shade, fallback: 53, fresh_minutes: 3, margin: @margin, wait: @wait }
 }
 
 // The logger loses the top of its file, or all of it. With `is_rough`, it may lose any lines.
@@ -138,8 +136,7 @@ test "no restart, and no loss of lines, shortens a wait" (seed: u64, is_rough: B
   sim.set_max_delay(0ms)
   _ = tasks.sleep(Clock.now().round_up(1m) - Clock.now())
   var rng = random.new(seed), model = Model { minutes: List.filled(121, [Heard {}, Heard {}]) }
-  save_mill()
-  change_file("policy.json", `"fresh_minutes": 15`, "\"fresh_minutes\": 3, {model.settings()}")
+  save_mill(model.mill())
   io.save("readings.csv", "")
   in_force = 1 + rng.below(3)
   log_entry(Clock.now(), :imposed, 1, over_mill(measures[in_force - 1]))
@@ -184,8 +181,8 @@ fn send_some(edit rng: random.Rng, edit unsent: List<Text>) {
 
 test "no late lines take back a silence that was shown, or its heat" (seed: u64) {
   sim.set_max_delay(0ms)
-  save_lone_mill()
-  change_file("policy.json", `"fresh_minutes": 10`, `"fresh_minutes": 2`)
+  save_mill(Mill { fresh_minutes: 2 })
+  log_entry(Clock.now() - 1m, :imposed, 1, over_mill(:speed(20)))
   gave("Mill", "56", from: 0)
   var rng = random.new(seed), shift = reopened_shift(), seen = List<Shown>(), unsent = List<Text>()
   for _ in 0..40 {
@@ -197,12 +194,12 @@ test "no late lines take back a silence that was shown, or its heat" (seed: u64)
     // The sensor may be out of sensors.csv as its lines come, or the screen may be closed.
     is_taken_out = rng.below(8) == 0
     if is_taken_out {
-      io.save("sensors.csv", "name,at\n")
+      save_sensors([])
       shift.handle(:refresh)
     }
 
     if rng.below(5) == 0 { send_some(edit rng, edit unsent) }
-    if is_taken_out { io.save("sensors.csv", samples.lone_mill().sensors) }
+    if is_taken_out { save_sensors(Mill {}.sensors) }
     if rng.below(4) == 0 { shift = reopened_shift() } else { shift.handle(:refresh) }
     if rng.below(8) == 0 { lose_lines(edit rng, true) }
 

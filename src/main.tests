@@ -6,14 +6,16 @@ import extra/tui
 import server/scenarios {
   HostProcess, becomes_true, read_file_bytes, remove_file, run_command, start_command, write_file,
 }
+import ./desk
+import ./mill { Mill, stretch_row, sun_and_shade, without_holding }
 import ./samples { files }
 
-// With no readings, the fallback calls for a 60 and a patrol.
-fn write_desk() {
-  write_file("desk/policy.json", files().policy)
-  write_file("desk/stretches.csv", files().stretches)
-  write_file("desk/works.csv", files().works)
-  write_file("desk/sensors.csv", files().sensors)
+// With no readings, the test line's fallback calls for a 60 and a patrol.
+fn write_desk(saved: desk.Files = files()) {
+  write_file("desk/policy.json", saved.policy)
+  write_file("desk/stretches.csv", saved.stretches)
+  write_file("desk/works.csv", saved.works)
+  write_file("desk/sensors.csv", saved.sensors)
 }
 
 fn screen_text(app: HostProcess) -> Text {
@@ -52,10 +54,7 @@ test "a restriction outlasts a crash and the heat, until it's lifted" with scena
 
 test "a silent sensor's last reading outlasts its file and a restart" with scenarios {
   scenarios.run(main, autostart: false, () => {
-    write_desk()
-    header = files().stretches.lines()[0]
-    write_file("desk/stretches.csv", "{header}\nCutting,0m,1m,46,50,60,54,20\n")
-    write_file("desk/sensors.csv", "name,at\nSun,0m10ch\nShade,0m70ch\n")
+    write_desk(Mill { ..without_holding, sensors: sun_and_shade }.files())
     write_file("desk/readings.csv", "{Clock.now() - 1h},Sun,56\n{Clock.now()},Shade,40\n")
     first = start()
     press(first, "i", "R1 imposed: 20 mph")
@@ -166,15 +165,11 @@ test "a screen starts with what the last one had in force, or else warns" (visit
   })
 }
 
-fn write_policy_with(settings: Str) {
-  write_file("desk/policy.json", files().policy.replace("}", ", {settings} }"))
-}
-
 test "it doesn't start with a bad cooling setting, and names it" with scenarios {
   scenarios.run(main, autostart: false, () => {
-    write_desk()
-    (name, value) = each(("cooling_minutes", 121), ("cooling_margin_c", -1))
-    write_policy_with("\"{name}\": {value}")
+    (name, mill) =
+      each(("cooling_minutes", Mill { wait: 121 }), ("cooling_margin_c", Mill { margin: -1 }))
+    write_desk(mill.files())
     result = run_command("desk")
     expect result.exit_code == 1 and result.stderr.contains(name)
   })
@@ -182,17 +177,11 @@ test "it doesn't start with a bad cooling setting, and names it" with scenarios 
 
 test "a wait outlasts readings.csv, and a crash or a power cut" with scenarios {
   scenarios.run(main, autostart: false, () => {
-    write_desk()
-    write_policy_with(`"cooling_margin_c": 2, "cooling_minutes": 20`)
-    write_file(
-      "desk/stretches.csv",
-      "{files().stretches.lines()[0]}\nCutting,0m,1m,46,50,60,54,20\n",
-    )
-    write_file("desk/sensors.csv", "name,at\nC,0m880y\n")
-    write_file("desk/readings.csv", "{Clock.now() - 9m},C,56\n")
+    write_desk(Mill {}.files())
+    write_file("desk/readings.csv", "{Clock.now() - 9m},Mill,56\n")
     first = start()
     press(first, "i", "R1 imposed: 20 mph")
-    write_file("desk/readings.csv", "{Clock.now() - 8m},C,40\n{Clock.now()},C,40\n")
+    write_file("desk/readings.csv", "{Clock.now() - 8m},Mill,40\n{Clock.now()},Mill,40\n")
     press(first, "", "wait 12min")
 
     match each(Leaving.all) {
@@ -227,11 +216,10 @@ test "what a has lifted stays lifted, and an unanswered question lifts nothing" 
 
 // Mill and Moor each need a 20.
 fn write_hot_desk() {
-  mill = samples.lone_mill()
-  write_file("desk/policy.json", mill.policy)
-  write_file("desk/stretches.csv", "{mill.stretches}Moor,14m,15m,46,50,60,54,20\n")
-  write_file("desk/works.csv", mill.works)
-  write_file("desk/sensors.csv", "{mill.sensors}Moor,14m880y\n")
+  var mill = Mill {}
+  mill.stretches.push(stretch_row("Moor", "14m", "15m"))
+  mill.sensors.push("Moor,14m880y")
+  write_desk(mill.files())
   write_file("desk/readings.csv", "{Clock.now()},Mill,56\n{Clock.now()},Moor,56\n")
 }
 

@@ -39,10 +39,12 @@ pub fn Operator.wait(edit self, duration: Duration) -> Text {
   @press("")
 }
 
-// Whether the list has just these rows. Mill's own mileages are left out.
+// Whether the list has just these rows. Mill's own mileages may be left out of them.
 pub fn Operator.lists(edit self, rows: [Str]) -> Bool {
-  screen = @press("").replace(" 10m0000y–11m0000y", "")
-  @screen.shift.items.size == rows.size and rows.all(row => screen.contains(row))
+  screen = @press("")
+  shortened = screen.replace(" 12m0000y–13m0000y", "")
+  @screen.shift.items.size == rows.size
+    and rows.all(row => screen.contains(row) or shortened.contains(row))
 }
 
 // What the list shows under Status, in the row with this number.

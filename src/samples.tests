@@ -116,56 +116,8 @@ pub fn why_it_cannot_start() -> Text {
   panic("it started")
 }
 
-// Another desk, whose one stretch has two sensors.
-pub fn save_mill(fallback: Int = 53) {
-  save_desk()
-  change_file("policy.json", `"fallback_c": 50`, "\"fallback_c\": {fallback}")
-  io.save("stretches.csv", "{files().stretches.lines()[0]}\nMill,10m,11m,46,50,60,54,20\n")
-  io.save("sensors.csv", "name,at\nSun,10m10ch\nShade,10m30ch\n")
-}
-
-pub fn add_to_policy(settings: Str) { change_file("policy.json", "}", ", {settings} }") }
-
-// Mill has just the sensor Sun, a margin of 2 and a wait of 20 minutes.
-pub fn save_holding_mill() {
-  save_mill()
-  change_file("sensors.csv", "Shade,10m30ch\n", "")
-  add_to_policy(`"cooling_margin_c": 2, "cooling_minutes": 20`)
-}
-
-// Mill runs from 12m to 13m, with a sensor of the same name. Readings are fresh for 10 minutes, the
-// reach is 220 yards, the fallback is 50, the margin is 2 and the wait is 20 minutes.
-pub fn lone_mill() -> desk.Files {
-  desk.Files {
-    policy: files().policy
-      .replace(`"fresh_minutes": 15`, `"fresh_minutes": 10`)
-      .replace("100", `220, "cooling_margin_c": 2, "cooling_minutes": 20`),
-    stretches: "{files().stretches.lines()[0]}\nMill,12m,13m,46,50,60,54,20\n",
-    works: files().works,
-    sensors: "name,at\nMill,12m880y\n",
-  }
-}
-
-// R1 was imposed over it a minute ago.
-pub fn save_lone_mill(mph: Mph = 20) {
-  save_desk(lone_mill())
-  log_entry(Clock.now() - 1m, :imposed, 1, over_miles(:speed(mph), 12, 13))
-}
-
-// Stretches of a mile, a mile apart from 10m, with Mill's limits, margin and wait. Each has a
-// sensor of its own name, which has given this temperature for two hours.
-pub fn save_line(stretches: [(Str, Str)]) {
-  save_holding_mill()
-  var rows = "{files().stretches.lines()[0]}\n", sensors = "name,at\n"
-  for index, (name, celsius) in stretches {
-    mile = 10 + 2 * index
-    rows.add("{name},{mile}m,{mile + 1}m,46,50,60,54,20\n")
-    sensors.add("{name},{mile}m40ch\n")
-    gave(name, celsius)
-  }
-
-  io.save("stretches.csv", rows)
-  io.save("sensors.csv", sensors)
+pub fn add_to_policy(settings: Str) {
+  io.save("policy.json", io.read_text("policy.json").replace("}", ", {settings} }"))
 }
 
 pub fn over_miles(measure: Measure, from: Int, to: Int) -> Precaution {
@@ -178,21 +130,6 @@ pub fn gave(sensor: Str, celsius: Str, from: Int = 120, to: Int = -1) {
   for ago in reverse to + 1..from + 1 { lines.add("{Clock.now() - 1m * ago},{sensor},{celsius}\n") }
 
   io.append_lines("readings.csv", lines)
-}
-
-pub fn change_file(name: Str, from: Str, to: Str) {
-  text = io.read_text("./{name}")
-  if not text.contains(from) { panic("{name} doesn't have {from}") }
-  io.save("./{name}", text.replace(from, to))
-}
-
-// Both of Mill's sensors report this.
-pub fn rail_at(celsius: Str) {
-  for sensor in ["Sun", "Shade"] { report(sensor, celsius) }
-}
-
-pub fn over_mill(measure: Measure) -> Precaution {
-  Precaution { span: Span { from: 17_600, to: 19_360 }, measure }
 }
 
 // Adds an entry to log.csv, as an earlier shift would have.

@@ -1,10 +1,10 @@
 import system { FakeDisk }
 import tasks
 import ./desk_folder { DeskFolder }
+import ./mill { save_line }
 import ./precaution { Measure }
 import ./samples {
-  log_entry, logged_lifts, over_miles, patrol, reopened_shift, report, save_line, shift_with, speed,
-  weather,
+  log_entry, logged_lifts, over_miles, patrol, reopened_shift, report, shift_with, speed, weather,
 }
 
 with Fs, Disk, FileInfo, FileControl = FakeDisk.new()

@@ -2,11 +2,14 @@ import codec
 import io
 import system { FakeDisk }
 import tasks
+import ./mill {
+  Mill, over_mill, save_line, save_mill, save_policy, save_restricted_mill, save_sensors,
+  stretch_row, sun_and_shade, without_holding,
+}
 import ./operator { Operator }
 import ./precaution { Precaution }
 import ./samples {
-  change_file, gave, log_entry, lifted_numbers, over_mill, over_miles, rail_at, reopened_shift,
-  report, save_holding_mill, save_line, save_lone_mill, save_mill, speed, weather,
+  gave, lifted_numbers, log_entry, over_miles, reopened_shift, report, speed, weather,
   why_it_cannot_start,
 }
 
@@ -107,6 +110,8 @@ test "disturbed track is marked, and shows its own limits" {
   expect screen.contains("↳ Tamping 0m0000y–0m0220y 46.0 35/40/45 20 mph")
 }
 
+const two_sensors = Mill { ..without_holding, sensors: sun_and_shade, fallback: 53 }
+
 fn report_dead_sun() {
   io.append_lines("readings.csv", "{Clock.now() - 5h},Sun,20\n")
 }
@@ -114,31 +119,31 @@ fn report_dead_sun() {
 test "a stretch falls back if one of its sensors has died, or has never reported" {
   (fallback, shade, shown, needed) =
     each((53, "44", "53.0", "60 mph"), (53, "55", "55.0", "20 mph"), (30, "44", "44.0", "patrol"))
-  save_mill(fallback)
+  save_mill(Mill { ..two_sensors, fallback })
   if each(true, false) { report_dead_sun() }
   report("Shade", shade)
 
   var operator = Operator.open()
   expect operator.press("").contains("{shown}? 46/50/54 {needed} FALLBACK")
-  expect operator.press("").contains("{needed} 10m0000y–11m0000y IMPOSE NOW")
+  expect operator.press("").contains("{needed} 12m0000y–13m0000y IMPOSE NOW")
 }
 
 test "the fallback holds a restriction until the dead sensor reports, or is taken out" {
-  save_mill()
+  save_mill(two_sensors)
   report_dead_sun()
   report("Shade", "44")
   var operator = Operator.open()
   expect operator.press("ily").contains("R1 is still needed")
 
   is_mended = each(true, false)
-  if is_mended { report("Sun", "45") } else { change_file("sensors.csv", "Sun,10m10ch\n", "") }
+  if is_mended { report("Sun", "45") } else { save_sensors(["Shade,12m30ch"]) }
   screen = operator.wait(1s)
   expect screen.contains(if is_mended { "45.0 46/50/54 – –" } else { "44.0 46/50/54 – –" })
-  expect screen.contains("R1 60 mph 10m0000y–11m0000y can lift")
+  expect screen.contains("R1 60 mph 12m0000y–13m0000y can lift")
 }
 
 test "a projection from the sensor that's left doesn't hide the fallback" {
-  save_mill()
+  save_mill(two_sensors)
   report("Shade", "42")
   var operator = Operator.open()
   _ = operator.wait(10m)
@@ -148,8 +153,8 @@ test "a projection from the sensor that's left doesn't hide the fallback" {
 
 // P1 is needed, and its last inspection is dated this far ahead of the clock.
 fn inspected_ahead(lead: Duration) -> Operator {
-  save_mill()
-  rail_at("47")
+  save_mill(without_holding)
+  report("Mill", "47")
   log_entry(Clock.now() - 10m, :imposed, 1, over_mill(:patrol))
   log_entry(Clock.now() + lead, :inspected, 1, over_mill(:patrol))
   Operator.open()
@@ -198,19 +203,19 @@ test "the warning of a missing log stays until an entry is saved" {
   expect not operator.press("i").contains("No log was found")
 }
 
-// R1 is a 20 over Mill that has never been inspected, and the rail has cooled.
-fn cooled_mill(imposed_ago: Duration) -> Operator {
-  save_mill()
-  rail_at("30")
-  Operator.open([over_mill(:speed(20))], imposed_ago)
+// Nothing is needed or held.
+fn save_cooled_mill() {
+  save_mill(without_holding)
+  report("Mill", "30")
 }
 
 test "what shows LATE or CLOCK? can't be lifted until it's been walked" {
   (imposed_ago, countdown) = each((40m, "LATE 10:00"), (-24h, "CLOCK?"))
-  var operator = cooled_mill(imposed_ago)
+  save_cooled_mill()
+  var operator = Operator.open([over_mill(:speed(20))], ago: imposed_ago)
   log = io.read_text("log.csv")
   screen = operator.press("")
-  expect screen.contains("R1 20 mph 10m0000y–11m0000y walk first")
+  expect screen.contains("R1 20 mph 12m0000y–13m0000y walk first")
   expect screen.contains("not yet {countdown}")
   expect not operator.press("l").contains("Lift R1?")
   expect operator.press("y").contains("R1 is overdue, so walk first")
@@ -221,7 +226,8 @@ test "what shows LATE or CLOCK? can't be lifted until it's been walked" {
 }
 
 test "nor can what falls due while the question is open" {
-  var operator = cooled_mill(30m - 2s)
+  save_cooled_mill()
+  var operator = Operator.open([over_mill(:speed(20))], ago: 30m - 2s)
   expect operator.press("l").contains("Lift R1?")
 
   // The screen's timer may not have run since.
@@ -232,11 +238,11 @@ test "nor can what falls due while the question is open" {
 
 // What Mill needs at one temperature is selected, and then the rail goes to another.
 fn overtaken(from: Str, to: Str) -> Operator {
-  save_mill()
-  rail_at(from)
+  save_mill(without_holding)
+  report("Mill", from)
   var operator = Operator.open()
   _ = operator.wait(1m)
-  rail_at(to)
+  report("Mill", to)
   for _ in 0..3 { _ = operator.wait(1m) }
   operator
 }
@@ -244,24 +250,24 @@ fn overtaken(from: Str, to: Str) -> Operator {
 test "a proposal that's withdrawn as the rail cools can still be recorded" {
   var operator = overtaken("54.0", "53.9")
   var screen = operator.press("")
-  expect screen.contains("› 20 mph 10m0000y–11m0000y withdrawn 60 mph 10m0000y–11m0000y IMPOSE NOW")
+  expect screen.contains("› 20 mph 12m0000y–13m0000y withdrawn 60 mph 12m0000y–13m0000y IMPOSE NOW")
   expect screen.contains("1 TO IMPOSE") and screen.contains("Needed 60=")
 
   screen = operator.press("i")
   expect screen.contains("R1 imposed: 20 mph") and not screen.contains("withdrawn")
-  expect screen.contains("60 mph 10m0000y–11m0000y can ease to")
+  expect screen.contains("60 mph 12m0000y–13m0000y can ease to")
 }
 
 test "recording one that's withdrawn as the rail warms doesn't hide what it needs now" {
   var operator = overtaken("53.9", "54.0")
   screen = operator.press("i")
   expect screen.contains("R1 imposed: 60 mph") and screen.contains("1 TO IMPOSE")
-  expect screen.contains("20 mph 10m0000y–11m0000y IMPOSE NOW")
+  expect screen.contains("20 mph 12m0000y–13m0000y IMPOSE NOW")
 }
 
 test "a key that moves in its list drops a withdrawn row, even if it's the only one" {
   var operator = overtaken("54.0", "30")
-  expect operator.press("\t\x1b[B\t+-").contains("› 20 mph 10m0000y–11m0000y withdrawn")
+  expect operator.press("\t\x1b[B\t+-").contains("› 20 mph 12m0000y–13m0000y withdrawn")
   expect not operator.press("").contains("TO IMPOSE")
 
   _ = operator.press(each("\x1b[A", "\x1b[B", "\x1b[5~", "\x1b[6~", "n"))
@@ -269,37 +275,39 @@ test "a key that moves in its list drops a withdrawn row, even if it's the only 
 }
 
 test "the lift question says how many yards are in no stretch, and the lift is allowed" {
-  var operator = cooled_mill(0s)
+  save_cooled_mill()
+  var operator = Operator.open([over_mill(:speed(20))])
   expect operator.press("l").contains("Lift R1?") and not operator.press("").contains("no stretch")
 
-  (mill, mile, yards) = each(
-    ("10m,10m880y", "10m", "880 yards are"),
-    ("10m1y,11m", "10m", "1 yard is"),
-    ("20m,21m", "20m", "1760 yards are"),
+  (from, to, sensor, yards) = each(
+    ("12m", "12m880y", "12m880y", "880 yards are"),
+    ("12m1y", "13m", "12m880y", "1 yard is"),
+    ("20m", "21m", "20m880y", "1760 yards are"),
   )
-  change_file("stretches.csv", "10m,11m", mill)
-  change_file("sensors.csv", "10m", mile)
+  stretches: List<Text> = [stretch_row("Mill", from, to)]
+  save_mill(Mill { ..without_holding, stretches, sensors: ["Mill,{sensor}"] })
   screen = operator.wait(1s)
   expect screen.contains(" {yards} in no stretch.") and screen.contains("heat isn't known")
   expect operator.press("y").contains("R1 lifted")
 }
 
 test "a longer interval clears LATE at once, unless it's longer than a patrol's" {
-  var operator = cooled_mill(40m)
-  change_file("policy.json", `patrol_minutes": 30`, `patrol_minutes": 61`)
+  save_cooled_mill()
+  var operator = Operator.open([over_mill(:speed(20))], ago: 40m)
+  save_policy(Mill { ..without_holding, restricted_patrol_minutes: 61 })
   var screen = operator.wait(1s)
   expect screen.contains("Changes not loaded: policy.json: restricted_patrol_minutes")
   expect screen.contains("R1 LATE 10:01")
 
-  change_file("policy.json", "61", "60")
+  save_policy(Mill { ..without_holding, restricted_patrol_minutes: 60 })
   screen = operator.wait(1s)
   expect not screen.contains("Changes not loaded")
   expect screen.contains("R1 19:58") and screen.contains("can lift")
 }
 
 test "a restriction is held while the rail is within the margin of its limit" {
-  save_holding_mill()
-  gave("Sun", "52.0")
+  save_mill()
+  gave("Mill", "52.0")
   var operator = Operator.open([over_mill(:speed(20))])
   log = io.read_text("log.csv")
   expect operator.lists(["R1 20 mph still warm"])
@@ -311,10 +319,9 @@ test "a restriction is held while the rail is within the margin of its limit" {
 }
 
 test "it can be eased from just under the margin, or just under the limit if there's none" {
-  save_holding_mill()
   has_settings = each(true, false)
-  if not has_settings { io.save("policy.json", samples.files().policy) }
-  gave("Sun", if has_settings { "51.9" } else { "53.9" })
+  save_mill(if has_settings { Mill {} } else { without_holding })
+  gave("Mill", if has_settings { "51.9" } else { "53.9" })
   var operator = Operator.open([over_mill(:speed(20))])
   expect operator.lists(["R1 20 mph in force", "60 mph can ease to"])
 
@@ -323,56 +330,55 @@ test "it can be eased from just under the margin, or just under the limit if the
 }
 
 test "the fallback gets no margin" {
-  save_holding_mill()
-  io.save("sensors.csv", "name,at\n")
+  save_mill(Mill { sensors: [], fallback: 53 })
   var operator = Operator.open([over_mill(:speed(20))])
   expect operator.lists(["R1 20 mph in force", "60 mph can ease to"])
 }
 
 test "disturbed track is held by its own limits" {
-  save_holding_mill()
-  io.append_lines("works.csv", "Tamping,10m440y,10m880y,2000-01-01,,7\n")
-  gave("Sun", "41")
+  save_mill()
+  io.append_lines("works.csv", "Tamping,12m440y,12m880y,2000-01-01,,7\n")
+  gave("Mill", "41")
   var operator = Operator.open([over_mill(:speed(60))])
-  expect operator.lists(["R1 60 mph still warm", "60 mph 10m0440y–10m0880y can ease to"])
+  expect operator.lists(["R1 60 mph still warm", "60 mph 12m0440y–12m0880y can ease to"])
 
   _ = operator.press("ni")
-  expect operator.lists(["R1 60 mph can lift", "R2 60 mph 10m0440y–10m0880y still warm"])
+  expect operator.lists(["R1 60 mph can lift", "R2 60 mph 12m0440y–12m0880y still warm"])
 }
 
 test "what's held is joined to what's needed, and the longer one frees the old at once" {
-  save_holding_mill()
-  io.append_lines("stretches.csv", "Weir,11m440y,12m,46,50,60,54,20\n")
-  io.append_lines("sensors.csv", "Weir,11m880y\n")
-  gave("Sun", "49")
+  save_mill()
+  io.append_lines("stretches.csv", stretch_row("Weir", "13m440y", "14m") + "\n")
+  io.append_lines("sensors.csv", "Weir,13m880y\n")
+  gave("Mill", "49")
   gave("Weir", "50")
   var operator = Operator.open([over_mill(:speed(60))])
-  expect operator.lists(["60 mph 10m0000y–12m0000y IMPOSE NOW", "R1 60 mph still warm"])
+  expect operator.lists(["60 mph 12m0000y–14m0000y IMPOSE NOW", "R1 60 mph still warm"])
 
   _ = operator.press("i")
-  expect operator.lists(["R2 60 mph 10m0000y–12m0000y in force", "R1 60 mph can lift"])
+  expect operator.lists(["R2 60 mph 12m0000y–14m0000y in force", "R1 60 mph can lift"])
 }
 
 test "what's held can't be lifted from under the stricter one that it replaces" {
-  save_holding_mill()
-  gave("Sun", "49")
+  save_mill()
+  gave("Mill", "49")
   var operator = Operator.open([over_mill(:speed(20))])
   expect operator.press("nily").contains("R2 is held, since the rail hasn't stayed cool.")
   expect operator.lists(["R1 20 mph can lift", "R2 60 mph still warm"])
 }
 
-// Sun gave 56 until its first 40, eight minutes ago.
+// Mill gave 56 until its first 40, eight minutes ago.
 fn save_cooling_mill() {
-  save_holding_mill()
-  gave("Sun", "56", to: 8)
-  gave("Sun", "40", from: 8)
+  save_mill()
+  gave("Mill", "56", to: 8)
+  gave("Mill", "40", from: 8)
 }
 
-// Sun reports this at the end of each minute.
+// Mill reports this at the end of each minute.
 fn Operator.go_on(edit self, celsius: Str, minutes: Int) {
   for _ in 0..minutes {
     _ = tasks.sleep(1m)
-    report("Sun", celsius)
+    report("Mill", celsius)
     @session.advance(1m)
     _ = @press("")
   }
@@ -394,16 +400,16 @@ test "a wait runs from the first cool reading, and its end lifts nothing" {
 test "one warm reading starts the wait again, even if its line comes late" {
   save_cooling_mill()
   var operator = Operator.open([over_mill(:speed(20))])
-  gave("Sun", "52", from: 3, to: 2)
+  gave("Mill", "52", from: 3, to: 2)
   if each(true, false) { operator = Operator.open() }
   expect operator.wait(1s).contains("wait 18min")
 }
 
 test "only a step that the cooling allows is offered" {
-  save_holding_mill()
-  gave("Sun", "56", to: 25)
-  gave("Sun", "49", from: 25, to: 5)
-  gave("Sun", "30", from: 5)
+  save_mill()
+  gave("Mill", "56", to: 25)
+  gave("Mill", "49", from: 25, to: 5)
+  gave("Mill", "30", from: 5)
   var operator = Operator.open([over_mill(:speed(20))])
   expect operator.press("").contains("30.0 46/50/54 – –")
   expect operator.lists(["R1 20 mph in force", "60 mph can ease to"])
@@ -414,9 +420,9 @@ test "only a step that the cooling allows is offered" {
 }
 
 test "nothing is held at more than is in force, and new heat is marked at once" {
-  save_holding_mill()
-  gave("Sun", "56", to: 1)
-  gave("Sun", "49", from: 1)
+  save_mill()
+  gave("Mill", "56", to: 1)
+  gave("Mill", "49", from: 1)
   var operator = Operator.open()
   expect operator.lists(["patrol IMPOSE NOW"])
 
@@ -437,7 +443,7 @@ test "what's waiting is patrolled as usual, and y is judged afresh" {
   expect operator.lists(["R1 20 mph walk first"])
   expect operator.press("p").contains("can lift") and operator.press("l").contains("Lift R1?")
 
-  report("Sun", "52")
+  report("Mill", "52")
   expect operator.press("y").contains("the rail hasn't stayed cool")
   expect operator.lists(["R1 20 mph still warm"])
 }
@@ -445,58 +451,55 @@ test "what's waiting is patrolled as usual, and y is judged afresh" {
 test "a changed wait applies at once" {
   save_cooling_mill()
   var operator = Operator.open([over_mill(:speed(20))])
-  change_file("policy.json", `"cooling_minutes": 20`, `"cooling_minutes": 5`)
+  save_policy(Mill { wait: 5 })
   expect operator.wait(1s).contains("can lift")
 
-  change_file("policy.json", `"cooling_minutes": 5`, `"cooling_minutes": 30`)
+  save_policy(Mill { wait: 30 })
   expect operator.wait(1s).contains("wait 22min")
 
-  change_file("policy.json", `"cooling_minutes": 30`, `"cooling_minutes": 120`)
+  save_policy(Mill { wait: 120 })
   expect operator.wait(1s).contains("wait 112min 09:00 not yet 29:57")
 }
 
 test "with a margin but no wait, a sensor whose clock is fast doesn't cause one" {
-  save_holding_mill()
-  change_file("policy.json", `"cooling_minutes": 20`, `"cooling_minutes": 0`)
-  gave("Sun", "56")
-  io.append_lines("readings.csv", "{Clock.now() + 30s},Sun,40\n")
+  save_mill(Mill { wait: 0 })
+  gave("Mill", "56")
+  io.append_lines("readings.csv", "{Clock.now() + 30s},Mill,40\n")
   var operator = Operator.open([over_mill(:speed(20))])
   expect operator.lists(["R1 20 mph can lift"])
 }
 
 test "the fallback counts for the time that a sensor's readings don't cover" {
-  save_holding_mill()
+  save_mill()
   match each(0..3) {
     0 => {}
-    1 => gave("Sun", "30", to: 59)
+    1 => gave("Mill", "30", to: 59)
     else => {
-      gave("Sun", "30", to: 5)
-      gave("Sun", "-127", from: 6, to: 5)
+      gave("Mill", "30", to: 5)
+      gave("Mill", "-127", from: 6, to: 5)
     }
   }
 
-  gave("Sun", "30", from: 5)
+  gave("Mill", "30", from: 5)
   var operator = Operator.open([over_mill(:speed(60))])
   expect operator.lists(["R1 60 mph wait 15min"])
 }
 
 test "and for a time on the fallback that late lines fill in, with at least a patrol" {
-  save_holding_mill()
-  change_file("policy.json", `"fallback_c": 53`, `"fallback_c": 30`)
-  gave("Sun", "30", to: 30)
+  save_mill(Mill { fallback: 30 })
+  gave("Mill", "30", to: 30)
   var operator = Operator.open([over_mill(:patrol)])
   expect operator.lists(["P1 patrol in force"])
 
-  gave("Sun", "30", from: 30)
+  gave("Mill", "30", from: 30)
   expect operator.wait(1s).contains("wait 20min")
 }
 
 test "and for a time when the stretch had no sensor" {
-  save_holding_mill()
-  io.save("sensors.csv", "name,at\n")
-  gave("Sun", "30")
+  save_mill(Mill { sensors: [] })
+  gave("Mill", "30")
   var operator = Operator.open([over_mill(:speed(60))])
-  io.append_lines("sensors.csv", "Sun,10m10ch\n")
+  save_sensors(["Mill,12m880y"])
   expect operator.wait(1s).contains("wait 20min")
 
   operator.go_on("30", 20)
@@ -504,21 +507,20 @@ test "and for a time when the stretch had no sensor" {
 }
 
 test "a sensor that's taken out stops counting at once, whether it was hot or silent" {
-  save_holding_mill()
-  io.append_lines("sensors.csv", "Shade,10m30ch\n")
-  gave("Sun", "30")
+  save_mill(Mill { sensors: ["Mill,12m880y", "Shade,12m30ch"] })
+  gave("Mill", "30")
   if each(true, false) { gave("Shade", "56", to: 1) }
   report("Shade", "30")
   var operator = Operator.open([over_mill(:speed(60))])
   expect operator.lists(["R1 60 mph wait 20min"])
 
-  change_file("sensors.csv", "Shade,10m30ch\n", "")
+  save_sensors(["Mill,12m880y"])
   expect operator.wait(1s).contains("can lift")
 }
 
 test "a silent sensor's last reading goes on standing, with the margin" {
-  save_holding_mill()
-  gave("Sun", "52", to: 30)
+  save_mill()
+  gave("Mill", "52", to: 30)
   var operator = Operator.open([over_mill(:speed(20))])
   expect operator.lists(["R1 20 mph still warm"])
 }
@@ -543,34 +545,37 @@ test "a wait carries on across a restart, whatever has become of readings.csv" {
 
 test "a wait that's set later still knows what came before a restart" {
   save_cooling_mill()
-  io.save("policy.json", samples.files().policy)
+  save_policy(without_holding)
   _ = Operator.open([over_mill(:speed(20))])
   io.save("readings.csv", "")
-  samples.add_to_policy(`"cooling_minutes": 30`)
+  save_policy(Mill { margin: 0, wait: 30 })
   var operator = Operator.open()
   expect operator.lists(["R1 20 mph wait 22min"])
 }
 
 test "a folder from before there were waits opens, and its last reading counts" {
-  save_holding_mill()
-  io.save("last_readings.csv", "time,sensor,celsius,is_faulty\n{Clock.now() - 9m},Sun,56.0,false\n")
-  gave("Sun", "40", from: 8)
+  save_mill()
+  io.save(
+    "last_readings.csv",
+    "time,sensor,celsius,is_faulty\n{Clock.now() - 9m},Mill,56.0,false\n",
+  )
+  gave("Mill", "40", from: 8)
   var operator = Operator.open([over_mill(:speed(20))])
   expect operator.lists(["R1 20 mph wait 12min"])
 }
 
 test "a hot line from while the screen was closed counts, though a repeated misdated one follows" {
-  save_holding_mill()
-  gave("Sun", "30")
-  glitch = "2106-02-07T06:28:15Z,Sun,0\n"
+  save_mill()
+  gave("Mill", "30")
+  glitch = "2106-02-07T06:28:15Z,Mill,0\n"
   io.append_lines("readings.csv", glitch)
   _ = Operator.open([over_mill(:speed(20))])
 
   _ = tasks.sleep(3m)
-  gave("Sun", "56", from: 2, to: 1)
-  gave("Sun", "30", from: 1, to: 0)
+  gave("Mill", "56", from: 2, to: 1)
+  gave("Mill", "30", from: 1, to: 0)
   io.append_lines("readings.csv", glitch)
-  report("Sun", "30")
+  report("Mill", "30")
   var operator = Operator.open()
   expect operator.lists(["R1 20 mph wait 20min"])
 }
@@ -578,7 +583,7 @@ test "a hot line from while the screen was closed counts, though a repeated misd
 test "an old copy of readings.csv doesn't start the wait again" {
   save_cooling_mill()
   _ = Operator.open([over_mill(:speed(20))])
-  io.save("readings.csv", "{Clock.now() - 24h},Sun,60\n")
+  io.save("readings.csv", "{Clock.now() - 24h},Mill,60\n")
   var operator = Operator.open()
   expect operator.lists(["R1 20 mph wait 12min"])
 }
@@ -759,7 +764,7 @@ test "y doesn't lift a row that became free while the question was open" {
   save_evening(moor: "45")
   var operator = Operator.open(evening_rows())
   expect operator.asked("a") == "R1 R2"
-  change_file("policy.json", `"cooling_margin_c": 2`, `"cooling_margin_c": 0`)
+  save_policy(Mill { margin: 0 })
   _ = operator.wait(1s)
   expect operator.asked("") == "R1 R2" and operator.press("y").contains("R1 and R2 lifted.")
   expect operator.lists(["P3 patrol 14m0000y–15m0000y can lift"])
@@ -834,7 +839,7 @@ test "the line of keys fits at 80 columns" {
 }
 
 fn save_cool_mill_and_hot_sun() {
-  save_lone_mill()
+  save_restricted_mill()
   gave("Mill", "30")
   gave("Sun", "58")
 }
@@ -849,7 +854,7 @@ test "one at the edge of the reach counts, and one that isn't listed doesn't" {
   save_cool_mill_and_hot_sun()
   (row, status) =
     each(("Sun,13m220y\n", "in force"), ("Sun,11m1540y\n", "in force"), ("", "can lift"))
-  io.save("sensors.csv", samples.lone_mill().sensors + row)
+  io.save("sensors.csv", Mill {}.files().sensors + row)
   var operator = Operator.open()
   expect operator.status() == status
 }
@@ -862,7 +867,7 @@ test "a stray sensor that's added later is named, and nothing is lifted until it
   expect operator.wait(1s).contains("sensors.csv: {name} isn't near any stretch")
   expect operator.press(each("ly", "ay")).contains("Mend sensors.csv") and lifted_numbers() == []
 
-  change_file("sensors.csv", "{name},112m880y\n", "")
+  save_sensors(["Mill,12m880y"])
   expect not operator.wait(1s).contains("Changes not loaded")
   expect operator.press("ly").contains("R1 lifted")
 }
@@ -875,7 +880,7 @@ fn mill_sends(lines: [(Duration, Str)]) {
 
 test "a backlog doesn't take back the time that a silent sensor's last reading was shown" {
   _ = tasks.sleep(each(0s, 30s))
-  save_lone_mill()
+  save_restricted_mill()
   gave("Mill", "56", to: 29)
   var operator = Operator.open()
   expect operator.press("").contains("56.0?")
@@ -894,7 +899,7 @@ test "a backlog doesn't take back the time that a silent sensor's last reading w
 }
 
 test "lines that come while their sensor is fresh go by their dates" {
-  save_lone_mill()
+  save_restricted_mill()
   gave("Mill", "56", to: 4)
   var operator = Operator.open()
   gave("Mill", "30", from: 4)
@@ -903,7 +908,7 @@ test "lines that come while their sensor is fresh go by their dates" {
 
 test "so does the time when the screen was closed, from the end of its last minute" {
   _ = tasks.sleep(30s)
-  save_lone_mill()
+  save_restricted_mill()
   gave("Mill", "56", to: 29)
   _ = reopened_shift()
   _ = tasks.sleep(5m)
@@ -914,7 +919,7 @@ test "so does the time when the screen was closed, from the end of its last minu
 
 // R1 is a 60, and Mill gave 30 until two minutes ago.
 fn before_bad_line() -> Operator {
-  save_lone_mill(60)
+  save_restricted_mill(60)
   gave("Mill", "30", to: 1)
   Operator.open()
 }
@@ -940,7 +945,7 @@ test "a bad line's silence lasts until a reading that's dated later, even once t
 }
 
 test "that holds of a sensor whose first line is bad" {
-  save_lone_mill(60)
+  save_restricted_mill(60)
   mill_sends([(5s, "ERR")])
   _ = reopened_shift()
   io.save("readings.csv", "{Clock.now() - 35s},Mill,30\n")
@@ -1007,7 +1012,7 @@ test "while the folder is away, no entry is recorded, and all is saved once it's
 
 // R1 has 18 minutes to wait as the screen is closed, and readings.csv is then emptied.
 fn close_while_waiting() {
-  save_lone_mill()
+  save_restricted_mill()
   gave("Mill", "56", to: 2)
   gave("Mill", "30", from: 2)
   _ = reopened_shift()

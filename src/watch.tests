@@ -3,6 +3,7 @@ import random
 import sim
 import system { FakeDisk }
 import tasks
+import ./mill { save_mill }
 import ./samples { patrol, reopened_watch, report, restarted, save_desk, speed, weather }
 
 with Fs, Disk, FileInfo, FileControl = FakeDisk.new()
@@ -369,7 +370,7 @@ test "a sensor is silent just until it reports after its bad lines, however they
   has_undated: Bool,
 ) {
   sim.set_max_delay(0ms)
-  save_desk(samples.lone_mill())
+  save_mill()
   var rng = random.new(seed), heard = Lines {}, file = List<Text>()
   var line = reopened_watch()
   for _ in 0..40 {
