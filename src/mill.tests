@@ -77,3 +77,16 @@ pub fn save_line(temperatures: [(Str, Str)]) {
 }
 
 pub fn over_mill(measure: Measure) -> Precaution { over_miles(measure, 12, 13) }
+
+// Mill gave 56 until its first 40, eight minutes ago.
+pub fn save_cooling_mill() {
+  save_mill()
+  gave("Mill", "56", to: 8)
+  gave("Mill", "40", from: 8)
+}
+
+// Adds these lines from Mill in one write. Each is dated that long ago.
+pub fn mill_sends(lines: [(Duration, Str)]) {
+  text = lines.map(((ago, celsius)) => "{Clock.now() - ago},Mill,{celsius}\n").join("")
+  io.append_lines("readings.csv", text)
+}

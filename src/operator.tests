@@ -2,7 +2,7 @@
 import tasks
 import extra/term_ui as ui
 import ./precaution { Precaution }
-import ./samples { log_entry, reopened_shift, shift_with }
+import ./samples { log_entry, reopened_shift, report, shift_with }
 import ./shift { Shift }
 import ./view { Screen }
 
@@ -71,3 +71,13 @@ pub fn Operator.asked(edit self, keys: Str) -> Text {
 }
 
 fn single_spaced(text: Str) -> Text { text.words().list().join(" ") }
+
+// Mill reports this at the end of each minute.
+pub fn Operator.go_on(edit self, celsius: Str, minutes: Int) {
+  for _ in 0..minutes {
+    _ = tasks.sleep(1m)
+    report("Mill", celsius)
+    @session.advance(1m)
+    _ = @press("")
+  }
+}

@@ -1,10 +1,11 @@
+// The screen's layout and keys. The tests in rules/ use the screen to check the desk's rules.
 import codec
 import io
 import system { FakeDisk }
 import tasks
 import ./mill {
-  Mill, over_mill, save_line, save_mill, save_policy, save_restricted_mill, save_sensors,
-  stretch_row, sun_and_shade, without_holding,
+  Mill, mill_sends, over_mill, save_line, save_mill, save_policy, save_restricted_mill,
+  save_sensors, stretch_row, sun_and_shade, without_holding,
 }
 import ./operator { Operator }
 import ./precaution { Precaution }
@@ -305,254 +306,6 @@ test "a longer interval clears LATE at once, unless it's longer than a patrol's"
   expect screen.contains("R1 19:58") and screen.contains("can lift")
 }
 
-test "a restriction is held while the rail is within the margin of its limit" {
-  save_mill()
-  gave("Mill", "52.0")
-  var operator = Operator.open([over_mill(:speed(20))])
-  log = io.read_text("log.csv")
-  expect operator.lists(["R1 20 mph still warm"])
-  expect operator.press("n").contains("Nothing needs attention")
-
-  screen = operator.press("ly")
-  expect screen.contains("the rail hasn't stayed cool") and io.read_text("log.csv") == log
-  expect screen.contains("52.0 46/50/54 60 mph") and screen.contains("Needed 20=")
-}
-
-test "it can be eased from just under the margin, or just under the limit if there's none" {
-  has_settings = each(true, false)
-  save_mill(if has_settings { Mill {} } else { without_holding })
-  gave("Mill", if has_settings { "51.9" } else { "53.9" })
-  var operator = Operator.open([over_mill(:speed(20))])
-  expect operator.lists(["R1 20 mph in force", "60 mph can ease to"])
-
-  _ = operator.press("ni")
-  expect operator.lists(["R1 20 mph can lift", "R2 60 mph in force"])
-}
-
-test "the fallback gets no margin" {
-  save_mill(Mill { sensors: [], fallback: 53 })
-  var operator = Operator.open([over_mill(:speed(20))])
-  expect operator.lists(["R1 20 mph in force", "60 mph can ease to"])
-}
-
-test "disturbed track is held by its own limits" {
-  save_mill()
-  io.append_lines("works.csv", "Tamping,12m440y,12m880y,2000-01-01,,7\n")
-  gave("Mill", "41")
-  var operator = Operator.open([over_mill(:speed(60))])
-  expect operator.lists(["R1 60 mph still warm", "60 mph 12m0440y–12m0880y can ease to"])
-
-  _ = operator.press("ni")
-  expect operator.lists(["R1 60 mph can lift", "R2 60 mph 12m0440y–12m0880y still warm"])
-}
-
-test "what's held is joined to what's needed, and the longer one frees the old at once" {
-  save_mill()
-  io.append_lines("stretches.csv", stretch_row("Weir", "13m440y", "14m") + "\n")
-  io.append_lines("sensors.csv", "Weir,13m880y\n")
-  gave("Mill", "49")
-  gave("Weir", "50")
-  var operator = Operator.open([over_mill(:speed(60))])
-  expect operator.lists(["60 mph 12m0000y–14m0000y IMPOSE NOW", "R1 60 mph still warm"])
-
-  _ = operator.press("i")
-  expect operator.lists(["R2 60 mph 12m0000y–14m0000y in force", "R1 60 mph can lift"])
-}
-
-test "what's held can't be lifted from under the stricter one that it replaces" {
-  save_mill()
-  gave("Mill", "49")
-  var operator = Operator.open([over_mill(:speed(20))])
-  expect operator.press("nily").contains("R2 is held, since the rail hasn't stayed cool.")
-  expect operator.lists(["R1 20 mph can lift", "R2 60 mph still warm"])
-}
-
-// Mill gave 56 until its first 40, eight minutes ago.
-fn save_cooling_mill() {
-  save_mill()
-  gave("Mill", "56", to: 8)
-  gave("Mill", "40", from: 8)
-}
-
-// Mill reports this at the end of each minute.
-fn Operator.go_on(edit self, celsius: Str, minutes: Int) {
-  for _ in 0..minutes {
-    _ = tasks.sleep(1m)
-    report("Mill", celsius)
-    @session.advance(1m)
-    _ = @press("")
-  }
-}
-
-test "a wait runs from the first cool reading, and its end lifts nothing" {
-  save_cooling_mill()
-  var operator = Operator.open([over_mill(:speed(20))])
-  expect operator.lists(["R1 20 mph wait 12min"])
-  expect operator.press("n").contains("Nothing needs attention")
-  expect operator.press("ly").contains("the rail hasn't stayed cool")
-
-  operator.go_on("40", 11)
-  expect operator.wait(59s).contains("wait 1min")
-  _ = operator.wait(1s)
-  expect operator.lists(["R1 20 mph can lift"]) and operator.press("").contains("1 in force")
-}
-
-test "one warm reading starts the wait again, even if its line comes late" {
-  save_cooling_mill()
-  var operator = Operator.open([over_mill(:speed(20))])
-  gave("Mill", "52", from: 3, to: 2)
-  if each(true, false) { operator = Operator.open() }
-  expect operator.wait(1s).contains("wait 18min")
-}
-
-test "only a step that the cooling allows is offered" {
-  save_mill()
-  gave("Mill", "56", to: 25)
-  gave("Mill", "49", from: 25, to: 5)
-  gave("Mill", "30", from: 5)
-  var operator = Operator.open([over_mill(:speed(20))])
-  expect operator.press("").contains("30.0 46/50/54 – –")
-  expect operator.lists(["R1 20 mph in force", "60 mph can ease to"])
-
-  _ = operator.press("ni")
-  expect operator.lists(["R1 20 mph can lift", "R2 60 mph wait 15min"])
-  expect operator.press("nly").contains("R1 lifted")
-}
-
-test "nothing is held at more than is in force, and new heat is marked at once" {
-  save_mill()
-  gave("Mill", "56", to: 1)
-  gave("Mill", "49", from: 1)
-  var operator = Operator.open()
-  expect operator.lists(["patrol IMPOSE NOW"])
-
-  _ = operator.press("i")
-  expect operator.lists(["P1 patrol in force"])
-
-  operator.go_on("50", 1)
-  expect operator.lists(["60 mph IMPOSE NOW", "P1 patrol in force"])
-}
-
-test "what's waiting is patrolled as usual, and y is judged afresh" {
-  save_cooling_mill()
-  var operator = Operator.open([over_mill(:speed(20))], ago: 31m)
-  expect operator.lists(["R1 20 mph wait 12min"]) and operator.press("").contains("LATE 1:00")
-  expect not operator.press("n").contains("Nothing needs attention")
-
-  operator.go_on("40", 12)
-  expect operator.lists(["R1 20 mph walk first"])
-  expect operator.press("p").contains("can lift") and operator.press("l").contains("Lift R1?")
-
-  report("Mill", "52")
-  expect operator.press("y").contains("the rail hasn't stayed cool")
-  expect operator.lists(["R1 20 mph still warm"])
-}
-
-test "a changed wait applies at once" {
-  save_cooling_mill()
-  var operator = Operator.open([over_mill(:speed(20))])
-  save_policy(Mill { wait: 5 })
-  expect operator.wait(1s).contains("can lift")
-
-  save_policy(Mill { wait: 30 })
-  expect operator.wait(1s).contains("wait 22min")
-
-  save_policy(Mill { wait: 120 })
-  expect operator.wait(1s).contains("wait 112min 09:00 not yet 29:57")
-}
-
-test "with a margin but no wait, a sensor whose clock is fast doesn't cause one" {
-  save_mill(Mill { wait: 0 })
-  gave("Mill", "56")
-  io.append_lines("readings.csv", "{Clock.now() + 30s},Mill,40\n")
-  var operator = Operator.open([over_mill(:speed(20))])
-  expect operator.lists(["R1 20 mph can lift"])
-}
-
-test "the fallback counts for the time that a sensor's readings don't cover" {
-  save_mill()
-  match each(0..3) {
-    0 => {}
-    1 => gave("Mill", "30", to: 59)
-    else => {
-      gave("Mill", "30", to: 5)
-      gave("Mill", "-127", from: 6, to: 5)
-    }
-  }
-
-  gave("Mill", "30", from: 5)
-  var operator = Operator.open([over_mill(:speed(60))])
-  expect operator.lists(["R1 60 mph wait 15min"])
-}
-
-test "and for a time on the fallback that late lines fill in, with at least a patrol" {
-  save_mill(Mill { fallback: 30 })
-  gave("Mill", "30", to: 30)
-  var operator = Operator.open([over_mill(:patrol)])
-  expect operator.lists(["P1 patrol in force"])
-
-  gave("Mill", "30", from: 30)
-  expect operator.wait(1s).contains("wait 20min")
-}
-
-test "and for a time when the stretch had no sensor" {
-  save_mill(Mill { sensors: [] })
-  gave("Mill", "30")
-  var operator = Operator.open([over_mill(:speed(60))])
-  save_sensors(["Mill,12m880y"])
-  expect operator.wait(1s).contains("wait 20min")
-
-  operator.go_on("30", 20)
-  expect operator.lists(["R1 60 mph can lift"])
-}
-
-test "a sensor that's taken out stops counting at once, whether it was hot or silent" {
-  save_mill(Mill { sensors: ["Mill,12m880y", "Shade,12m30ch"] })
-  gave("Mill", "30")
-  if each(true, false) { gave("Shade", "56", to: 1) }
-  report("Shade", "30")
-  var operator = Operator.open([over_mill(:speed(60))])
-  expect operator.lists(["R1 60 mph wait 20min"])
-
-  save_sensors(["Mill,12m880y"])
-  expect operator.wait(1s).contains("can lift")
-}
-
-test "a silent sensor's last reading goes on standing, with the margin" {
-  save_mill()
-  gave("Mill", "52", to: 30)
-  var operator = Operator.open([over_mill(:speed(20))])
-  expect operator.lists(["R1 20 mph still warm"])
-}
-
-test "a wait carries on across a restart, whatever has become of readings.csv" {
-  save_cooling_mill()
-  _ = Operator.open([over_mill(:speed(each(20, 60)))])
-  lines = io.read_text("readings.csv").lines()
-  match each(0..4) {
-    0 => io.save("readings.csv", "")
-    1 => io.remove("readings.csv")
-    2 => io.save("readings.csv", lines.last_items(2).join("\n") + "\n")
-    else => io.save("readings.csv", lines.first_items(100).join("\n") + "\n")
-  }
-
-  var operator = Operator.open()
-  expect operator.press("").contains("wait 12min")
-
-  operator.go_on("40", 12)
-  expect operator.press("").contains("can lift")
-}
-
-test "a wait that's set later still knows what came before a restart" {
-  save_cooling_mill()
-  save_policy(without_holding)
-  _ = Operator.open([over_mill(:speed(20))])
-  io.save("readings.csv", "")
-  save_policy(Mill { margin: 0, wait: 30 })
-  var operator = Operator.open()
-  expect operator.lists(["R1 20 mph wait 22min"])
-}
-
 test "a folder from before there were waits opens, and its last reading counts" {
   save_mill()
   io.save(
@@ -561,30 +314,6 @@ test "a folder from before there were waits opens, and its last reading counts" 
   )
   gave("Mill", "40", from: 8)
   var operator = Operator.open([over_mill(:speed(20))])
-  expect operator.lists(["R1 20 mph wait 12min"])
-}
-
-test "a hot line from while the screen was closed counts, though a repeated misdated one follows" {
-  save_mill()
-  gave("Mill", "30")
-  glitch = "2106-02-07T06:28:15Z,Mill,0\n"
-  io.append_lines("readings.csv", glitch)
-  _ = Operator.open([over_mill(:speed(20))])
-
-  _ = tasks.sleep(3m)
-  gave("Mill", "56", from: 2, to: 1)
-  gave("Mill", "30", from: 1, to: 0)
-  io.append_lines("readings.csv", glitch)
-  report("Mill", "30")
-  var operator = Operator.open()
-  expect operator.lists(["R1 20 mph wait 20min"])
-}
-
-test "an old copy of readings.csv doesn't start the wait again" {
-  save_cooling_mill()
-  _ = Operator.open([over_mill(:speed(20))])
-  io.save("readings.csv", "{Clock.now() - 24h},Mill,60\n")
-  var operator = Operator.open()
   expect operator.lists(["R1 20 mph wait 12min"])
 }
 
@@ -870,51 +599,6 @@ test "a stray sensor that's added later is named, and nothing is lifted until it
   save_sensors(["Mill,12m880y"])
   expect not operator.wait(1s).contains("Changes not loaded")
   expect operator.press("ly").contains("R1 lifted")
-}
-
-// Adds these lines from Mill in one write. Each is dated that long ago.
-fn mill_sends(lines: [(Duration, Str)]) {
-  text = lines.map(((ago, celsius)) => "{Clock.now() - ago},Mill,{celsius}\n").join("")
-  io.append_lines("readings.csv", text)
-}
-
-test "a backlog doesn't take back the time that a silent sensor's last reading was shown" {
-  _ = tasks.sleep(each(0s, 30s))
-  save_restricted_mill()
-  gave("Mill", "56", to: 29)
-  var operator = Operator.open()
-  expect operator.press("").contains("56.0?")
-
-  backlog: List<(Duration, Str)> = List.filled_by(30, minutes => (1m * minutes, "30"))
-  mill_sends(if each(true, false) { backlog.reversed() } else { backlog })
-  if each(false, true) { operator = Operator.open() }
-  screen = operator.wait(1s)
-  expect screen.contains("30.0 46/50/54 – –") and not screen.contains("can ease to")
-  expect operator.status() == "wait 20min"
-
-  _ = operator.wait(9m)
-  mill_sends([(0s, "30")])
-  operator = Operator.open()
-  expect operator.status() == "wait 11min"
-}
-
-test "lines that come while their sensor is fresh go by their dates" {
-  save_restricted_mill()
-  gave("Mill", "56", to: 4)
-  var operator = Operator.open()
-  gave("Mill", "30", from: 4)
-  expect operator.wait(1s).contains("wait 16min")
-}
-
-test "so does the time when the screen was closed, from the end of its last minute" {
-  _ = tasks.sleep(30s)
-  save_restricted_mill()
-  gave("Mill", "56", to: 29)
-  _ = reopened_shift()
-  _ = tasks.sleep(5m)
-  gave("Mill", "30", from: 34)
-  var operator = Operator.open()
-  expect operator.status() == "wait 16min"
 }
 
 // R1 is a 60, and Mill gave 30 until two minutes ago.
