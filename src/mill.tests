@@ -2,7 +2,7 @@
 import io
 import ./desk
 import ./precaution { Measure, Mph, Precaution }
-import ./samples { gave, log_entry, over_miles, save_desk }
+import ./samples { gave, log_entry, over_miles, report, save_desk }
 
 // By default it has one stretch, from 12m to 13m, and one sensor. Both are called Mill.
 pub data Mill {
@@ -89,4 +89,19 @@ pub fn save_cooling_mill() {
 pub fn mill_sends(lines: [(Duration, Str)]) {
   text = lines.map(((ago, celsius)) => "{Clock.now() - ago},Mill,{celsius}\n").join("")
   io.append_lines("readings.csv", text)
+}
+
+// Nothing is needed or held.
+pub fn save_cooled_mill() {
+  save_mill(without_holding)
+  report("Mill", "30")
+}
+
+pub fn save_evening(ash: Str = "30", mill: Str = "30", moor: Str = "30") {
+  save_line([("Ash", ash), ("Mill", mill), ("Moor", moor)])
+}
+
+// One over each of Ash, Mill and Moor.
+pub fn evening_rows() -> List<Precaution> {
+  [over_miles(:speed(60), 10, 11), over_miles(:speed(20), 12, 13), over_miles(:patrol, 14, 15)]
 }
