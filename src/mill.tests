@@ -79,7 +79,7 @@ pub fn save_line(temperatures: [(Str, Str)]) {
 pub fn over_mill(measure: Measure) -> Precaution { over_miles(measure, 12, 13) }
 
 // Mill gave 56 until its first 40, eight minutes ago.
-pub fn save_cooling_mill() {
+pub fn save_waiting_mill() {
   save_mill()
   gave("Mill", "56", to: 8)
   gave("Mill", "40", from: 8)
@@ -97,6 +97,7 @@ pub fn save_cooled_mill() {
   report("Mill", "30")
 }
 
+// Ash, Mill and Moor, which have cooled unless they're given other temperatures.
 pub fn save_evening(ash: Str = "30", mill: Str = "30", moor: Str = "30") {
   save_line([("Ash", ash), ("Mill", mill), ("Moor", moor)])
 }

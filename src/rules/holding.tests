@@ -1,7 +1,7 @@
 // What's held while the rail cools, and what may take its place.
 import io
 import system { FakeDisk }
-import ../mill { Mill, over_mill, save_cooling_mill, save_mill, stretch_row, without_holding }
+import ../mill { Mill, over_mill, save_waiting_mill, save_mill, stretch_row, without_holding }
 import ../operator { Operator }
 import ../samples { gave, report }
 
@@ -98,7 +98,7 @@ test "nothing is held at more than is in force, and new heat is marked at once" 
 }
 
 test "what's waiting is patrolled as usual, and y is judged afresh" {
-  save_cooling_mill()
+  save_waiting_mill()
   var operator = Operator.open([over_mill(:speed(20))], ago: 31m)
   expect operator.lists(["R1 20 mph wait 12min"]) and operator.press("").contains("LATE 1:00")
   expect not operator.press("n").contains("Nothing needs attention")

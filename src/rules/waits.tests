@@ -3,7 +3,7 @@ import io
 import system { FakeDisk }
 import tasks
 import ../mill {
-  Mill, mill_sends, over_mill, save_cooling_mill, save_mill, save_policy, save_restricted_mill,
+  Mill, mill_sends, over_mill, save_waiting_mill, save_mill, save_policy, save_restricted_mill,
   save_sensors, without_holding,
 }
 import ../operator { Operator }
@@ -12,7 +12,7 @@ import ../samples { gave, reopened_shift, report }
 with Fs, Disk, FileInfo, FileControl = FakeDisk.new()
 
 test "a wait runs from the first cool reading, and its end lifts nothing" {
-  save_cooling_mill()
+  save_waiting_mill()
   var operator = Operator.open([over_mill(:speed(20))])
   expect operator.lists(["R1 20 mph wait 12min"])
   expect operator.press("n").contains("Nothing needs attention")
@@ -25,7 +25,7 @@ test "a wait runs from the first cool reading, and its end lifts nothing" {
 }
 
 test "one warm reading starts the wait again, even if its line comes late" {
-  save_cooling_mill()
+  save_waiting_mill()
   var operator = Operator.open([over_mill(:speed(20))])
   gave("Mill", "52", from: 3, to: 2)
   if each(true, false) { operator = Operator.open() }
@@ -33,7 +33,7 @@ test "one warm reading starts the wait again, even if its line comes late" {
 }
 
 test "a changed wait applies at once" {
-  save_cooling_mill()
+  save_waiting_mill()
   var operator = Operator.open([over_mill(:speed(20))])
   save_policy(Mill { wait: 5 })
   expect operator.wait(1s).contains("can lift")
@@ -142,7 +142,7 @@ test "so does the time when the screen was closed, from the end of its last minu
 }
 
 test "a wait carries on across a restart, whatever has become of readings.csv" {
-  save_cooling_mill()
+  save_waiting_mill()
   _ = Operator.open([over_mill(:speed(each(20, 60)))])
   lines = io.read_text("readings.csv").lines()
   match each(0..4) {
@@ -160,7 +160,7 @@ test "a wait carries on across a restart, whatever has become of readings.csv" {
 }
 
 test "a wait that's set later still knows what came before a restart" {
-  save_cooling_mill()
+  save_waiting_mill()
   save_policy(without_holding)
   _ = Operator.open([over_mill(:speed(20))])
   io.save("readings.csv", "")
@@ -186,7 +186,7 @@ test "a hot line from while the screen was closed counts, though a repeated misd
 }
 
 test "an old copy of readings.csv doesn't start the wait again" {
-  save_cooling_mill()
+  save_waiting_mill()
   _ = Operator.open([over_mill(:speed(20))])
   io.save("readings.csv", "{Clock.now() - 24h},Mill,60\n")
   var operator = Operator.open()
