@@ -1,8 +1,9 @@
 // The screen's layout and keys. The tests in rules/ use the screen to check the desk's rules.
 import io
 import system { FakeDisk }
+import ./mill { Mill, mill_sends, save_mill, stretch_row }
 import ./operator { Operator }
-import ./samples { weather }
+import ./samples { gave, speed, weather }
 
 with Fs, Disk, FileInfo, FileControl = FakeDisk.new()
 
@@ -33,6 +34,14 @@ test "each stretch shows its limits, and when it will cross the next" {
   expect screen.contains("Cutting 0m0000y–1m0000y 46.0 45/50/55 patrol 60 mph in 19min")
   expect screen.contains("Moor 5m0000y–6m0000y 30.0 52/55/58 – –")
   expect operator.wait(15m).contains("Bank 1m0200y–2m0000y 50.0? 45/50/55 60 mph FALLBACK")
+}
+
+test "a limit that's under a minute away is imminent" {
+  save_mill()
+  (celsius, outlook) = each(("45.9", "patrol imminent"), ("45.5", "patrol in 3min"))
+  mill_sends([(10m, "44.0"), (0s, celsius)])
+  var operator = Operator.open()
+  expect operator.press("").contains("{celsius} 46/50/54 – {outlook}")
 }
 
 test "Tab moves the arrows to the stretches, which scroll, and where nothing can be recorded" {
@@ -73,6 +82,23 @@ test "disturbed track is marked, and shows its own limits" {
   screen = operator.wait(1s)
   expect screen.contains("Line ##━") and screen.contains("Needed 20P-")
   expect screen.contains("↳ Tamping 0m0000y–0m0220y 46.0 35/40/45 20 mph")
+}
+
+test "the diagram marks a gap between stretches, and a speed that has no room until it's zoomed" {
+  var mill = Mill {}
+  mill.stretches.push(stretch_row("Moor", "60m", "61m"))
+  mill.sensors.push("Moor,60m880y")
+  save_mill(mill)
+  for sensor in ["Mill", "Moor"] { gave(sensor, "30") }
+
+  var operator = Operator.open([speed(20, 12 * 1760, 12 * 1760 + 100)], ago: 1m)
+  var screen = operator.press("")
+  expect screen.contains("Line ┣━{"┄".repeat(63)}┣━ Mileage")
+  expect screen.contains("In force ! Patrol in")
+
+  screen = operator.press("+".repeat(9))
+  expect screen.contains("In force 20=")
+  expect screen.contains("Mileage ╵12m ╵12m0110y ╵12m0220y Needed")
 }
 
 test "the line of keys fits at 80 columns" {

@@ -81,3 +81,19 @@ test "the next new reading ends the silence of a line whose date can't be believ
   operator = Operator.open()
   expect operator.status() == "wait 18min"
 }
+
+test "a line with a bad time silences its sensor, but one without three cells doesn't" {
+  save_restricted_mill(60)
+  gave("Mill", "30")
+  var operator = Operator.open()
+  (line, fault, is_silenced) = each(
+    ("noon,Mill,30", "the time must be like 2027-07-01T12:00:00Z", true),
+    ("{Clock.now() + 1h},Mill,30", "it's dated in the future", true),
+    ("Mill,30", "expected time,sensor,celsius", false),
+  )
+  io.append_lines("readings.csv", "{line}\n")
+  screen = operator.wait(1s)
+  expect screen.contains("Skipped readings.csv line 122: {fault}")
+  expect screen.contains("No fresh reading from Mill") == is_silenced
+  expect operator.status() == if is_silenced { "in force" } else { "can lift" }
+}

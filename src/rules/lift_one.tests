@@ -2,9 +2,11 @@
 import io
 import system { FakeDisk }
 import tasks
-import ../mill { Mill, over_mill, save_cooled_mill, save_mill, stretch_row, without_holding }
+import ../mill {
+  Mill, over_mill, save_cooled_mill, save_mill, save_restricted_mill, stretch_row, without_holding,
+}
 import ../operator { Operator }
-import ../samples { weather }
+import ../samples { gave, report, weather }
 
 with Fs, Disk, FileInfo, FileControl = FakeDisk.new()
 
@@ -61,4 +63,28 @@ test "nor can what falls due while the question is open" {
   if each(true, false) { _ = operator.wait(4s) } else { _ = tasks.sleep(4s) }
   screen = operator.press("y")
   expect screen.contains("R1 is overdue, so walk first") and screen.contains("1 in force")
+}
+
+test "l lifts a needed row from under a stricter one, though a doesn't offer it" {
+  save_mill()
+  gave("Mill", "51")
+  var operator = Operator.open([over_mill(:speed(20)), over_mill(:speed(60))], ago: 1m)
+  expect operator.status("R1") == "can lift" and operator.status("R2") == "in force"
+  expect operator.asked("a") == "R1" and operator.question("n").is_empty()
+
+  expect operator.question("\x1b[Bl").has("It hasn't been inspected.")
+  expect operator.press("y").contains("R2 lifted")
+  expect operator.lists(["R1 20 mph in force", "60 mph can ease to"])
+}
+
+test "nothing is selected after the last row is lifted, until there's a new one" {
+  save_restricted_mill()
+  gave("Mill", "30")
+  var operator = Operator.open()
+  expect operator.press("ly").contains("R1 lifted")
+  expect operator.press(each("i", "p", "l")).contains("Select a patrol or a restriction first.")
+
+  _ = operator.wait(1s)
+  report("Mill", "56")
+  expect operator.wait(1s).contains("› 20 mph 12m0000y–13m0000y IMPOSE NOW")
 }

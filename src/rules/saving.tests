@@ -136,3 +136,31 @@ test "a cooling.dat from before it had a checksum opens with its wait" {
   var operator = Operator.open()
   expect operator.status() == "wait 18min"
 }
+
+test "a bad or misdated line that can't be saved still silences, and is saved once it can be" {
+  save_restricted_mill()
+  gave("Mill", "30", to: 1)
+  var operator = Operator.open()
+  (file, ago, celsius) = each(("bad_lines.csv", 5s, "ERR"), ("misdated_lines.csv", -1h, "30"))
+  date = Clock.now() - ago
+  Fs.denied = [file]
+  io.append_lines("readings.csv", "{date},Mill,{celsius}\n")
+  screen = operator.wait(1s)
+  expect screen.contains("No fresh reading from Mill")
+  expect screen.contains("! Can't save {file}, so don't restart")
+
+  Fs.denied = []
+  expect not operator.wait(1s).contains("Can't save")
+  expect io.read_text("./{file}").contains("{date}")
+}
+
+test "an entry that doesn't follow from those above it stops the start" {
+  save_restricted_mill()
+  (action, number, mph, problem) = each(
+    ("lifted", 2, 20, "that isn't in force"),
+    ("imposed", 3, 60, "its number isn't the next one"),
+    ("imposed", 2, 20, "that's already in force"),
+  )
+  io.append_lines("log.csv", "{Clock.now()},{action},{number},12m,13m,{mph} mph\n")
+  expect why_it_cannot_start() == "log.csv: entry 2: {problem}"
+}

@@ -192,3 +192,25 @@ test "an old copy of readings.csv doesn't start the wait again" {
   var operator = Operator.open()
   expect operator.lists(["R1 20 mph wait 12min"])
 }
+
+test "a sensor that's put back brings its wait with it, even after a restart" {
+  save_restricted_mill()
+  with_sun: List<Text> = ["Mill,12m880y", "Sun,12m100y"]
+  save_sensors(with_sun)
+  gave("Mill", "30")
+  gave("Sun", "56", to: 2)
+  gave("Sun", "30", from: 2)
+  var operator = Operator.open()
+  expect operator.status() == "wait 18min"
+
+  save_sensors(["Mill,12m880y"])
+  _ = operator.wait(1s)
+  expect operator.status() == "can lift"
+
+  io.save("readings.csv", "")
+  operator = Operator.open()
+  report("Sun", "30")
+  save_sensors(with_sun)
+  _ = operator.wait(1s)
+  expect operator.status() == "wait 18min"
+}
