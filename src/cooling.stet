@@ -39,26 +39,26 @@ pub spec fn Cooling.has_silences(
 // `known` has the sensors' last readings from before the feed was polled.
 pub fn Cooling.follow(
   edit self,
-  line: Desk,
-  lines: Feed,
+  desk: Desk,
+  feed: Feed,
   known: Map<Text, LastReading>,
   now: Moment,
 ) {
   claim @carries_on(old self, now)
-  claim @has_silences(line.sensors, lines.histories, line.policy, now)
+  claim @has_silences(desk.sensors, feed.histories, desk.policy, now)
 
-  for at, sensor in line.sensors {
+  for at, sensor in desk.sensors {
     invariant @carries_on(old self, now)
-    invariant @has_silences(line.sensors[..at], lines.histories, line.policy, now)
+    invariant @has_silences(desk.sensors[..at], feed.histories, desk.policy, now)
 
-    history = lines.histories.get(sensor.name) else History()
-    lapse = lines.lapses.get(sensor.name) else Lapse {}
-    edit past = @trails.get_or_insert(sensor.name, Trail())
-    past.follow(history, known.get(sensor.name), lapse, line.policy, now)
+    history = feed.histories.get(sensor.name) else History()
+    lapse = feed.lapses.get(sensor.name) else Lapse {}
+    edit trail = @trails.get_or_insert(sensor.name, Trail())
+    trail.follow(history, known.get(sensor.name), lapse, desk.policy, now)
   }
 
-  for stretch in line.stretches {
-    has_none = not line.sensors.any(sensor => is_in_reach(sensor, stretch, line.policy))
+  for stretch in desk.stretches {
+    has_none = not desk.sensors.any(sensor => is_in_reach(sensor, stretch, desk.policy))
     if has_none or @sensorless_until.has(stretch.span()) {
       edit until = @sensorless_until.get_or_insert(stretch.span(), now)
       until = fallback_until(until, has_none, now)

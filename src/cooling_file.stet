@@ -15,45 +15,45 @@ const mark: [u8; 4] = ['H', 'R', 'W', '1']
 const unchecked_start: [u8; 5] = [0x82, 0x3e, 0x7e, 0xe4, 0xee]
 const header_size = 8
 
-// `past` is frozen because the screen copies its state at each event.
+// `cooling` is frozen because the screen copies its state at each event.
 pub type CoolingFile {
   folder: DeskFolder,
-  pub readonly past: Frozen<Cooling>,
+  pub readonly cooling: Frozen<Cooling>,
   pub readonly save_failure: Invalid? = none,
 }
 
-claim every past: Cooling { decode(encode(past)) == past }
+claim every cooling: Cooling { decode(encode(cooling)) == cooling }
 
 // A damaged file is refused, since starting afresh could shorten a wait.
 pub fn open(folder: DeskFolder) -> CoolingFile {
   saved = io.read("{folder.path}/{file_name}") catch e {
-    if e.reason is :missing { return CoolingFile { folder, past: Frozen.of(Cooling()) } }
+    if e.reason is :missing { return CoolingFile { folder, cooling: Frozen.of(Cooling()) } }
     fail Invalid { file: file_name, problem: "{e.reason}" }
   }
 
-  past = decode(saved) else fail Invalid { file: file_name, problem: "it's damaged" }
-  CoolingFile { folder, past: Frozen.of(past) }
+  cooling = decode(saved) else fail Invalid { file: file_name, problem: "it's damaged" }
+  CoolingFile { folder, cooling: Frozen.of(cooling) }
 }
 
 // Saves it if it has changed. A save that fails is tried again at the next call.
-pub fn CoolingFile.update(edit self, take past: Cooling) {
-  claim @past.value == old past
-  claim before io.save(_, contents) { contents == encode(old past) }
+pub fn CoolingFile.update(edit self, take cooling: Cooling) {
+  claim @cooling.value == old cooling
+  claim before io.save(_, contents) { contents == encode(old cooling) }
   claim if @save_failure is none {
-    io.save returned _ or (old @save_failure is none and @past.value == old @past.value)
+    io.save returned _ or (old @save_failure is none and @cooling.value == old @cooling.value)
   }
 
   is_retry = @save_failure.take() is not none
-  has_changed = past != @past.value
-  @past = Frozen.of(past)
+  has_changed = cooling != @cooling.value
+  @cooling = Frozen.of(cooling)
   if is_retry or has_changed {
-    @folder.save("{@folder.path}/{file_name}", encode(@past.value)) catch e {
+    @folder.save("{@folder.path}/{file_name}", encode(@cooling.value)) catch e {
       @save_failure = Invalid { file: file_name, problem: "{e.reason}" }
     }
   }
 }
 
-fn encode(past: Cooling) -> List<u8> { with_checksum(bytes.encode(past)) }
+fn encode(cooling: Cooling) -> List<u8> { with_checksum(bytes.encode(cooling)) }
 
 fn decode(saved: [u8]) -> Cooling? { bytes.try_decode<Cooling>(try checked(saved)) }
 

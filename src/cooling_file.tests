@@ -32,8 +32,8 @@ test "a file that's cut short or unreadable isn't taken for an empty one" {
 }
 
 test "nor is a file with any one byte changed" (flipped: u8) {
-  var line = watching()
-  line.cool_down()
+  var watch = watching()
+  watch.cool_down()
   saved = io.read(file_name)
   for at in 0..saved.size {
     var damaged = copy saved
@@ -44,27 +44,27 @@ test "nor is a file with any one byte changed" (flipped: u8) {
 }
 
 test "a wait that can't be saved still counts, with a warning, and is saved once it can be" {
-  var line = watching()
+  var watch = watching()
   Fs.denied = [file_name]
-  line.cool_down()
-  expect line.warnings().any(warning => warning.starts_with("Can't save cooling.dat"))
+  watch.cool_down()
+  expect watch.warnings().any(warning => warning.starts_with("Can't save cooling.dat"))
 
   Fs.denied = []
-  line.refresh()
-  expect line.warnings() == [] and restarted().outlook.holds == line.outlook.holds
+  watch.refresh()
+  expect watch.warnings() == [] and restarted().outlook.holds == watch.outlook.holds
 }
 
 test "nothing is written between readings, except once a minute while a sensor is silent" {
-  var line = watching()
+  var watch = watching()
   is_silent = each(false, true)
   if is_silent { report("Mill", "-127") }
-  line.refresh()
+  watch.refresh()
 
   var saves = 0
   for _ in 0..120 {
     changes = Fs.changes_tried
     _ = tasks.sleep(1s)
-    line.refresh()
+    watch.refresh()
     if Fs.changes_tried != changes { saves += 1 }
   }
 
@@ -72,12 +72,12 @@ test "nothing is written between readings, except once a minute while a sensor i
 }
 
 test "a power cut at any point of the saves doesn't shorten the wait" {
-  var line = watching()
+  var watch = watching()
   _ = tasks.sleep(1m)
   (crawl, ends) = (over_mill(:speed(20)), Clock.now() + 20m)
   report("Mill", "40")
   Disk.power_loss_after = each(0..16)
-  line.refresh()
+  watch.refresh()
   Disk.restart(each(0..10))
 
   expect restarted().outlook.holds.any(hold => {

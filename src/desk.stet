@@ -84,7 +84,7 @@ pub Invalid is Shown {
   fn text(self) -> Text { "{@file}: {@problem}" }
 }
 
-pub fn parse(files: Files) -> Desk {
+pub fn Desk.parse(files: Files) -> Desk {
   // Whatever is listed counts somewhere, so no sensor's heat and no work goes unseen.
   claim if succeeds {
     every sensor in result.sensors {

@@ -1,7 +1,7 @@
 import ./samples { files }
 
 fn problem(changed: Files) -> Text {
-  _ = parse(changed) catch e { return "{e}" }
+  _ = Desk.parse(changed) catch e { return "{e}" }
   "none"
 }
 
@@ -12,7 +12,8 @@ fn stretch_problem(row: Str) -> Text {
 fn work_problem(row: Str) -> Text { problem(Files { ..files(), works: files().works + row }) }
 
 test "stretches are put in order along the line" {
-  expect parse(files()).stretches.map(stretch => "{stretch.name}") == ["Cutting", "Bank", "Moor"]
+  expect Desk.parse(files()).stretches.map(stretch => "{stretch.name}")
+    == ["Cutting", "Bank", "Moor"]
 }
 
 test "a stretch that makes no sense is refused, with its line" {
@@ -68,10 +69,10 @@ fn with_setting(name: Str, value: Str) -> Files {
 }
 
 test "a cooling setting that's left out is 0" {
-  policy = parse(with_setting("cooling_margin_c", "19.9")).policy
+  policy = Desk.parse(with_setting("cooling_margin_c", "19.9")).policy
   expect policy.cooling_margin_c == 19.9 and policy.cooling_minutes == 0
 
-  other = parse(with_setting("cooling_minutes", "120")).policy
+  other = Desk.parse(with_setting("cooling_minutes", "120")).policy
   expect other.cooling_margin_c == 0 and other.cooling_minutes == 120
 }
 

@@ -25,7 +25,7 @@ pub fn max_zoom(shift: Shift) -> Int {
 
 // Each step of `zoom` halves the track that's shown, around the selection.
 pub fn show(shift: Shift, selected: Span?, zoom: Int) {
-  line = shift.watch
+  watch = shift.watch
   whole = whole_line(shift)
   shown = window(whole, selected else whole, min(zoom, max_zoom(shift)))
 
@@ -34,10 +34,10 @@ pub fn show(shift: Shift, selected: Span?, zoom: Int) {
 
     cells = divide(shown, frame.columns - caption_width - right_margin)
     var plot = Frame.new((cells.size + right_margin, frame.rows))
-    draw_sensors(edit plot, 0, cells, line)
-    draw_track(edit plot, 1, cells, line)
+    draw_sensors(edit plot, 0, cells, watch)
+    draw_track(edit plot, 1, cells, watch)
     draw_mileposts(edit plot, 2, cells, shown)
-    draw_measures(edit plot, 3, cells, line.outlook.planned)
+    draw_measures(edit plot, 3, cells, watch.outlook.planned)
     draw_measures(edit plot, 4, cells, shift.log.register.in_force())
     draw_countdowns(edit plot, 5, cells, shift)
     if selected is some(span) { draw_bracket(edit plot, 6, cells, span) }
@@ -88,12 +88,12 @@ fn draw_labels(edit plot: Frame, row: Int, labels: [Label]) {
 }
 
 // Where there isn't room for all of them, the silent ones come first, and then the hottest.
-fn draw_sensors(edit plot: Frame, row: Int, cells: [Span], line: Watch) {
+fn draw_sensors(edit plot: Frame, row: Int, cells: [Span], watch: Watch) {
   var silent = List<Label>(), fresh = List<(Int, Label)>()
-  for sensor in line.desk.sensors {
+  for sensor in watch.desk.sensors {
     column = column_of(cells, sensor.at.yards) else continue
-    if not line.is_silent(sensor)
-        and line.feed.histories.get(sensor.name)?.recent.last() is some(last) {
+    if not watch.is_silent(sensor)
+        and watch.feed.histories.get(sensor.name)?.recent.last() is some(last) {
       plot.put(column, row, "▾", look.plain)
       degrees = last.celsius.to_int(:floor)
       fresh.push((degrees, Label { column, text: "▾{degrees}", style: look.plain }))
@@ -106,8 +106,8 @@ fn draw_sensors(edit plot: Frame, row: Int, cells: [Span], line: Watch) {
   draw_labels(edit plot, row, silent + fresh.map(((_, label)) => label))
 }
 
-fn draw_track(edit plot: Frame, row: Int, cells: [Span], line: Watch) {
-  sections = line.outlook.sections
+fn draw_track(edit plot: Frame, row: Int, cells: [Span], watch: Watch) {
+  sections = watch.outlook.sections
   needs = heat.needs_of(sections)
   for column, cell in cells {
     if not sections.any(section => section.span.overlaps(cell)) {

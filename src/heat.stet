@@ -108,14 +108,14 @@ pub spec fn disturbs(work: Work, stretch: Stretch, today: time.Date) -> Bool {
 // Whether the stretch has a sensor, and a fresh reading from every one that it has.
 pub spec fn is_fully_read(
   stretch: Stretch,
-  line: Desk,
+  desk: Desk,
   histories: Map<Text, History>,
   now: Moment,
 ) -> Bool {
-  has_sensor = any sensor in line.sensors { serves(sensor, stretch, line.policy) }
-  has_sensor and every sensor in line.sensors {
-    if serves(sensor, stretch, line.policy) {
-      histories.get(sensor.name) is some(history) and history.is_fresh(line.policy, now)
+  has_sensor = any sensor in desk.sensors { serves(sensor, stretch, desk.policy) }
+  has_sensor and every sensor in desk.sensors {
+    if serves(sensor, stretch, desk.policy) {
+      histories.get(sensor.name) is some(history) and history.is_fresh(desk.policy, now)
     }
   }
 }
@@ -125,27 +125,27 @@ pub spec fn is_fully_read(
 spec fn is_temperature_of(
   rail: Temperature,
   stretch: Stretch,
-  line: Desk,
+  desk: Desk,
   histories: Map<Text, History>,
   now: Moment,
 ) -> Bool {
-  falls_back = not is_fully_read(stretch, line, histories, now)
-  none_is_hotter = every sensor in line.sensors {
-    if serves(sensor, stretch, line.policy)
+  falls_back = not is_fully_read(stretch, desk, histories, now)
+  none_is_hotter = every sensor in desk.sensors {
+    if serves(sensor, stretch, desk.policy)
         and histories.get(sensor.name)?.recent.last() is some(last) {
       last.celsius <= rail.celsius
     }
   }
 
-  was_read = any sensor in line.sensors {
-    serves(sensor, stretch, line.policy)
+  was_read = any sensor in desk.sensors {
+    serves(sensor, stretch, desk.policy)
       and histories.get(sensor.name)?.recent.last()?.celsius == rail.celsius
   }
 
   (rail.source is :fallback) == falls_back
     and none_is_hotter
     and if falls_back {
-      rail.celsius == line.policy.fallback_c or (was_read and rail.celsius > line.policy.fallback_c)
+      rail.celsius == desk.policy.fallback_c or (was_read and rail.celsius > desk.policy.fallback_c)
     } else {
       was_read
     }
@@ -156,7 +156,7 @@ spec fn is_temperature_of(
 pub spec fn is_assessed(
   stretch: Stretch,
   sections: [Section],
-  line: Desk,
+  desk: Desk,
   histories: Map<Text, History>,
   now: Moment,
   today: time.Date,
@@ -164,9 +164,9 @@ pub spec fn is_assessed(
   any whole in sections {
     whole.span.from == stretch.from.yards
       and whole.span.to == stretch.to.yards
-      and is_temperature_of(whole.rail, stretch, line, histories, now)
+      and is_temperature_of(whole.rail, stretch, desk, histories, now)
       and whole.needs == needed(stretch, 0, whole.rail)
-      and every work in line.works {
+      and every work in desk.works {
         if disturbs(work, stretch, today) { has_part(sections, stretch, work, whole.rail) }
       }
   }
@@ -182,53 +182,53 @@ spec fn has_part(sections: [Section], stretch: Stretch, work: Work, rail: Temper
 
 // Lists each stretch, followed by its disturbed parts.
 pub fn assess(
-  line: Desk,
+  desk: Desk,
   histories: Map<Text, History>,
   now: Moment,
   today: time.Date,
 ) -> List<Section> {
-  claim every stretch in line.stretches {
-    is_assessed(stretch, result, line, histories, now, today)
+  claim every stretch in desk.stretches {
+    is_assessed(stretch, result, desk, histories, now, today)
   }
 
-  works = line.works.filter(work => is_unsettled(work, today))
+  works = desk.works.filter(work => is_unsettled(work, today))
   var sections = List<Section>()
-  for at, stretch in line.stretches {
-    invariant every done in line.stretches[..at] {
-      is_assessed(done, sections, line, histories, now, today)
+  for at, stretch in desk.stretches {
+    invariant every done in desk.stretches[..at] {
+      is_assessed(done, sections, desk, histories, now, today)
     }
 
-    sensors = histories_of(stretch, line, histories)
+    sensors = histories_of(stretch, desk, histories)
     prove is_temperature_of(
-      temperature_of(sensors, line.policy, now),
+      temperature_of(sensors, desk.policy, now),
       stretch,
-      line,
+      desk,
       histories,
       now,
     )
-    sections.append(sections_of(stretch, works, sensors, line.policy, now))
+    sections.append(sections_of(stretch, works, sensors, desk.policy, now))
   }
 
   sections
 }
 
 // A sensor that has never reported has an empty history, so that it counts as silent.
-fn histories_of(stretch: Stretch, line: Desk, histories: Map<Text, History>) -> List<History> {
-  claim every sensor in line.sensors {
-    if serves(sensor, stretch, line.policy) {
+fn histories_of(stretch: Stretch, desk: Desk, histories: Map<Text, History>) -> List<History> {
+  claim every sensor in desk.sensors {
+    if serves(sensor, stretch, desk.policy) {
       result.has(histories.get(sensor.name) else History())
     }
   }
 
   claim every history in result {
-    any sensor in line.sensors {
-      serves(sensor, stretch, line.policy)
+    any sensor in desk.sensors {
+      serves(sensor, stretch, desk.policy)
         and (histories.get(sensor.name) else History()) == history
     }
   }
 
-  line.sensors
-    .filter(sensor => is_in_reach(sensor, stretch, line.policy))
+  desk.sensors
+    .filter(sensor => is_in_reach(sensor, stretch, desk.policy))
     .map(sensor => copy histories.get(sensor.name) else History())
 }
 

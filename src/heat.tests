@@ -7,10 +7,10 @@ fn rail_at(now: Moment, sensors: [History]) -> (Celsius, Source) {
 
 // The sections at noon, if Cutting's sensor has this history and the others are cool.
 fn sections_with(cutting: [Celsius], works: Str = "") -> List<Section> {
-  line = desk.parse(desk.Files { ..files(), works: files().works + works })
+  parsed = Desk.parse(desk.Files { ..files(), works: files().works + works })
   histories: Map<Text, History> =
     Map.of_pairs([("C", history(cutting)), ("B", history([30])), ("M", history([30]))])
-  assess(line, histories, noon(), time.date(noon()))
+  assess(parsed, histories, noon(), time.date(noon()))
 }
 
 test "the hottest of a stretch's sensors decides" {
@@ -59,8 +59,8 @@ test "disturbed track is projected to reach its own next limit" {
 
 test "a sensor serves the stretches within the desk's reach" {
   stretches = "{files().stretches}\nFen,4m,4m1700y,45,50,60,55,20"
-  line = desk.parse(desk.Files { ..files(), stretches, sensors: "name,at\nC,1m100y\nM,4m1659y" })
+  parsed = Desk.parse(desk.Files { ..files(), stretches, sensors: "name,at\nC,1m100y\nM,4m1659y" })
   histories: Map<Text, History> = Map.of_pairs([("C", history([30])), ("M", history([30]))])
-  sources = assess(line, histories, noon(), time.date(noon())).map(section => section.rail.source)
+  sources = assess(parsed, histories, noon(), time.date(noon())).map(section => section.rail.source)
   expect sources == [:measured, :measured, :measured, :fallback]
 }

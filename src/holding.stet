@@ -23,18 +23,18 @@ pub data Hold { precaution: Precaution, ends: End }
 pub spec fn counts(
   rail: Temperature,
   stretch: Stretch,
-  line: Desk,
+  desk: Desk,
   histories: Map<Text, History>,
-  past: Cooling,
+  cooling: Cooling,
   now: Moment,
 ) -> Bool {
-  policy = line.policy
+  policy = desk.policy
   match rail.source {
-    :measured => any sensor in line.sensors {
-      serves(sensor, stretch, policy) and stood(rail, sensor.name, policy, histories, past, now)
+    :measured => any sensor in desk.sensors {
+      serves(sensor, stretch, policy) and stood(rail, sensor.name, policy, histories, cooling, now)
     }
     :fallback =>
-      rail.celsius == policy.fallback_c and fell_back(stretch, line, histories, past, now)
+      rail.celsius == policy.fallback_c and fell_back(stretch, desk, histories, cooling, now)
   }
 }
 
@@ -44,30 +44,30 @@ spec fn stood(
   sensor: Str,
   policy: Policy,
   histories: Map<Text, History>,
-  past: Cooling,
+  cooling: Cooling,
   now: Moment,
 ) -> Bool {
   (histories.get(sensor)?.recent.last() is some(last)
       and rail.celsius == last.celsius + policy.cooling_margin_c)
-    or (past.trails.get(sensor) is some(trail) and any peak in trail.peaks {
+    or (cooling.trails.get(sensor) is some(trail) and any peak in trail.peaks {
       rail.celsius == peak.celsius + policy.cooling_margin_c and is_in_wait(peak.until, policy, now)
     })
 }
 
 spec fn fell_back(
   stretch: Stretch,
-  line: Desk,
+  desk: Desk,
   histories: Map<Text, History>,
-  past: Cooling,
+  cooling: Cooling,
   now: Moment,
 ) -> Bool {
-  not is_fully_read(stretch, line, histories, now)
-    or (past.sensorless_until.get(stretch.span()) is some(until)
-      and is_in_wait(until, line.policy, now))
-    or any sensor in line.sensors {
-      serves(sensor, stretch, line.policy)
-        and past.trails.get(sensor.name) is some(trail)
-        and is_in_wait(trail.silent_until, line.policy, now)
+  not is_fully_read(stretch, desk, histories, now)
+    or (cooling.sensorless_until.get(stretch.span()) is some(until)
+      and is_in_wait(until, desk.policy, now))
+    or any sensor in desk.sensors {
+      serves(sensor, stretch, desk.policy)
+        and cooling.trails.get(sensor.name) is some(trail)
+        and is_in_wait(trail.silent_until, desk.policy, now)
     }
 }
 
@@ -83,16 +83,16 @@ pub spec fn is_off(policy: Policy) -> Bool {
 pub spec fn has_holds(
   stretch: Stretch,
   holds: [Hold],
-  line: Desk,
+  desk: Desk,
   histories: Map<Text, History>,
-  past: Cooling,
+  cooling: Cooling,
   now: Moment,
   today: time.Date,
 ) -> Bool {
   every rail: Temperature {
-    if counts(rail, stretch, line, histories, past, now) {
+    if counts(rail, stretch, desk, histories, cooling, now) {
       has_hold(holds, stretch.from.yards, stretch.to.yards, needed(stretch, 0, rail))
-        and every work in line.works {
+        and every work in desk.works {
           if disturbs(work, stretch, today) { has_part_hold(holds, stretch, work, rail) }
         }
     }
@@ -114,27 +114,27 @@ spec fn has_hold(holds: [Hold], from: Int, to: Int, measure: Measure?) -> Bool {
 
 // Lists the holds on each stretch, and on each of its disturbed parts.
 pub fn assess(
-  line: Desk,
+  desk: Desk,
   histories: Map<Text, History>,
-  past: Cooling,
+  cooling: Cooling,
   now: Moment,
   today: time.Date,
 ) -> List<Hold> {
-  claim is_off(line.policy) or every stretch in line.stretches {
-    has_holds(stretch, result, line, histories, past, now, today)
+  claim is_off(desk.policy) or every stretch in desk.stretches {
+    has_holds(stretch, result, desk, histories, cooling, now, today)
   }
 
   // The holding temperature is then the present one, which is planned for already.
-  if line.policy.cooling_margin_c == 0 and line.policy.cooling_minutes == 0 { return [] }
+  if desk.policy.cooling_margin_c == 0 and desk.policy.cooling_minutes == 0 { return [] }
 
-  works = line.works.filter(work => is_unsettled(work, today))
+  works = desk.works.filter(work => is_unsettled(work, today))
   var holds = List<Hold>()
-  for at, stretch in line.stretches {
-    invariant every done in line.stretches[..at] {
-      has_holds(done, holds, line, histories, past, now, today)
+  for at, stretch in desk.stretches {
+    invariant every done in desk.stretches[..at] {
+      has_holds(done, holds, desk, histories, cooling, now, today)
     }
 
-    holds.append(holds_on(stretch, works, spells_of(stretch, line, histories, past, now)))
+    holds.append(holds_on(stretch, works, spells_of(stretch, desk, histories, cooling, now)))
   }
 
   holds
@@ -165,38 +165,38 @@ data Spell { rail: Temperature, ends: End }
 
 fn spells_of(
   stretch: Stretch,
-  line: Desk,
+  desk: Desk,
   histories: Map<Text, History>,
-  past: Cooling,
+  cooling: Cooling,
   now: Moment,
 ) -> List<Spell> {
   claim every rail: Temperature {
-    if counts(rail, stretch, line, histories, past, now) {
+    if counts(rail, stretch, desk, histories, cooling, now) {
       any spell in result { spell.rail == rail }
     }
   }
 
-  policy = line.policy
+  policy = desk.policy
   var spells = List<Spell>()
-  sensors = line.sensors.filter(sensor => is_in_reach(sensor, stretch, policy))
+  sensors = desk.sensors.filter(sensor => is_in_reach(sensor, stretch, policy))
   if sensors.is_empty() { spells.push(Spell { rail: fallback(policy), ends: :no_end }) }
-  if past.sensorless_until.get(stretch.span()) is some(until)
+  if cooling.sensorless_until.get(stretch.span()) is some(until)
       and end_of_wait(until, policy, now) is some(ends) {
     spells.push(Spell { rail: fallback(policy), ends })
   }
 
-  spells + sensors.flat_map(sensor => spells_at(sensor.name, policy, histories, past, now))
+  spells + sensors.flat_map(sensor => spells_at(sensor.name, policy, histories, cooling, now))
 }
 
 fn spells_at(
   sensor: Str,
   policy: Policy,
   histories: Map<Text, History>,
-  past: Cooling,
+  cooling: Cooling,
   now: Moment,
 ) -> List<Spell> {
   claim every rail: Temperature {
-    if rail.source is :measured and stood(rail, sensor, policy, histories, past, now) {
+    if rail.source is :measured and stood(rail, sensor, policy, histories, cooling, now) {
       any spell in result { spell.rail == rail }
     }
   }
@@ -204,7 +204,7 @@ fn spells_at(
   claim (any spell in result { spell.rail == fallback(policy) })
     or (histories.get(sensor) is some(history)
       and history.is_fresh(policy, now)
-      and not (past.trails.get(sensor) is some(trail)
+      and not (cooling.trails.get(sensor) is some(trail)
         and is_in_wait(trail.silent_until, policy, now)))
 
   var spells = List<Spell>()
@@ -217,7 +217,7 @@ fn spells_at(
     spells.push(Spell { rail: fallback(policy), ends: :no_end })
   }
 
-  trail = past.trails.get(sensor) else return spells
+  trail = cooling.trails.get(sensor) else return spells
   if end_of_wait(trail.silent_until, policy, now) is some(ends) {
     spells.push(Spell { rail: fallback(policy), ends })
   }

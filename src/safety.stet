@@ -8,12 +8,12 @@ import ./track { Span }
 import ./watch { Outlook, Watch, is_kept, is_served }
 
 // Whether the yard has all that it needs, by every stretch and every work that it lies in.
-pub spec fn is_safe(yard: Int, precautions: [Precaution], line: Watch) -> Bool {
-  every stretch in line.desk.stretches {
+pub spec fn is_safe(yard: Int, precautions: [Precaution], watch: Watch) -> Bool {
+  every stretch in watch.desk.stretches {
     if stretch.from.yards <= yard < stretch.to.yards {
-      withstands_readings(yard, precautions, stretch, 0, line) and every work in line.desk.works {
-        if work.from.yards <= yard < work.to.yards and disturbs(work, stretch, line.today) {
-          withstands_readings(yard, precautions, stretch, work.lower_by_c, line)
+      withstands_readings(yard, precautions, stretch, 0, watch) and every work in watch.desk.works {
+        if work.from.yards <= yard < work.to.yards and disturbs(work, stretch, watch.today) {
+          withstands_readings(yard, precautions, stretch, work.lower_by_c, watch)
         }
       }
     }
@@ -27,19 +27,19 @@ spec fn withstands_readings(
   precautions: [Precaution],
   stretch: Stretch,
   lost: LostMargin,
-  line: Watch,
+  watch: Watch,
 ) -> Bool {
-  withstands_sensors = every sensor in line.desk.sensors {
-    if serves(sensor, stretch, line.desk.policy)
-        and line.feed.histories.get(sensor.name)?.recent.last() is some(last) {
+  withstands_sensors = every sensor in watch.desk.sensors {
+    if serves(sensor, stretch, watch.desk.policy)
+        and watch.feed.histories.get(sensor.name)?.recent.last() is some(last) {
       withstands(yard, precautions, stretch, lost, last.celsius)
     }
   }
 
   withstands_sensors
-    and if not is_fully_read(stretch, line.desk, line.feed.histories, line.now) {
+    and if not is_fully_read(stretch, watch.desk, watch.feed.histories, watch.now) {
       is_protected(precautions, yard, :patrol)
-        and withstands(yard, precautions, stretch, lost, line.desk.policy.fallback_c)
+        and withstands(yard, precautions, stretch, lost, watch.desk.policy.fallback_c)
     }
 }
 
@@ -57,26 +57,27 @@ spec fn withstands(
       or is_protected(precautions, yard, :speed(stretch.crawl_mph)))
 }
 
-pub proof fn served_yards_are_safe(span: Span, precautions: [Precaution], line: Watch) {
-  claim if every section in line.outlook.sections { is_served(section, span, precautions) } {
-    every yard in span.from..span.to { is_safe(yard, precautions, line) }
+pub proof fn served_yards_are_safe(span: Span, precautions: [Precaution], watch: Watch) {
+  claim if every section in watch.outlook.sections { is_served(section, span, precautions) } {
+    every yard in span.from..span.to { is_safe(yard, precautions, watch) }
   }
 }
 
-pub proof fn the_plan_makes_every_yard_safe(yard: Int, line: Watch) {
-  claim is_safe(yard, line.outlook.planned, line)
+pub proof fn the_plan_makes_every_yard_safe(yard: Int, watch: Watch) {
+  claim is_safe(yard, watch.outlook.planned, watch)
 }
 
 // Whether the yard has all that it's held at, with `before` in force.
-pub spec fn stays_held(yard: Int, before: [Precaution], after: [Precaution], line: Watch) -> Bool {
-  every stretch in line.desk.stretches {
+pub spec fn stays_held(yard: Int, before: [Precaution], after: [Precaution], watch: Watch) -> Bool {
+  every stretch in watch.desk.stretches {
     every rail: Temperature {
       if stretch.from.yards <= yard < stretch.to.yards
           and counts(
-            rail, stretch, line.desk, line.feed.histories, line.cooling.past.value, line.now,
+            rail, stretch, watch.desk, watch.feed.histories, watch.cooling_file.cooling.value,
+            watch.now,
           ) {
-        stays_held_at(rail, yard, before, after, stretch, 0) and every work in line.desk.works {
-          if work.from.yards <= yard < work.to.yards and disturbs(work, stretch, line.today) {
+        stays_held_at(rail, yard, before, after, stretch, 0) and every work in watch.desk.works {
+          if work.from.yards <= yard < work.to.yards and disturbs(work, stretch, watch.today) {
             stays_held_at(rail, yard, before, after, stretch, work.lower_by_c)
           }
         }
@@ -105,11 +106,11 @@ pub proof fn kept_yards_stay_held(
   span: Span,
   before: [Precaution],
   after: [Precaution],
-  line: Watch,
+  watch: Watch,
 ) {
-  claim if (every section in line.outlook.sections { is_served(section, span, after) })
-      and (every hold in line.outlook.holds { is_kept(hold, span, after, before) }) {
-    every yard in span.from..span.to { stays_held(yard, before, after, line) }
+  claim if (every section in watch.outlook.sections { is_served(section, span, after) })
+      and (every hold in watch.outlook.holds { is_kept(hold, span, after, before) }) {
+    every yard in span.from..span.to { stays_held(yard, before, after, watch) }
   }
 }
 

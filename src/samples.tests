@@ -42,7 +42,7 @@ pub fn files() -> desk.Files {
   }
 }
 
-pub fn test_desk() -> Desk { desk.parse(files()) }
+pub fn test_desk() -> Desk { Desk.parse(files()) }
 
 pub fn noon() -> Moment { Moment.from_seconds(1_814_443_200) }  // on 1 July 2027, in UTC
 

@@ -53,11 +53,11 @@ pub type Shift {
   // So the plan holds just what's in force now.
   claim @watch.outlook.in_force == @log.register.in_force()
 
-pub fn Shift.new(take line: Watch, take log: Logbook) -> Shift {
+pub fn Shift.new(take watch: Watch, take log: Logbook) -> Shift {
   claim result.flags_unsafe_yards()
 
-  line.set_in_force(log.register.in_force())
-  var shift = Shift { watch: line, log }
+  watch.set_in_force(log.register.in_force())
+  var shift = Shift { watch, log }
   shift.list_items()
   shift
 }

@@ -28,21 +28,21 @@ pub fn show_items(shift: Shift, has_focus: Bool, width: Int, height: Int) {
   items.show(width, height, row => item_cells(shift.items[row], shift.watch))
 }
 
-fn item_cells(item: Item, line: Watch) -> List<Run> {
+fn item_cells(item: Item, watch: Watch) -> List<Run> {
   measure = item.precaution.measure
   cells: List<Run> = [
     Run { text: item.order?.name() else "" },
     Run { text: "{measure}", style: look.of_measure(measure) },
     Run { text: "{item.precaution.span}" },
-    status_cell(item.status, line.now),
+    status_cell(item.status, watch.now),
   ]
 
   order = item.order else return cells
-  left = order.time_left(line.desk.policy, line.now)
+  left = order.time_left(watch.desk.policy, watch.now)
   cells + [
-    Run { text: look.time_of(order.imposed_at, line.now, line.zone) },
+    Run { text: look.time_of(order.imposed_at, watch.now, watch.zone) },
     Run {
-      text: order.inspected_at.map(at => look.time_of(at, line.now, line.zone)) else "not yet",
+      text: order.inspected_at.map(at => look.time_of(at, watch.now, watch.zone)) else "not yet",
     },
     Run { text: look.countdown(left), style: look.of_countdown(left) },
   ]
@@ -61,7 +61,7 @@ fn status_cell(status: Status, now: Moment) -> Run {
   }
 }
 
-pub fn show_sections(line: Watch, selected: Size, has_focus: Bool, width: Int, height: Int) {
+pub fn show_sections(watch: Watch, selected: Size, has_focus: Bool, width: Int, height: Int) {
   columns = [
     Column { title: "Stretch", min_width: 7, can_shrink: true },
     Column { title: "Where" },
@@ -70,9 +70,9 @@ pub fn show_sections(line: Watch, selected: Size, has_focus: Bool, width: Int, h
     Column { title: "Needs", min_width: 6 },
     Column { title: "Outlook", min_width: 16 },
   ]
-  sections = line.outlook.sections
+  sections = watch.outlook.sections
   stretches = Listing { title: "Stretches", columns, count: sections.size, selected, has_focus }
-  stretches.show(width, height, row => section_cells(sections[row], line.now))
+  stretches.show(width, height, row => section_cells(sections[row], watch.now))
 }
 
 fn section_cells(section: Section, now: Moment) -> List<Run> {

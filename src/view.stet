@@ -99,15 +99,15 @@ fn Screen.show_tables(self, width: Int, height: Int) {
 
 // The counts are here so that nothing urgent can be scrolled out of sight.
 fn show_heading(shift: Shift) {
-  line = shift.watch
+  watch = shift.watch
   to_impose = shift.items.count(item => item.status is :to_impose)
-  late = shift.items.count(item => item.is_overdue(line.desk.policy, line.now))
+  late = shift.items.count(item => item.is_overdue(watch.desk.policy, watch.now))
   ui.row(gap: 2, () => {
-    ui.label("Hot Rail Watch · {line.desk.policy.line}", style: look.strong, width: :fill)
+    ui.label("Hot Rail Watch · {watch.desk.policy.line}", style: look.strong, width: :fill)
     if to_impose > 0 { ui.label("{to_impose} TO IMPOSE", style: look.alarm) }
     if late > 0 { ui.label("{late} LATE", style: look.alarm) }
     ui.label("{shift.log.register.orders.size} in force")
-    ui.label(line.zone.format("%H:%M:%S", line.now), style: look.strong)
+    ui.label(watch.zone.format("%H:%M:%S", watch.now), style: look.strong)
   })
 }
 
@@ -173,7 +173,7 @@ fn ask_to_confirm_all(edit shift: Shift, offer: Offer) {
   })
 }
 
-fn show_offered(orders: [Order], line: Desk) {
+fn show_offered(orders: [Order], desk: Desk) {
   for order in orders {
     (measure, span) = (order.precaution.measure, order.precaution.span)
     ui.styled_text([
@@ -181,19 +181,19 @@ fn show_offered(orders: [Order], line: Desk) {
         text: "{order.name().pad_end(4)} {"{measure}".pad_end(8)} {span}  ",
         style: look.strong,
       },
-      Run { text: marks_of(order, line).join(", "), style: look.caution },
+      Run { text: marks_of(order, desk).join(", "), style: look.caution },
     ])
   }
 
-  if orders.any(order => unwatched_yards(order.precaution.span, line) > 0) {
+  if orders.any(order => unwatched_yards(order.precaution.span, desk) > 0) {
     ui.label("The heat isn't known outside a stretch.", style: look.caution)
   }
 }
 
-fn marks_of(order: Order, line: Desk) -> List<Text> {
+fn marks_of(order: Order, desk: Desk) -> List<Text> {
   var marks = List<Text>()
   if order.inspected_at is none { marks.push("never inspected") }
-  yards = unwatched_yards(order.precaution.span, line)
+  yards = unwatched_yards(order.precaution.span, desk)
   if yards > 0 {
     marks.push("{yards.with_noun("yard", "yards")} in no stretch")
   }
@@ -214,8 +214,8 @@ fn take_answer(edit shift: Shift, them: Str) {
   }
 }
 
-fn show_unwatched_yards(span: Span, line: Desk) {
-  warning = match unwatched_yards(span, line) {
+fn show_unwatched_yards(span: Span, desk: Desk) {
+  warning = match unwatched_yards(span, desk) {
     0 => return
     1 => "1 yard is in no stretch.\nIts heat isn't known."
     yards => "{yards} yards are in no stretch.\nTheir heat isn't known."
@@ -224,6 +224,6 @@ fn show_unwatched_yards(span: Span, line: Desk) {
   ui.text(warning, style: look.caution)
 }
 
-fn unwatched_yards(span: Span, line: Desk) -> Int {
-  span.yards_outside(line.stretches.map(stretch => stretch.span()))
+fn unwatched_yards(span: Span, desk: Desk) -> Int {
+  span.yards_outside(desk.stretches.map(stretch => stretch.span()))
 }

@@ -33,17 +33,17 @@ pub type Outlook {
   claim every hold in @holds { is_kept(hold, hold.precaution.span, @planned, @in_force) }
 
 fn Outlook.new(
-  line: Desk,
-  readings: Feed,
-  past: Cooling,
+  desk: Desk,
+  feed: Feed,
+  cooling: Cooling,
   in_force: [Precaution],
   now: Moment,
   today: time.Date,
 ) -> Outlook {
-  sections = heat.assess(line, readings.histories, now, today)
-  holds = holding.assess(line, readings.histories, past, now, today)
+  sections = heat.assess(desk, feed.histories, now, today)
+  holds = holding.assess(desk, feed.histories, cooling, now, today)
   held = holding.held(holds, in_force)
-  planned = plan.assemble(heat.needs_of(sections) + held, line.policy.join_gap_yards)
+  planned = plan.assemble(heat.needs_of(sections) + held, desk.policy.join_gap_yards)
   Outlook { sections, holds, in_force, held, planned }
 }
 
@@ -88,7 +88,7 @@ pub type Watch {
   pub readonly desk_problem: Invalid? = none,
   pub readonly is_folder_replaced: Bool = false,
   pub readonly feed: Feed,
-  pub readonly cooling: CoolingFile,
+  pub readonly cooling_file: CoolingFile,
   pub readonly now: Moment,
   pub readonly today: time.Date,
   pub readonly outlook: Outlook,
@@ -108,26 +108,28 @@ pub type Watch {
   }
 
   claim is_off(@desk.policy) or every stretch in @desk.stretches {
-    has_holds(stretch, @outlook.holds, @desk, @feed.histories, @cooling.past.value, @now, @today)
+    has_holds(
+      stretch, @outlook.holds, @desk, @feed.histories, @cooling_file.cooling.value, @now, @today,
+    )
   }
 
 pub fn open(folder: DeskFolder, take local: Zone) -> Watch {
   files = read_files(folder.path)
-  (line, known) = (desk.parse(files), last_readings.open(folder))
+  (desk, known) = (Desk.parse(files), last_readings.open(folder))
   (unread, now) = (Feed.new(known.misdated), Clock.now())
   today = local.to_local(now).date
-  cooling = cooling_file.open(folder)
+  saved_cooling = cooling_file.open(folder)
   var opened = Watch {
     folder,
     files,
     last_readings: known,
     zone: local,
-    desk: line,
+    desk,
     feed: unread,
-    cooling,
+    cooling_file: saved_cooling,
     now,
     today,
-    outlook: Outlook(line, unread, cooling.past, [], now, today),
+    outlook: Outlook(desk, unread, saved_cooling.cooling, [], now, today),
   }
 
   opened.refresh()
@@ -157,11 +159,11 @@ pub fn Watch.refresh(edit self) {
   }
 
   // No hot reading or silence is forgotten while a wait could depend on it.
-  claim @cooling.past.value.carries_on(old @cooling.past.value, @now)
+  claim @cooling_file.cooling.value.carries_on(old @cooling_file.cooling.value, @now)
   claim @outlook.in_force == old @outlook.in_force
 
   // Each silence that the screen will show is noted with its heat, so no later line takes it back.
-  claim @cooling.past.value.has_silences(@desk.sensors, @feed.histories, @desk.policy, @now)
+  claim @cooling_file.cooling.value.has_silences(@desk.sensors, @feed.histories, @desk.policy, @now)
 
   // It really looks at the folder, and doesn't pass over a mistake in the desk's files.
   claim Feed.poll returned _
@@ -181,11 +183,11 @@ pub fn Watch.refresh(edit self) {
   @feed.mark_silent_sensors(@desk.policy, @now)
 
   // A reading's end has to be saved before the reading itself is dropped from last_readings.csv.
-  var past = @cooling.past.value
-  past.follow(@desk, @feed, @last_readings.by_sensor, @now)
-  @cooling.update(past)
+  var cooling = @cooling_file.cooling.value
+  cooling.follow(@desk, @feed, @last_readings.by_sensor, @now)
+  @cooling_file.update(cooling)
   @last_readings.update(@desk.sensors, @feed.histories, @feed.misdated)
-  @outlook = Outlook(@desk, @feed, @cooling.past, @outlook.in_force, @now, @today)
+  @outlook = Outlook(@desk, @feed, @cooling_file.cooling, @outlook.in_force, @now, @today)
 
   // If there's no telling, each save checks for itself, and says why it failed.
   @is_folder_replaced = @folder.is_replaced() catch io.Error(_) { false }
@@ -207,7 +209,7 @@ pub fn Watch.warnings(self) -> List<Text> {
   if @feed.warning(@desk.policy, @now) is some(warning) { warnings.push(warning) }
   if @is_folder_replaced {
     warnings.insert(0, "The desk's folder was moved or replaced: restart to record anything")
-  } else if (@last_readings.save_failure else @cooling.save_failure) is some(failure) {
+  } else if (@last_readings.save_failure else @cooling_file.save_failure) is some(failure) {
     warnings.push("Can't save {failure.file}, so don't restart: {failure.problem}")
   }
 
@@ -216,9 +218,9 @@ pub fn Watch.warnings(self) -> List<Text> {
   warnings
 }
 
-fn reload_desk(folder: Path, edit loaded: Files, edit line: Desk) {
+fn reload_desk(folder: Path, edit loaded: Files, edit desk: Desk) {
   files = read_files(folder)
-  if files != loaded { (line, loaded) = (desk.parse(files), files) }
+  if files != loaded { (desk, loaded) = (Desk.parse(files), files) }
 }
 
 fn read_files(folder: Path) -> Files {

@@ -15,56 +15,56 @@ fn watching(cutting: Int, bank: Int) -> Watch {
 }
 
 test "the plan follows the readings" {
-  var line = watching(40, 40)
-  expect line.outlook.planned == [] and line.warnings() == []
+  var watch = watching(40, 40)
+  expect watch.outlook.planned == [] and watch.warnings() == []
 
   weather(56, 51)
-  line.refresh()
-  expect line.outlook.planned == [speed(20, 0, 1760), speed(60, 0, 3520)]
+  watch.refresh()
+  expect watch.outlook.planned == [speed(20, 0, 1760), speed(60, 0, 3520)]
 }
 
 test "when the readings stop, the plan falls back" {
-  var line = watching(20, 20)
+  var watch = watching(20, 20)
   _ = tasks.sleep(16m)
-  line.refresh()
-  expect line.outlook.planned == [speed(60, 0, 3520), patrol(8800, 10_560)]
-  expect line.warnings() == ["No fresh reading from C, B, M"]
+  watch.refresh()
+  expect watch.outlook.planned == [speed(60, 0, 3520), patrol(8800, 10_560)]
+  expect watch.warnings() == ["No fresh reading from C, B, M"]
 }
 
 test "a new work record is picked up, and a mistake after it leaves it standing" {
-  var line = watching(40, 40)
+  var watch = watching(40, 40)
   io.append_lines("works.csv", "Tamping,0m,0m100y,2000-01-01,,10\n")
-  line.refresh()
-  expect line.outlook.planned == [speed(60, 0, 100)]
+  watch.refresh()
+  expect watch.outlook.planned == [speed(60, 0, 100)]
 
   io.remove("works.csv")
-  line.refresh()
-  expect line.outlook.planned == [speed(60, 0, 100)]
-  expect line.warnings() == ["Changes not loaded: works.csv: no such file or folder"]
+  watch.refresh()
+  expect watch.outlook.planned == [speed(60, 0, 100)]
+  expect watch.warnings() == ["Changes not loaded: works.csv: no such file or folder"]
 
   save_desk()
-  line.refresh()
-  expect line.outlook.planned == [] and line.warnings() == []
+  watch.refresh()
+  expect watch.outlook.planned == [] and watch.warnings() == []
 }
 
 test "a work starts at local midnight, with no change to the files" {
   save_desk()
   local = zone.parse_posix("AEST-10") else panic("that's a zone")
   io.append_lines("works.csv", "Tamping,0m,0m100y,2027-03-02,,5\n")
-  var line = open(DeskFolder("."), local)
+  var watch = open(DeskFolder("."), local)
   _ = tasks.sleep((time.parse("2027-03-01T13:59:59Z") else panic("that's a time")) - Clock.now())
-  line.refresh()
-  expect not line.outlook.planned.has(speed(20, 0, 100))
+  watch.refresh()
+  expect not watch.outlook.planned.has(speed(20, 0, 100))
 
   _ = tasks.sleep(1s)
-  line.refresh()
-  expect line.outlook.planned.has(speed(20, 0, 100))
+  watch.refresh()
+  expect watch.outlook.planned.has(speed(20, 0, 100))
 }
 
 test "a restart doesn't make a faulty sensor's last reading fresh" {
-  var line = watching(30, 30)
+  var watch = watching(30, 30)
   report("C", "-127")
-  line.refresh()
+  watch.refresh()
   expect restarted().outlook.planned == [speed(60, 0, 1760)]
 }
 
@@ -77,47 +77,47 @@ test "a silent sensor stops counting when it's taken out of sensors.csv" {
 }
 
 test "readings that can't be saved still count, with a warning, and are saved once they can be" {
-  var line = watching(30, 30)
+  var watch = watching(30, 30)
   weather(56, 30)
   Fs.free_bytes = 0
-  line.refresh()
-  expect line.outlook.planned == [speed(20, 0, 1760)]
-  expect line.warnings().any(warning => warning.starts_with("Can't save last_readings.csv"))
+  watch.refresh()
+  expect watch.outlook.planned == [speed(20, 0, 1760)]
+  expect watch.warnings().any(warning => warning.starts_with("Can't save last_readings.csv"))
 
   Fs.free_bytes = 100_000
-  line.refresh()
-  expect line.warnings() == [] and restarted().outlook.planned == [speed(20, 0, 1760)]
+  watch.refresh()
+  expect watch.warnings() == [] and restarted().outlook.planned == [speed(20, 0, 1760)]
 }
 
 test "reading old lines again after the clock is put back doesn't cool the rail"
     with Clock = FakeClock.new() {
   _ = watching(30, 30)
   _ = tasks.sleep(1h)
-  var line = watching(56, 30)
+  var watch = watching(56, 30)
   Clock.ms -= 1h.ms()
   if each(false, true) {
-    line = reopened_watch()
+    watch = reopened_watch()
   } else {
     io.save("readings.csv", "time,sensor,celsius\n" + io.read_text("readings.csv"))
-    line.refresh()
+    watch.refresh()
   }
 
-  expect line.outlook.sections[0].rail == heat.Temperature { celsius: 56, source: :fallback }
+  expect watch.outlook.sections[0].rail == heat.Temperature { celsius: 56, source: :fallback }
 
   weather(40, 30)
-  line.refresh()
-  expect line.outlook.planned == [] and restarted().outlook.planned == []
+  watch.refresh()
+  expect watch.outlook.planned == [] and restarted().outlook.planned == []
 }
 
 test "a dead sensor isn't fresh again after the clock is put back" with Clock = FakeClock.new() {
-  var line = watching(30, 30)
+  var watch = watching(30, 30)
   _ = tasks.sleep(each(0m, 1h))
-  line.refresh()
+  watch.refresh()
   Clock.ms -= 1h.ms()
   for _ in 0..8 {
-    line.refresh()
-    expect line.outlook.sections[0].rail == heat.Temperature { celsius: 50, source: :fallback }
-    expect reopened_watch().outlook == line.outlook
+    watch.refresh()
+    expect watch.outlook.sections[0].rail == heat.Temperature { celsius: 50, source: :fallback }
+    expect reopened_watch().outlook == watch.outlook
     _ = tasks.sleep(10m)
   }
 }
@@ -129,13 +129,13 @@ fn trim_file() {
 }
 
 test "an old bad line doesn't silence its sensor when it's read again" {
-  var line = watching(30, 30)
+  var watch = watching(30, 30)
   io.append_lines("readings.csv", each("{Clock.now()},C,-127\n", "noon,C,30\n"))
   weather(31, 30)
-  line.refresh()
+  watch.refresh()
   trim_file()
-  line.refresh()
-  expect line.outlook.planned == []
+  watch.refresh()
+  expect watch.outlook.planned == []
 }
 
 fn Watch.read_again(edit self) {
@@ -148,36 +148,36 @@ fn Watch.read_again(edit self) {
 }
 
 test "a line that was skipped for its date doesn't cool the rail when it's read again" {
-  var line = watching(30, 30)
+  var watch = watching(30, 30)
   for minutes in [10, 20, 60] {
     io.append_lines("readings.csv", "{Clock.now() + 1m * minutes},C,30\n")
   }
 
   weather(56, 30)
-  line.refresh()
+  watch.refresh()
   _ = tasks.sleep(each(30m, 1h))
-  line.read_again()
-  expect line.outlook.sections[0].rail == heat.Temperature { celsius: 56, source: :fallback }
+  watch.read_again()
+  expect watch.outlook.sections[0].rail == heat.Temperature { celsius: 56, source: :fallback }
 }
 
 test "nor does one from before the clock was put back" with Clock = FakeClock.new() {
-  var line = watching(30, 30)
+  var watch = watching(30, 30)
   weather(31, 30)
-  line.refresh()
+  watch.refresh()
   Clock.ms -= 1h.ms()
-  if each(false, true) { line.refresh() }
+  if each(false, true) { watch.refresh() }
   weather(56, 30)
-  line.refresh()
+  watch.refresh()
   _ = tasks.sleep(1h)
-  line.read_again()
-  expect line.outlook.sections[0].rail == heat.Temperature { celsius: 56, source: :fallback }
+  watch.read_again()
+  expect watch.outlook.sections[0].rail == heat.Temperature { celsius: 56, source: :fallback }
 }
 
 test "a hot line from while the screen was closed counts, above a repeated misdated one or below" {
-  var line = watching(30, 30)
+  var watch = watching(30, 30)
   glitch = "2106-02-07T06:28:15Z,C,0\n"
   io.append_lines("readings.csv", glitch)
-  line.refresh()
+  watch.refresh()
   weather(56, 30)
   is_repeated = each(false, true)
   if is_repeated { io.append_lines("readings.csv", glitch) }
@@ -189,9 +189,9 @@ test "a hot line from while the screen was closed counts, above a repeated misda
 }
 
 test "a hot line above a misdated one counts even if last_readings.csv is lost" {
-  var line = watching(56, 30)
+  var watch = watching(56, 30)
   io.append_lines("readings.csv", "{Clock.now() + 1h},C,30\n")
-  line.refresh()
+  watch.refresh()
   _ = tasks.sleep(1h)
   io.remove("last_readings.csv")
   expect reopened_watch().outlook.sections[0].rail
@@ -199,36 +199,36 @@ test "a hot line above a misdated one counts even if last_readings.csv is lost" 
 }
 
 test "a misdated line that's repeated while the screen is closed silences its sensor again" {
-  var line = watching(30, 30)
+  var watch = watching(30, 30)
   glitch = "2106-02-07T06:28:15Z,C,{each("0", "ERR")}\n"
   io.append_lines("readings.csv", glitch)
   weather(30, 30)
-  line.refresh()
+  watch.refresh()
   io.append_lines("readings.csv", glitch)
   expect reopened_watch().outlook.planned == [speed(60, 0, 1760)]
 }
 
 test "a bad line from before the clock was put back doesn't hide the new readings"
     with Clock = FakeClock.new() {
-  var line = watching(30, 30)
+  var watch = watching(30, 30)
   report("C", "ERR")
-  line.refresh()
+  watch.refresh()
   Clock.ms -= 1h.ms()
-  if each(false, true) { line = restarted() }
+  if each(false, true) { watch = restarted() }
   for _ in 0..70 {
     weather(30, 30)
-    line.refresh()
-    expect line.outlook.planned == []
+    watch.refresh()
+    expect watch.outlook.planned == []
   }
 }
 
 test "in a folder from before bad lines were saved, an old one silences nothing" {
-  var line = watching(30, 30)
+  var watch = watching(30, 30)
   io.append_lines("readings.csv", each("{Clock.now()},C,-127\n", "noon,C,30\n"))
   weather(31, 30)
-  line.refresh()
+  watch.refresh()
   io.remove("bad_lines.csv")
-  expect reopened_watch().outlook == line.outlook
+  expect reopened_watch().outlook == watch.outlook
 }
 
 type Side = sun | shade
@@ -267,7 +267,7 @@ fn Watch.refresh_and_compare(edit self, heard: Map<Side, Heard>) {
 fn compare_with_model(day: [Event], reads_twice: Bool) {
   save_desk()
   io.save("sensors.csv", "name,at\nsun,0m10ch\nshade,0m70ch\n")
-  var line = reopened_watch(), heard = Map<Side, Heard>()
+  var watch = reopened_watch(), heard = Map<Side, Heard>()
   for event in day {
     _ = tasks.sleep(50s)
     match event {
@@ -289,15 +289,15 @@ fn compare_with_model(day: [Event], reads_twice: Bool) {
       :trim_file => trim_file()
       :empty_file => io.save("readings.csv", "")
       :remove_file => io.remove("readings.csv")
-      :restart => line = reopened_watch()
+      :restart => watch = reopened_watch()
     }
 
-    line.refresh_and_compare(heard)
+    watch.refresh_and_compare(heard)
 
     // A blank line at the top makes it read the whole file again.
     if reads_twice and io.exists("readings.csv") {
       io.save("readings.csv", "\n" + io.read_text("readings.csv"))
-      line.refresh_and_compare(heard)
+      watch.refresh_and_compare(heard)
     }
   }
 }
@@ -372,7 +372,7 @@ test "a sensor is silent just until it reports after its bad lines, however they
   sim.set_max_delay(0ms)
   save_mill()
   var rng = random.new(seed), heard = Lines {}, file = List<Text>()
-  var line = reopened_watch()
+  var watch = reopened_watch()
   for _ in 0..40 {
     _ = tasks.sleep(20s)
     if rng.below(4) == 0 { file.remove_range(0, rng.below(file.size + 1)) }
@@ -381,11 +381,12 @@ test "a sensor is silent just until it reports after its bad lines, however they
     // Only its place in the file says when an undated line came.
     if not has_undated and rng.below(4) == 0 { rng.shuffle(edit file) }
     io.save("readings.csv", file.join(""))
-    if rng.below(3) == 0 { line = reopened_watch() } else { line.refresh() }
+    if rng.below(3) == 0 { watch = reopened_watch() } else { watch.refresh() }
 
-    expect line.is_silent(line.desk.sensors[0]) == heard.is_silent()
+    expect watch.is_silent(watch.desk.sensors[0]) == heard.is_silent()
     if heard.recovered_at() is some(at) {
-      expect line.cooling.past.value.trails.get("Mill") is some(trail) and trail.silent_until >= at
+      expect watch.cooling_file.cooling.value.trails.get("Mill") is some(trail)
+        and trail.silent_until >= at
     }
   }
 }
