@@ -2,7 +2,6 @@
 import csv
 import json { Json }
 import time
-import ./heat { serves }
 import ./precaution { Mph }
 import ./track { Mileage, Span, Yards }
 
@@ -73,6 +72,13 @@ pub fn Work.span(self) -> Span { Span.between(@from, @to) }
 pub fn is_in_reach(sensor: Sensor, stretch: Stretch, policy: Policy) -> Bool {
   reach = policy.sensor_reach_yards
   stretch.from.yards - reach <= sensor.at.yards <= stretch.to.yards + reach
+}
+
+// Whether the sensor counts for the stretch. The claims use this and not `is_in_reach`, so that
+// they can't share a slip in it.
+pub spec fn serves(sensor: Sensor, stretch: Stretch, policy: Policy) -> Bool {
+  max(stretch.from.yards - sensor.at.yards, sensor.at.yards - stretch.to.yards)
+    <= policy.sensor_reach_yards
 }
 
 // What the desk's four files hold.

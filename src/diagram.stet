@@ -122,11 +122,15 @@ fn draw_track(edit plot: Frame, row: Int, cells: [Span], watch: Watch) {
   }
 }
 
+// The columns that a milepost needs, with the space after it, on a line of under 1,000 miles.
+fn milepost_width(step: Int) -> Int {
+  (if step < yards_per_mile { "╵112m0110y " } else { "╵112m " }).char_count()
+}
+
+// The posts are as close together as their labels allow.
 fn draw_mileposts(edit plot: Frame, row: Int, cells: [Span], shown: Span) {
   var step = yards_per_mile / 16
-  while step * cells.size < shown.length() * if step < yards_per_mile { 11 } else { 6 } {
-    step *= 2
-  }
+  while step * cells.size < shown.length() * milepost_width(step) { step *= 2 }
 
   var labels = List<Label>()
   for count in shown.from.ceil_div(step)..=shown.to / step {

@@ -24,3 +24,5 @@ test "zooming keeps to the line" {
   expect window(whole, Span { from: 490, to: 510 }, 2) == Span { from: 400, to: 600 }
   expect window(whole, Span { from: 890, to: 900 }, 2) == Span { from: 700, to: 900 }
 }
+
+expect milepost_width(880) == 11 and milepost_width(1760) == 6

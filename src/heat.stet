@@ -1,6 +1,6 @@
 // Compares the rail's temperature with each stretch's limits.
 import time
-import ./desk { Celsius, Desk, LostMargin, Policy, Sensor, Stretch, Work, is_in_reach }
+import ./desk { Celsius, Desk, LostMargin, Policy, Sensor, Stretch, Work, is_in_reach, serves }
 import ./precaution { Measure, Precaution }
 import ./readings { History }
 import ./track { Span }
@@ -89,12 +89,6 @@ pub data Section {
   rail: Temperature,
   needs: Measure?,
   next: Crossing?,
-}
-
-// Whether the sensor counts for the stretch.
-pub spec fn serves(sensor: Sensor, stretch: Stretch, policy: Policy) -> Bool {
-  max(stretch.from.yards - sensor.at.yards, sensor.at.yards - stretch.to.yards)
-    <= policy.sensor_reach_yards
 }
 
 // Whether the work lowers the limits of any of the stretch's yards today.

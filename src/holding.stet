@@ -2,8 +2,8 @@
 // This works out what's held in the meantime.
 import time
 import ./cooling { Cooling }
-import ./desk { Celsius, Desk, LostMargin, Policy, Stretch, Work, is_in_reach }
-import ./heat { Temperature, disturbs, is_fully_read, is_unsettled, needed, serves }
+import ./desk { Celsius, Desk, LostMargin, Policy, Stretch, Work, is_in_reach, serves }
+import ./heat { Temperature, disturbs, is_fully_read, is_unsettled, needed }
 import ./precaution { Measure, Precaution, is_protected }
 import ./readings { History }
 import ./track { Span }

@@ -1,7 +1,7 @@
 // What it means for a yard to be safe, in terms of the desk's own rows and the last readings. It
 // doesn't mention sections or how they're judged, so that it can't share their mistakes.
-import ./desk { Celsius, LostMargin, Stretch }
-import ./heat { Temperature, disturbs, is_fully_read, serves }
+import ./desk { Celsius, LostMargin, Stretch, serves }
+import ./heat { Temperature, disturbs, is_fully_read }
 import ./holding { counts, keeps }
 import ./precaution { Precaution, is_protected }
 import ./track { Span }

@@ -1,5 +1,6 @@
-// What a wait needs to know of one sensor's past. It's only ever added to, until it's too old to
-// count, so nothing that happens to readings.csv can shorten a wait.
+// What a wait needs to know of one sensor's past. What it has noted of time that has passed stays
+// until it's too old to count, so nothing that happens to readings.csv can shorten a wait. Only
+// what's noted ahead of the clock is ever cut back, and then only to the present.
 import bytes { Bytes }
 import ./desk { Celsius, Policy }
 import ./feed { Lapse }
