@@ -1,10 +1,8 @@
 // Follows readings.csv, to which the sensors' logger adds lines of time, sensor and temperature.
-import crc
-import csv
 import file_details
 import io
-import time
-import ./desk { Celsius, Degrees, Policy }
+import ./desk { Celsius, Policy }
+import ./feed_line { Fault }
 import ./last_readings { LastReading, LastReadings }
 import ./readings { BadLines, History, Reading }
 
@@ -14,13 +12,6 @@ const tail_bytes = 128 * 1024
 
 // No reading is this long.
 const max_line_bytes = 4096
-
-table Fault   | message: Str {
-  malformed   | "expected time,sensor,celsius"
-  bad_time    | "the time must be like 2027-07-01T12:00:00Z"
-  bad_celsius | "the temperature must be from -60 to 100"
-  dated_ahead | "it's dated in the future"
-}
 
 data Skipped { line_number: Int, fault: Fault, noticed_at: Moment }
 
@@ -156,26 +147,23 @@ fn Feed.read_on(edit self, file: io.File, known: LastReadings, policy: Policy) {
 // of those.
 fn Feed.add_line(
   edit self,
-  line: [u8],
+  bytes: [u8],
   known: LastReadings,
   is_from_start: Bool,
   policy: Policy,
   now: Moment,
 ) {
-  text = line.trim().utf8() else fail Fault.malformed
-  rows = csv.rows(text, ',') catch _ { fail Fault.malformed }
-  cells = rows.first() else return
-  [when, name, temperature] = cells else fail Fault.malformed
-  if when == "time" { return }
-
-  sensor = name.trim()
+  line = feed_line.parse(bytes) else return
+  sensor = line.sensor
   edit history = @histories.get_or_insert(sensor, History())
-  reading = parse_reading(when.trim(), temperature.trim()) catch fault {
-    // One that was found to be dated ahead isn't believed once its date has come.
-    checksum = crc.crc32(0, text)
-    was_undated = known.bad_lines.get(sensor)?.last_undated == checksum
-    history.add_bad_line(if was_undated { none } else { time.parse(when.trim()) }, checksum, now)
-    fail fault
+  reading = match line.content {
+    :good(reading) => reading
+    :bad(bad) => {
+      // One that was found to be dated ahead isn't believed once its date has come.
+      was_undated = known.bad_lines.get(sensor)?.last_undated == bad.checksum
+      history.add_bad_line(if was_undated { none } else { bad.date }, bad.checksum, now)
+      fail bad.fault
+    }
   }
 
   // Its date may have come by now, as may those of misdated lines above it.
@@ -231,15 +219,4 @@ fn distrust_dates(edit history: History, known: LastReading?, policy: Policy) {
     // With no date to trust, it's made old enough that any good reading replaces it.
     history.go_back_to(Reading { at: Moment.epoch(), celsius }, true, policy)
   }
-}
-
-fn parse_reading(when: Str, temperature: Str) -> Reading {
-  at = time.parse(when) else fail Fault.bad_time
-  celsius = parse_celsius(temperature) else fail Fault.bad_celsius
-  Reading { at, celsius }
-}
-
-// Limits are in tenths too, so rounding never takes a reading from over a limit to under it.
-fn parse_celsius(text: Str) -> Celsius? {
-  Celsius.of(try Degrees.from_float(try text.to_float(), :half_up))
 }
