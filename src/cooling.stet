@@ -1,7 +1,6 @@
 // The line's last two hours, as far as a wait depends on them.
 import bytes { Bytes }
 import ./desk { Desk, Policy, Sensor, is_in_reach }
-import ./feed { Feed, Lapse }
 import ./last_readings { LastReading }
 import ./readings { History }
 import ./track { Span }
@@ -40,21 +39,20 @@ pub spec fn Cooling.has_silences(
 pub fn Cooling.follow(
   edit self,
   desk: Desk,
-  feed: Feed,
+  histories: Map<Text, History>,
   known: Map<Text, LastReading>,
   now: Moment,
 ) {
   claim @carries_on(old self, now)
-  claim @has_silences(desk.sensors, feed.histories, desk.policy, now)
+  claim @has_silences(desk.sensors, histories, desk.policy, now)
 
   for at, sensor in desk.sensors {
     invariant @carries_on(old self, now)
-    invariant @has_silences(desk.sensors[..at], feed.histories, desk.policy, now)
+    invariant @has_silences(desk.sensors[..at], histories, desk.policy, now)
 
-    history = feed.histories.get(sensor.name) else History()
-    lapse = feed.lapses.get(sensor.name) else Lapse {}
+    history = histories.get(sensor.name) else History()
     edit trail = @trails.get_or_insert(sensor.name, Trail())
-    trail.follow(history, known.get(sensor.name), lapse, desk.policy, now)
+    trail.follow(history, known.get(sensor.name), desk.policy, now)
   }
 
   for stretch in desk.stretches {

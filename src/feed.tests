@@ -1,5 +1,6 @@
 import system { FakeDisk }
 import tasks
+import ./desk { Celsius }
 import ./desk_folder { DeskFolder }
 import ./samples { report, test_desk }
 

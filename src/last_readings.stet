@@ -11,7 +11,7 @@ import ./desk_folder { DeskFolder }
 import ./readings { BadLines, History, Reading }
 import ./saved_rows
 
-// `is_faulty` is as in the sensor's History.
+// `is_faulty` is the sensor's `awaits_new_reading`.
 pub data LastReading { time: Moment, sensor: Text, celsius: Celsius, is_faulty: Bool }
 
 pub LastReading is csv.Csv { is_saved = true }
@@ -61,7 +61,7 @@ pub spec fn LastReadings.is_up_to_date(
       @by_sensor.get(sensor.name) is some(noted)
         and noted.sensor == sensor.name
         and noted.reading() == last
-        and noted.is_faulty == history.is_faulty
+        and noted.is_faulty == history.awaits_new_reading
     }
   }
 }
@@ -160,7 +160,7 @@ fn last_of(sensors: [Sensor], histories: Map<Text, History>) -> Map<Text, LastRe
       time: last.at,
       sensor: sensor.name,
       celsius: last.celsius,
-      is_faulty: history.is_faulty,
+      is_faulty: history.awaits_new_reading,
     }
   }
 

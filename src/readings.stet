@@ -1,4 +1,19 @@
-// Each sensor's recent readings.
+// Each sensor's recent readings, and whether it's silent. Nothing outside this module can silence a
+// sensor or bring it back, and `History.is_fresh` gives the answer.
+//
+// A sensor that has reported is silent for either of two reasons:
+//
+// 1. It has sent a bad line whose date is believed, and no reading that's dated later. This goes by
+//    dates alone, in whatever order the lines come (`bad_lines.newest`).
+// 2. Something has happened that has no date to go by (`awaits_new_reading`):
+//    - It has been found not to be fresh, as when its last reading goes stale (`latch_silence`).
+//    - It has sent a line whose date can't be believed (`add_bad_line` and `add_misdated_line`).
+//    - A hot reading has been taken back for its date (`go_back_to`).
+//    The next reading that's newer than its last ends this (`add`), unless that has been seen
+//    before (`add_again`).
+//
+// Both are saved. `recall_bad_lines`, `recall` and `catch_up` put them back after a restart, or
+// when readings.csv is read again.
 import ./desk { Celsius, Policy }
 
 // How far a sensor's time, or the log's, may be ahead of the desk's clock and still be believed.
@@ -16,13 +31,18 @@ pub data BadLines {
   last_undated: u32? = none,  // a checksum of the last of the rest, to know it if it's read again
 }
 
-// `is_faulty` says that since its last reading, the sensor has sent a line whose date can't be
-// believed, or has been found not to be fresh.
+// What the lines of one poll say of a sensor that its readings don't show, and a wait depends on.
+pub data Lapse {
+  recovered_at: Moment? = none,      // its last reading to come while a new one was awaited
+  hottest_doubted: Celsius? = none,  // of the readings that were taken back for their dates
+}
+
 pub type History {
   pub readonly recent: List<Reading> = [],  // for the trend
   pub readonly past: List<Reading> = [],    // all that stood during the longest wait
   pub readonly bad_lines: BadLines = BadLines {},
-  pub is_faulty: Bool = false,
+  pub readonly awaits_new_reading: Bool = false,
+  pub readonly lapse: Lapse = Lapse {},
 }
   // So the last reading is the newest.
   claim is_oldest_first(@recent)
@@ -34,6 +54,23 @@ spec fn is_oldest_first(readings: [Reading]) -> Bool {
 }
 
 pub fn History.new() -> History { History {} }
+
+pub fn History.is_fresh(self, policy: Policy, now: Moment) -> Bool {
+  claim result
+    == (not @awaits_new_reading
+      and @recent.last() is some(last)
+      and -1m <= now - last.at <= 1m * policy.fresh_minutes
+      and not (@bad_lines.newest is some(at) and last.at <= at))
+
+  latest = @recent.last() else return false
+  if @bad_lines.newest is some(at) and at >= latest.at { return false }
+  not @awaits_new_reading and -max_clock_lead <= now - latest.at <= 1m * policy.fresh_minutes
+}
+
+// Keeps a silent sensor silent until it reports again, even if the clock is put back.
+pub fn History.latch_silence(edit self, policy: Policy, now: Moment) {
+  if not @is_fresh(policy, now) { @awaits_new_reading = true }
+}
 
 // Of two readings for the same moment, the hotter counts.
 spec fn newer_of(a: Reading, b: Reading) -> Reading {
@@ -59,13 +96,27 @@ pub fn History.add(edit self, reading: Reading, policy: Policy, now: Moment) {
     }
   }
 
-  // Only a newer reading clears a fault.
+  // Only a newer reading is the one that was awaited.
   claim if succeeds and (old @recent).last() is some(last) and last.at <= now + 1m {
-    @is_faulty == (old @is_faulty and reading.at <= last.at)
+    @awaits_new_reading == (old @awaits_new_reading and reading.at <= last.at)
   }
 
   if reading.is_ahead_of(now) { fail DatedAhead {} }
 
+  is_newest = @take_in(reading, policy, now)
+  if is_newest { @awaits_new_reading = false }
+}
+
+// The same for a reading that has been seen before, which ends no silence.
+pub fn History.add_again(edit self, reading: Reading, policy: Policy, now: Moment) {
+  require not reading.is_ahead_of(now)
+  claim @awaits_new_reading == old @awaits_new_reading
+
+  _ = @take_in(reading, policy, now)
+}
+
+// Returns whether it's newer than all the others.
+fn History.take_in(edit self, reading: Reading, policy: Policy, now: Moment) -> Bool {
   // If the desk's clock has been put back, what came before mustn't hide the new readings.
   if @recent.last() is some(newest) and newest.is_ahead_of(now) {
     @recent.retain(kept => not kept.is_ahead_of(now))
@@ -73,8 +124,12 @@ pub fn History.add(edit self, reading: Reading, policy: Policy, now: Moment) {
   }
 
   @bad_lines.newest = believed(@bad_lines.newest, now)
-  if not (@recent.last() is some(last) and last.at >= reading.at) { @is_faulty = false }
+
+  // Even one that's read again counts for a wait, since it may have ended a silence the first time.
+  is_newest = not (@recent.last() is some(last) and last.at >= reading.at)
+  if is_newest and @awaits_new_reading { @lapse.recovered_at = reading.at }
   @insert(reading, policy)
+  is_newest
 }
 
 // The sensor is silent until a reading that's dated after the line, or if the line's date can't be
@@ -83,9 +138,20 @@ pub fn History.add_bad_line(edit self, at: Moment?, checksum: u32, now: Moment) 
   if believed(at, now) is some(date) {
     @note_bad_date(date, now)
   } else {
-    (@is_faulty, @bad_lines.last_undated) = (true, checksum)
+    (@awaits_new_reading, @bad_lines.last_undated) = (true, checksum)
   }
 }
+
+// For a reading that was refused as dated ahead.
+pub fn History.add_misdated_line(edit self) { @awaits_new_reading = true }
+
+// readings.csv has been read again as far as the last reading. That had ended the silence of the
+// undated lines above it, unless one of them is new.
+pub fn History.catch_up(edit self, was_awaiting: Bool, has_new_line: Bool) {
+  @awaits_new_reading = was_awaiting or has_new_line
+}
+
+pub fn History.forget_lapse(edit self) { @lapse = Lapse {} }
 
 // Whether only a reading that's dated after that bad line can be fresh.
 pub spec fn History.remembers_bad_line(self, known: BadLines, now: Moment) -> Bool {
@@ -120,10 +186,10 @@ pub spec fn History.remembers(self, known: Reading, policy: Policy, now: Moment)
 }
 
 // Puts back what was known to be the sensor's last reading, unless it has reported since.
-pub fn History.recall(edit self, known: Reading, was_faulty: Bool, policy: Policy, now: Moment) {
+pub fn History.recall(edit self, known: Reading, was_awaiting: Bool, policy: Policy, now: Moment) {
   claim @remembers(known, policy, now)
   claim if (old @recent).is_empty() {
-    @recent.last() == known and @is_faulty == (old @is_faulty or was_faulty)
+    @recent.last() == known and @awaits_new_reading == (old @awaits_new_reading or was_awaiting)
   }
 
   // It never hides a newer reading.
@@ -137,13 +203,13 @@ pub fn History.recall(edit self, known: Reading, was_faulty: Bool, policy: Polic
     if is_ahead and (@is_fresh(policy, now) or last.celsius >= known.celsius) { return }
   }
 
-  @is_faulty = @is_faulty or was_faulty
+  @awaits_new_reading = @awaits_new_reading or was_awaiting
   @insert(known, policy)
 }
 
 // Takes back the readings that are dated after `known`, since their dates can't be trusted. If the
 // last of them was hotter, its temperature still counts, but isn't fresh.
-pub fn History.go_back_to(edit self, known: Reading, was_faulty: Bool, policy: Policy) {
+pub fn History.go_back_to(edit self, known: Reading, was_awaiting: Bool, policy: Policy) {
   claim @recent.last() is some(last)
     and last.at == known.at
     and last.celsius >= known.celsius
@@ -151,13 +217,18 @@ pub fn History.go_back_to(edit self, known: Reading, was_faulty: Bool, policy: P
       last.celsius >= doubted.celsius
     }
 
+  for doubted in @past {
+    if doubted.at <= known.at { continue }
+    @lapse.hottest_doubted = max(@lapse.hottest_doubted else doubted.celsius, doubted.celsius)
+  }
+
   var celsius = known.celsius
   if @recent.last() is some(last) and last.at > known.at { celsius = max(celsius, last.celsius) }
 
   @recent.retain(kept => kept.at <= known.at)
   @past.retain(kept => kept.at <= known.at)
   @insert(Reading { at: known.at, celsius }, policy)
-  @is_faulty = was_faulty or celsius > known.celsius
+  @awaits_new_reading = was_awaiting or celsius > known.celsius
 }
 
 fn History.insert(edit self, reading: Reading, policy: Policy) {
@@ -181,18 +252,6 @@ fn insert_in_order(edit readings: List<Reading>, reading: Reading) {
   } else {
     readings.insert(place, reading)
   }
-}
-
-pub fn History.is_fresh(self, policy: Policy, now: Moment) -> Bool {
-  claim result
-    == (not @is_faulty
-      and @recent.last() is some(last)
-      and -1m <= now - last.at <= 1m * policy.fresh_minutes
-      and not (@bad_lines.newest is some(at) and last.at <= at))
-
-  latest = @recent.last() else return false
-  if @bad_lines.newest is some(at) and at >= latest.at { return false }
-  not @is_faulty and -max_clock_lead <= now - latest.at <= 1m * policy.fresh_minutes
 }
 
 // When the sensor will reach the limit if it goes on warming at the same rate. This is none if it

@@ -57,10 +57,10 @@ pub fn history(temperatures: [Celsius]) -> History {
   sensor
 }
 
-// The same, from a sensor that then sent an error code.
+// The same, from a sensor that then sent a line that was dated ahead.
 pub fn faulty_history(temperatures: [Celsius]) -> History {
   var sensor = history(temperatures)
-  sensor.is_faulty = true
+  sensor.add_misdated_line()
   sensor
 }
 

@@ -3,9 +3,8 @@
 // what's noted ahead of the clock is ever cut back, and then only to the present.
 import bytes { Bytes }
 import ./desk { Celsius, Policy }
-import ./feed { Lapse }
 import ./last_readings { LastReading }
-import ./readings { History, Reading, longest_wait, max_clock_lead }
+import ./readings { History, Lapse, Reading, longest_wait, max_clock_lead }
 
 // A temperature that stood at the sensor until that moment.
 pub data Peak { celsius: Celsius, until: Moment }
@@ -62,27 +61,19 @@ pub fn fallback_until(noted: Moment, is_on_fallback: Bool, now: Moment) -> Momen
   if is_on_fallback { now.round_up(1m) } else { min(noted, now) }
 }
 
-// Takes in whatever is new in the history. `known` was the sensor's last reading until now, and
-// `lapse` is what the lines that have just been read say besides their readings.
-pub fn Trail.follow(
-  edit self,
-  history: History,
-  known: LastReading?,
-  lapse: Lapse,
-  policy: Policy,
-  now: Moment,
-) {
+// Takes in whatever is new in the history. `known` was the sensor's last reading until now.
+pub fn Trail.follow(edit self, history: History, known: LastReading?, policy: Policy, now: Moment) {
   claim @carries_on(old self, now)
   claim @has_silence(history, policy, now)
 
   if known is some(last) and last.is_faulty { @cut_back_silent_peak(last.celsius, now) }
 
   is_silent = not history.is_fresh(policy, now)
-  @note_gaps(history.past, known?.is_faulty else false, lapse, policy, now)
+  @note_gaps(history.past, known?.is_faulty else false, history.lapse, policy, now)
   @note_recovery(history, policy)
   @silent_until = fallback_until(@silent_until, is_silent, now)
 
-  if lapse.hottest_doubted is some(celsius) { @add(Peak { celsius, until: now }) }
+  if history.lapse.hottest_doubted is some(celsius) { @add(Peak { celsius, until: now }) }
   @note_peaks(history.past, known?.reading(), policy, now)
 
   // This can't be left to the next reading's date, which a backlog would put in the past.

@@ -13,7 +13,7 @@ fn history_of(readings: [(Int, Celsius)]) -> History {
 
 // Follows a history that has just these readings, and returns the peaks in the same form.
 fn Trail.after(edit self, readings: [(Int, Celsius)], now: Int = 15) -> List<(Int, Celsius)> {
-  @follow(history_of(readings), none, Lapse {}, test_desk().policy, noon() + 1m * now)
+  @follow(history_of(readings), none, test_desk().policy, noon() + 1m * now)
   @peaks.map(peak => ((peak.until - noon()) / 1m, peak.celsius))
 }
 
@@ -39,7 +39,7 @@ test "a late reading counts if it's hot, but doesn't cut another short" {
 test "the last reading from before a restart stands until the next, though its line is lost" {
   var trail = Trail()
   known = LastReading { time: noon(), sensor: "C", celsius: 56, is_faulty: false }
-  trail.follow(history_of([(5, 40)]), known, Lapse {}, test_desk().policy, noon() + 5m)
+  trail.follow(history_of([(5, 40)]), known, test_desk().policy, noon() + 5m)
   expect trail.peaks == [Peak { celsius: 56, until: noon() + 5m }]
 }
 
@@ -69,6 +69,6 @@ test "a silence that was saved without its heat gets that from the last reading"
   var trail = Trail { silent_until: noon() + 30m, read_to: noon() }
   known = LastReading { time: noon(), sensor: "C", celsius: 56, is_faulty: true }
   backlog = history_of([(0, 56), (1, 30), (35, 30)])
-  trail.follow(backlog, known, Lapse {}, test_desk().policy, noon() + 35m)
+  trail.follow(backlog, known, test_desk().policy, noon() + 35m)
   expect trail.peaks.first() == Peak { celsius: 56, until: noon() + 30m }
 }

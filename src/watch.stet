@@ -180,11 +180,11 @@ pub fn Watch.refresh(edit self) {
   @today = @zone.to_local(@now).date
   @feed.recall_bad_lines(@last_readings.bad_lines, @now)
   @feed.recall(@last_readings.by_sensor, @desk.policy, @now)
-  @feed.mark_silent_sensors(@desk.policy, @now)
+  @feed.latch_silences(@desk.policy, @now)
 
   // A reading's end has to be saved before the reading itself is dropped from last_readings.csv.
   var cooling = @cooling_file.cooling.value
-  cooling.follow(@desk, @feed, @last_readings.by_sensor, @now)
+  cooling.follow(@desk, @feed.histories, @last_readings.by_sensor, @now)
   @cooling_file.update(cooling)
   @last_readings.update(@desk.sensors, @feed.histories, @feed.misdated)
   @outlook = Outlook(@desk, @feed, @cooling_file.cooling, @outlook.in_force, @now, @today)
