@@ -254,6 +254,25 @@ fn insert_in_order(edit readings: List<Reading>, reading: Reading) {
   }
 }
 
+// A silence that ended with the reading of that date. `failed_at` is the date of the bad line that
+// began it, if that's believed.
+pub data Recovery { at: Moment, failed_at: Moment? }
+
+// The end of each kind of silence, if its reading is still among those for a wait.
+pub fn History.recoveries(self) -> List<Recovery> {
+  var found = List<Recovery>()
+  if @lapse.recovered_at is some(at) and @past.any(reading => reading.at == at) {
+    found.push(Recovery { at, failed_at: none })
+  }
+
+  if @bad_lines.newest is some(failed_at)
+      and @past.get(@past.partition_point(reading => reading.at <= failed_at)) is some(next) {
+    found.push(Recovery { at: next.at, failed_at })
+  }
+
+  found
+}
+
 // When the sensor will reach the limit if it goes on warming at the same rate. This is none if it
 // isn't warming, or won't get there within the desk's forecast.
 pub fn History.reaches(self, limit: Celsius, policy: Policy, now: Moment) -> Moment? {

@@ -4,7 +4,7 @@
 import bytes { Bytes }
 import ./desk { Celsius, Policy }
 import ./last_readings { LastReading }
-import ./readings { History, Lapse, Reading, longest_wait, max_clock_lead }
+import ./readings { History, Reading, Recovery, longest_wait, max_clock_lead }
 
 // A temperature that stood at the sensor until that moment.
 pub data Peak { celsius: Celsius, until: Moment }
@@ -69,8 +69,8 @@ pub fn Trail.follow(edit self, history: History, known: LastReading?, policy: Po
   if known is some(last) and last.is_faulty { @cut_back_silent_peak(last.celsius, now) }
 
   is_silent = not history.is_fresh(policy, now)
-  @note_gaps(history.past, known?.is_faulty else false, history.lapse, policy, now)
-  @note_recovery(history, policy)
+  @note_gaps(history, known?.is_faulty else false, policy, now)
+  for recovery in history.recoveries() { @note_recovery(recovery, policy) }
   @silent_until = fallback_until(@silent_until, is_silent, now)
 
   if history.lapse.hottest_doubted is some(celsius) { @add(Peak { celsius, until: now }) }
@@ -92,44 +92,37 @@ fn Trail.cut_back_silent_peak(edit self, celsius: Celsius, now: Moment) {
   @add(Peak { celsius, until: min(noted.until, now) })
 }
 
-fn Trail.note_gaps(
-  edit self,
-  past: [Reading],
-  was_faulty: Bool,
-  lapse: Lapse,
-  policy: Policy,
-  now: Moment,
-) {
+fn Trail.note_gaps(edit self, history: History, was_silent: Bool, policy: Policy, now: Moment) {
   claim @peaks == old @peaks and @silent_until >= min(old @silent_until, now)
 
-  var covered_from = if was_faulty { none } else { @read_to }
-  for reading in past {
-    if @read_to is some(read_to) and reading.at <= read_to { continue }
+  var covered_from = if was_silent { none } else { @read_to }
+  for reading in history.past {
+    if @has_read_to(reading.at) { continue }
 
     is_covered = covered_from is some(before) and reading.at - before <= 1m * policy.fresh_minutes
-    if not is_covered or reading.at == lapse.recovered_at {
-      @silent_until = max(@silent_until, reading.at)
-    }
-
+    if not is_covered { @silent_until = max(@silent_until, reading.at) }
     covered_from = reading.at
   }
 
   // Where the dates can't be trusted, neither can the cover that they seem to give.
   is_put_back = @read_to is some(read_to) and read_to > now + max_clock_lead
-  if is_put_back or lapse.hottest_doubted is not none { @silent_until = now }
+  if is_put_back or history.lapse.hottest_doubted is not none { @silent_until = now }
 }
 
-// A bad line's silence lasts until the first reading that's dated later, whichever came first.
-fn Trail.note_recovery(edit self, history: History, policy: Policy) {
+// Each recovery is noted once, since lost lines could make it seem later the next time.
+fn Trail.note_recovery(edit self, recovery: Recovery, policy: Policy) {
   claim @peaks == old @peaks and @silent_until >= old @silent_until
 
-  failed_at = history.bad_lines.newest else return
-  if failed_at == @recovered_from { return }
-
-  next = history.past.first_where(reading => reading.at > failed_at) else return
-  @silent_until = max(@silent_until, @end_of(failed_at, next.at, policy))
-  @recovered_from = failed_at
+  if recovery.failed_at is some(failed_at) {
+    if failed_at == @recovered_from { return }
+    @silent_until = max(@silent_until, @end_of(failed_at, recovery.at, policy))
+    @recovered_from = failed_at
+  } else if not @has_read_to(recovery.at) {
+    @silent_until = max(@silent_until, recovery.at)
+  }
 }
+
+fn Trail.has_read_to(self, at: Moment) -> Bool { @read_to is some(read_to) and at <= read_to }
 
 fn Trail.note_peaks(edit self, past: [Reading], known: Reading?, policy: Policy, now: Moment) {
   claim @carries_on(old self, now)
