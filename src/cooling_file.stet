@@ -5,9 +5,7 @@ import crc
 import io
 import ./cooling { Cooling }
 import ./desk { Invalid }
-import ./desk_folder { DeskFolder }
-
-const file_name = "cooling.dat"
+import ./desk_folder { DeskFolder, SavedFile }
 
 // The file has this mark, then a checksum of the rest. One from before there was a checksum starts
 // straight in on a Cooling. No one changed byte can make either start look like the other.
@@ -26,12 +24,12 @@ claim every cooling: Cooling { decode(encode(cooling)) == cooling }
 
 // A damaged file is refused, since starting afresh could shorten a wait.
 pub fn open(folder: DeskFolder) -> CoolingFile {
-  saved = io.read("{folder.path}/{file_name}") catch e {
+  saved = io.read(folder.path_of(:cooling)) catch e {
     if e.reason is :missing { return CoolingFile { folder, cooling: Frozen.of(Cooling()) } }
-    fail Invalid { file: file_name, problem: "{e.reason}" }
+    fail SavedFile.cooling.invalid("{e.reason}")
   }
 
-  cooling = decode(saved) else fail Invalid { file: file_name, problem: "it's damaged" }
+  cooling = decode(saved) else fail SavedFile.cooling.invalid("it's damaged")
   CoolingFile { folder, cooling: Frozen.of(cooling) }
 }
 
@@ -47,8 +45,8 @@ pub fn CoolingFile.update(edit self, take cooling: Cooling) {
   has_changed = cooling != @cooling.value
   @cooling = Frozen.of(cooling)
   if is_retry or has_changed {
-    @folder.save("{@folder.path}/{file_name}", encode(@cooling.value)) catch e {
-      @save_failure = Invalid { file: file_name, problem: "{e.reason}" }
+    @folder.save(:cooling, encode(@cooling.value)) catch e {
+      @save_failure = SavedFile.cooling.invalid("{e.reason}")
     }
   }
 }

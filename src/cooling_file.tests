@@ -20,32 +20,32 @@ fn Watch.cool_down(edit self) {
 
 test "a file that's cut short or unreadable isn't taken for an empty one" {
   _ = watching()
-  saved = io.read(file_name)
+  saved = io.read("cooling.dat")
   for size in 0..saved.size {
-    io.save(file_name, saved[..size])
+    io.save("cooling.dat", saved[..size])
     expect open(DeskFolder(".")) fails Invalid { file: "cooling.dat", .. }
   }
 
-  io.save(file_name, saved)
-  Fs.denied = [file_name]
+  io.save("cooling.dat", saved)
+  Fs.denied = ["cooling.dat"]
   expect open(DeskFolder(".")) fails Invalid { file: "cooling.dat", .. }
 }
 
 test "nor is a file with any one byte changed" (flipped: u8) {
   var watch = watching()
   watch.cool_down()
-  saved = io.read(file_name)
+  saved = io.read("cooling.dat")
   for at in 0..saved.size {
     var damaged = copy saved
     damaged[at] ^= max(flipped, 1)
-    io.save(file_name, damaged)
+    io.save("cooling.dat", damaged)
     expect open(DeskFolder(".")) fails Invalid { file: "cooling.dat", .. }
   }
 }
 
 test "a wait that can't be saved still counts, with a warning, and is saved once it can be" {
   var watch = watching()
-  Fs.denied = [file_name]
+  Fs.denied = ["cooling.dat"]
   watch.cool_down()
   expect watch.warnings().any(warning => warning.starts_with("Can't save cooling.dat"))
 

@@ -7,7 +7,7 @@
 import csv
 import io
 import ./desk { Celsius, Invalid, Sensor }
-import ./desk_folder { DeskFolder }
+import ./desk_folder { DeskFolder, SavedFile }
 import ./readings { BadLines, History, Reading }
 import ./saved_rows
 
@@ -37,15 +37,13 @@ pub type LastReadings {
 
 // A damaged file is refused, since skipping a row could make the rail look cooler.
 pub fn open(folder: DeskFolder) -> LastReadings {
-  rows =
-    saved_rows.load<LastReading>("{folder.path}/last_readings.csv", "last_readings.csv") else []
+  rows = saved_rows.load<LastReading>(folder, :last_readings) else []
   by_sensor = Map.of(rows, row => (row.sensor, row))
   if by_sensor.size < rows.size {
-    fail Invalid { file: "last_readings.csv", problem: "a sensor is listed twice" }
+    fail SavedFile.last_readings.invalid("a sensor is listed twice")
   }
 
-  lines =
-    saved_rows.load<MisdatedLine>("{folder.path}/misdated_lines.csv", "misdated_lines.csv") else []
+  lines = saved_rows.load<MisdatedLine>(folder, :misdated_lines) else []
   misdated = Map.of(lines, line => (line.sensor, Reading { at: line.time, celsius: line.celsius }))
   bad_lines = Frozen.of(load_bad_lines(folder))
   LastReadings { folder, by_sensor: Frozen.of(by_sensor), misdated, bad_lines }
@@ -97,14 +95,14 @@ pub fn LastReadings.update(
   if is_retry or listed != @misdated {
     @misdated = listed
     save_misdated(@folder, @misdated) catch e {
-      @save_failure = Invalid { file: "misdated_lines.csv", problem: "{e.reason}" }
+      @save_failure = SavedFile.misdated_lines.invalid("{e.reason}")
     }
   }
 
   bad_lines = bad_lines_of(sensors, histories)
   if is_retry or bad_lines != @bad_lines.value {
     save_bad_lines(@folder, bad_lines) catch e {
-      @save_failure = Invalid { file: "bad_lines.csv", problem: "{e.reason}" }
+      @save_failure = SavedFile.bad_lines.invalid("{e.reason}")
     }
   }
 
@@ -114,8 +112,8 @@ pub fn LastReadings.update(
   has_changed = latest != @by_sensor.value
   @by_sensor = Frozen.of(latest)
   if is_retry or has_changed {
-    saved_rows.save(@folder, "{@folder.path}/last_readings.csv", @by_sensor.values()) catch e {
-      @save_failure = Invalid { file: "last_readings.csv", problem: "{e.reason}" }
+    saved_rows.save(@folder, :last_readings, @by_sensor.values()) catch e {
+      @save_failure = SavedFile.last_readings.invalid("{e.reason}")
     }
   }
 }
@@ -126,7 +124,7 @@ fn of_listed_sensors(sensors: [Sensor], lines: Map<Text, Reading>) -> Map<Text, 
 
 fn save_misdated(folder: DeskFolder, lines: Map<Text, Reading>) {
   rows = lines.map((sensor, line) => MisdatedLine { time: line.at, sensor, celsius: line.celsius })
-  saved_rows.save(folder, "{folder.path}/misdated_lines.csv", rows)
+  saved_rows.save(folder, :misdated_lines, rows)
 }
 
 fn bad_lines_of(sensors: [Sensor], histories: Map<Text, History>) -> Map<Text, BadLines> {
@@ -139,7 +137,7 @@ fn bad_lines_of(sensors: [Sensor], histories: Map<Text, History>) -> Map<Text, B
 }
 
 fn load_bad_lines(folder: DeskFolder) -> Map<Text, BadLines> {
-  rows = saved_rows.load<BadLinesRow>("{folder.path}/bad_lines.csv", "bad_lines.csv") else []
+  rows = saved_rows.load<BadLinesRow>(folder, :bad_lines) else []
   Map.of(rows, row => (row.sensor, BadLines { newest: row.newest, last_undated: row.last_undated }))
 }
 
@@ -148,7 +146,7 @@ fn save_bad_lines(folder: DeskFolder, by_sensor: Map<Text, BadLines>) {
     BadLinesRow { sensor, newest: lines.newest, last_undated: lines.last_undated }
   })
 
-  saved_rows.save(folder, "{folder.path}/bad_lines.csv", rows)
+  saved_rows.save(folder, :bad_lines, rows)
 }
 
 fn last_of(sensors: [Sensor], histories: Map<Text, History>) -> Map<Text, LastReading> {

@@ -1,7 +1,6 @@
 // log.csv, which holds every entry that the register was made from.
 import io
-import ./desk { Invalid }
-import ./desk_folder { DeskFolder }
+import ./desk_folder { DeskFolder, SavedFile }
 import ./precaution { Precaution }
 import ./register { Action, Entry, Register }
 import ./saved_rows
@@ -9,7 +8,6 @@ import ./saved_rows
 // The entries are frozen because the screen copies its state at each event.
 pub type Logbook {
   folder: DeskFolder,
-  file: Path,
   entries: Frozen<List<Entry>>,
   pub readonly register: Register,
   pub readonly may_be_lost: Bool,  // No log was found, and nothing has been recorded since.
@@ -20,10 +18,8 @@ pub type Logbook {
 pub fn open(folder: DeskFolder) -> Logbook {
   claim if succeeds { result.may_be_lost or io.read_text returned _ }
 
-  file: Path = "{folder.path}/log.csv"
-  entries = saved_rows.load<Entry>(file, "log.csv") else return Logbook {
+  entries = saved_rows.load<Entry>(folder, :log) else return Logbook {
     folder,
-    file,
     entries: Frozen.of([]),
     register: Register.new(),
     may_be_lost: true,
@@ -32,11 +28,11 @@ pub fn open(folder: DeskFolder) -> Logbook {
   var replayed = Register.new()
   for index, entry in entries {
     replayed.apply(entry) catch refusal {
-      fail Invalid { file: "log.csv", problem: "entry {index + 1}: {refusal.message}" }
+      fail SavedFile.log.invalid("entry {index + 1}: {refusal.message}")
     }
   }
 
-  Logbook { folder, file, entries: Frozen.of(entries), register: replayed, may_be_lost: false }
+  Logbook { folder, entries: Frozen.of(entries), register: replayed, may_be_lost: false }
 }
 
 // Saves an empty log if none was found. The next start then gives no warning, so this has to wait
@@ -46,7 +42,7 @@ pub fn Logbook.begin(self) {
 
   // If it can't be saved, the next start just warns again.
   if @may_be_lost {
-    saved_rows.save(@folder, @file, @entries.value) catch io.Error(_) {}
+    saved_rows.save(@folder, :log, @entries.value) catch io.Error(_) {}
   }
 }
 
@@ -85,7 +81,7 @@ pub fn Logbook.record(edit self, added: [Entry]) {
   var changed = @register
   for entry in added { changed.apply(entry) }
   entries = @entries.value + added
-  saved_rows.save(@folder, @file, entries)
+  saved_rows.save(@folder, :log, entries)
   (@entries, @register) = (Frozen.of(entries), changed)
   (@may_be_lost, @may_be_ahead) = (false, false)
 }
@@ -97,13 +93,13 @@ pub fn Logbook.put_back(edit self) {
 
   @may_be_ahead = false
   if @matches_file() { return }
-  saved_rows.save(@folder, @file, @entries.value) catch io.Error(_) {
+  saved_rows.save(@folder, :log, @entries.value) catch io.Error(_) {
     @may_be_ahead = not @matches_file()
   }
 }
 
 fn Logbook.matches_file(self) -> Bool {
-  saved = saved_rows.load<Entry>(@file, "log.csv") catch _ { return false }
+  saved = saved_rows.load<Entry>(@folder, :log) catch _ { return false }
   saved == @entries.value
 }
 

@@ -1,4 +1,5 @@
 import system { FakeDisk }
+import ./desk { Invalid }
 import ./samples { noon, patrol, speed }
 
 with Fs, Disk, FileInfo, FileControl = FakeDisk.new()

@@ -139,7 +139,7 @@ pub fn log_entry(at: Moment, action: Action, number: Int, subject: Precaution) {
 }
 
 pub fn logged_lifts() -> List<Entry> {
-  entries = saved_rows.load<Entry>("log.csv", "log.csv") else panic("there's no log")
+  entries = saved_rows.load<Entry>(DeskFolder("."), :log) else panic("there's no log")
   entries.filter(entry => entry.action is :lifted)
 }
 

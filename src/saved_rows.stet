@@ -1,21 +1,21 @@
 // Reads and writes the tables that the program itself keeps in the desk's folder.
 import csv
 import io
-import ./desk { Invalid }
-import ./desk_folder { DeskFolder }
+import ./desk
+import ./desk_folder { DeskFolder, SavedFile }
 
 // This is none if the file is missing. One that's damaged or can't be read is refused.
-pub fn load<T: csv.Csv + Owned>(file: Path, name: Str) -> List<T>? {
-  text = io.read_text(file) catch e {
+pub fn load<T: csv.Csv + Owned>(folder: DeskFolder, file: SavedFile) -> List<T>? {
+  text = io.read_text(folder.path_of(file)) catch e {
     if e.reason is :missing { return none }
-    fail Invalid { file: name, problem: "{e.reason}" }
+    fail file.invalid("{e.reason}")
   }
 
-  desk.parse_rows<T>(name, text)
+  desk.parse_rows<T>(file.file_name, text)
 }
 
 // The file is replaced whole, so that a crash can't leave half a row.
-pub fn save<T: csv.Csv>(folder: DeskFolder, file: Path, rows: [T]) {
+pub fn save<T: csv.Csv>(folder: DeskFolder, file: SavedFile, rows: [T]) {
   var writer = csv.Writer.for_programs(',', line_ending: :lf)
   writer.write_header<T>()
   for row in rows {
