@@ -6,6 +6,7 @@ import io
 import ./cooling { Cooling }
 import ./desk { Invalid }
 import ./desk_folder { DeskFolder, SavedFile }
+import ./save_round { SaveRound }
 
 // The file has this mark, then a checksum of the rest. One from before there was a checksum starts
 // straight in on a Cooling. No one changed byte can make either start look like the other.
@@ -41,14 +42,9 @@ pub fn CoolingFile.update(edit self, take cooling: Cooling) {
     io.save returned _ or (old @save_failure is none and @cooling.value == old @cooling.value)
   }
 
-  is_retry = @save_failure.take() is not none
-  has_changed = cooling != @cooling.value
-  @cooling = Frozen.of(cooling)
-  if is_retry or has_changed {
-    @folder.save(:cooling, encode(@cooling.value)) catch e {
-      @save_failure = SavedFile.cooling.invalid("{e.reason}")
-    }
-  }
+  var round = SaveRound(@folder, @save_failure)
+  round.update(:cooling, edit @cooling, cooling, encode)
+  @save_failure = round.failure
 }
 
 fn encode(cooling: Cooling) -> List<u8> { with_checksum(bytes.encode(cooling)) }

@@ -9,6 +9,7 @@ import io
 import ./desk { Celsius, Invalid, Sensor }
 import ./desk_folder { DeskFolder, SavedFile }
 import ./readings { BadLines, History, Reading }
+import ./save_round { SaveRound }
 import ./saved_rows
 
 // `is_faulty` is the sensor's `awaits_new_reading`.
@@ -26,27 +27,23 @@ data BadLinesRow { sensor: Text, newest: Moment?, last_undated: u32? }
 
 BadLinesRow is csv.Csv { is_saved = true }
 
-// The readings are frozen because the screen copies its state at each event.
+// The tables are frozen because the screen copies its state at each event.
 pub type LastReadings {
   folder: DeskFolder,
   pub readonly by_sensor: Frozen<Map<Text, LastReading>>,
-  pub readonly misdated: Map<Text, Reading>,
+  pub readonly misdated: Frozen<Map<Text, Reading>>,
   pub readonly bad_lines: Frozen<Map<Text, BadLines>>,
   pub readonly save_failure: Invalid? = none,
 }
 
 // A damaged file is refused, since skipping a row could make the rail look cooler.
 pub fn open(folder: DeskFolder) -> LastReadings {
-  rows = saved_rows.load<LastReading>(folder, :last_readings) else []
-  by_sensor = Map.of(rows, row => (row.sensor, row))
-  if by_sensor.size < rows.size {
-    fail SavedFile.last_readings.invalid("a sensor is listed twice")
+  LastReadings {
+    folder,
+    by_sensor: Frozen.of(load_last_readings(folder)),
+    misdated: Frozen.of(load_misdated(folder)),
+    bad_lines: Frozen.of(load_bad_lines(folder)),
   }
-
-  lines = saved_rows.load<MisdatedLine>(folder, :misdated_lines) else []
-  misdated = Map.of(lines, line => (line.sensor, Reading { at: line.time, celsius: line.celsius }))
-  bad_lines = Frozen.of(load_bad_lines(folder))
-  LastReadings { folder, by_sensor: Frozen.of(by_sensor), misdated, bad_lines }
 }
 
 pub spec fn LastReadings.is_up_to_date(
@@ -86,45 +83,65 @@ pub fn LastReadings.update(
 ) {
   claim @is_up_to_date(sensors, histories) and @has_bad_lines(sensors, histories)
   claim if @save_failure is none {
-    (saved_rows.save<LastReading> returned _ and io.save returned _)
+    (DeskFolder.save(file: :last_readings) returned _ and io.save returned _)
       or (old @save_failure is none and @by_sensor == old @by_sensor)
   }
 
-  is_retry = @save_failure.take() is not none
-  listed = of_listed_sensors(sensors, misdated)
-  if is_retry or listed != @misdated {
-    @misdated = listed
-    save_misdated(@folder, @misdated) catch e {
-      @save_failure = SavedFile.misdated_lines.invalid("{e.reason}")
-    }
-  }
-
-  bad_lines = bad_lines_of(sensors, histories)
-  if is_retry or bad_lines != @bad_lines.value {
-    save_bad_lines(@folder, bad_lines) catch e {
-      @save_failure = SavedFile.bad_lines.invalid("{e.reason}")
-    }
-  }
-
-  @bad_lines = Frozen.of(bad_lines)
-
-  latest = last_of(sensors, histories)
-  has_changed = latest != @by_sensor.value
-  @by_sensor = Frozen.of(latest)
-  if is_retry or has_changed {
-    saved_rows.save(@folder, :last_readings, @by_sensor.values()) catch e {
-      @save_failure = SavedFile.last_readings.invalid("{e.reason}")
-    }
-  }
+  var round = SaveRound(@folder, @save_failure)
+  round.update(:misdated_lines, edit @misdated, misdated_of(sensors, misdated), encode_misdated)
+  round.update(:bad_lines, edit @bad_lines, bad_lines_of(sensors, histories), encode_bad_lines)
+  round.update(
+    :last_readings,
+    edit @by_sensor,
+    last_readings_of(sensors, histories),
+    encode_last_readings,
+  )
+  @save_failure = round.failure
 }
 
-fn of_listed_sensors(sensors: [Sensor], lines: Map<Text, Reading>) -> Map<Text, Reading> {
+fn last_readings_of(sensors: [Sensor], histories: Map<Text, History>) -> Map<Text, LastReading> {
+  var latest = Map<Text, LastReading>()
+  for sensor in sensors {
+    history = histories.get(sensor.name) else continue
+    last = history.recent.last() else continue
+    latest[sensor.name] = LastReading {
+      time: last.at,
+      sensor: sensor.name,
+      celsius: last.celsius,
+      is_faulty: history.awaits_new_reading,
+    }
+  }
+
+  latest
+}
+
+fn load_last_readings(folder: DeskFolder) -> Map<Text, LastReading> {
+  rows = saved_rows.load<LastReading>(folder, :last_readings) else []
+  by_sensor = Map.of(rows, row => (row.sensor, row))
+  if by_sensor.size < rows.size {
+    fail SavedFile.last_readings.invalid("a sensor is listed twice")
+  }
+
+  by_sensor
+}
+
+fn encode_last_readings(by_sensor: Map<Text, LastReading>) -> List<u8> {
+  saved_rows.encode(by_sensor.values())
+}
+
+fn misdated_of(sensors: [Sensor], lines: Map<Text, Reading>) -> Map<Text, Reading> {
   Map.of_pairs(sensors.filter_map(sensor => ("{sensor.name}", try lines.get(sensor.name))))
 }
 
-fn save_misdated(folder: DeskFolder, lines: Map<Text, Reading>) {
-  rows = lines.map((sensor, line) => MisdatedLine { time: line.at, sensor, celsius: line.celsius })
-  saved_rows.save(folder, :misdated_lines, rows)
+fn load_misdated(folder: DeskFolder) -> Map<Text, Reading> {
+  rows = saved_rows.load<MisdatedLine>(folder, :misdated_lines) else []
+  Map.of(rows, row => (row.sensor, Reading { at: row.time, celsius: row.celsius }))
+}
+
+fn encode_misdated(by_sensor: Map<Text, Reading>) -> List<u8> {
+  saved_rows.encode(by_sensor.map((sensor, line) => {
+    MisdatedLine { time: line.at, sensor, celsius: line.celsius }
+  }))
 }
 
 fn bad_lines_of(sensors: [Sensor], histories: Map<Text, History>) -> Map<Text, BadLines> {
@@ -141,26 +158,8 @@ fn load_bad_lines(folder: DeskFolder) -> Map<Text, BadLines> {
   Map.of(rows, row => (row.sensor, BadLines { newest: row.newest, last_undated: row.last_undated }))
 }
 
-fn save_bad_lines(folder: DeskFolder, by_sensor: Map<Text, BadLines>) {
-  rows = by_sensor.map((sensor, lines) => {
+fn encode_bad_lines(by_sensor: Map<Text, BadLines>) -> List<u8> {
+  saved_rows.encode(by_sensor.map((sensor, lines) => {
     BadLinesRow { sensor, newest: lines.newest, last_undated: lines.last_undated }
-  })
-
-  saved_rows.save(folder, :bad_lines, rows)
-}
-
-fn last_of(sensors: [Sensor], histories: Map<Text, History>) -> Map<Text, LastReading> {
-  var latest = Map<Text, LastReading>()
-  for sensor in sensors {
-    history = histories.get(sensor.name) else continue
-    last = history.recent.last() else continue
-    latest[sensor.name] = LastReading {
-      time: last.at,
-      sensor: sensor.name,
-      celsius: last.celsius,
-      is_faulty: history.awaits_new_reading,
-    }
-  }
-
-  latest
+  }))
 }

@@ -16,11 +16,15 @@ pub fn load<T: csv.Csv + Owned>(folder: DeskFolder, file: SavedFile) -> List<T>?
 
 // The file is replaced whole, so that a crash can't leave half a row.
 pub fn save<T: csv.Csv>(folder: DeskFolder, file: SavedFile, rows: [T]) {
+  folder.save(file, encode(rows))
+}
+
+pub fn encode<T: csv.Csv>(rows: [T]) -> List<u8> {
   var writer = csv.Writer.for_programs(',', line_ending: :lf)
   writer.write_header<T>()
   for row in rows {
     writer.write_record(row) catch e { panic("every row can be written: {e}") }
   }
 
-  folder.save(file, writer.take_text())
+  writer.take_text().into_bytes()
 }
