@@ -1,7 +1,7 @@
 // The line's last two hours, as far as a wait depends on them.
 import bytes { Bytes }
 import ./desk { Desk, Policy, Sensor, is_in_reach }
-import ./last_readings { LastReading }
+import ./sensor_files { LastReading }
 import ./readings { History }
 import ./track { Span }
 import ./trail { Trail, fallback_until }

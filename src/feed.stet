@@ -3,7 +3,7 @@ import file_details
 import io
 import ./desk { Policy }
 import ./feed_line { Fault }
-import ./last_readings { LastReading, LastReadings }
+import ./sensor_files { LastReading, SensorFiles }
 import ./readings { BadLines, History, Reading }
 import ./replay { Replay }
 
@@ -39,11 +39,11 @@ pub fn Feed.new(take misdated: Map<Text, Reading> = Map()) -> Feed { Feed { misd
 
 // Takes in the lines that have been finished since the last call. If the file can't be read, the
 // readings so far are kept, and go stale as usual.
-pub fn Feed.poll(edit self, folder: Path, known: LastReadings, policy: Policy) {
-  @note_clock_put_back(known, Clock.now())
+pub fn Feed.poll(edit self, folder: Path, saved: SensorFiles, policy: Policy) {
+  @note_clock_put_back(saved, Clock.now())
   @read_failure = none
   for _, edit history in @histories { history.forget_lapse() }
-  @read_on(file_details.open_regular_file("{folder}/readings.csv"), known, policy) catch e {
+  @read_on(file_details.open_regular_file("{folder}/readings.csv"), saved, policy) catch e {
     @read_failure = "{e.reason}"
   }
 }
@@ -63,7 +63,8 @@ pub fn Feed.recall(edit self, known: Map<Text, LastReading>, policy: Policy, now
   for sensor, last in known {
     invariant @has_bad_lines_of(old self)
 
-    @histories.get_or_insert(sensor, History()).recall(last.reading(), last.is_faulty, policy, now)
+    @histories.get_or_insert(sensor, History())
+      .recall(last.reading(), last.awaits_new_reading, policy, now)
   }
 }
 
@@ -94,20 +95,21 @@ pub fn Feed.warning(self, policy: Policy, now: Moment) -> Text? {
 }
 
 // Putting the clock back leaves a last reading misdated, though it was in order when it came.
-fn Feed.note_clock_put_back(edit self, known: LastReadings, now: Moment) {
-  for sensor, last in known.by_sensor.value {
-    has_later_line = @misdated.get(sensor) is some(line) and line.at > last.time and last.is_faulty
+fn Feed.note_clock_put_back(edit self, saved: SensorFiles, now: Moment) {
+  for sensor, last in saved.last_readings.value {
+    has_later_line =
+      @misdated.get(sensor) is some(line) and line.at > last.time and last.awaits_new_reading
     if last.reading().is_ahead_of(now) and not has_later_line { @misdated[sensor] = last.reading() }
   }
 }
 
-fn Feed.read_on(edit self, file: io.File, known: LastReadings, policy: Policy) {
+fn Feed.read_on(edit self, file: io.File, saved: SensorFiles, policy: Policy) {
   tail_size = @bookmark.tail.size
   if file.read_exact(@bookmark.offset - tail_size, tail_size) != @bookmark.tail {
     @bookmark = Bookmark {}
   }
 
-  var replay = Replay(known, is_from_start: @bookmark.offset == 0)
+  var replay = Replay(saved, is_from_start: @bookmark.offset == 0)
   var pending = List<u8>()
   while file.read_more(@bookmark.offset + pending.size, edit pending) {
     now = Clock.now()

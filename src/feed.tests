@@ -9,7 +9,7 @@ with Fs, Disk, FileInfo, FileControl = FakeDisk.new()
 // Polls a second later, and returns sensor C's readings.
 fn Feed.poll_c(edit self) -> List<Celsius> {
   _ = tasks.sleep(1s)
-  @poll(".", last_readings.open(DeskFolder(".")), test_desk().policy)
+  @poll(".", sensor_files.open(DeskFolder(".")), test_desk().policy)
   history = @histories.get("C") else return []
   history.recent.map(reading => reading.celsius)
 }

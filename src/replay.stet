@@ -3,7 +3,7 @@
 // second time than they did the first.
 import ./desk { Policy }
 import ./feed_line { BadLine }
-import ./last_readings { LastReadings }
+import ./sensor_files { SensorFiles }
 import ./readings { History, Reading }
 
 pub type Sighting =
@@ -13,12 +13,12 @@ pub type Sighting =
 
 // This lasts for one poll. If that reads on from where the last left off, every reading is new.
 pub type Replay {
-  saved: read LastReadings,
+  saved: read SensorFiles,
   is_from_start: Bool,
   caught_up: Set<Text> = Set(),  // the sensors whose last readings it has come to again
 }
 
-pub fn Replay.new(saved: LastReadings, is_from_start: Bool) -> Replay {
+pub fn Replay.new(saved: SensorFiles, is_from_start: Bool) -> Replay {
   Replay { saved, is_from_start }
 }
 
@@ -27,7 +27,7 @@ pub fn Replay.sighting_of(self, sensor: Str, reading: Reading, now: Moment) -> S
   if @saved.misdated.get(sensor) == reading { return :misdated }
 
   // Once the clock has been put back before the last reading, dates don't say what's new.
-  last = @saved.by_sensor.get(sensor) else return :new
+  last = @saved.last_readings.get(sensor) else return :new
   if reading.at <= last.time and not last.reading().is_ahead_of(now) { :seen } else { :new }
 }
 
@@ -47,14 +47,14 @@ pub fn Replay.catch_up(
   reading: Reading,
   misdated: Map<Text, Reading>,
 ) {
-  last = @saved.by_sensor.get(sensor) else return
+  last = @saved.last_readings.get(sensor) else return
   if reading != last.reading() or history.recent.last() != reading { return }
   if @caught_up.has(sensor) { return }
 
   @caught_up.add(sensor)
   has_new_line =
     misdated.get(sensor) != @saved.misdated.get(sensor) or @has_new_undated_line(sensor, history)
-  history.catch_up(last.is_faulty, has_new_line)
+  history.catch_up(last.awaits_new_reading, has_new_line)
 }
 
 // If nothing was saved of the sensor's bad lines, there's no telling, and they're taken to be old.
@@ -67,8 +67,8 @@ fn Replay.has_new_undated_line(self, sensor: Str, history: History) -> Bool {
 // Follows a line that was misdated. Those above it may have been too, so the sensor goes back to
 // its last reading as that was saved.
 pub fn Replay.distrust_dates(self, sensor: Str, edit history: History, policy: Policy) {
-  if @saved.by_sensor.get(sensor) is some(last) {
-    history.go_back_to(last.reading(), last.is_faulty, policy)
+  if @saved.last_readings.get(sensor) is some(last) {
+    history.go_back_to(last.reading(), last.awaits_new_reading, policy)
   } else if history.recent.last()?.celsius is some(celsius) {
     // With no date to trust, it's made old enough that any good reading replaces it.
     history.go_back_to(Reading { at: Moment.epoch(), celsius }, true, policy)

@@ -3,7 +3,7 @@
 // what's noted ahead of the clock is ever cut back, and then only to the present.
 import bytes { Bytes }
 import ./desk { Celsius, Policy }
-import ./last_readings { LastReading }
+import ./sensor_files { LastReading }
 import ./readings { History, Reading, Recovery, longest_wait, max_clock_lead }
 
 // A temperature that stood at the sensor until that moment.
@@ -66,10 +66,10 @@ pub fn Trail.follow(edit self, history: History, known: LastReading?, policy: Po
   claim @carries_on(old self, now)
   claim @has_silence(history, policy, now)
 
-  if known is some(last) and last.is_faulty { @cut_back_silent_peak(last.celsius, now) }
+  if known is some(last) and last.awaits_new_reading { @cut_back_silent_peak(last.celsius, now) }
 
   is_silent = not history.is_fresh(policy, now)
-  @note_gaps(history, known?.is_faulty else false, policy, now)
+  @note_gaps(history, known?.awaits_new_reading else false, policy, now)
   for recovery in history.recoveries() { @note_recovery(recovery, policy) }
   @silent_until = fallback_until(@silent_until, is_silent, now)
 

@@ -38,7 +38,7 @@ test "a late reading counts if it's hot, but doesn't cut another short" {
 
 test "the last reading from before a restart stands until the next, though its line is lost" {
   var trail = Trail()
-  known = LastReading { time: noon(), sensor: "C", celsius: 56, is_faulty: false }
+  known = LastReading { time: noon(), sensor: "C", celsius: 56, awaits_new_reading: false }
   trail.follow(history_of([(5, 40)]), known, test_desk().policy, noon() + 5m)
   expect trail.peaks == [Peak { celsius: 56, until: noon() + 5m }]
 }
@@ -67,7 +67,7 @@ test "a reading covers just as long as it's fresh" {
 
 test "a silence that was saved without its heat gets that from the last reading" {
   var trail = Trail { silent_until: noon() + 30m, read_to: noon() }
-  known = LastReading { time: noon(), sensor: "C", celsius: 56, is_faulty: true }
+  known = LastReading { time: noon(), sensor: "C", celsius: 56, awaits_new_reading: true }
   backlog = history_of([(0, 56), (1, 30), (35, 30)])
   trail.follow(backlog, known, test_desk().policy, noon() + 35m)
   expect trail.peaks.first() == Peak { celsius: 56, until: noon() + 30m }

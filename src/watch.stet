@@ -10,7 +10,7 @@ import ./desk_folder { DeskFolder }
 import ./feed { Feed }
 import ./heat { Section, is_assessed }
 import ./holding { Hold, has_holds, is_off, keeps }
-import ./last_readings { LastReadings }
+import ./sensor_files { SensorFiles }
 import ./plan
 import ./precaution { Precaution, is_protected }
 import ./track { Span, Yards }
@@ -82,7 +82,7 @@ pub spec fn is_kept(
 pub type Watch {
   folder: DeskFolder,
   files: Files,
-  last_readings: LastReadings,
+  sensor_files: SensorFiles,
   pub readonly zone: Zone,
   pub readonly desk: Desk,
   pub readonly desk_problem: Invalid? = none,
@@ -94,7 +94,7 @@ pub type Watch {
   pub readonly outlook: Outlook,
 }
   claim @today == @zone.to_local(@now).date
-  claim @last_readings.is_up_to_date(@desk.sensors, @feed.histories)
+  claim @sensor_files.is_up_to_date(@desk.sensors, @feed.histories)
 
   // Whatever the clock does next, it alone can't bring a silent sensor back.
   claim every _, history in @feed.histories {
@@ -115,14 +115,14 @@ pub type Watch {
 
 pub fn open(folder: DeskFolder, take local: Zone) -> Watch {
   files = read_files(folder.path)
-  (desk, known) = (Desk.parse(files), last_readings.open(folder))
+  (desk, known) = (Desk.parse(files), sensor_files.open(folder))
   (unread, now) = (Feed.new(known.misdated), Clock.now())
   today = local.to_local(now).date
   saved_cooling = cooling_file.open(folder)
   var opened = Watch {
     folder,
     files,
-    last_readings: known,
+    sensor_files: known,
     zone: local,
     desk,
     feed: unread,
@@ -138,18 +138,18 @@ pub fn open(folder: DeskFolder, take local: Zone) -> Watch {
 
 pub fn Watch.refresh(edit self) {
   // Whatever readings.csv holds now, a last reading counts until its sensor reports again.
-  claim every sensor, last in old @last_readings.by_sensor.value {
+  claim every sensor, last in old @sensor_files.last_readings.value {
     @feed.histories.get(sensor) is some(history)
       and history.remembers(last.reading(), @desk.policy, @now)
   }
 
   // Its newest bad line is noted and kept, and it's fresh only by a reading that's dated later.
-  claim @last_readings.has_bad_lines(@desk.sensors, @feed.histories)
-  claim every sensor, lines in old @last_readings.bad_lines.value {
+  claim @sensor_files.has_bad_lines(@desk.sensors, @feed.histories)
+  claim every sensor, lines in old @sensor_files.bad_lines.value {
     @feed.histories.get(sensor) is some(history) and history.remembers_bad_line(lines, @now)
   }
 
-  claim every sensor, lines in old @last_readings.bad_lines.value {
+  claim every sensor, lines in old @sensor_files.bad_lines.value {
     if lines.newest is some(failed_at)
         and failed_at <= @now + 1m
         and @feed.histories.get(sensor) is some(history)
@@ -174,19 +174,19 @@ pub fn Watch.refresh(edit self) {
 
   @desk_problem = none
   reload_desk(@folder.path, edit @files, edit @desk) catch problem { @desk_problem = problem }
-  @feed.poll(@folder.path, @last_readings, @desk.policy)
+  @feed.poll(@folder.path, @sensor_files, @desk.policy)
 
   @now = Clock.now()
   @today = @zone.to_local(@now).date
-  @feed.recall_bad_lines(@last_readings.bad_lines, @now)
-  @feed.recall(@last_readings.by_sensor, @desk.policy, @now)
+  @feed.recall_bad_lines(@sensor_files.bad_lines, @now)
+  @feed.recall(@sensor_files.last_readings, @desk.policy, @now)
   @feed.latch_silences(@desk.policy, @now)
 
   // A reading's end has to be saved before the reading itself is dropped from last_readings.csv.
   var cooling = @cooling_file.cooling.value
-  cooling.follow(@desk, @feed.histories, @last_readings.by_sensor, @now)
+  cooling.follow(@desk, @feed.histories, @sensor_files.last_readings, @now)
   @cooling_file.update(cooling)
-  @last_readings.update(@desk.sensors, @feed.histories, @feed.misdated)
+  @sensor_files.update(@desk.sensors, @feed.histories, @feed.misdated)
   @outlook = Outlook(@desk, @feed, @cooling_file.cooling, @outlook.in_force, @now, @today)
 
   // If there's no telling, each save checks for itself, and says why it failed.
@@ -209,7 +209,7 @@ pub fn Watch.warnings(self) -> List<Text> {
   if @feed.warning(@desk.policy, @now) is some(warning) { warnings.push(warning) }
   if @is_folder_replaced {
     warnings.insert(0, "The desk's folder was moved or replaced: restart to record anything")
-  } else if (@last_readings.save_failure else @cooling_file.save_failure) is some(failure) {
+  } else if (@sensor_files.save_failure else @cooling_file.save_failure) is some(failure) {
     warnings.push("Can't save {failure.file}, so don't restart: {failure.problem}")
   }
 

@@ -1,9 +1,10 @@
-// last_readings.csv, which holds each sensor's last reading. The logger may replace readings.csv at
-// any time, so without this a restart could forget a hot sensor that has gone silent.
+// The three tables that remember each sensor. The logger may replace readings.csv at any time, so
+// a restart can't rely on that.
 //
-// Beside it, misdated_lines.csv holds each sensor's last line that was dated ahead. Without that, a
-// restart would believe such lines once their dates had come. And bad_lines.csv says when each
-// sensor last failed, since only a later reading ends that silence.
+// - last_readings.csv holds its last reading, or a hot sensor that had gone silent could be lost.
+// - misdated_lines.csv holds its last line that was dated ahead, or that would be believed once its
+//   date had come.
+// - bad_lines.csv says when it last failed, since only a later reading ends that silence.
 import csv
 import io
 import ./desk { Celsius, Invalid, Sensor }
@@ -12,10 +13,13 @@ import ./readings { BadLines, History, Reading }
 import ./save_round { SaveRound }
 import ./saved_rows
 
-// `is_faulty` is the sensor's `awaits_new_reading`.
-pub data LastReading { time: Moment, sensor: Text, celsius: Celsius, is_faulty: Bool }
+// `awaits_new_reading` is as in the sensor's History.
+pub data LastReading { time: Moment, sensor: Text, celsius: Celsius, awaits_new_reading: Bool }
 
-pub LastReading is csv.Csv { is_saved = true }
+pub LastReading is csv.Csv {
+  is_saved = true
+  awaits_new_reading as "is_faulty"
+}
 
 pub fn LastReading.reading(self) -> Reading { Reading { at: @time, celsius: @celsius } }
 
@@ -28,40 +32,40 @@ data BadLinesRow { sensor: Text, newest: Moment?, last_undated: u32? }
 BadLinesRow is csv.Csv { is_saved = true }
 
 // The tables are frozen because the screen copies its state at each event.
-pub type LastReadings {
+pub type SensorFiles {
   folder: DeskFolder,
-  pub readonly by_sensor: Frozen<Map<Text, LastReading>>,
+  pub readonly last_readings: Frozen<Map<Text, LastReading>>,
   pub readonly misdated: Frozen<Map<Text, Reading>>,
   pub readonly bad_lines: Frozen<Map<Text, BadLines>>,
   pub readonly save_failure: Invalid? = none,
 }
 
 // A damaged file is refused, since skipping a row could make the rail look cooler.
-pub fn open(folder: DeskFolder) -> LastReadings {
-  LastReadings {
+pub fn open(folder: DeskFolder) -> SensorFiles {
+  SensorFiles {
     folder,
-    by_sensor: Frozen.of(load_last_readings(folder)),
+    last_readings: Frozen.of(load_last_readings(folder)),
     misdated: Frozen.of(load_misdated(folder)),
     bad_lines: Frozen.of(load_bad_lines(folder)),
   }
 }
 
-pub spec fn LastReadings.is_up_to_date(
+pub spec fn SensorFiles.is_up_to_date(
   self,
   sensors: [Sensor],
   histories: Map<Text, History>,
 ) -> Bool {
   every sensor in sensors {
     if histories.get(sensor.name) is some(history) and history.recent.last() is some(last) {
-      @by_sensor.get(sensor.name) is some(noted)
+      @last_readings.get(sensor.name) is some(noted)
         and noted.sensor == sensor.name
         and noted.reading() == last
-        and noted.is_faulty == history.awaits_new_reading
+        and noted.awaits_new_reading == history.awaits_new_reading
     }
   }
 }
 
-pub spec fn LastReadings.has_bad_lines(
+pub spec fn SensorFiles.has_bad_lines(
   self,
   sensors: [Sensor],
   histories: Map<Text, History>,
@@ -75,7 +79,7 @@ pub spec fn LastReadings.has_bad_lines(
 
 // Notes the last reading and the bad and misdated lines of each of the desk's sensors, and saves
 // whichever file has changed. A save that fails is tried again at the next call.
-pub fn LastReadings.update(
+pub fn SensorFiles.update(
   edit self,
   sensors: [Sensor],
   histories: Map<Text, History>,
@@ -84,7 +88,7 @@ pub fn LastReadings.update(
   claim @is_up_to_date(sensors, histories) and @has_bad_lines(sensors, histories)
   claim if @save_failure is none {
     (DeskFolder.save(file: :last_readings) returned _ and io.save returned _)
-      or (old @save_failure is none and @by_sensor == old @by_sensor)
+      or (old @save_failure is none and @last_readings == old @last_readings)
   }
 
   var round = SaveRound(@folder, @save_failure)
@@ -92,7 +96,7 @@ pub fn LastReadings.update(
   round.update(:bad_lines, edit @bad_lines, bad_lines_of(sensors, histories), encode_bad_lines)
   round.update(
     :last_readings,
-    edit @by_sensor,
+    edit @last_readings,
     last_readings_of(sensors, histories),
     encode_last_readings,
   )
@@ -108,7 +112,7 @@ fn last_readings_of(sensors: [Sensor], histories: Map<Text, History>) -> Map<Tex
       time: last.at,
       sensor: sensor.name,
       celsius: last.celsius,
-      is_faulty: history.awaits_new_reading,
+      awaits_new_reading: history.awaits_new_reading,
     }
   }
 

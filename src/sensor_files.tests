@@ -4,11 +4,11 @@ import ./track { Mileage }
 
 with Fs, Disk, FileInfo, FileControl = FakeDisk.new()
 
-fn LastReadings.note(edit self, cutting: History) {
+fn SensorFiles.note(edit self, cutting: History) {
   @update(test_desk().sensors, Map.of_pairs([("C", cutting), ("Unlisted", history([20]))]), Map())
 }
 
-fn saved_celsius() -> Celsius? { open(DeskFolder(".")).by_sensor.get("C")?.celsius }
+fn saved_celsius() -> Celsius? { open(DeskFolder(".")).last_readings.get("C")?.celsius }
 
 test "the file is a plain table of the desk's own sensors" {
   var kept = open(DeskFolder("."))
@@ -25,7 +25,7 @@ test "a reading reads back exactly" (celsius: Celsius, micros_ago: u32) {
 
   var kept = open(DeskFolder("."))
   kept.update([Sensor { name, at: Mileage { yards: 0 } }], Map.of_pairs([(name, sensor)]), Map())
-  expect open(DeskFolder(".")).by_sensor.get(name)?.reading() == Reading { at, celsius }
+  expect open(DeskFolder(".")).last_readings.get(name)?.reading() == Reading { at, celsius }
 }
 
 test "nothing is written until a reading changes" {
