@@ -1,6 +1,7 @@
 // Sets the plan beside the register, to show the operator what to do next.
 import ./desk { Policy }
 import ./holding { End, Hold }
+import ./lifts
 import ./precaution { Precaution, covers }
 import ./register { Order, Register }
 
@@ -49,12 +50,10 @@ pub fn items(
   in_force = book.in_force()
   imposed = book.orders.map(order => {
     subject = order.precaution
-    status: Status = if not is_spare(subject, planned, book) {
-      if holding.wait_for(subject, needs, holds) is some(ends) { :cooling(ends) } else { :in_force }
-    } else if order.is_overdue(policy, now) {
-      :walk_first
-    } else {
-      :can_lift
+    status: Status = match lifts.standing_of(subject, planned, needs, holds, book) {
+      :needed => :in_force
+      :held(ends) => :cooling(ends)
+      :spare => if order.is_overdue(policy, now) { :walk_first } else { :can_lift }
     }
 
     Item { precaution: subject, status, order }
@@ -72,10 +71,6 @@ pub fn items(
   (imposed + proposed).sorted_by(item => {
     (item.precaution.span.from, -item.precaution.span.to, item.precaution.measure.sort_key())
   })
-}
-
-pub fn is_spare(subject: Precaution, planned: [Precaution], book: Register) -> Bool {
-  not planned.has(subject) and book.can_lift(subject, planned)
 }
 
 pub fn Item.is_overdue(self, policy: Policy, now: Moment) -> Bool {

@@ -1,15 +1,16 @@
-// What the operator can do. This module knows nothing about the screen or its keys.
+// What the operator can do. This module knows nothing about the screen or its keys, and leaves it
+// to lifts.stet to say what may be lifted.
 import io
 import ./board { Item }
 import ./heat
-import ./holding
+import ./lifts { has_order }
 import ./logbook { Logbook, records }
 import ./precaution { Precaution }
-import ./register { Action, Entry, Order, Register }
+import ./register { Action, Entry, Order }
 import ./safety {
   enough_is_left, has_enough, is_safe, kept_yards_stay_held, served_yards_are_safe, stays_held,
 }
-import ./watch { Watch, is_kept, is_served }
+import ./watch { Watch, is_served }
 
 pub type Command =
   | refresh
@@ -178,10 +179,6 @@ spec fn names(question: Question?, subject: Precaution) -> Bool {
   }
 }
 
-spec fn has_order(orders: [Order], subject: Precaution) -> Bool {
-  any order in orders { order.precaution == subject }
-}
-
 spec fn tells_lifts(outcome: Outcome, before: [Precaution], after: [Precaution]) -> Bool {
   every subject: Precaution {
     has_order(outcome.lifted, subject) == (before.has(subject) and not after.has(subject))
@@ -240,13 +237,13 @@ fn Shift.carry_out(edit self, command: Command) {
     }
     :ask_to_lift => {
       order = @selected_order()
-      @check_lift(order, @log.register)
+      @check_lift(order)
       @lifting = :lift(order)
     }
     :ask_to_lift_all => @lifting = :lift_all(@offer())
     :confirm_lift => match @lifting.take() else return {
       :lift(order) => {
-        @check_lift(order, @log.register)
+        @check_lift(order)
         @record(:lifted, order.number, order.precaution)
       }
       :lift_all(offer) => @lift_all(offer.orders)
@@ -312,6 +309,12 @@ fn Shift.impose(edit self) {
   @record(:imposed, @log.register.next_number, item.precaution)
 }
 
+fn Shift.check_lift(self, order: Order) {
+  if lifts.obstacle_to_one(order.precaution, @log.register, @watch) is some(obstacle) {
+    fail Refused { reason: obstacle.reason(order) }
+  }
+}
+
 fn Shift.offer(self) -> Offer {
   claim if succeeds {
     1 <= result.orders.size <= 8 and every order in result.orders {
@@ -320,7 +323,7 @@ fn Shift.offer(self) -> Offer {
   }
 
   marked = @items.filter(item => item.status is :can_lift).filter_map(item => item.order)
-  (allowed, reasons) = @judge_together(marked)
+  (allowed, reasons) = lifts.judge_together(marked, @log.register, @watch)
   if allowed.is_empty() {
     fail Refused { reason: reasons.first() else "Nothing can be lifted." }
   }
@@ -348,9 +351,9 @@ fn Shift.lift_all(edit self, named: [Order]) {
     and tells_lifts(outcome, before, @log.register.in_force())
   claim if @watch.desk_problem is not none { Logbook.record never called }
 
-  var (lifted, reasons) = @judge_together(named)
+  var (lifted, reasons) = lifts.judge_together(named, @log.register, @watch)
   if not lifted.is_empty() {
-    entries = lifted.map(order => @lift_entry(order))
+    entries = lifted.map(order => lifts.entry_for(order, @watch.now))
     prove every entry in entries { entry.action is :lifted }
     prove every subject: Precaution {
       records(entries, :lifted, subject) == has_order(lifted, subject)
@@ -376,133 +379,6 @@ fn Shift.lift_all(edit self, named: [Order]) {
 
   kept = named.filter(order => not lifted.has(order))
   @notice = :outcome(Outcome { lifted, kept, reasons })
-}
-
-// Returns the orders that can all be lifted, and why the rest can't. Two rows may each be marked
-// "can lift" because the other covers it, so each is judged with those before it gone.
-fn Shift.judge_together(self, orders: [Order]) -> (List<Order>, List<Text>) {
-  spec before = @log.register.in_force()
-  claim every order in result.0 { orders.has(order) and before.has(order.precaution) }
-  claim every order in result.0 {
-    has_enough(
-      order.precaution.span,
-      before,
-      before.filter(subject => not has_order(result.0, subject)),
-      @watch.outlook,
-    )
-  }
-
-  claim every kept in @log.register.orders {
-    not (has_order(result.0, kept.precaution) and kept.is_overdue(@watch.desk.policy, @watch.now))
-  }
-
-  claim @watch.desk_problem is none or result.0.is_empty()
-
-  var book = @log.register, allowed = List<Order>(), reasons = List<Text>()
-  for order in orders {
-    invariant every subject: Precaution {
-      book.in_force().has(subject) == (before.has(subject) and not has_order(allowed, subject))
-    }
-
-    invariant every done in allowed {
-      has_enough(done.precaution.span, before, book.in_force(), @watch.outlook)
-    }
-
-    @check_marked(order, book) catch refused {
-      reasons.push_unique(refused.reason)
-      continue
-    }
-
-    spec earlier = book.in_force()
-    spec rest_of_book = book.without(order.precaution)
-    book.apply(@lift_entry(order)) catch _ { panic("the items are listed from the register") }
-    prove book.in_force() == rest_of_book
-    prove has_enough(order.precaution.span, before, book.in_force(), @watch.outlook)
-    prove every done in allowed {
-      has_enough(done.precaution.span, before, book.in_force(), @watch.outlook)
-    } by {
-      enough_is_left(done.precaution.span, before, earlier, book.in_force(), @watch.outlook)
-    }
-
-    allowed.push(order)
-  }
-
-  spec rest = before.filter(subject => not has_order(allowed, subject))
-  prove every done in allowed {
-    has_enough(done.precaution.span, before, rest, @watch.outlook)
-  } by {
-    enough_is_left(done.precaution.span, before, book.in_force(), rest, @watch.outlook)
-  }
-
-  (allowed, reasons)
-}
-
-fn Shift.lift_entry(self, order: Order) -> Entry {
-  Entry(@watch.now, :lifted, order.number, order.precaution)
-}
-
-// A planned row can be lifted by itself from under a stricter one, but isn't marked "can lift".
-fn Shift.check_marked(self, order: Order, book: Register) {
-  claim if succeeds {
-    has_enough(
-      order.precaution.span,
-      @log.register.in_force(),
-      book.without(order.precaution),
-      @watch.outlook,
-    )
-  }
-
-  @check_lift(order, book)
-  if @watch.outlook.planned.has(order.precaution) { fail still_needed(order) }
-}
-
-// `book` has what would be in force just before this lift.
-fn Shift.check_lift(self, order: Order, book: Register) {
-  claim if succeeds {
-    every section in @watch.outlook.sections {
-      is_served(section, order.precaution.span, book.without(order.precaution))
-    }
-  }
-
-  claim if succeeds {
-    every hold in @watch.outlook.holds {
-      is_kept(hold, order.precaution.span, book.without(order.precaution), @log.register.in_force())
-    }
-  }
-
-  claim if succeeds {
-    every kept in @log.register.orders {
-      kept.precaution != order.precaution or not kept.is_overdue(@watch.desk.policy, @watch.now)
-    }
-  }
-
-  if @watch.desk_problem is some(problem) {
-    fail Refused { reason: "Mend {problem.file} before lifting anything." }
-  }
-
-  // This is refused even from under something stricter, which may be about to be lifted.
-  outlook = @watch.outlook
-  if not board.is_spare(order.precaution, outlook.planned, book)
-      and holding.wait_for(order.precaution, heat.needs_of(outlook.sections), outlook.holds)
-        is not none {
-    fail Refused { reason: "{order.name()} is held, since the rail hasn't stayed cool." }
-  }
-
-  if not book.can_lift(order.precaution, outlook.planned) { fail still_needed(order) }
-
-  // The question holds only a copy of the order, so its countdown is taken from the register.
-  (policy, now) = (@watch.desk.policy, @watch.now)
-  if @log.register.orders.any(
-    kept => kept.precaution == order.precaution and kept.is_overdue(policy, now)
-  ) {
-    fail Refused {
-      reason: "{order.name()} is overdue, so walk first: the track may have buckled unseen.",
-    }
-  }
-}
-
-fn still_needed(order: Order) -> Refused {
-  Refused { reason: "{order.name()} is still needed, until the rail cools or another replaces it." }
 }
 
 fn Shift.record(edit self, action: Action, number: Int, subject: Precaution) {
