@@ -81,6 +81,15 @@ pub fn Feed.recall_bad_lines(edit self, known: Map<Text, BadLines>, now: Moment)
 
 pub fn Feed.latch_silences(edit self, policy: Policy, now: Moment) {
   claim @has_bad_lines_of(old self)
+  claim every _, history in @histories {
+    history.is_fresh(policy, now) or history.awaits_new_reading
+  }
+
+  claim every sensor, had in old @histories {
+    @histories.get(sensor) is some(history)
+      and history.recent == had.recent
+      and history.is_fresh(policy, now) == had.is_fresh(policy, now)
+  }
 
   for _, edit history in @histories { history.latch_silence(policy, now) }
 }

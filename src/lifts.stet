@@ -60,6 +60,8 @@ pub fn obstacle_to_one(subject: Precaution, book: Register, watch: Watch) -> Obs
     }
   }
 
+  claim if result is none { watch.desk_problem is none }
+
   if watch.desk_problem is some(problem) { return :mistake_in(problem.file) }
 
   // What's needed can be lifted from under something stricter. What's held can't, since that may be
@@ -129,6 +131,16 @@ pub fn judge_together(
     invariant every done in allowed {
       has_enough(done.precaution.span, before, book.in_force(), watch.outlook)
     }
+
+    invariant every kept in register.orders {
+      if has_order(allowed, kept.precaution) {
+        not kept.is_overdue(watch.desk.policy, watch.now)
+      } else {
+        book.orders.has(kept)
+      }
+    }
+
+    invariant watch.desk_problem is none or allowed.is_empty()
 
     if obstacle_to_marked(order.precaution, book, watch) is some(obstacle) {
       reasons.push_unique(obstacle.reason(order))

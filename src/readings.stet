@@ -69,6 +69,9 @@ pub fn History.is_fresh(self, policy: Policy, now: Moment) -> Bool {
 
 // Keeps a silent sensor silent until it reports again, even if the clock is put back.
 pub fn History.latch_silence(edit self, policy: Policy, now: Moment) {
+  claim @recent == old @recent and @bad_lines == old @bad_lines
+  claim @awaits_new_reading == not (old self).is_fresh(policy, now)
+
   if not @is_fresh(policy, now) { @awaits_new_reading = true }
 }
 

@@ -21,6 +21,8 @@ pub fn SaveRound.update<T: Equal + Owned>(
   take latest: T,
   encode: fn(T) -> List<u8>,
 ) {
+  claim identical(kept.value, old latest)
+
   has_changed = latest != kept.value
   kept = Frozen.of(latest)
   if @is_retry or has_changed {

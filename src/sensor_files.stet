@@ -55,9 +55,17 @@ pub spec fn SensorFiles.is_up_to_date(
   sensors: [Sensor],
   histories: Map<Text, History>,
 ) -> Bool {
+  has_last_readings(@last_readings.value, sensors, histories)
+}
+
+spec fn has_last_readings(
+  last_readings: Map<Text, LastReading>,
+  sensors: [Sensor],
+  histories: Map<Text, History>,
+) -> Bool {
   every sensor in sensors {
     if histories.get(sensor.name) is some(history) and history.recent.last() is some(last) {
-      @last_readings.get(sensor.name) is some(noted)
+      last_readings.get(sensor.name) is some(noted)
         and noted.sensor == sensor.name
         and noted.reading() == last
         and noted.awaits_new_reading == history.awaits_new_reading
@@ -104,6 +112,8 @@ pub fn SensorFiles.update(
 }
 
 fn last_readings_of(sensors: [Sensor], histories: Map<Text, History>) -> Map<Text, LastReading> {
+  claim has_last_readings(result, sensors, histories)
+
   var latest = Map<Text, LastReading>()
   for sensor in sensors {
     history = histories.get(sensor.name) else continue
@@ -149,6 +159,10 @@ fn encode_misdated(by_sensor: Map<Text, Reading>) -> List<u8> {
 }
 
 fn bad_lines_of(sensors: [Sensor], histories: Map<Text, History>) -> Map<Text, BadLines> {
+  claim every sensor in sensors {
+    if histories.get(sensor.name) is some(history) { result.get(sensor.name) == history.bad_lines }
+  }
+
   var lines = Map<Text, BadLines>()
   for sensor in sensors {
     lines[sensor.name] = histories.get(sensor.name)?.bad_lines else BadLines {}
