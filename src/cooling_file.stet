@@ -78,8 +78,6 @@ pub proof fn a_changed_byte_is_refused(
   claim checked(damaged) is none
 
   if at >= header_size {
-    prove damaged[header_size..] == contents.with_item_at(at - header_size, byte)
-
     // A changed byte always changes a CRC-32.
     crc.crc32_shows_change(0, contents, at - header_size, byte)
   }

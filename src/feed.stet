@@ -61,8 +61,6 @@ pub fn Feed.recall(edit self, known: Map<Text, LastReading>, policy: Policy, now
   claim @has_bad_lines_of(old self)
 
   for sensor, last in known {
-    invariant @has_bad_lines_of(old self)
-
     @histories.get_or_insert(sensor, History())
       .recall(last.reading(), last.awaits_new_reading, policy, now)
   }

@@ -366,10 +366,6 @@ fn Shift.lift_all(edit self, named: [Order]) {
   }
 
   spec rest = before.filter(subject => not has_order(lifted, subject))
-  prove every subject: Precaution { @log.register.in_force().has(subject) == rest.has(subject) }
-  prove every order in lifted {
-    has_enough(order.precaution.span, before, rest, @watch.outlook)
-  }
 
   prove every order in lifted {
     has_enough(order.precaution.span, before, @log.register.in_force(), @watch.outlook)
