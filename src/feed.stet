@@ -141,20 +141,21 @@ fn Feed.read_on(edit self, file: io.File, saved: SensorFiles, policy: Policy) {
   }
 }
 
-// Fails if the line is skipped.
+// Fails if the line is skipped. A start may read millions, so the helpers for each line are inline.
 fn Feed.add_line(edit self, bytes: [u8], edit replay: Replay, policy: Policy, now: Moment) {
   line = feed_line.parse(bytes) else return
+  sensor = line.sensor()
   match line.content {
-    :good(reading) => @add_reading(line.sensor, reading, edit replay, policy, now)
+    :good(reading) => @add_reading(sensor, reading, edit replay, policy, now)
     :bad(bad) => {
-      edit history = @histories.get_or_insert(line.sensor, History())
-      history.add_bad_line(replay.date_of(line.sensor, bad), bad.checksum, now)
+      edit history = @histories.get_or_insert(sensor, History())
+      history.add_bad_line(replay.date_of(sensor, bad), bad.checksum, now)
       fail bad.fault
     }
   }
 }
 
-fn Feed.add_reading(
+inline fn Feed.add_reading(
   edit self,
   sensor: Str,
   reading: Reading,
@@ -169,9 +170,10 @@ fn Feed.add_reading(
       @misdated[sensor] = reading
       fail Fault.dated_ahead
     }
-    :seen => {
+    :seen => history.add_again(reading, policy, now)
+    :last => {
       history.add_again(reading, policy, now)
-      replay.catch_up(sensor, edit history, reading, @misdated)
+      replay.catch_up(sensor, edit history, @misdated)
     }
     :misdated => {
       replay.distrust_dates(sensor, edit history, policy)

@@ -18,14 +18,17 @@ pub data BadLine { fault: Fault, date: Moment?, checksum: u32 }
 
 pub type Content = good(Reading) | bad(BadLine)
 
-pub data Line { sensor: Text, content: Content }
+// It keeps the name's own cell, since a trimmed copy would slow the reading of a long file.
+pub type Line { name: Text, pub readonly content: Content }
+
+pub fn Line.sensor(self) -> Str { @name.trim() }
 
 // This is none for a header or a blank line, and fails if there's no telling whose line it is.
-pub fn parse(bytes: [u8]) -> Line? {
+pub inline fn parse(bytes: [u8]) -> Line? {
   text = bytes.trim().utf8() else fail Fault.malformed
-  rows = csv.rows(text, ',') catch _ { fail Fault.malformed }
+  var rows = csv.rows(text, ',') catch _ { fail Fault.malformed }
   cells = try rows.first()
-  [when, name, temperature] = cells else fail Fault.malformed
+  [when, _, temperature] = cells else fail Fault.malformed
   if when == "time" { return none }
 
   date = time.parse(when.trim())
@@ -36,7 +39,7 @@ pub fn parse(bytes: [u8]) -> Line? {
     :bad(BadLine { fault, date, checksum: crc.crc32(0, text) })
   }
 
-  Line { sensor: name.trim(), content }
+  Line { name: rows[0].swap_remove(1), content }
 }
 
 // Limits are in tenths too, so rounding never takes a reading from over a limit to under it.

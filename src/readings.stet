@@ -119,7 +119,7 @@ pub fn History.add_again(edit self, reading: Reading, policy: Policy, now: Momen
 }
 
 // Returns whether it's newer than all the others.
-fn History.take_in(edit self, reading: Reading, policy: Policy, now: Moment) -> Bool {
+inline fn History.take_in(edit self, reading: Reading, policy: Policy, now: Moment) -> Bool {
   // If the desk's clock has been put back, what came before mustn't hide the new readings.
   if @recent.last() is some(newest) and newest.is_ahead_of(now) {
     @recent.retain(kept => not kept.is_ahead_of(now))

@@ -9,6 +9,7 @@ import ./readings { History, Reading }
 pub type Sighting =
   | new
   | seen      // It's no newer than its sensor's last reading.
+  | last      // It's that reading itself.
   | misdated  // It was found to be dated ahead, though its date may have come by now.
 
 // This lasts for one poll. If that reads on from where the last left off, every reading is new.
@@ -22,13 +23,14 @@ pub fn Replay.new(saved: SensorFiles, is_from_start: Bool) -> Replay {
   Replay { saved, is_from_start }
 }
 
-pub fn Replay.sighting_of(self, sensor: Str, reading: Reading, now: Moment) -> Sighting {
+pub inline fn Replay.sighting_of(self, sensor: Str, reading: Reading, now: Moment) -> Sighting {
   if not @is_from_start { return :new }
   if @saved.misdated.get(sensor) == reading { return :misdated }
 
   // Once the clock has been put back before the last reading, dates don't say what's new.
   last = @saved.last_readings.get(sensor) else return :new
-  if reading.at <= last.time and not last.reading().is_ahead_of(now) { :seen } else { :new }
+  if reading.at > last.time or last.reading().is_ahead_of(now) { return :new }
+  if reading == last.reading() { :last } else { :seen }
 }
 
 // A bad line that was found to be dated ahead isn't believed once its date has come, even if it's
@@ -37,19 +39,16 @@ pub fn Replay.date_of(self, sensor: Str, line: BadLine) -> Moment? {
   if @saved.bad_lines.get(sensor)?.last_undated == line.checksum { none } else { line.date }
 }
 
-// Follows a reading that was seen before. At the first copy of its last one, the sensor is as it
-// was saved, unless a line above is new. `misdated` has each sensor's last line that was dated
-// ahead.
+// Follows a sensor's last reading. At its first copy, the sensor is as it was saved, unless a line
+// above is new. `misdated` has each sensor's last line that was dated ahead.
 pub fn Replay.catch_up(
   edit self,
   sensor: Str,
   edit history: History,
-  reading: Reading,
   misdated: Map<Text, Reading>,
 ) {
-  last = @saved.last_readings.get(sensor) else return
-  if reading != last.reading() or history.recent.last() != reading { return }
-  if @caught_up.has(sensor) { return }
+  last = @saved.last_readings.get(sensor) else panic("its last reading was sighted")
+  if history.recent.last() != last.reading() or @caught_up.has(sensor) { return }
 
   @caught_up.add(sensor)
   has_new_line =
