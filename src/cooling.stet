@@ -1,8 +1,8 @@
 // The line's last two hours, as far as a wait depends on them.
 import bytes { Bytes }
 import ./desk { Desk, Policy, Sensor, is_in_reach }
-import ./sensor_files { LastReading }
 import ./readings { History }
+import ./sensor_files { LastReading }
 import ./track { Span }
 import ./trail { Trail, fallback_until }
 

@@ -3,9 +3,9 @@ import file_details
 import io
 import ./desk { Policy }
 import ./feed_line { Fault }
-import ./sensor_files { LastReading, SensorFiles }
 import ./readings { BadLines, History, Reading }
 import ./replay { Replay }
+import ./sensor_files { LastReading, SensorFiles }
 
 // Enough of the file to tell whether it has been replaced, and not just added to. It holds a line
 // from each of a few thousand sensors, since a logger may change only one of those.

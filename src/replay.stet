@@ -3,8 +3,8 @@
 // second time than they did the first.
 import ./desk { Policy }
 import ./feed_line { BadLine }
-import ./sensor_files { SensorFiles }
 import ./readings { History, Reading }
+import ./sensor_files { SensorFiles }
 
 pub type Sighting =
   | new

@@ -3,8 +3,8 @@
 // what's noted ahead of the clock is ever cut back, and then only to the present.
 import bytes { Bytes }
 import ./desk { Celsius, Policy }
-import ./sensor_files { LastReading }
 import ./readings { History, Reading, Recovery, longest_wait, max_clock_lead }
+import ./sensor_files { LastReading }
 
 // A temperature that stood at the sensor until that moment.
 pub data Peak { celsius: Celsius, until: Moment }

@@ -10,9 +10,9 @@ import ./desk_folder { DeskFolder }
 import ./feed { Feed }
 import ./heat { Section, is_assessed }
 import ./holding { Hold, has_holds, is_off, keeps }
-import ./sensor_files { SensorFiles }
 import ./plan
 import ./precaution { Precaution, is_protected }
+import ./sensor_files { SensorFiles }
 import ./track { Span, Yards }
 
 pub type Outlook {
